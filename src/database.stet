@@ -1,0 +1,20 @@
+// The tables, and the rules that the database keeps for every route and job.
+import server/db
+import server/idempotency_sql
+
+pub type Migrations {}
+
+// At startup the server runs any of these that it hasn't run before. To change a table, add a step
+// at the end, and never edit one that has run.
+pub Migrations is db.Schema {
+  steps = [
+    // Another app has another id, so neither starts on the other's database. Only change it if you
+    // copy this project to begin a new app.
+    db.app_id("d65f6f2bd1e270ea"),
+    idempotency_sql.create_table,
+    db.step(
+      "create_employer",
+      "create table employer (id bigserial primary key, name text not null)",
+    ),
+  ]
+}

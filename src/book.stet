@@ -1,0 +1,142 @@
+// An employer's year: what the pay runs come to, beside what has been filed. This module decides
+// what may be filed, and uses no database.
+import json { Json }
+import time { Date }
+import ./tax { Figures, Pay, Terms }
+
+pub type Year = Int where 2000 <= it <= 2999
+pub type Quarter = Int where 1 <= it <= 4
+pub type QuarterCount = Int where 0 <= it <= 4
+
+pub const all_quarters: [Quarter; 4] = [1, 2, 3, 4]
+
+pub fn quarter_of(day: Date) -> Quarter {
+  claim 3 * result - 2 <= day.month <= 3 * result
+
+  (Int(day.month) + 2) / 3
+}
+
+// A quarter has ended once its last day is over.
+pub fn quarters_ended(year: Year, today: Date) -> QuarterCount {
+  claim every quarter in 1..=4 {
+    (quarter <= result) == (today.year > year or (today.year == year and today.month > 3 * quarter))
+  }
+
+  if today.year > year { 4 } else if today.year < year { 0 } else { quarter_of(today) - 1 }
+}
+
+// One employee's year, for one tax. `filed` has each quarter's original filing with all of its
+// amendments, and is zero for a quarter that hasn't been filed.
+pub data Ledger { employee_id: Int, tax_id: Int, terms: Terms, pay: Pay, filed: [Figures; 4] }
+
+// A line of a filing. In an original filing, `before` is zero.
+pub data Line is Json { employee_id: Int, tax_id: Int, before: Figures, after: Figures }
+
+pub fn Ledger.due(self, quarter: Quarter) -> Figures { tax.calculate(@terms, @pay)[quarter - 1] }
+
+pub fn Ledger.differs(self, quarter: Quarter) -> Bool { @due(quarter) != @filed[quarter - 1] }
+
+fn Ledger.line(self, quarter: Quarter) -> Line {
+  Line {
+    employee_id: @employee_id,
+    tax_id: @tax_id,
+    before: @filed[quarter - 1],
+    after: @due(quarter),
+  }
+}
+
+// Quarters are filed in order, so a count says which have been.
+pub data Book { year: Year, filed_quarters: QuarterCount, ledgers: List<Ledger> }
+
+// A quarter's original filing, or an amendment to it.
+pub data Filing { quarter: Quarter, lines: List<Line> }
+
+// The line takes this ledger's quarter from what's filed to what's due, and those aren't the same.
+spec fn corrects(line: Line, ledger: Ledger, quarter: Quarter) -> Bool {
+  line.employee_id == ledger.employee_id
+    and line.tax_id == ledger.tax_id
+    and line.before == ledger.filed[quarter - 1]
+    and line.after == tax.calculate(ledger.terms, ledger.pay)[quarter - 1]
+    and line.before != line.after
+}
+
+spec fn is_unchanged(ledger: Ledger, quarter: Quarter) -> Bool {
+  ledger.filed[quarter - 1] == tax.calculate(ledger.terms, ledger.pay)[quarter - 1]
+}
+
+// The filing has one line for each ledger that has changed in its quarter, and no other.
+spec fn is_exact(filing: Filing, ledgers: [Ledger]) -> Bool {
+  filing.lines.size == ledgers.count(ledger => not is_unchanged(ledger, filing.quarter))
+    and (every line in filing.lines {
+      any ledger in ledgers { corrects(line, ledger, filing.quarter) }
+    })
+    and (every ledger in ledgers {
+      is_unchanged(ledger, filing.quarter)
+        or any line in filing.lines { corrects(line, ledger, filing.quarter) }
+    })
+}
+
+fn Book.filing_for(self, quarter: Quarter) -> Filing {
+  claim result.quarter == quarter and is_exact(result, @ledgers)
+
+  changed = @ledgers.filter(ledger => ledger.differs(quarter))
+  Filing { quarter, lines: changed.map(ledger => ledger.line(quarter)) }
+}
+
+// These have to be filed together. One may add taxable wages that another takes away, so filing
+// just the first could take an employee over the ceiling.
+pub fn Book.draft_amendments(self) -> List<Filing> {
+  claim every filing in result {
+    filing.quarter <= @filed_quarters and is_exact(filing, @ledgers)
+  }
+
+  claim every i in 1..result.size { result[i - 1].quarter < result[i].quarter }
+
+  // No change to a filed quarter is missed.
+  claim every quarter in 1..=@filed_quarters {
+    (every ledger in @ledgers { is_unchanged(ledger, quarter) })
+      or any filing in result { filing.quarter == quarter }
+  }
+
+  // A quarter whose figures are unchanged gets no amendment.
+  claim every filing in result {
+    any ledger in @ledgers { not is_unchanged(ledger, filing.quarter) }
+  }
+
+  var amendments = List<Filing>()
+  for quarter in 1..@filed_quarters + 1 {
+    filing = @filing_for(quarter)
+    if not filing.lines.is_empty() { amendments.push(filing) }
+  }
+
+  amendments
+}
+
+pub type Refusal = already_filed | earlier_quarter_unfiled | quarter_not_over | unfiled_differences
+
+// A quarter's taxable wages depend on the earlier ones, so those have to be right first. Otherwise
+// wages could count toward the ceiling both there and here.
+pub fn Book.original_filing(self, quarter: Quarter, today: Date) -> Filing {
+  claim succeeds
+    == (quarter == @filed_quarters + 1
+      and quarter <= quarters_ended(@year, today)
+      and every earlier in 1..quarter {
+        every ledger in @ledgers { is_unchanged(ledger, earlier) }
+      })
+
+  claim if succeeds { result.quarter == quarter and is_exact(result, @ledgers) }
+
+  // With this quarter, what's filed for an employee is still within the ceiling.
+  claim every ledger in @ledgers {
+    if succeeds and ledger.terms.ceiling is some(ceiling) {
+      tax.taxable_through(ledger.filed, quarter - 1) + ledger.due(quarter).taxable.units
+        <= ceiling.units
+    }
+  }
+
+  if quarter <= @filed_quarters { fail Refusal.already_filed }
+  if quarter > @filed_quarters + 1 { fail Refusal.earlier_quarter_unfiled }
+  if quarter > quarters_ended(@year, today) { fail Refusal.quarter_not_over }
+  if not @draft_amendments().is_empty() { fail Refusal.unfiled_differences }
+  @filing_for(quarter)
+}

@@ -1,34 +1,121 @@
 // Who is calling, and which rows they may reach. A statement can't name a table, and has to take
 // it from one of these functions, so a handler can't forget whose rows it may touch.
+import error
+import json { Json }
 import keys
-import sql
+import sql { Row }
 import server/auth
+import server/db { Tx }
 import server/http { SignedIn }
+import server/row
 import server/row_ids
 import server/tables
+import server/verbs
 
-// ## Callers
+// ## Roles
 
-// The admin's token is a setting.
+// Everyone but an employer works for the provider, and may read every employer's payroll.
+pub type Role = employer | reviewer | specialist | admin
+pub Role is Json
+pub Role is Row
+
+type Right = manage_accounts | see_all_employers
+
+table may(role: Role, right: Right) -> Bool {
+  :admin                             | :manage_accounts   => true
+  :admin or :specialist or :reviewer | :see_all_employers => true
+  _                                  | _                  => false
+}
+
+fn roles_without(right: Right) -> List<Str> {
+  Role.all.filter(role => not may(role, right)).map(role => role.name)
+}
+
+// ## Signing in
+
+// Only an employer's account has an employer_id.
+data Account is Row { id: Int, role: Role, employer_id: Int? }
+
+// The migration that creates the accounts adds this one.
+const admin_id: Str = "1"
+
+// The admin's token is a setting. Every other is stored, as its hash.
 pub fn sign_in(request: http.SignInRequest, admin_token: keys.Key) -> auth.SignIn<Text> {
   proof = auth.verify_key("ADMIN_TOKEN", request.bearer(), admin_token) catch e {
     return auth.key_unavailable(e)
   }
 
-  auth.by_proof_lookup(proof, _ => :found("1", 0))
+  if proof is not none {
+    return auth.by_proof_lookup(proof, _ => :found(copy admin_id, Int(Role.admin)))
+  }
+
+  auth.by_hash(request.bearer(), hash => {
+    owner = Accounts.whole().find_by_token<Account>("token_hash", hash) else return :unknown
+    :found("{owner.id}", Int(owner.role))
+  })
 }
 
-// ## Employers
+fn account_of(edit tx: Tx, caller: SignedIn<Text>) -> Account {
+  id = caller.id.to_int() else panic("sign_in gives an account's id")
+  row.required(tx.find<Account>(Accounts.rows(), id))
+}
+
+fn Account.needs(self, right: Right) {
+  if not may(@role, right) { fail error.forbidden("your role may not do that") }
+}
+
+// ## Callers
+// A handler's first parameter is one of these, and only this module can make them.
+
+pub check Admin {}
+
+pub Admin is verbs.Caller<Text> {
+  checks = roles_without(:manage_accounts)
+  fn admit(take by: SignedIn<Text>, _: (), edit tx: Tx) -> Admin {
+    account_of(edit tx, by).needs(:manage_accounts)
+    Admin {}
+  }
+}
+
+// Anyone who works for the provider.
+pub check Staff {}
+
+pub Staff is verbs.Caller<Text> {
+  checks = roles_without(:see_all_employers)
+  fn admit(take by: SignedIn<Text>, _: (), edit tx: Tx) -> Staff {
+    account_of(edit tx, by).needs(:see_all_employers)
+    Staff {}
+  }
+}
+
+// ## Accounts and employers
+
+pub type Accounts {}
+
+Accounts is tables.Shared {
+  name = "account"
+  fixed = ["role", "employer_id"]
+}
+
+// A change that replies with a row's text has to give that row's `Id`, which this allows.
+pub Accounts is row_ids.Table {
+  Key = Int
+  fn column() -> row_ids.Column { Accounts.whole().ids_in("id") }
+}
+
+// The admin's own account is left out, so that changing ADMIN_TOKEN ends all access to it.
+pub fn editable_accounts(_: Admin) -> sql.Writable<Accounts, sql.Everyone> {
+  Accounts.rows().restrict_to("role <> 'admin'")
+}
 
 pub type Employers {}
 Employers is tables.Shared { name = "employer" }
 
-// A change that replies with a row's text has to give that row's `Id`, which this allows.
 pub Employers is row_ids.Table {
   Key = Int
   fn column() -> row_ids.Column { Employers.whole().ids_in("id") }
 }
 
-pub fn editable_employers(_: SignedIn<Text>) -> sql.Writable<Employers, sql.Everyone> {
-  Employers.rows()
-}
+pub fn all_employers(_: Staff) -> sql.Rows<Employers> { Employers.rows().read_only() }
+
+pub fn editable_employers(_: Admin) -> sql.Writable<Employers, sql.Everyone> { Employers.rows() }

@@ -16,5 +16,18 @@ pub Migrations is db.Schema {
       "create_employer",
       "create table employer (id bigserial primary key, name text not null)",
     ),
+    db.step(
+      "create_account",
+      """
+        create table account (
+          id bigserial primary key,
+          name text not null,
+          role text not null check (role in ('employer', 'reviewer', 'specialist', 'admin')),
+          employer_id bigint references employer,
+          token_hash bytea unique,
+          check ((role = 'employer') = (employer_id is not null)));
+        insert into account (name, role) values ('admin', 'admin')
+        """,
+    ),
   ]
 }

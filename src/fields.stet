@@ -1,4 +1,8 @@
-// The types of text that several routes accept.
+// The inputs that several routes accept.
+import server/owned
+
+// A list's `after` and `limit`, from the query string.
+pub type Paging = owned.Wanted<200>
 
 // A person's or a company's name.
 pub type Name = Text

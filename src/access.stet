@@ -19,11 +19,12 @@ pub type Role = employer | reviewer | specialist | admin
 pub Role is Json
 pub Role is Row
 
-type Right = manage_accounts | see_all_employers
+type Right = manage_accounts | see_all_employers | set_taxes
 
 table may(role: Role, right: Right) -> Bool {
   :admin                             | :manage_accounts   => true
   :admin or :specialist or :reviewer | :see_all_employers => true
+  :specialist                        | :set_taxes         => true
   _                                  | _                  => false
 }
 
@@ -88,6 +89,16 @@ pub Staff is verbs.Caller<Text> {
   }
 }
 
+pub check Specialist {}
+
+pub Specialist is verbs.Caller<Text> {
+  checks = roles_without(:set_taxes)
+  fn admit(take by: SignedIn<Text>, _: (), edit tx: Tx) -> Specialist {
+    account_of(edit tx, by).needs(:set_taxes)
+    Specialist {}
+  }
+}
+
 // ## Accounts and employers
 
 pub type Accounts {}
@@ -119,3 +130,21 @@ pub Employers is row_ids.Table {
 pub fn all_employers(_: Staff) -> sql.Rows<Employers> { Employers.rows().read_only() }
 
 pub fn editable_employers(_: Admin) -> sql.Writable<Employers, sql.Everyone> { Employers.rows() }
+
+// ## Taxes
+
+pub type Taxes {}
+
+Taxes is tables.Shared {
+  name = "tax"
+  fixed = ["year", "code"]
+}
+
+pub Taxes is row_ids.Table {
+  Key = Int
+  fn column() -> row_ids.Column { Taxes.whole().ids_in("id") }
+}
+
+pub fn taxes() -> sql.Rows<Taxes> { Taxes.rows().read_only() }
+
+pub fn editable_taxes(_: Specialist) -> sql.Writable<Taxes, sql.Everyone> { Taxes.rows() }

@@ -29,5 +29,18 @@ pub Migrations is db.Schema {
         insert into account (name, role) values ('admin', 'admin')
         """,
     ),
+    db.step(
+      "create_tax",
+      """
+        create table tax (
+          id bigserial primary key,
+          year integer not null,
+          code text not null,
+          name text not null,
+          rate numeric(7, 6) not null check (rate between 0 and 1),
+          ceiling numeric(12, 2) check (ceiling >= 0),
+          unique (year, code))
+        """,
+    ),
   ]
 }

@@ -12,10 +12,12 @@ import ./access
 import ./accounts
 import ./database
 import ./employers
+import ./taxes
 
 fn add_routes(edit router: http.Router<Text>) {
   employers.add_routes(edit router)
   accounts.add_routes(edit router)
+  taxes.add_routes(edit router)
   router.health("/healthz", () => true)
 }
 

@@ -1,0 +1,51 @@
+// Specialists enter each year's taxes, which apply to every employer.
+import error
+import json { Json }
+import sql { Row }
+import server/db { Tx }
+import server/http
+import server/row
+import server/row_ids { Id }
+import server/verbs { Verbs }
+import ./access { Specialist, Taxes }
+import ./book { Year }
+import ./fields { Name }
+import ./tax { Rate, Wages }
+
+const max_taxes_per_year = 20
+
+pub fn add_routes(edit router: http.Router<Text>) {
+  router.query("GET /years/:year/taxes", list_taxes)
+  router.change("PUT /years/:year/taxes/:code", set_tax)
+}
+
+type Code = Text where 1 <= it.size <= 40 and it.bytes.all(b => b is 'a'..='z' | '0'..='9' | '-')
+
+data Tax is Row { id: Id<Taxes>, year: Int, code: Text, name: Text, rate: Rate, ceiling: Wages? }
+Tax is Json { writes_null = true }
+
+data TaxList is Json { items: List<Tax> }
+
+fn list_taxes(_: http.SignedIn<Text>, edit tx: Tx, year: Year) -> TaxList {
+  TaxList { items: tx.all<Tax>("select * from {access.taxes()} where year = {year} order by id") }
+}
+
+// The ceiling has to be sent even if it's null, so that nobody lifts one by leaving it out.
+data NewTax is Json { name: Name, rate: Rate, ceiling: Wages?? }
+
+fn set_tax(specialist: Specialist, edit tx: Tx, year: Year, code: Code, new: NewTax) -> Tax {
+  ceiling = error.check_field("ceiling", new.ceiling, "is needed, and is null if there's none")
+  taxes = access.editable_taxes(specialist)
+  others = tx.all<Tax>("select * from {taxes} where year = {year} and code <> {code}")
+  if others.size >= max_taxes_per_year {
+    fail error.conflict("a year can have {max_taxes_per_year} taxes", code: "too_many_taxes")
+  }
+
+  row.required(tx.execute_one<Tax>("""
+    insert into {taxes} (year, code, name, rate, ceiling)
+    values ({year}, {code}, {new.name}, {new.rate}, {ceiling})
+    on conflict (year, code)
+    do update set name = excluded.name, rate = excluded.rate, ceiling = excluded.ceiling
+    returning *
+    """))
+}

@@ -1,0 +1,48 @@
+import keys
+import server/scenarios
+import ./scene { test_keys, with_server }
+
+with scenarios
+with keys.Keys, keys.KeyChecks = test_keys()
+
+const futa: Str = `{"name":"FUTA","rate":0.006,"ceiling":7000}`
+
+test "a specialist enters a tax for one year, and can correct it" {
+  with_server(() => {
+    (sam, rita) = (scene.add_account("sam", "specialist"), scene.add_account("rita", "reviewer"))
+    expect rita.put("/years/2026/taxes/futa", futa).status() == 403
+    expect sam.put("/years/2026/taxes/futa", futa).json_at("ceiling") == "7000.00"
+    _ = sam.put("/years/2026/taxes/futa", `{"name":"FUTA","rate":0.008,"ceiling":null}`)
+    expect rita.get("/years/2026/taxes").json_at("items")
+      == `[{"id":1,"year":2026,"code":"futa","name":"FUTA","rate":0.008000,"ceiling":null}]`
+    expect rita.get("/years/2025/taxes").int_at("items.size") == 0
+  })
+}
+
+test "a rate or a ceiling that can't be right is refused" {
+  with_server(() => {
+    sam = scene.add_account("sam", "specialist")
+    for terms in [
+      `"rate":6.2,"ceiling":7000`,
+      `"rate":-0.01,"ceiling":7000`,
+      `"rate":0.0000001,"ceiling":7000`,
+      `"rate":0.1,"ceiling":-1`,
+      `"rate":0.1,"ceiling":0.001`,
+      `"rate":0.1`,
+    ] {
+      expect sam.put("/years/2026/taxes/futa", "\{\"name\":\"FUTA\",{terms}}").status() == 400
+    }
+  })
+}
+
+test "a year that has all the taxes it can hold still takes corrections" {
+  with_server(() => {
+    sam = scene.add_account("sam", "specialist")
+    for n in 0..20 {
+      expect sam.put("/years/2026/taxes/t{n}", futa).status() == 200
+    }
+
+    expect sam.put("/years/2026/taxes/t20", futa).status() == 409
+    expect sam.put("/years/2026/taxes/t0", futa).status() == 200
+  })
+}

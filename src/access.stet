@@ -19,12 +19,13 @@ pub type Role = employer | reviewer | specialist | admin
 pub Role is Json
 pub Role is Row
 
-type Right = manage_accounts | see_all_employers | set_taxes
+type Right = manage_accounts | see_all_employers | set_taxes | submit_pay
 
 table may(role: Role, right: Right) -> Bool {
   :admin                             | :manage_accounts   => true
   :admin or :specialist or :reviewer | :see_all_employers => true
   :specialist                        | :set_taxes         => true
+  :specialist or :employer           | :submit_pay        => true
   _                                  | _                  => false
 }
 
@@ -99,6 +100,44 @@ pub Specialist is verbs.Caller<Text> {
   }
 }
 
+data InEmployer { employer_id: Int }
+
+// Someone who may read the payroll of the employer in the path.
+pub check Viewer { pub readonly employer_id: Int }
+
+// Another employer gets 404, just as if there were none with that id.
+fn Account.view(self, edit tx: Tx, employer_id: Int) -> Viewer {
+  claim if succeeds {
+    result.employer_id == employer_id and (@role != :employer or @employer_id == some(employer_id))
+  }
+
+  if not may(@role, :see_all_employers) and @employer_id != some(employer_id) {
+    fail error.not_found()
+  }
+
+  _ = error.found(tx.one<Int>("select id from {Employers.rows()} where id = {employer_id}"))
+  Viewer { employer_id }
+}
+
+pub Viewer is verbs.Caller<Text> {
+  checks = ["sees_employer"]
+  fn admit(take by: SignedIn<Text>, given: InEmployer, edit tx: Tx) -> Viewer {
+    account_of(edit tx, by).view(edit tx, given.employer_id)
+  }
+}
+
+// Someone who may also add to that employer's employees and pay.
+pub check Submitter { pub readonly viewer: Viewer, pub readonly account_id: Int }
+
+pub Submitter is verbs.Caller<Text> {
+  checks = roles_without(:submit_pay)
+  fn admit(take by: SignedIn<Text>, given: InEmployer, edit tx: Tx) -> Submitter {
+    account = account_of(edit tx, by)
+    account.needs(:submit_pay)
+    Submitter { viewer: account.view(edit tx, given.employer_id), account_id: account.id }
+  }
+}
+
 // ## Accounts and employers
 
 pub type Accounts {}
@@ -148,3 +187,30 @@ pub Taxes is row_ids.Table {
 pub fn taxes() -> sql.Rows<Taxes> { Taxes.rows().read_only() }
 
 pub fn editable_taxes(_: Specialist) -> sql.Writable<Taxes, sql.Everyone> { Taxes.rows() }
+
+// ## One employer's payroll
+
+fn Viewer.own<T: sql.Named>(
+  self,
+  take rows: sql.Writable<T, sql.Everyone>,
+) -> sql.Writable<T, sql.Everyone> {
+  rows.restrict_to("employer_id = {@employer_id}")
+}
+
+pub type Employees {}
+
+Employees is tables.Shared {
+  name = "employee"
+  fixed = ["employer_id"]
+}
+
+pub Employees is row_ids.Table {
+  Key = Int
+  fn column() -> row_ids.Column { Employees.whole().ids_in("id") }
+}
+
+pub fn employees(viewer: Viewer) -> sql.Rows<Employees> { viewer.own(Employees.rows()).read_only() }
+
+pub fn editable_employees(submitter: Submitter) -> sql.Writable<Employees, sql.Everyone> {
+  submitter.viewer.own(Employees.rows())
+}

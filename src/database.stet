@@ -42,5 +42,17 @@ pub Migrations is db.Schema {
           unique (year, code))
         """,
     ),
+    db.step(
+      "create_employee",
+      """
+        create table employee (
+          id bigserial primary key,
+          employer_id bigint not null references employer,
+          reference text not null,
+          name text not null,
+          unique (employer_id, id),
+          unique (employer_id, reference))
+        """,
+    ),
   ]
 }

@@ -11,6 +11,7 @@ import server/http
 import ./access
 import ./accounts
 import ./database
+import ./employees
 import ./employers
 import ./taxes
 
@@ -18,6 +19,7 @@ fn add_routes(edit router: http.Router<Text>) {
   employers.add_routes(edit router)
   accounts.add_routes(edit router)
   taxes.add_routes(edit router)
+  employees.add_routes(edit router)
   router.health("/healthz", () => true)
 }
 

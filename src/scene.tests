@@ -3,7 +3,7 @@
 import json
 import keys { FakeKeys }
 import server/db { Schema }
-import server/scenarios { TestClient, as_user }
+import server/scenarios { Reply, TestClient, as_user }
 import server/test_db
 import ./database
 import ./main
@@ -28,4 +28,16 @@ pub fn add_account(name: Str, role: Str, employer_id: Int? = none) -> TestClient
   if employer_id is some(id) { body = body.put("employer_id", id) }
   id = admin().post("/accounts", body.finish()).int_at("id")
   with_token(name, admin().post("/accounts/{id}/token", "").text_at("token"))
+}
+
+// An employer, and its own account.
+pub data Company { path: Text, owner: TestClient }
+
+pub fn add_company(name: Str) -> Company {
+  id = admin().post("/employers", json.object().put("name", name).finish()).int_at("id")
+  Company { path: "/employers/{id}", owner: add_account(name, "employer", id) }
+}
+
+pub fn Company.hire(self, name: Str) -> Reply {
+  @owner.post("{@path}/employees", json.object().put("reference", name).put("name", name).finish())
 }

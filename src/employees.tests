@@ -1,0 +1,28 @@
+import keys
+import server/scenarios
+import ./scene { test_keys, with_server }
+
+with scenarios
+with keys.Keys, keys.KeyChecks = test_keys()
+
+test "an employee is entered once for each employer" {
+  with_server(() => {
+    (acme, bolt) = (scene.add_company("acme"), scene.add_company("bolt"))
+    expect acme.hire("ann").status() == 201 and bolt.hire("ann").status() == 201
+    expect acme.hire("ann").status() == 409 and acme.hire("ann ").status() == 400
+    expect acme.owner.get("{acme.path}/employees").json_at("items")
+      == `[{"id":1,"reference":"ann","name":"ann"}]`
+  })
+}
+
+test "employees are seen by their employer and by staff, and a reviewer can't add one" {
+  with_server(() => {
+    (acme, bolt) = (scene.add_company("acme"), scene.add_company("bolt"))
+    (sam, rita) = (scene.add_account("sam", "specialist"), scene.add_account("rita", "reviewer"))
+    (path, ann) = ("{acme.path}/employees", `{"reference":"1","name":"Ann"}`)
+    expect bolt.owner.get(path).status() == 404 and bolt.owner.post(path, ann).status() == 404
+    expect rita.post(path, ann).status() == 403 and sam.post(path, ann).status() == 201
+    expect rita.get(path).int_at("items.size") == 1
+    expect rita.get("/employers/9/employees").status() == 404
+  })
+}

@@ -214,3 +214,35 @@ pub fn employees(viewer: Viewer) -> sql.Rows<Employees> { viewer.own(Employees.r
 pub fn editable_employees(submitter: Submitter) -> sql.Writable<Employees, sql.Everyone> {
   submitter.viewer.own(Employees.rows())
 }
+
+pub type PayRuns {}
+PayRuns is tables.Shared { name = "pay_run" }
+
+pub PayRuns is row_ids.Table {
+  Key = Int
+  fn column() -> row_ids.Column { PayRuns.whole().ids_in("id") }
+}
+
+pub fn pay_runs(viewer: Viewer) -> sql.Rows<PayRuns> { viewer.own(PayRuns.rows()).read_only() }
+
+pub fn editable_pay_runs(submitter: Submitter) -> sql.Writable<PayRuns, sql.Everyone> {
+  submitter.viewer.own(PayRuns.rows())
+}
+
+pub type Checks {}
+
+Checks is tables.Shared {
+  name = "pay_check"
+  fixed = ["employer_id", "pay_run_id", "employee_id", "gross"]
+}
+
+pub Checks is row_ids.Table {
+  Key = Int
+  fn column() -> row_ids.Column { Checks.whole().ids_in("id") }
+}
+
+pub fn checks(viewer: Viewer) -> sql.Rows<Checks> { viewer.own(Checks.rows()).read_only() }
+
+pub fn editable_checks(submitter: Submitter) -> sql.Writable<Checks, sql.Everyone> {
+  submitter.viewer.own(Checks.rows())
+}

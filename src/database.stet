@@ -1,5 +1,6 @@
 // The tables, and the rules that the database keeps for every route and job.
 import server/db
+import server/db_rules
 import server/idempotency_sql
 
 pub type Migrations {}
@@ -54,5 +55,36 @@ pub Migrations is db.Schema {
           unique (employer_id, reference))
         """,
     ),
+    db.step(
+      "create_pay_run",
+      """
+        create table pay_run (
+          id bigserial primary key,
+          employer_id bigint not null references employer,
+          reference text not null,
+          kind text not null,
+          paid_on date not null,
+          year integer not null check (year = extract(year from paid_on)),
+          quarter integer not null check (quarter = extract(quarter from paid_on)),
+          check_count integer not null,
+          submitted_by bigint not null references account,
+          submitted_at timestamptz not null default now(),
+          unique (employer_id, id),
+          unique (employer_id, reference));
+        create index pay_run_by_year on pay_run (employer_id, year);
+        create table pay_check (
+          id bigserial primary key,
+          employer_id bigint not null,
+          pay_run_id bigint not null,
+          employee_id bigint not null,
+          gross numeric(12, 2) not null check (gross > 0),
+          unique (employer_id, pay_run_id, employee_id),
+          foreign key (employer_id, pay_run_id) references pay_run (employer_id, id),
+          foreign key (employer_id, employee_id) references employee (employer_id, id));
+        create index pay_check_by_employer on pay_check (employer_id, id);
+        create index pay_check_by_employee on pay_check (employer_id, employee_id)
+        """,
+    ),
+    db_rules.on_update("pay_run_is_final", "pay_run", "false"),
   ]
 }

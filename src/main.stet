@@ -13,6 +13,7 @@ import ./accounts
 import ./database
 import ./employees
 import ./employers
+import ./pay_runs
 import ./taxes
 
 fn add_routes(edit router: http.Router<Text>) {
@@ -20,6 +21,7 @@ fn add_routes(edit router: http.Router<Text>) {
   accounts.add_routes(edit router)
   taxes.add_routes(edit router)
   employees.add_routes(edit router)
+  pay_runs.add_routes(edit router)
   router.health("/healthz", () => true)
 }
 

@@ -41,3 +41,20 @@ pub fn add_company(name: Str) -> Company {
 pub fn Company.hire(self, name: Str) -> Reply {
   @owner.post("{@path}/employees", json.object().put("reference", name).put("name", name).finish())
 }
+
+// Each check is an employee's id and an amount.
+pub fn Company.pay(
+  self,
+  reference: Str,
+  paid_on: Str,
+  checks: [(Int, Str)],
+  kind: Str = "regular",
+) -> Reply {
+  list = checks.map(((id, gross)) => "\{\"employee_id\":{id},\"gross\":{gross}}").join(",")
+  @owner.post(
+    "{@path}/pay-runs",
+    """
+      \{"reference":"{reference}","kind":"{kind}","paid_on":"{paid_on}","checks":[{list}]}
+      """,
+  )
+}

@@ -1,0 +1,118 @@
+// Pay runs and their checks. A late bonus is a pay run too, dated when it was paid.
+import error
+import json { Json }
+import sql { Row }
+import time { Date }
+import server/db { Page, Tx }
+import server/http { Created }
+import server/row
+import server/row_ids { Id }
+import server/verbs { Verbs }
+import ./access { Checks, PayRuns, Submitter, Viewer }
+import ./book { Year }
+import ./employees { max_employees }
+import ./fields { Paging, Reference }
+import ./tax { Usd, Wages, max_wages }
+
+const max_checks_per_year = 1_000_000
+
+pub fn add_routes(edit router: http.Router<Text>) {
+  router.query("GET /employers/:employer_id/pay-runs", list_pay_runs)
+  router.query("GET /employers/:employer_id/checks", list_checks)
+  router.with(http.Options { max_body: 1 << 20 }, group => {
+    group.change("POST /employers/:employer_id/pay-runs", add_pay_run)
+  })
+}
+
+type Kind = regular | bonus
+Kind is Json
+Kind is Row
+
+data PayRun is Json, Row {
+  id: Id<PayRuns>,
+  reference: Text,
+  kind: Kind,
+  paid_on: Date,
+  check_count: Int,
+  submitted_by: Int,
+  submitted_at: Moment,
+}
+
+fn list_pay_runs(viewer: Viewer, edit tx: Tx, paging: Paging) -> Page<PayRun> {
+  tx.page<PayRun>(access.pay_runs(viewer), "id", paging.page())
+}
+
+data Check is Json, Row { id: Id<Checks>, pay_run_id: Int, employee_id: Int, gross: Usd }
+data CheckFilter is http.Query { pay_run_id: Int?, employee_id: Int? }
+
+fn list_checks(viewer: Viewer, edit tx: Tx, filter: CheckFilter, paging: Paging) -> Page<Check> {
+  var checks = access.checks(viewer)
+  if filter.pay_run_id is some(id) { checks = checks.where("pay_run_id = {id}") }
+  if filter.employee_id is some(id) { checks = checks.where("employee_id = {id}") }
+  tx.page<Check>(checks, "id", paging.page())
+}
+
+type Gross = Wages where it > 0
+
+data NewCheck is Json { employee_id: Int, gross: Gross }
+type NewChecks = List<NewCheck> where 1 <= it.size <= max_employees
+data NewPayRun is Json { reference: Reference, kind: Kind, paid_on: Date, checks: NewChecks }
+
+data CheckRow is Row { employer_id: Int, pay_run_id: Int, employee_id: Int, gross: Usd }
+
+fn add_pay_run(submitter: Submitter, edit tx: Tx, new: NewPayRun) -> Created<PayRun> {
+  viewer = submitter.viewer
+  year = Year.of(new.paid_on.year) else fail error.bad_request("paid_on must be from 2000 to today")
+  error.check(new.paid_on <= time.date(Clock.now()), "paid_on must be from 2000 to today")
+  check_payees(edit tx, viewer, new.checks)
+
+  run = tx.execute_one<PayRun>("""
+    insert into {access.editable_pay_runs(submitter)}
+      (employer_id, reference, kind, paid_on, year, quarter, check_count, submitted_by)
+    values ({viewer.employer_id}, {new.reference}, {new.kind}, {new.paid_on}, {year},
+      {book.quarter_of(new.paid_on)}, {new.checks.size}, {submitter.account_id})
+    on conflict (employer_id, reference) do nothing returning *
+    """)
+    else fail error.conflict("a pay run has that reference", code: "reference_taken")
+
+  _ = tx.insert_all(
+    access.editable_checks(submitter),
+    new.checks.map(each => CheckRow {
+      employer_id: viewer.employer_id,
+      pay_run_id: run.id.value,
+      employee_id: each.employee_id,
+      gross: each.gross,
+    }),
+  )
+
+  check_yearly_limits(edit tx, viewer, year, new.checks.map(each => each.employee_id))
+  Created(run)
+}
+
+fn check_payees(edit tx: Tx, viewer: Viewer, checks: [NewCheck]) {
+  ids = checks.map(each => each.employee_id)
+  error.check(Set.of(ids).size == ids.size, "a pay run has at most one check for each employee")
+
+  known = Set.of(tx.all<Int>("select id from {access.employees(viewer)} where id = any({ids})"))
+  if ids.find_where(id => not known.has(id)) is some(at) {
+    fail error.bad_request("checks[{at}] isn't for one of your employees", code: "unknown_employee")
+  }
+}
+
+// Call this once the checks have been added. If it fails, they're rolled back.
+fn check_yearly_limits(edit tx: Tx, viewer: Viewer, year: Year, employee_ids: [Int]) {
+  runs = access.pay_runs(viewer).where("year = {year}")
+  check_count = row.required(tx.one<Int>("select coalesce(sum(check_count), 0) from {runs}"))
+  if check_count > max_checks_per_year {
+    fail error.conflict("a year can have {max_checks_per_year} checks", code: "too_many_checks")
+  }
+
+  overpaid = tx.one<Int>("""
+    select employee_id from {access.checks(viewer)} join {runs} on pay_run.id = pay_run_id
+    where employee_id = any({employee_ids})
+    group by employee_id having sum(gross) > {max_wages} limit 1
+    """)
+  if overpaid is some(id) {
+    fail error.conflict("employee {id} would be paid over the yearly limit", code: "wages_too_high")
+  }
+}

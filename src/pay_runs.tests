@@ -1,0 +1,62 @@
+import keys
+import tasks
+import server/scenarios
+import ./scene { Company, test_keys, with_server }
+
+with scenarios
+with keys.Keys, keys.KeyChecks = test_keys()
+
+fn Company.check_count(self, query: Str = "") -> Int {
+  @owner.get("{@path}/checks{query}").int_at("items.size")
+}
+
+test "a pay run's checks can be listed by run or by employee" {
+  with_server(() => {
+    acme = scene.add_company("acme")
+    (ann, bo) = (acme.hire("ann").int_at("id"), acme.hire("bo").int_at("id"))
+    run = acme.pay("jan", "2026-01-31", [(ann, "1000.50"), (bo, "20")]).int_at("id")
+    expect acme.pay("feb", "2026-02-28", [(ann, "1000.50")]).status() == 201
+    expect acme.owner.get("{acme.path}/pay-runs").int_at("items.size") == 2
+    expect acme.check_count() == 3 and acme.check_count("?pay_run_id={run}") == 2
+    expect acme.owner.get("{acme.path}/checks?employee_id={bo}").json_at("items.0.gross") == "20.00"
+  })
+}
+
+test "a pay run that can't be right is refused whole" {
+  with_server(() => {
+    acme = scene.add_company("acme")
+    (ann, stranger) =
+      (acme.hire("ann").int_at("id"), scene.add_company("bolt").hire("bo").int_at("id"))
+    for gross in ["0", "-1", "0.001", "1000000000.01", "1e30"] {
+      expect acme.pay("a", "2026-01-31", [(ann, gross)]).status() == 400
+    }
+
+    for paid_on in ["1999-12-31", "2027-03-02", "9999-01-01", "2026-02-30"] {
+      expect acme.pay("a", paid_on, [(ann, "1")]).status() == 400
+    }
+
+    expect acme.pay("a", "2026-01-31", []).status() == 400
+    expect acme.pay("a", "2026-01-31", [(ann, "1"), (ann, "1")]).status() == 400
+    expect acme.pay("a", "2026-01-31", [(ann, "1"), (stranger, "1")]).status() == 400
+    expect acme.check_count() == 0
+  })
+}
+
+test "an employee's wages for a year have a limit" {
+  with_server(() => {
+    acme = scene.add_company("acme")
+    ann = acme.hire("ann").int_at("id")
+    expect acme.pay("a", "2026-01-01", [(ann, "1000000000")]).status() == 201
+    expect acme.pay("b", "2026-12-31", [(ann, "0.01")]).status() == 409
+    expect acme.pay("b", "2027-03-01", [(ann, "0.01")]).status() == 201
+  })
+}
+
+test "a pay run that's sent twice at once is counted once" {
+  with_server(() => {
+    acme = scene.add_company("acme")
+    ann = acme.hire("ann").int_at("id")
+    statuses = tasks.map_index(3, _ => acme.pay("jan", "2026-01-31", [(ann, "1")]).status())
+    expect statuses.sorted() == [201, 409, 409] and acme.check_count() == 1
+  })
+}

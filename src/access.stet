@@ -19,13 +19,14 @@ pub type Role = employer | reviewer | specialist | admin
 pub Role is Json
 pub Role is Row
 
-type Right = manage_accounts | see_all_employers | set_taxes | submit_pay
+type Right = manage_accounts | see_all_employers | set_taxes | submit_pay | file
 
 table may(role: Role, right: Right) -> Bool {
   :admin                             | :manage_accounts   => true
   :admin or :specialist or :reviewer | :see_all_employers => true
   :specialist                        | :set_taxes         => true
   :specialist or :employer           | :submit_pay        => true
+  :specialist                        | :file              => true
   _                                  | _                  => false
 }
 
@@ -138,6 +139,18 @@ pub Submitter is verbs.Caller<Text> {
   }
 }
 
+// Someone who may file that employer's quarters and amendments.
+pub check Filer { pub readonly viewer: Viewer, pub readonly account_id: Int }
+
+pub Filer is verbs.Caller<Text> {
+  checks = roles_without(:file)
+  fn admit(take by: SignedIn<Text>, given: InEmployer, edit tx: Tx) -> Filer {
+    account = account_of(edit tx, by)
+    account.needs(:file)
+    Filer { viewer: account.view(edit tx, given.employer_id), account_id: account.id }
+  }
+}
+
 // ## Accounts and employers
 
 pub type Accounts {}
@@ -245,4 +258,29 @@ pub fn checks(viewer: Viewer) -> sql.Rows<Checks> { viewer.own(Checks.rows()).re
 
 pub fn editable_checks(submitter: Submitter) -> sql.Writable<Checks, sql.Everyone> {
   submitter.viewer.own(Checks.rows())
+}
+
+pub type Filings {}
+Filings is tables.Shared { name = "filing" }
+
+pub Filings is row_ids.Table {
+  Key = Int
+  fn column() -> row_ids.Column { Filings.whole().ids_in("id") }
+}
+
+pub fn filings(viewer: Viewer) -> sql.Rows<Filings> { viewer.own(Filings.rows()).read_only() }
+
+pub fn editable_filings(filer: Filer) -> sql.Writable<Filings, sql.Everyone> {
+  filer.viewer.own(Filings.rows())
+}
+
+pub type FilingLines {}
+FilingLines is tables.Shared { name = "filing_line" }
+
+pub fn filing_lines(viewer: Viewer) -> sql.Rows<FilingLines> {
+  viewer.own(FilingLines.rows()).read_only()
+}
+
+pub fn editable_filing_lines(filer: Filer) -> sql.Writable<FilingLines, sql.Everyone> {
+  filer.viewer.own(FilingLines.rows())
 }

@@ -86,5 +86,40 @@ pub Migrations is db.Schema {
         """,
     ),
     db_rules.on_update("pay_run_is_final", "pay_run", "false"),
+    db.step(
+      "create_filing",
+      """
+        create table filing (
+          id bigserial primary key,
+          employer_id bigint not null references employer,
+          year integer not null,
+          quarter integer not null check (quarter between 1 and 4),
+          number integer not null check (number >= 0),
+          reason text,
+          line_count integer not null,
+          filed_by bigint not null references account,
+          filed_at timestamptz not null default now(),
+          unique (employer_id, id),
+          unique (employer_id, year, quarter, number),
+          constraint amendment_has_reason check ((number > 0) = (reason is not null)),
+          constraint amendment_has_lines check (number = 0 or line_count > 0));
+        create table filing_line (
+          employer_id bigint not null,
+          filing_id bigint not null,
+          employee_id bigint not null,
+          tax_id bigint not null references tax,
+          wages_before numeric(12, 2) not null,
+          taxable_before numeric(12, 2) not null,
+          tax_before numeric(12, 2) not null,
+          wages_after numeric(12, 2) not null,
+          taxable_after numeric(12, 2) not null,
+          tax_after numeric(12, 2) not null,
+          primary key (filing_id, employee_id, tax_id),
+          foreign key (employer_id, filing_id) references filing (employer_id, id),
+          foreign key (employer_id, employee_id) references employee (employer_id, id),
+          constraint line_changes_something check (
+            (wages_before, taxable_before, tax_before) <> (wages_after, taxable_after, tax_after)))
+        """,
+    ),
   ]
 }

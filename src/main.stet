@@ -13,6 +13,7 @@ import ./accounts
 import ./database
 import ./employees
 import ./employers
+import ./filings
 import ./pay_runs
 import ./taxes
 
@@ -22,6 +23,7 @@ fn add_routes(edit router: http.Router<Text>) {
   taxes.add_routes(edit router)
   employees.add_routes(edit router)
   pay_runs.add_routes(edit router)
+  filings.add_routes(edit router)
   router.health("/healthz", () => true)
 }
 

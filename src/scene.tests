@@ -7,6 +7,7 @@ import server/scenarios { Reply, TestClient, as_user }
 import server/test_db
 import ./database
 import ./main
+import ./tax { Usd }
 
 const admin_token: Str = "the admin's token for tests"
 
@@ -57,4 +58,53 @@ pub fn Company.pay(
       \{"reference":"{reference}","kind":"{kind}","paid_on":"{paid_on}","checks":[{list}]}
       """,
   )
+}
+
+// The provider's staff, and an employer whose year 2026 is at the path `year`.
+pub data Office { specialist: TestClient, reviewer: TestClient, acme: Company, year: Text }
+
+pub const ann = 1
+pub const bo = 2
+
+// There's one tax, of 0.6% up to 7,000. Each quarter Ann gets 3,000 and then Bo gets 100, so Ann's
+// checks have the ids 1, 3, 5 and 7.
+pub fn open_office(filed_quarters: Int) -> Office {
+  acme = add_company("acme")
+  office = Office {
+    specialist: add_account("sam", "specialist"),
+    reviewer: add_account("rita", "reviewer"),
+    acme,
+    year: "{acme.path}/years/2026",
+  }
+
+  expect office.set_tax("futa", "0.006", "7000").status() == 200
+  expect acme.hire("ann").int_at("id") == ann and acme.hire("bo").int_at("id") == bo
+  for day in ["2026-03-31", "2026-04-01", "2026-09-30", "2026-12-31"] {
+    expect acme.pay(day, day, [(ann, "3000"), (bo, "100")]).status() == 201
+  }
+
+  for quarter in 1..filed_quarters + 1 { expect office.file(quarter).status() == 201 }
+  office
+}
+
+pub fn Office.set_tax(self, code: Str, rate: Str, ceiling: Str) -> Reply {
+  @specialist.put(
+    "/years/2026/taxes/{code}",
+    """
+      \{"name":"{code}","rate":{rate},"ceiling":{ceiling}}
+      """,
+  )
+}
+
+pub fn Office.file(self, quarter: Int) -> Reply {
+  @specialist.post("{@year}/filings", json.object().put("quarter", quarter).finish())
+}
+
+pub fn Office.lines_of(self, filing_id: Int) -> Reply {
+  @acme.owner.get("{@acme.path}/filings/{filing_id}/lines")
+}
+
+// The JSON of a `Figures`.
+pub fn figures(wages: Usd, taxable: Usd, tax: Usd) -> Text {
+  json.object().put("wages", wages).put("taxable", taxable).put("tax", tax).finish()
 }

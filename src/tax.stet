@@ -14,7 +14,7 @@ pub type Share = Decimal(6)
 pub type Rate = Share where 0 <= it <= 1
 
 // A tax with no ceiling applies to all wages.
-pub data Terms { rate: Rate, ceiling: Wages? }
+pub data Terms is Row { rate: Rate, ceiling: Wages? }
 
 // What an employee was paid in each quarter of a year.
 pub data Pay { quarters: [Wages; 4] }

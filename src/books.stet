@@ -1,0 +1,78 @@
+// Reads an employer's year from the database. It's worked out afresh from the checks, the taxes and
+// the filings each time, so it's never out of date.
+import sql { Row }
+import server/db { Tx }
+import server/row
+import ./access { Viewer }
+import ./book { Book, Ledger, Quarter, QuarterCount, Year }
+import ./tax { Figures, Pay, Terms, Wages }
+
+data YearsTax is Row { id: Int, terms: Terms }
+data QuarterPay is Row { employee_id: Int, quarter: Quarter, wages: Wages }
+data QuarterFiled is Row { employee_id: Int, tax_id: Int, quarter: Quarter, figures: Figures }
+
+pub fn filed_quarters(edit tx: Tx, viewer: Viewer, year: Year) -> QuarterCount {
+  row.required(
+    tx.one<QuarterCount>(
+      "select count(*) from {access.filings(viewer)} where year = {year} and number = 0"
+    )
+  )
+}
+
+// The ledgers are in order of employee and then tax.
+pub fn load(edit tx: Tx, viewer: Viewer, year: Year) -> Book {
+  taxes = tx.all<YearsTax>("select * from {access.taxes()} where year = {year} order by id")
+  filed = filed_by_ledger(edit tx, viewer, year)
+
+  var ledgers = List<Ledger>()
+  for employee_id, quarters in pay_by_employee(edit tx, viewer, year) {
+    for each in taxes {
+      ledgers.push(Ledger {
+        employee_id,
+        tax_id: each.id,
+        terms: each.terms,
+        pay: Pay { quarters },
+        filed: filed.get((employee_id, each.id)) else [Figures {}; 4],
+      })
+    }
+  }
+
+  Book { year, filed_quarters: filed_quarters(edit tx, viewer, year), ledgers }
+}
+
+fn pay_by_employee(edit tx: Tx, viewer: Viewer, year: Year) -> Map<Int, [Wages; 4]> {
+  rows = tx.all<QuarterPay>("""
+    select employee_id, quarter, sum(gross) as wages
+    from {access.checks(viewer)} join {access.pay_runs(viewer)} on pay_run.id = pay_run_id
+    where year = {year}
+    group by employee_id, quarter order by employee_id
+    """)
+
+  var pay = Map<Int, [Wages; 4]>()
+  for each in rows {
+    pay.get_or_insert(each.employee_id, [0; 4])[each.quarter - 1] = each.wages
+  }
+
+  pay
+}
+
+// A quarter's figures are what its original filing and its amendments add up to.
+fn filed_by_ledger(edit tx: Tx, viewer: Viewer, year: Year) -> Map<(Int, Int), [Figures; 4]> {
+  rows = tx.all<QuarterFiled>("""
+    select employee_id, tax_id, quarter,
+      sum(wages_after - wages_before) as wages,
+      sum(taxable_after - taxable_before) as taxable,
+      sum(tax_after - tax_before) as tax
+    from {access.filing_lines(viewer)} join {access.filings(viewer)} on filing.id = filing_id
+    where year = {year}
+    group by employee_id, tax_id, quarter
+    """)
+
+  var filed = Map<(Int, Int), [Figures; 4]>()
+  for each in rows {
+    edit quarters = filed.get_or_insert((each.employee_id, each.tax_id), [Figures {}; 4])
+    quarters[each.quarter - 1] = each.figures
+  }
+
+  filed
+}

@@ -121,5 +121,41 @@ pub Migrations is db.Schema {
             (wages_before, taxable_before, tax_before) <> (wages_after, taxable_after, tax_after)))
         """,
     ),
+    db_rules.on_update("filing_is_final", "filing", "false"),
+    db_rules.on_delete("filing_is_kept", "filing", "false"),
+    db_rules.on_update("filing_line_is_final", "filing_line", "false"),
+
+    // So a line can't be added to a filing later, or taken from it.
+    db_rules.always(
+      "filing_has_its_lines",
+      "filing",
+      "line_count = (select count(*) from filing_line where filing_id = filing.id)",
+    ),
+    db_rules.on_delete("filing_line_is_kept", "filing_line", "false"),
+    db_rules.on_insert(
+      "filing_takes_next_number",
+      "filing",
+      """
+        new.number = (
+          select count(*) from filing earlier
+          where earlier.employer_id = new.employer_id and earlier.year = new.year
+            and earlier.quarter = new.quarter and earlier.number < new.number)
+        """,
+    ),
+
+    // This is checked at the commit, so it sees all the amendments that are filed together.
+    db_rules.on_insert(
+      "filed_wages_within_ceiling",
+      "filing",
+      """
+        not exists (
+          select 1 from filing filed
+            join filing_line line on line.filing_id = filed.id
+            join tax on tax.id = line.tax_id
+          where filed.employer_id = new.employer_id and filed.year = new.year
+          group by line.employee_id, line.tax_id, tax.ceiling
+          having sum(line.taxable_after - line.taxable_before) > tax.ceiling)
+        """,
+    ),
   ]
 }

@@ -1,0 +1,55 @@
+// These go around the routes, as a later bug or another program might.
+import keys
+import sql
+import server/scenarios
+import server/test_db
+import ./scene { open_office, test_keys, with_server }
+
+with scenarios
+with keys.Keys, keys.KeyChecks = test_keys()
+
+// Runs the statements in one transaction, which has to be refused by the rule with this name.
+fn expect_broken(rule: Str, statements: [Sql]) {
+  with db.Pool = db.new_pool(), db.Db = test_db.of_scene() {
+    db.transaction(
+      tx => for statement in statements { tx.execute(db.unchecked(statement)) }
+    ) catch e {
+      expect "{e.detail()}".contains(rule)
+      return
+    }
+  }
+
+  panic("{rule} wasn't kept")
+}
+
+test "the database refuses to change what was filed" {
+  with_server(() => {
+    _ = open_office(filed_quarters: 1)
+    _ = scene.add_account("sue", "specialist")
+      .put("/years/2026/taxes/b", `{"name":"B","rate":0,"ceiling":null}`)
+    expect_broken("filing_is_final", ["update filing set quarter = 2"])
+    expect_broken("filing_line_is_final", ["update filing_line set tax_after = 0"])
+    expect_broken("filing_", ["delete from filing_line"])
+    expect_broken("_is_kept", ["delete from filing_line", "delete from filing"])
+    expect_broken("filing_has_its_lines", [
+      "insert into filing_line values (1, 1, 1, 2, 0, 0, 0, 1, 1, 0)",
+    ])
+  })
+}
+
+test "the database refuses an amendment that's empty, misnumbered or over the ceiling" {
+  with_server(() => {
+    _ = open_office(filed_quarters: 1)
+    expect_broken("amendment_has_lines", [
+      "insert into filing values (9, 1, 2026, 1, 1, 'why', 0, 1)",
+    ])
+    expect_broken("filing_takes_next_number", [
+      "insert into filing values (9, 1, 2026, 1, 2, 'why', 1, 1)",
+      "insert into filing_line values (1, 9, 1, 1, 3000, 3000, 18, 4000, 4000, 24)",
+    ])
+    expect_broken("filed_wages_within_ceiling", [
+      "insert into filing values (9, 1, 2026, 1, 1, 'why', 1, 1)",
+      "insert into filing_line values (1, 9, 1, 1, 3000, 3000, 18, 8000, 7000.01, 42)",
+    ])
+  })
+}

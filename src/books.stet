@@ -40,9 +40,11 @@ pub fn load(edit tx: Tx, viewer: Viewer, year: Year) -> Book {
   Book { year, filed_quarters: filed_quarters(edit tx, viewer, year), ledgers }
 }
 
+// Someone whose checks have all been voided is still listed, since they may have figures on file.
+// Checks are never deleted, so that covers everyone who does.
 fn pay_by_employee(edit tx: Tx, viewer: Viewer, year: Year) -> Map<Int, [Wages; 4]> {
   rows = tx.all<QuarterPay>("""
-    select employee_id, quarter, sum(gross) as wages
+    select employee_id, quarter, coalesce(sum(gross) filter (where voided_at is null), 0) as wages
     from {access.checks(viewer)} join {access.pay_runs(viewer)} on pay_run.id = pay_run_id
     where year = {year}
     group by employee_id, quarter order by employee_id

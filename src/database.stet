@@ -157,5 +157,24 @@ pub Migrations is db.Schema {
           having sum(line.taxable_after - line.taxable_before) > tax.ceiling)
         """,
     ),
+    db.step(
+      "void_checks",
+      """
+        alter table pay_check
+          add voided_at timestamptz,
+          add voided_by bigint references account,
+          add void_reason text,
+          add check (num_nulls(voided_at, voided_by, void_reason) in (0, 3))
+        """,
+    ),
+    db_rules.on_update(
+      "check_can_only_be_voided",
+      "pay_check",
+      """
+        old.voided_at is null and new.voided_at is not null and new.gross = old.gross
+          and new.employee_id = old.employee_id and new.pay_run_id = old.pay_run_id
+        """,
+    ),
+    db_rules.on_delete("check_is_kept", "pay_check", "false"),
   ]
 }

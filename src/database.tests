@@ -53,3 +53,15 @@ test "the database refuses an amendment that's empty, misnumbered or over the ce
     ])
   })
 }
+
+test "the database refuses to change a check, except to void it" {
+  with_server(() => {
+    expect open_office(filed_quarters: 0).acme.void(1).status() == 200
+    expect_broken("pay_run_is_final", ["update pay_run set kind = 'bonus'"])
+    expect_broken("check_is_kept", ["delete from pay_check"])
+    expect_broken("check_can_only_be_voided", ["update pay_check set gross = 1 where id = 2"])
+    expect_broken("check_can_only_be_voided", [
+      "update pay_check set voided_at = null, voided_by = null, void_reason = null where id = 1",
+    ])
+  })
+}

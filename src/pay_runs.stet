@@ -11,7 +11,7 @@ import server/verbs { Verbs }
 import ./access { Checks, PayRuns, Submitter, Viewer }
 import ./book { Year }
 import ./employees { max_employees }
-import ./fields { Paging, Reference }
+import ./fields { Paging, Reason, Reference }
 import ./tax { Usd, Wages, max_wages }
 
 const max_checks_per_year = 1_000_000
@@ -19,6 +19,7 @@ const max_checks_per_year = 1_000_000
 pub fn add_routes(edit router: http.Router<Text>) {
   router.query("GET /employers/:employer_id/pay-runs", list_pay_runs)
   router.query("GET /employers/:employer_id/checks", list_checks)
+  router.change("POST /employers/:employer_id/checks/:id/void", void_check)
   router.with(http.Options { max_body: 1 << 20 }, group => {
     group.change("POST /employers/:employer_id/pay-runs", add_pay_run)
   })
@@ -42,7 +43,16 @@ fn list_pay_runs(viewer: Viewer, edit tx: Tx, paging: Paging) -> Page<PayRun> {
   tx.page<PayRun>(access.pay_runs(viewer), "id", paging.page())
 }
 
-data Check is Json, Row { id: Id<Checks>, pay_run_id: Int, employee_id: Int, gross: Usd }
+data Check is Json, Row {
+  id: Id<Checks>,
+  pay_run_id: Int,
+  employee_id: Int,
+  gross: Usd,
+  voided_at: Moment?,
+  voided_by: Int?,
+  void_reason: Text?,
+}
+
 data CheckFilter is http.Query { pay_run_id: Int?, employee_id: Int? }
 
 fn list_checks(viewer: Viewer, edit tx: Tx, filter: CheckFilter, paging: Paging) -> Page<Check> {
@@ -109,10 +119,26 @@ fn check_yearly_limits(edit tx: Tx, viewer: Viewer, year: Year, employee_ids: [I
 
   overpaid = tx.one<Int>("""
     select employee_id from {access.checks(viewer)} join {runs} on pay_run.id = pay_run_id
-    where employee_id = any({employee_ids})
+    where employee_id = any({employee_ids}) and voided_at is null
     group by employee_id having sum(gross) > {max_wages} limit 1
     """)
   if overpaid is some(id) {
     fail error.conflict("employee {id} would be paid over the yearly limit", code: "wages_too_high")
   }
+}
+
+data Void is Json { reason: Reason }
+
+// The check's wages leave the quarter in which it was paid, whenever it's voided.
+fn void_check(submitter: Submitter, edit tx: Tx, id: Int, void: Void) -> Check {
+  checks = access.editable_checks(submitter)
+  if error.found(tx.find<Check>(checks, id)).voided_at is not none {
+    fail error.conflict("that check has been voided", code: "already_voided")
+  }
+
+  row.required(tx.execute_one<Check>("""
+    update {checks}
+    set voided_at = now(), voided_by = {submitter.account_id}, void_reason = {void.reason}
+    where id = {id} returning *
+    """))
 }

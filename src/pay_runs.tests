@@ -49,6 +49,8 @@ test "an employee's wages for a year have a limit" {
     expect acme.pay("a", "2026-01-01", [(ann, "1000000000")]).status() == 201
     expect acme.pay("b", "2026-12-31", [(ann, "0.01")]).status() == 409
     expect acme.pay("b", "2027-03-01", [(ann, "0.01")]).status() == 201
+    expect acme.void(1).status() == 200
+    expect acme.pay("c", "2026-12-31", [(ann, "0.01")]).status() == 201
   })
 }
 
@@ -58,5 +60,19 @@ test "a pay run that's sent twice at once is counted once" {
     ann = acme.hire("ann").int_at("id")
     statuses = tasks.map_index(3, _ => acme.pay("jan", "2026-01-31", [(ann, "1")]).status())
     expect statuses.sorted() == [201, 409, 409] and acme.check_count() == 1
+  })
+}
+
+test "a check is voided once, and not by another employer" {
+  with_server(() => {
+    (office, bolt) = (scene.open_office(filed_quarters: 0), scene.add_company("bolt"))
+    expect bolt.void(1).status() == 404
+    expect tasks.map_index(2, _ => office.acme.void(1).status()).sorted() == [200, 409]
+    checks = office.acme.owner.get("{office.acme.path}/checks")
+    expect checks.text_at("items.0.void_reason") == "never cashed"
+
+    // Only Bo is left in the first quarter.
+    lines = office.lines_of(office.file(1).int_at("id"))
+    expect lines.int_at("items.size") == 1 and lines.int_at("items.0.employee_id") == scene.bo
   })
 }

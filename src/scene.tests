@@ -60,6 +60,10 @@ pub fn Company.pay(
   )
 }
 
+pub fn Company.void(self, check_id: Int) -> Reply {
+  @owner.post("{@path}/checks/{check_id}/void", `{"reason":"never cashed"}`)
+}
+
 // The provider's staff, and an employer whose year 2026 is at the path `year`.
 pub data Office { specialist: TestClient, reviewer: TestClient, acme: Company, year: Text }
 

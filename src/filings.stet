@@ -107,13 +107,17 @@ fn conflict(refusal: Refusal) -> error.Error {
   }
 }
 
+pub fn next_number(edit tx: Tx, viewer: Viewer, year: Year, quarter: Quarter) -> Int {
+  filings = access.filings(viewer)
+  row.required(
+    tx.one<Int>("select count(*) from {filings} where year = {year} and quarter = {quarter}")
+  )
+}
+
 // Saves a filing under its quarter's next number. An amendment has a reason, and an original none.
 pub fn save(edit tx: Tx, filer: Filer, year: Year, filing: Filing, reason: Str?) -> Filed {
   (employer_id, filings) = (filer.viewer.employer_id, access.editable_filings(filer))
-  number = row.required(
-    tx.one<Int>("select count(*) from {filings} where year = {year} and quarter = {filing.quarter}")
-  )
-
+  number = next_number(edit tx, filer.viewer, year, filing.quarter)
   filed = row.required(tx.execute_one<Filed>("""
     insert into {filings} (employer_id, year, quarter, number, reason, line_count, filed_by)
     values ({employer_id}, {year}, {filing.quarter}, {number}, {reason}, {filing.lines.size},

@@ -10,6 +10,7 @@ import server/db { Db, Tx }
 import server/http
 import ./access
 import ./accounts
+import ./amendments
 import ./database
 import ./employees
 import ./employers
@@ -24,6 +25,7 @@ fn add_routes(edit router: http.Router<Text>) {
   employees.add_routes(edit router)
   pay_runs.add_routes(edit router)
   filings.add_routes(edit router)
+  amendments.add_routes(edit router)
   router.health("/healthz", () => true)
 }
 

@@ -104,6 +104,20 @@ pub fn Office.file(self, quarter: Int) -> Reply {
   @specialist.post("{@year}/filings", json.object().put("quarter", quarter).finish())
 }
 
+pub fn Office.bonus(self, paid_on: Str, employee_id: Int, gross: Str) {
+  reply = @acme.pay("bonus-{paid_on}", paid_on, [(employee_id, gross)], "bonus")
+  expect reply.status() == 201
+}
+
+pub fn Office.draft(self, query: Str = "") -> Reply { @specialist.get("{@year}/draft{query}") }
+
+pub fn Office.file_draft(self, draft: Reply) -> Reply {
+  body = json.object().put("fingerprint", draft.text_at("fingerprint")).put("reason", "late pay")
+  @specialist.post("{@year}/amendments", body.finish())
+}
+
+pub fn Office.amend(self) -> Reply { @file_draft(@draft()) }
+
 pub fn Office.lines_of(self, filing_id: Int) -> Reply {
   @acme.owner.get("{@acme.path}/filings/{filing_id}/lines")
 }

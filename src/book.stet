@@ -60,7 +60,7 @@ spec fn corrects(line: Line, ledger: Ledger, quarter: Quarter) -> Bool {
     and line.before != line.after
 }
 
-spec fn is_unchanged(ledger: Ledger, quarter: Quarter) -> Bool {
+pub spec fn is_unchanged(ledger: Ledger, quarter: Quarter) -> Bool {
   ledger.filed[quarter - 1] == tax.calculate(ledger.terms, ledger.pay)[quarter - 1]
 }
 

@@ -1,0 +1,86 @@
+// An employee's annual statement, and when it may be released. Each function here takes all of one
+// employee's ledgers, in order of tax.
+import json { Json }
+import sql { Row }
+import ./book { Ledger, QuarterCount, all_quarters }
+import ./tax { Figures }
+
+// One tax's figures for the whole year.
+pub data Entry is Json, Row { tax_id: Int, figures: Figures }
+
+spec fn is_total(year: Figures, quarters: [Figures; 4]) -> Bool {
+  year.wages.units == tax.wages_through(quarters, 4)
+    and year.taxable.units == tax.taxable_through(quarters, 4)
+    and year.tax.units
+      == quarters[0].tax.units
+        + quarters[1].tax.units
+        + quarters[2].tax.units
+        + quarters[3].tax.units
+}
+
+// A statement is worked out from the pay runs, and not from the filings that it has to equal.
+pub fn entry_of(ledger: Ledger) -> Entry {
+  claim result.tax_id == ledger.tax_id
+  claim is_total(result.figures, tax.calculate(ledger.terms, ledger.pay))
+  claim if ledger.terms.ceiling is some(ceiling) { result.figures.taxable <= ceiling }
+
+  [first, second, third, fourth] = tax.calculate(ledger.terms, ledger.pay)
+  figures = Figures {
+    wages: first.wages + second.wages + third.wages + fourth.wages,
+    taxable: first.taxable + second.taxable + third.taxable + fourth.taxable,
+    tax: first.tax + second.tax + third.tax + fourth.tax,
+  }
+
+  Entry { tax_id: ledger.tax_id, figures }
+}
+
+// Two differences can cancel out over the year, so this compares each quarter.
+pub fn is_fully_filed(filed_quarters: QuarterCount, ledgers: [Ledger]) -> Bool {
+  claim result
+    == (filed_quarters == 4 and every ledger in ledgers {
+      every quarter in 1..=4 { book.is_unchanged(ledger, quarter) }
+    })
+
+  filed_quarters == 4
+    and ledgers.all(ledger => all_quarters.all(quarter => not ledger.differs(quarter)))
+}
+
+// How the latest statement compares with the pay runs. Someone whose checks were all voided before
+// they had a statement doesn't need one.
+pub type Standing = not_needed | not_released | current | outdated
+pub Standing is Json
+
+pub fn standing(ledgers: [Ledger], latest: [Entry]?) -> Standing {
+  entries = ledgers.map(entry_of)
+  match latest {
+    some(released) => if released == entries { :current } else { :outdated }
+    none => if entries.all(entry => entry.figures.wages == 0) { :not_needed } else { :not_released }
+  }
+}
+
+pub type Decision = release(List<Entry>) | hold | leave
+
+pub fn decide(filed_quarters: QuarterCount, ledgers: [Ledger], latest: [Entry]?) -> Decision {
+  // What's released equals the four amended quarters, to the cent, for every tax.
+  claim if result is :release(entries) {
+    filed_quarters == 4 and entries.size == ledgers.size and every i in 0..ledgers.size {
+      entries[i].tax_id == ledgers[i].tax_id and is_total(entries[i].figures, ledgers[i].filed)
+    }
+  }
+
+  // Nobody gets the same statement twice in a row, and nobody waits without a reason.
+  claim if result is :release(entries) and latest is some(released) { released != entries }
+  claim if result is :hold { not is_fully_filed(filed_quarters, ledgers) }
+  claim if result is :leave {
+    match latest {
+      some(released) => released == ledgers.map(entry_of)
+      none => every ledger in ledgers {
+        every q in 0..4 { ledger.pay.quarters[q] == 0 }
+      }
+    }
+  }
+
+  if standing(ledgers, latest) is :not_needed | :current { return :leave }
+  if not is_fully_filed(filed_quarters, ledgers) { return :hold }
+  :release(ledgers.map(entry_of))
+}

@@ -1,0 +1,36 @@
+import ./tax { Pay, Terms, Wages }
+
+const terms = Terms { rate: 0.006, ceiling: 7000 }
+const steady: [Wages; 4] = [3000, 3000, 3000, 3000]
+
+fn ledgers_of(filed: [Wages; 4], paid: [Wages; 4]) -> List<Ledger> {
+  figures = tax.calculate(terms, Pay { quarters: filed })
+  [Ledger { employee_id: 1, tax_id: 1, terms, pay: Pay { quarters: paid }, filed: figures }]
+}
+
+fn entries_of(wages: Wages, taxable: Wages, owed: Wages) -> List<Entry> {
+  [Entry { tax_id: 1, figures: Figures { wages, taxable, tax: owed } }]
+}
+
+test "a statement is released once the whole year is filed, and only once" {
+  (ledgers, entries) = (ledgers_of(steady, steady), entries_of(12_000, 7000, 42))
+  expect decide(3, ledgers, none) == :hold
+  expect decide(4, ledgers, none) == :release(entries)
+  expect decide(4, ledgers, entries) == :leave
+}
+
+test "a statement is held for a cent, or for differences that cancel out over the year" {
+  expect decide(4, ledgers_of(steady, [3000, 3000, 3000, 3000.01]), none) == :hold
+  expect decide(4, ledgers_of(steady, [2000, 4000, 3000, 3000]), none) == :hold
+}
+
+test "a statement has the quarters' rounding" {
+  small: [Wages; 4] = [2.50, 2.50, 2.50, 2.50]
+  expect decide(4, ledgers_of(small, small), none) == :release(entries_of(10, 10, 0.08))
+}
+
+test "voiding all of someone's pay corrects their statement to zero, if they had one" {
+  ledgers = ledgers_of([0; 4], [0; 4])
+  expect decide(4, ledgers, none) == :leave
+  expect decide(4, ledgers, entries_of(10, 10, 0.06)) == :release(entries_of(0, 0, 0))
+}

@@ -19,7 +19,7 @@ pub type Role = employer | reviewer | specialist | admin
 pub Role is Json
 pub Role is Row
 
-type Right = manage_accounts | see_all_employers | set_taxes | submit_pay | file
+type Right = manage_accounts | see_all_employers | set_taxes | submit_pay | file | release
 
 table may(role: Role, right: Right) -> Bool {
   :admin                             | :manage_accounts   => true
@@ -27,6 +27,7 @@ table may(role: Role, right: Right) -> Bool {
   :specialist                        | :set_taxes         => true
   :specialist or :employer           | :submit_pay        => true
   :specialist                        | :file              => true
+  :reviewer                          | :release           => true
   _                                  | _                  => false
 }
 
@@ -148,6 +149,18 @@ pub Filer is verbs.Caller<Text> {
     account = account_of(edit tx, by)
     account.needs(:file)
     Filer { viewer: account.view(edit tx, given.employer_id), account_id: account.id }
+  }
+}
+
+// Someone who may release that employer's annual statements.
+pub check Releaser { pub readonly viewer: Viewer, pub readonly account_id: Int }
+
+pub Releaser is verbs.Caller<Text> {
+  checks = roles_without(:release)
+  fn admit(take by: SignedIn<Text>, given: InEmployer, edit tx: Tx) -> Releaser {
+    account = account_of(edit tx, by)
+    account.needs(:release)
+    Releaser { viewer: account.view(edit tx, given.employer_id), account_id: account.id }
   }
 }
 
@@ -283,4 +296,26 @@ pub fn filing_lines(viewer: Viewer) -> sql.Rows<FilingLines> {
 
 pub fn editable_filing_lines(filer: Filer) -> sql.Writable<FilingLines, sql.Everyone> {
   filer.viewer.own(FilingLines.rows())
+}
+
+pub type Statements {}
+Statements is tables.Shared { name = "statement" }
+
+pub fn statements(viewer: Viewer) -> sql.Rows<Statements> {
+  viewer.own(Statements.rows()).read_only()
+}
+
+pub fn editable_statements(releaser: Releaser) -> sql.Writable<Statements, sql.Everyone> {
+  releaser.viewer.own(Statements.rows())
+}
+
+pub type Entries {}
+Entries is tables.Shared { name = "statement_entry" }
+
+pub fn statement_entries(viewer: Viewer) -> sql.Rows<Entries> {
+  viewer.own(Entries.rows()).read_only()
+}
+
+pub fn editable_statement_entries(releaser: Releaser) -> sql.Writable<Entries, sql.Everyone> {
+  releaser.viewer.own(Entries.rows())
 }

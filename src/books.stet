@@ -5,6 +5,7 @@ import server/db { Tx }
 import server/row
 import ./access { Viewer }
 import ./book { Book, Ledger, Quarter, QuarterCount, Year }
+import ./statement { Entry }
 import ./tax { Figures, Pay, Terms, Wages }
 
 data YearsTax is Row { id: Int, terms: Terms }
@@ -77,4 +78,26 @@ fn filed_by_ledger(edit tx: Tx, viewer: Viewer, year: Year) -> Map<(Int, Int), [
   }
 
   filed
+}
+
+pub data Released { number: Int, entries: List<Entry> }
+data ReleasedEntry is Row { employee_id: Int, number: Int, entry: Entry }
+
+// Each employee's latest statement, by their id.
+pub fn latest_statements(edit tx: Tx, viewer: Viewer, year: Year) -> Map<Int, Released> {
+  rows = tx.all<ReleasedEntry>("""
+    select * from (
+      select *, max(number) over (partition by employee_id) as latest
+      from {access.statement_entries(viewer)} where year = {year}) entry
+    where number = latest order by employee_id, tax_id
+    """)
+
+  var latest = Map<Int, Released>()
+  for each in rows {
+    edit released =
+      latest.get_or_insert(each.employee_id, Released { number: each.number, entries: [] })
+    released.entries.push(each.entry)
+  }
+
+  latest
 }

@@ -176,5 +176,72 @@ pub Migrations is db.Schema {
         """,
     ),
     db_rules.on_delete("check_is_kept", "pay_check", "false"),
+    db.step(
+      "create_statement",
+      """
+        create table statement (
+          employer_id bigint not null,
+          year integer not null,
+          employee_id bigint not null,
+          number integer not null check (number >= 1),
+          entry_count integer not null,
+          released_by bigint not null references account,
+          released_at timestamptz not null default now(),
+          primary key (employer_id, year, employee_id, number),
+          foreign key (employer_id, employee_id) references employee (employer_id, id));
+        create table statement_entry (
+          employer_id bigint not null,
+          year integer not null,
+          employee_id bigint not null,
+          number integer not null,
+          tax_id bigint not null references tax,
+          wages numeric(12, 2) not null,
+          taxable numeric(12, 2) not null,
+          tax numeric(12, 2) not null,
+          primary key (employer_id, year, employee_id, number, tax_id),
+          foreign key (employer_id, year, employee_id, number) references statement);
+        create index filing_line_by_employee on filing_line (employer_id, employee_id)
+        """,
+    ),
+    db_rules.on_update("statement_is_final", "statement", "false"),
+    db_rules.on_update("statement_entry_is_final", "statement_entry", "false"),
+    db_rules.on_delete("statement_entry_is_kept", "statement_entry", "false"),
+    db_rules.always(
+      "statement_has_its_entries",
+      "statement",
+      """
+        entry_count = (
+          select count(*) from statement_entry entry
+          where entry.employer_id = statement.employer_id and entry.year = statement.year
+            and entry.employee_id = statement.employee_id and entry.number = statement.number)
+        """,
+    ),
+
+    // For each tax, what was filed less what the statement shows has to come to nothing.
+    db_rules.on_insert(
+      "statement_equals_quarters",
+      "statement",
+      """
+        4 = (
+          select count(*) from filing
+          where filing.employer_id = new.employer_id and filing.year = new.year
+            and filing.number = 0)
+        and not exists (
+          select 1 from (
+            select line.tax_id, line.wages_after - line.wages_before as wages,
+              line.taxable_after - line.taxable_before as taxable,
+              line.tax_after - line.tax_before as tax
+            from filing_line line join filing on filing.id = line.filing_id
+            where line.employer_id = new.employer_id and line.employee_id = new.employee_id
+              and filing.employer_id = new.employer_id and filing.year = new.year
+            union all
+            select entry.tax_id, -entry.wages, -entry.taxable, -entry.tax
+            from statement_entry entry
+            where entry.employer_id = new.employer_id and entry.year = new.year
+              and entry.employee_id = new.employee_id and entry.number = new.number) amount
+          group by amount.tax_id
+          having sum(amount.wages) <> 0 or sum(amount.taxable) <> 0 or sum(amount.tax) <> 0)
+        """,
+    ),
   ]
 }

@@ -65,3 +65,29 @@ test "the database refuses to change a check, except to void it" {
     ])
   })
 }
+
+test "the database refuses a statement that isn't the amended quarters, or a change to one" {
+  with_server(() => {
+    office = open_office(filed_quarters: 3)
+    heading: sql.Sql = "insert into statement values (1, 2026, 1, 2, 1, 1)"
+    expect_broken("statement_equals_quarters", [
+      heading,
+      "insert into statement_entry values (1, 2026, 1, 2, 1, 9000, 7000, 42)",
+    ])
+
+    expect office.file(4).status() == 201 and office.release().status() == 200
+    expect_broken("statement_equals_quarters", [
+      heading,
+      "insert into statement_entry values (1, 2026, 1, 2, 1, 12000, 7000, 42.01)",
+    ])
+    expect_broken("statement_equals_quarters", [
+      "insert into statement values (1, 2026, 1, 2, 0, 1)",
+    ])
+    expect_broken("statement_is_final", ["update statement set released_by = 1"])
+    expect_broken("statement_entry_is_final", ["update statement_entry set tax = 0"])
+    expect_broken("statement_entry_is_kept", [
+      "delete from statement_entry",
+      "delete from statement",
+    ])
+  })
+}

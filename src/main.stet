@@ -16,6 +16,7 @@ import ./employees
 import ./employers
 import ./filings
 import ./pay_runs
+import ./statements
 import ./taxes
 
 fn add_routes(edit router: http.Router<Text>) {
@@ -26,6 +27,7 @@ fn add_routes(edit router: http.Router<Text>) {
   pay_runs.add_routes(edit router)
   filings.add_routes(edit router)
   amendments.add_routes(edit router)
+  statements.add_routes(edit router)
   router.health("/healthz", () => true)
 }
 

@@ -118,6 +118,8 @@ pub fn Office.file_draft(self, draft: Reply) -> Reply {
 
 pub fn Office.amend(self) -> Reply { @file_draft(@draft()) }
 
+pub fn Office.release(self) -> Reply { @reviewer.post("{@year}/statements", "") }
+
 pub fn Office.lines_of(self, filing_id: Int) -> Reply {
   @acme.owner.get("{@acme.path}/filings/{filing_id}/lines")
 }

@@ -1,0 +1,97 @@
+// Releasing annual statements. One is never changed. A corrected one follows it, with the next
+// number.
+import error
+import json { Json }
+import sql { Row }
+import server/db { Page, Tx }
+import server/http
+import server/verbs { Verbs }
+import ./access { Releaser, Viewer }
+import ./book { Year }
+import ./books
+import ./fields { Paging }
+import ./statement { Entry }
+
+pub fn add_routes(edit router: http.Router<Text>) {
+  router.query("GET /employers/:employer_id/years/:year/statements", list_statements)
+  router.change("POST /employers/:employer_id/years/:year/statements", release_statements)
+}
+
+data Heading is Row { employee_id: Int, number: Int, released_by: Int, released_at: Moment }
+
+data Statement is Json {
+  employee_id: Int,
+  number: Int,
+  released_by: Int,
+  released_at: Moment,
+  entries: List<Entry>,
+}
+
+data StatementFilter is http.Query { employee_id: Int? }
+
+fn list_statements(
+  viewer: Viewer,
+  edit tx: Tx,
+  year: Year,
+  filter: StatementFilter,
+  paging: Paging,
+) -> Page<Statement> {
+  var rows = access.statements(viewer).where("year = {year}")
+  if filter.employee_id is some(id) { rows = rows.where("employee_id = {id}") }
+  page = tx.page<Heading>(rows, "employee_id, number", paging.page())
+
+  var items = List<Statement>()
+  for each in page.items {
+    Heading { employee_id, number, released_by, released_at } = each
+    entries = tx.all<Entry>("""
+      select * from {access.statement_entries(viewer)}
+      where year = {year} and employee_id = {employee_id} and number = {number} order by tax_id
+      """)
+    items.push(Statement { employee_id, number, released_by, released_at, entries })
+  }
+
+  Page { items, next: page.next }
+}
+
+data Key is Row { employer_id: Int, year: Int, employee_id: Int, number: Int }
+data StatementRow is Row { key: Key, entry_count: Int, released_by: Int }
+data EntryRow is Row { key: Key, entry: Entry }
+
+// These are employees' ids. Anyone in neither list has a current statement, or needs none.
+data Outcome is Json { released: List<Int> = [], held: List<Int> = [] }
+
+// One employee's unfiled difference doesn't hold up the others' statements.
+fn release_statements(releaser: Releaser, edit tx: Tx, year: Year) -> Outcome {
+  viewer = releaser.viewer
+  current = books.load(edit tx, viewer, year)
+  if current.filed_quarters < 4 {
+    fail error.conflict("all four quarters have to be filed first", code: "year_not_filed")
+  }
+
+  latest = books.latest_statements(edit tx, viewer, year)
+  var outcome = Outcome {}, statements = List<StatementRow>(), entry_rows = List<EntryRow>()
+  for ledgers in current.ledgers.chunks_by(ledger => ledger.employee_id) {
+    employee_id = ledgers[0].employee_id
+    last = latest.get(employee_id)
+    match statement.decide(current.filed_quarters, ledgers, last?.entries) {
+      :leave => {}
+      :hold => outcome.held.push(employee_id)
+      :release(entries) => {
+        number = (last?.number else 0) + 1
+        key = Key { employer_id: viewer.employer_id, year, employee_id, number }
+        statements.push(StatementRow {
+          key,
+          entry_count: entries.size,
+          released_by: releaser.account_id,
+        })
+
+        for entry in entries { entry_rows.push(EntryRow { key, entry }) }
+        outcome.released.push(employee_id)
+      }
+    }
+  }
+
+  _ = tx.insert_all(access.editable_statements(releaser), statements)
+  _ = tx.insert_all(access.editable_statement_entries(releaser), entry_rows)
+  outcome
+}

@@ -7,6 +7,7 @@ import sql { Row }
 import server/auth
 import server/db { Tx }
 import server/http { SignedIn }
+import server/jobs_sql
 import server/row
 import server/row_ids
 import server/tables
@@ -318,4 +319,35 @@ pub fn statement_entries(viewer: Viewer) -> sql.Rows<Entries> {
 
 pub fn editable_statement_entries(releaser: Releaser) -> sql.Writable<Entries, sql.Everyone> {
   releaser.viewer.own(Entries.rows())
+}
+
+// ## The reviewers' list
+
+pub fn all_filings(_: Staff) -> sql.Rows<Filings> { Filings.rows().read_only() }
+
+pub type Summaries {}
+
+Summaries is tables.Shared {
+  name = "summary"
+  fixed = ["employer_id", "year"]
+}
+
+pub fn summaries(viewer: Viewer) -> sql.Writable<Summaries, sql.Everyone> {
+  viewer.own(Summaries.rows())
+}
+
+pub fn all_summaries(_: Staff) -> sql.Rows<Summaries> { Summaries.rows().read_only() }
+
+pub fn summaries_for_tax_change(_: Specialist) -> sql.Writable<Summaries, sql.Everyone> {
+  Summaries.rows()
+}
+
+pub fn summaries_due() -> jobs_sql.Times<Summaries, tables.Nobody> {
+  jobs_sql.times(Summaries.whole(), "recalculate_at", key: "id")
+}
+
+// The job has no caller. package.stet lets only differences.stet use this.
+pub fn viewer_for_job(edit tx: Tx, summary_id: Int) -> Viewer {
+  found = tx.one<Int>("select employer_id from {Summaries.rows()} where id = {summary_id}")
+  Viewer { employer_id: row.required(found) }
 }

@@ -10,6 +10,7 @@ import server/verbs { Verbs }
 import ./access { Filer, Viewer }
 import ./book { Filing, Line, Year }
 import ./books
+import ./differences
 import ./fields { Reason }
 import ./filings { Filed }
 import ./tax { Usd }
@@ -104,5 +105,6 @@ fn file_amendments(filer: Filer, edit tx: Tx, year: Year, approval: Approval) ->
     items.push(filings.save(edit tx, filer, year, amendment, approval.reason))
   }
 
+  differences.note_change(edit tx, filer.viewer, year)
   Created(Amended { items })
 }

@@ -2,6 +2,7 @@
 import server/db
 import server/db_rules
 import server/idempotency_sql
+import server/jobs_sql
 
 pub type Migrations {}
 
@@ -241,6 +242,25 @@ pub Migrations is db.Schema {
               and entry.employee_id = new.employee_id and entry.number = new.number) amount
           group by amount.tax_id
           having sum(amount.wages) <> 0 or sum(amount.taxable) <> 0 or sum(amount.tax) <> 0)
+        """,
+    ),
+    jobs_sql.create_calls_table,
+    db.step(
+      "create_summary",
+      """
+        create table summary (
+          id bigserial primary key,
+          employer_id bigint not null references employer,
+          year integer not null,
+          draft_lines integer,
+          outdated_statements integer,
+          recalculate_at timestamptz,
+          unique (employer_id, year),
+          check ((recalculate_at is null) = (draft_lines is not null)),
+          check ((recalculate_at is null) = (outdated_statements is not null)));
+        create index summary_due on summary (recalculate_at, id) where recalculate_at is not null;
+        insert into summary (employer_id, year, recalculate_at)
+        select distinct employer_id, year, now() from pay_run
         """,
     ),
   ]

@@ -12,6 +12,7 @@ import ./access
 import ./accounts
 import ./amendments
 import ./database
+import ./differences
 import ./employees
 import ./employers
 import ./filings
@@ -28,6 +29,7 @@ fn add_routes(edit router: http.Router<Text>) {
   filings.add_routes(edit router)
   amendments.add_routes(edit router)
   statements.add_routes(edit router)
+  differences.add_routes(edit router)
   router.health("/healthz", () => true)
 }
 

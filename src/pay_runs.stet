@@ -9,7 +9,8 @@ import server/row
 import server/row_ids { Id }
 import server/verbs { Verbs }
 import ./access { Checks, PayRuns, Submitter, Viewer }
-import ./book { Year }
+import ./book { Quarter, Year }
+import ./differences
 import ./employees { max_employees }
 import ./fields { Paging, Reason, Reference }
 import ./tax { Usd, Wages, max_wages }
@@ -74,13 +75,14 @@ fn add_pay_run(submitter: Submitter, edit tx: Tx, new: NewPayRun) -> Created<Pay
   viewer = submitter.viewer
   year = Year.of(new.paid_on.year) else fail error.bad_request("paid_on must be from 2000 to today")
   error.check(new.paid_on <= time.date(Clock.now()), "paid_on must be from 2000 to today")
+  quarter = book.quarter_of(new.paid_on)
   check_payees(edit tx, viewer, new.checks)
 
   run = tx.execute_one<PayRun>("""
     insert into {access.editable_pay_runs(submitter)}
       (employer_id, reference, kind, paid_on, year, quarter, check_count, submitted_by)
     values ({viewer.employer_id}, {new.reference}, {new.kind}, {new.paid_on}, {year},
-      {book.quarter_of(new.paid_on)}, {new.checks.size}, {submitter.account_id})
+      {quarter}, {new.checks.size}, {submitter.account_id})
     on conflict (employer_id, reference) do nothing returning *
     """)
     else fail error.conflict("a pay run has that reference", code: "reference_taken")
@@ -96,6 +98,7 @@ fn add_pay_run(submitter: Submitter, edit tx: Tx, new: NewPayRun) -> Created<Pay
   )
 
   check_yearly_limits(edit tx, viewer, year, new.checks.map(each => each.employee_id))
+  differences.note_pay(edit tx, viewer, year, quarter)
   Created(run)
 }
 
@@ -128,14 +131,18 @@ fn check_yearly_limits(edit tx: Tx, viewer: Viewer, year: Year, employee_ids: [I
 }
 
 data Void is Json { reason: Reason }
+data Period is Row { id: Int, year: Year, quarter: Quarter }
 
 // The check's wages leave the quarter in which it was paid, whenever it's voided.
 fn void_check(submitter: Submitter, edit tx: Tx, id: Int, void: Void) -> Check {
   checks = access.editable_checks(submitter)
-  if error.found(tx.find<Check>(checks, id)).voided_at is not none {
+  found = error.found(tx.find<Check>(checks, id))
+  if found.voided_at is not none {
     fail error.conflict("that check has been voided", code: "already_voided")
   }
 
+  paid = row.required(tx.find<Period>(access.pay_runs(submitter.viewer), found.pay_run_id))
+  differences.note_pay(edit tx, submitter.viewer, paid.year, paid.quarter)
   row.required(tx.execute_one<Check>("""
     update {checks}
     set voided_at = now(), voided_by = {submitter.account_id}, void_reason = {void.reason}

@@ -9,6 +9,7 @@ import server/verbs { Verbs }
 import ./access { Releaser, Viewer }
 import ./book { Year }
 import ./books
+import ./differences
 import ./fields { Paging }
 import ./statement { Entry }
 
@@ -93,5 +94,6 @@ fn release_statements(releaser: Releaser, edit tx: Tx, year: Year) -> Outcome {
 
   _ = tx.insert_all(access.editable_statements(releaser), statements)
   _ = tx.insert_all(access.editable_statement_entries(releaser), entry_rows)
+  if not statements.is_empty() { differences.note_change(edit tx, viewer, year) }
   outcome
 }

@@ -9,6 +9,7 @@ import server/row_ids { Id }
 import server/verbs { Verbs }
 import ./access { Specialist, Taxes }
 import ./book { Year }
+import ./differences
 import ./fields { Name }
 import ./tax { Rate, Wages }
 
@@ -41,6 +42,7 @@ fn set_tax(specialist: Specialist, edit tx: Tx, year: Year, code: Code, new: New
     fail error.conflict("a year can have {max_taxes_per_year} taxes", code: "too_many_taxes")
   }
 
+  differences.note_tax_change(edit tx, specialist, year)
   row.required(tx.execute_one<Tax>("""
     insert into {taxes} (year, code, name, rate, ceiling)
     values ({year}, {code}, {new.name}, {new.rate}, {ceiling})

@@ -1,0 +1,108 @@
+// The reviewers' list of employers with something left to file or correct.
+//
+// A corrected tax can affect every employer, which is too much to recalculate in one request. So
+// each employer's year has a saved summary. A change clears it in the same transaction, and a job
+// fills it in again. The year is listed in between, so a difference is never hidden. Nothing is
+// filed or released on the strength of a summary.
+import json { Json }
+import sql { Row }
+import time
+import server/db { Page, Tx }
+import server/http
+import server/row
+import server/verbs { Verbs }
+import ./access { Specialist, Staff, Viewer }
+import ./book { Quarter, Year }
+import ./books
+import ./fields { Paging }
+import ./statement
+
+pub fn add_routes(edit router: http.Router<Text>) {
+  router.query("GET /differences", list_differences)
+  router.background(() => access.summaries_due().when_due(recalculate))
+}
+
+// The two counts are null while the year is being recalculated.
+data Difference is Row {
+  employer_id: Int,
+  name: Text,
+  year: Int,
+  unfiled_quarters: Int,
+  draft_lines: Int?,
+  outdated_statements: Int?,
+}
+
+Difference is Json { writes_null = true }
+
+data YearFilter is http.Query { year: Year? }
+
+fn list_differences(
+  staff: Staff,
+  edit tx: Tx,
+  filter: YearFilter,
+  paging: Paging,
+) -> Page<Difference> {
+  today = time.date(Clock.now())
+  ended_this_year = book.quarter_of(today) - 1
+  years: sql.Rows<Difference> = """
+    select employer_id, employer.name, year, draft_lines, outdated_statements,
+      case when year < {Int(today.year)} then 4 else {ended_this_year} end - (
+        select count(*) from {access.all_filings(staff)}
+        where filing.employer_id = summary.employer_id and filing.year = summary.year
+          and filing.number = 0) as unfiled_quarters
+    from {access.all_summaries(staff)} join {access.all_employers(staff)} on employer.id = employer_id
+    """
+
+  var open = years.where(
+    "draft_lines is null or draft_lines > 0 or outdated_statements > 0 or unfiled_quarters > 0"
+  )
+  if filter.year is some(year) { open = open.where("year = {year}") }
+  tx.page<Difference>(open, "employer_id, year", paging.page())
+}
+
+// Call this after adding or voiding a check. Pay in a quarter that isn't filed can't change one
+// that is, since it's later, so an ordinary pay run doesn't put its employer on the list.
+pub fn note_pay(edit tx: Tx, viewer: Viewer, year: Year, quarter: Quarter) {
+  tx.execute("""
+    insert into {access.summaries(viewer)} (employer_id, year, draft_lines, outdated_statements)
+    values ({viewer.employer_id}, {year}, 0, 0) on conflict (employer_id, year) do nothing
+    """)
+
+  if quarter <= books.filed_quarters(edit tx, viewer, year) { note_change(edit tx, viewer, year) }
+}
+
+const cleared: sql.Sql = "draft_lines = null, outdated_statements = null, recalculate_at = now()"
+
+// Call this after anything else that changes an employer's draft or statements.
+pub fn note_change(edit tx: Tx, viewer: Viewer, year: Year) {
+  tx.execute("update {access.summaries(viewer)} set {cleared} where year = {year}")
+}
+
+pub fn note_tax_change(edit tx: Tx, specialist: Specialist, year: Year) {
+  tx.execute(
+    "update {access.summaries_for_tax_change(specialist)} set {cleared} where year = {year}"
+  )
+}
+
+fn recalculate(_: Text, edit tx: Tx, key: Str) {
+  id = key.to_int() else panic("a summary's key is its id")
+  viewer = access.viewer_for_job(edit tx, id)
+  summaries = access.summaries(viewer)
+  year = row.required(tx.one<Year>("select year from {summaries} where id = {id}"))
+
+  current = books.load(edit tx, viewer, year)
+  draft_lines = current.draft_amendments().sum(amendment => amendment.lines.size)
+  latest = books.latest_statements(edit tx, viewer, year)
+
+  var outdated = 0
+  for ledgers in current.ledgers.chunks_by(ledger => ledger.employee_id) {
+    released = latest.get(ledgers[0].employee_id)
+    if statement.standing(ledgers, released?.entries) is :outdated { outdated += 1 }
+  }
+
+  tx.must_change("""
+    update {summaries}
+    set draft_lines = {draft_lines}, outdated_statements = {outdated}, recalculate_at = null
+    where id = {id}
+    """)
+}

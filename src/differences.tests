@@ -1,0 +1,65 @@
+import keys
+import server/scenarios { wait }
+import ./scene { Office, ann, bo, open_office, test_keys, with_server }
+
+with scenarios
+with keys.Keys, keys.KeyChecks = test_keys()
+
+// The list once the job has caught up. Each item is an employer's name, then its unfiled quarters,
+// draft lines and outdated statements.
+fn Office.listed(self, query: Str = "") -> List<Text> {
+  wait(2s)
+  reply = @reviewer.get("/differences{query}")
+  List.filled_by(Size(reply.int_at("items.size")), i => {
+    counts = ["unfiled_quarters", "draft_lines", "outdated_statements"].map(
+      field => reply.json_at("items.{i}.{field}")
+    )
+    "{reply.text_at("items.{i}.name")} {counts.join(" ")}"
+  })
+}
+
+test "an employer is listed from a correction until it's amended and its statements are right" {
+  with_server(() => {
+    office = open_office(filed_quarters: 4)
+    _ = office.release()
+    expect office.listed() == []
+
+    // It's listed at once, before the job has counted anything.
+    office.bonus("2026-02-01", ann, "500")
+    expect office.reviewer.get("/differences").int_at("items.size") == 1
+    expect office.listed() == ["acme 0 2 1"]
+    expect office.acme.void(2).status() == 200 and office.listed() == ["acme 0 3 2"]
+    expect office.amend().status() == 201 and office.listed() == ["acme 0 0 2"]
+    expect office.release().status() == 200 and office.listed() == []
+    expect office.acme.owner.get("/differences").status() == 403
+  })
+}
+
+test "a quarter is listed as unfiled once it has ended" {
+  with_server(() => {
+    office = open_office(filed_quarters: 1)
+    office.bonus("2027-01-15", bo, "5")
+    expect office.listed() == ["acme 3 0 0"]
+
+    scenarios.kill()
+    wait(scenarios.day * 31)
+    scenarios.start([])
+    expect office.listed() == ["acme 3 0 0", "acme 1 0 0"]
+    expect office.listed("?year=2027") == ["acme 1 0 0"]
+  })
+}
+
+test "a corrected ceiling lists only the employers whose figures it changes" {
+  with_server(() => {
+    (office, bolt) = (open_office(filed_quarters: 4), scene.add_company("bolt"))
+    expect bolt.pay("a", "2026-05-01", [(bolt.hire("cy").int_at("id"), "10")]).status() == 201
+    for quarter in 1..=4 {
+      _ = office.specialist.post("{bolt.path}/years/2026/filings", "\{\"quarter\":{quarter}}")
+    }
+
+    expect office.set_tax("futa", "0.006", "8000").status() == 200
+    expect office.listed() == ["acme 0 1 0"]
+    expect office.set_tax("futa", "0.006", "7000").status() == 200
+    expect office.listed() == []
+  })
+}

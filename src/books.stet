@@ -1,5 +1,6 @@
 // Reads an employer's year from the database. It's worked out afresh from the checks, the taxes and
 // the filings each time, so it's never out of date.
+import json { Json }
 import sql { Row }
 import server/db { Tx }
 import server/row
@@ -20,13 +21,17 @@ pub fn filed_quarters(edit tx: Tx, viewer: Viewer, year: Year) -> QuarterCount {
   )
 }
 
-// The ledgers are in order of employee and then tax.
-pub fn load(edit tx: Tx, viewer: Viewer, year: Year) -> Book {
+fn among<T: sql.Named>(take rows: sql.Rows<T>, employee_ids: [Int]?) -> sql.Rows<T> {
+  if employee_ids is some(ids) { rows.where("employee_id = any({ids})") } else { rows }
+}
+
+// The ledgers are in order of employee and then tax. `only` limits them to some employees.
+pub fn load(edit tx: Tx, viewer: Viewer, year: Year, only: [Int]? = none) -> Book {
   taxes = tx.all<YearsTax>("select * from {access.taxes()} where year = {year} order by id")
-  filed = filed_by_ledger(edit tx, viewer, year)
+  filed = filed_by_ledger(edit tx, viewer, year, only)
 
   var ledgers = List<Ledger>()
-  for employee_id, quarters in pay_by_employee(edit tx, viewer, year) {
+  for employee_id, quarters in pay_by_employee(edit tx, viewer, year, only) {
     for each in taxes {
       ledgers.push(Ledger {
         employee_id,
@@ -43,10 +48,11 @@ pub fn load(edit tx: Tx, viewer: Viewer, year: Year) -> Book {
 
 // Someone whose checks have all been voided is still listed, since they may have figures on file.
 // Checks are never deleted, so that covers everyone who does.
-fn pay_by_employee(edit tx: Tx, viewer: Viewer, year: Year) -> Map<Int, [Wages; 4]> {
+fn pay_by_employee(edit tx: Tx, viewer: Viewer, year: Year, only: [Int]?) -> Map<Int, [Wages; 4]> {
   rows = tx.all<QuarterPay>("""
     select employee_id, quarter, coalesce(sum(gross) filter (where voided_at is null), 0) as wages
-    from {access.checks(viewer)} join {access.pay_runs(viewer)} on pay_run.id = pay_run_id
+    from {among(access.checks(viewer), only)}
+      join {access.pay_runs(viewer)} on pay_run.id = pay_run_id
     where year = {year}
     group by employee_id, quarter order by employee_id
     """)
@@ -60,13 +66,19 @@ fn pay_by_employee(edit tx: Tx, viewer: Viewer, year: Year) -> Map<Int, [Wages; 
 }
 
 // A quarter's figures are what its original filing and its amendments add up to.
-fn filed_by_ledger(edit tx: Tx, viewer: Viewer, year: Year) -> Map<(Int, Int), [Figures; 4]> {
+fn filed_by_ledger(
+  edit tx: Tx,
+  viewer: Viewer,
+  year: Year,
+  only: [Int]?,
+) -> Map<(Int, Int), [Figures; 4]> {
   rows = tx.all<QuarterFiled>("""
     select employee_id, tax_id, quarter,
       sum(wages_after - wages_before) as wages,
       sum(taxable_after - taxable_before) as taxable,
       sum(tax_after - tax_before) as tax
-    from {access.filing_lines(viewer)} join {access.filings(viewer)} on filing.id = filing_id
+    from {among(access.filing_lines(viewer), only)}
+      join {access.filings(viewer)} on filing.id = filing_id
     where year = {year}
     group by employee_id, tax_id, quarter
     """)
@@ -80,15 +92,20 @@ fn filed_by_ledger(edit tx: Tx, viewer: Viewer, year: Year) -> Map<(Int, Int), [
   filed
 }
 
-pub data Released { number: Int, entries: List<Entry> }
+pub data Released is Json { number: Int, entries: List<Entry> }
 data ReleasedEntry is Row { employee_id: Int, number: Int, entry: Entry }
 
 // Each employee's latest statement, by their id.
-pub fn latest_statements(edit tx: Tx, viewer: Viewer, year: Year) -> Map<Int, Released> {
+pub fn latest_statements(
+  edit tx: Tx,
+  viewer: Viewer,
+  year: Year,
+  only: [Int]? = none,
+) -> Map<Int, Released> {
   rows = tx.all<ReleasedEntry>("""
     select * from (
       select *, max(number) over (partition by employee_id) as latest
-      from {access.statement_entries(viewer)} where year = {year}) entry
+      from {among(access.statement_entries(viewer), only)} where year = {year}) entry
     where number = latest order by employee_id, tax_id
     """)
 

@@ -17,6 +17,7 @@ import ./employees
 import ./employers
 import ./filings
 import ./pay_runs
+import ./reconciliation
 import ./statements
 import ./taxes
 
@@ -30,6 +31,7 @@ fn add_routes(edit router: http.Router<Text>) {
   amendments.add_routes(edit router)
   statements.add_routes(edit router)
   differences.add_routes(edit router)
+  reconciliation.add_routes(edit router)
   router.health("/healthz", () => true)
 }
 

@@ -8,7 +8,7 @@ import ./tax { Figures }
 // One tax's figures for the whole year.
 pub data Entry is Json, Row { tax_id: Int, figures: Figures }
 
-spec fn is_total(year: Figures, quarters: [Figures; 4]) -> Bool {
+pub spec fn is_total(year: Figures, quarters: [Figures; 4]) -> Bool {
   year.wages.units == tax.wages_through(quarters, 4)
     and year.taxable.units == tax.taxable_through(quarters, 4)
     and year.tax.units

@@ -1,0 +1,120 @@
+// Sets the pay runs beside the filings and the statements, to show whether they agree.
+import json { Json }
+import sql { Row }
+import server/db { Page, Tx }
+import server/http
+import server/owned
+import server/verbs { Verbs }
+import ./access { Viewer }
+import ./book { Ledger, Quarter, QuarterCount, Year, all_quarters }
+import ./books { Released }
+import ./statement { Standing }
+import ./tax { Figures, Usd }
+
+pub fn add_routes(edit router: http.Router<Text>) {
+  router.query("GET /employers/:employer_id/years/:year/quarters", show_quarters)
+  router.query("GET /employers/:employer_id/years/:year/reconciliation", reconcile_employees)
+}
+
+// Unlike Figures, this can hold more than one employee's wages.
+data Totals is Json { wages: Usd = 0, taxable: Usd = 0, tax: Usd = 0 }
+
+fn Totals.add(edit self, figures: Figures) {
+  @wages += figures.wages
+  @taxable += figures.taxable
+  @tax += figures.tax
+}
+
+// What the pay runs come to, and what's on file after all amendments.
+data Comparison is Json { due: Totals = Totals {}, filed: Totals = Totals {} }
+
+fn Comparison.add(edit self, ledger: Ledger, quarter: Quarter) {
+  @due.add(ledger.due(quarter))
+  @filed.add(ledger.filed[quarter - 1])
+}
+
+// One tax, for one employee or for them all.
+data TaxYear is Json {
+  tax_id: Int,
+  quarters: [Comparison; 4] = [Comparison {}; 4],
+  year: Comparison = Comparison {},
+}
+
+fn by_tax(ledgers: [Ledger]) -> List<TaxYear> {
+  var taxes = Map<Int, TaxYear>()
+  for ledger in ledgers {
+    edit each = taxes.get_or_insert(ledger.tax_id, TaxYear { tax_id: ledger.tax_id })
+    for quarter in all_quarters {
+      each.quarters[quarter - 1].add(ledger, quarter)
+      each.year.add(ledger, quarter)
+    }
+  }
+
+  taxes.values()
+}
+
+data EmployerYear is Json { filed_quarters: Int, taxes: List<TaxYear> }
+
+fn show_quarters(viewer: Viewer, edit tx: Tx, year: Year) -> EmployerYear {
+  current = books.load(edit tx, viewer, year)
+  EmployerYear { filed_quarters: current.filed_quarters, taxes: by_tax(current.ledgers) }
+}
+
+data Employee is Json, Row { id: Int, reference: Text, name: Text }
+
+data EmployeeYear is Json {
+  employee: Employee,
+  agrees: Bool,
+  taxes: List<TaxYear>,
+  statement_is: Standing,
+  statement: Released?,
+}
+
+fn agrees(filed_quarters: QuarterCount, ledgers: [Ledger], latest: Released?) -> Bool {
+  // Nobody is shown to agree while holding a statement that isn't what was filed.
+  claim if result and latest is some(released) {
+    released.entries.size == ledgers.size and every i in 0..ledgers.size {
+      statement.is_total(released.entries[i].figures, ledgers[i].filed)
+    }
+  }
+
+  statement.is_fully_filed(filed_quarters, ledgers)
+    and statement.standing(ledgers, latest?.entries) is :current | :not_needed
+}
+
+data EmployeeFilter is http.Query { employee_id: Int? }
+
+// Lists the employees who have a check in the year, even a voided one.
+fn reconcile_employees(
+  viewer: Viewer,
+  edit tx: Tx,
+  year: Year,
+  filter: EmployeeFilter,
+  paging: owned.Wanted<100>,
+) -> Page<EmployeeYear> {
+  var paid = access.employees(viewer).where("""
+    exists (
+      select 1 from {access.checks(viewer)} join {access.pay_runs(viewer)}
+        on pay_run.id = pay_check.pay_run_id
+      where pay_check.employee_id = employee.id and pay_run.year = {year})
+    """)
+  if filter.employee_id is some(id) { paid = paid.where("id = {id}") }
+  page = tx.page<Employee>(paid, "id", paging.page())
+
+  ids = page.items.map(employee => employee.id)
+  current = books.load(edit tx, viewer, year, only: ids)
+  statements = books.latest_statements(edit tx, viewer, year, only: ids)
+  items = page.items.map(employee => {
+    ledgers = current.ledgers.filter(ledger => ledger.employee_id == employee.id)
+    latest = copy statements.get(employee.id)
+    EmployeeYear {
+      employee,
+      agrees: agrees(current.filed_quarters, ledgers, latest),
+      taxes: by_tax(ledgers),
+      statement_is: statement.standing(ledgers, latest?.entries),
+      statement: latest,
+    }
+  })
+
+  Page { items, next: page.next }
+}

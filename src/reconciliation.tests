@@ -1,0 +1,64 @@
+import keys
+import server/scenarios { Reply }
+import ./scene { Office, ann, bo, figures, open_office, test_keys, with_server }
+
+with scenarios
+with keys.Keys, keys.KeyChecks = test_keys()
+
+fn Office.reconcile(self, query: Str = "") -> Reply {
+  @reviewer.get("{@year}/reconciliation{query}")
+}
+
+fn Office.verdict(self, employee_id: Int) -> Text {
+  reply = @reconcile("?employee_id={employee_id}")
+  "{reply.json_at("items.0.agrees")} {reply.text_at("items.0.statement_is")}"
+}
+
+test "an employee agrees only when the pay runs, the quarters and the statement all do" {
+  with_server(() => {
+    office = open_office(filed_quarters: 4)
+    expect office.verdict(ann) == "false not_released"
+    expect office.release().status() == 200 and office.verdict(ann) == "true current"
+
+    office.bonus("2026-02-01", ann, "500")
+    expect office.verdict(ann) == "false outdated" and office.verdict(bo) == "true current"
+    shown = office.reconcile()
+    expect shown.json_at("items.0.taxes.0.quarters.2.due") == figures(3000, 500, 3)
+    expect shown.json_at("items.0.taxes.0.quarters.2.filed") == figures(3000, 1000, 6)
+    expect shown.json_at("items.0.taxes.0.year.due") == figures(12_500, 7000, 42)
+    expect shown.json_at("items.0.statement.entries.0.figures") == figures(12_000, 7000, 42)
+
+    expect office.amend().status() == 201 and office.verdict(ann) == "false outdated"
+    expect office.release().status() == 200 and office.verdict(ann) == "true current"
+  })
+}
+
+test "pay that moves between quarters disagrees, though the statement is still right" {
+  with_server(() => {
+    office = open_office(filed_quarters: 4)
+    expect office.release().status() == 200 and office.acme.void(2).status() == 200
+    office.bonus("2026-05-01", bo, "100")
+    expect office.verdict(bo) == "false current"
+    expect office.amend().status() == 201 and office.verdict(bo) == "true current"
+  })
+}
+
+test "the reconciliation pages through the employees who were paid that year" {
+  with_server(() => {
+    office = open_office(filed_quarters: 0)
+    office.bonus("2025-05-01", office.acme.hire("cy").int_at("id"), "1")
+    last = office.reconcile("?after={office.reconcile("?limit=1").text_at("next")}")
+    expect last.int_at("items.size") == 1 and last.text_at("items.0.employee.name") == "bo"
+  })
+}
+
+test "an employer's totals show what a quarter will come to before it's filed" {
+  with_server(() => {
+    office = open_office(filed_quarters: 2)
+    totals = office.acme.owner.get("{office.year}/quarters")
+    expect totals.int_at("filed_quarters") == 2
+    expect totals.json_at("taxes.0.quarters.2.due") == figures(3100, 1100, 6.60)
+    expect totals.json_at("taxes.0.quarters.2.filed") == figures(0, 0, 0)
+    expect totals.json_at("taxes.0.year.filed") == figures(6200, 6200, 37.20)
+  })
+}

@@ -103,6 +103,8 @@ pub Specialist is verbs.Caller<Text> {
   }
 }
 
+pub fn Specialist.staff(self) -> Staff { Staff {} }
+
 data InEmployer { employer_id: Int }
 
 // Someone who may read the payroll of the employer in the path.

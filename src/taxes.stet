@@ -18,6 +18,7 @@ const max_taxes_per_year = 20
 pub fn add_routes(edit router: http.Router<Text>) {
   router.query("GET /years/:year/taxes", list_taxes)
   router.change("PUT /years/:year/taxes/:code", set_tax)
+  router.change("DELETE /years/:year/taxes/:code", remove_tax)
 }
 
 type Code = Text where 1 <= it.size <= 40 and it.bytes.all(b => b is 'a'..='z' | '0'..='9' | '-')
@@ -50,4 +51,20 @@ fn set_tax(specialist: Specialist, edit tx: Tx, year: Year, code: Code, new: New
     do update set name = excluded.name, rate = excluded.rate, ceiling = excluded.ceiling
     returning *
     """))
+}
+
+// This is for a tax that was entered by mistake. Once it may be on file, only an amendment can take
+// it back, so it has to stay.
+fn remove_tax(specialist: Specialist, edit tx: Tx, year: Year, code: Code) {
+  taxes = access.editable_taxes(specialist)
+  id = error.found(tx.one<Int>("select id from {taxes} where year = {year} and code = {code}"))
+  filings = access.all_filings(specialist.staff())
+  if tx.one<Int>("select id from {filings} where year = {year} limit 1") is not none {
+    fail error.conflict(
+      "that year has filings, so set the rate and ceiling to 0",
+      code: "year_has_filings",
+    )
+  }
+
+  tx.must_change("delete from {taxes} where id = {id}")
 }

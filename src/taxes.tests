@@ -46,3 +46,15 @@ test "a year that has all the taxes it can hold still takes corrections" {
     expect sam.put("/years/2026/taxes/t0", futa).status() == 200
   })
 }
+
+test "a tax that was entered by mistake can be removed until its year has a filing" {
+  with_server(() => {
+    office = scene.open_office(filed_quarters: 0)
+    expect office.set_tax("fuat", "0.006", "7000").status() == 200
+    expect office.reviewer.delete("/years/2026/taxes/fuat").status() == 403
+    expect office.specialist.delete("/years/2026/taxes/fuat").status() == 204
+    expect office.specialist.delete("/years/2026/taxes/fuat").status() == 404
+    expect office.file(1).int_at("line_count") == 2
+    expect office.specialist.delete("/years/2026/taxes/futa").contains("year_has_filings")
+  })
+}

@@ -70,10 +70,9 @@ pub data Office { specialist: TestClient, reviewer: TestClient, acme: Company, y
 pub const ann = 1
 pub const bo = 2
 
-// There's one tax, of 0.6% up to 7,000. Each quarter Ann gets 3,000 and then Bo gets 100, so Ann's
-// checks have the ids 1, 3, 5 and 7.
-pub fn open_office(filed_quarters: Int) -> Office {
-  acme = add_company("acme")
+// There's one tax, of 0.6% up to 7,000.
+pub fn new_office(employer: Str) -> Office {
+  acme = add_company(employer)
   office = Office {
     specialist: add_account("sam", "specialist"),
     reviewer: add_account("rita", "reviewer"),
@@ -82,6 +81,13 @@ pub fn open_office(filed_quarters: Int) -> Office {
   }
 
   expect office.set_tax("futa", "0.006", "7000").status() == 200
+  office
+}
+
+// Each quarter Ann gets 3,000 and then Bo gets 100, so Ann's checks have the ids 1, 3, 5 and 7.
+pub fn open_office(filed_quarters: Int) -> Office {
+  office = new_office("acme")
+  acme = office.acme
   expect acme.hire("ann").int_at("id") == ann and acme.hire("bo").int_at("id") == bo
   for day in ["2026-03-31", "2026-04-01", "2026-09-30", "2026-12-31"] {
     expect acme.pay(day, day, [(ann, "3000"), (bo, "100")]).status() == 201

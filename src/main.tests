@@ -1,0 +1,154 @@
+// Tests that span the routes: who may do what, races, and failures.
+import tasks
+import server/access_test { Customer }
+import server/scenarios { TestClient, wait }
+import ./scene { Office, ann, bo, figures, open_office, test_keys, with_server }
+
+with scenarios
+with keys.Keys, keys.KeyChecks = test_keys()
+
+// An employer with a whole year behind it, and a draft that's waiting.
+fn set_up_employer(name: Str) -> Customer {
+  office = scene.new_office(name)
+  (acme, owner) = (office.acme, office.acme.owner)
+  employee = acme.hire("{name}-worker").int_at("id")
+  _ = acme.hire("{name}-helper")
+  _ = acme.pay("{name}-1", "2026-01-31", [(employee, "1234.56")])
+  for quarter in 1..=4 { _ = office.file(quarter) }
+  _ = office.release()
+  _ = acme.pay("{name}-2", "2026-02-28", [(employee, "78.90")], "bonus")
+  _ = office.amend()
+  _ = acme.pay("{name}-3", "2026-03-31", [(employee, "45.67")], "bonus")
+  _ = office.specialist.put("/years/2027/taxes/typo", `{"name":"A","rate":0,"ceiling":0}`)
+  expect office.specialist.delete("/years/2027/taxes/typo").status() == 204
+  for page in ["draft", "quarters", "reconciliation", "statements", "filings"] {
+    expect owner.get("{office.year}/{page}").status() == 200
+  }
+
+  Customer {
+    people: [owner],
+    staff: [scene.admin(), office.specialist, office.reviewer],
+    staff_only: [
+      "/accounts/*",
+      "/employers",
+      "/differences",
+      "PUT DELETE /years/:year/taxes/:code",
+      "POST /employers/:employer_id/years/*",
+    ],
+  }
+}
+
+// This finds each route by itself, including any that's added later.
+test "each route keeps employers apart" {
+  set_time_limit(5m)
+  access_test.run(with_server, set_up_employer, [:shared("GET /years/:year/taxes")])
+}
+
+// The test above knows a leak by its text, and these lines have only numbers.
+test "an employer can't read another's filed lines" {
+  with_server(() => {
+    (office, bolt) = (open_office(filed_quarters: 1), scene.add_company("bolt"))
+    expect office.lines_of(1).status() == 200
+    expect bolt.owner.get("{office.acme.path}/filings/1/lines").status() == 404
+    expect bolt.owner.get("{bolt.path}/filings/1/lines").status() == 404
+  })
+}
+
+test "each role makes only its own kinds of change" {
+  with_server(() => {
+    office = open_office(filed_quarters: 0)
+    (acme, year) = (office.acme.path, office.year)
+    roles: List<(Str, TestClient)> = [
+      ("admin", scene.admin()),
+      ("specialist", office.specialist),
+      ("reviewer", office.reviewer),
+      ("employer", office.acme.owner),
+    ]
+
+    for (path, allowed) in [
+      ("/accounts", "admin"),
+      ("/employers", "admin"),
+      ("{acme}/employees", "specialist employer"),
+      ("{acme}/pay-runs", "specialist employer"),
+      ("{acme}/checks/1/void", "specialist employer"),
+      ("{year}/filings", "specialist"),
+      ("{year}/amendments", "specialist"),
+      ("{year}/statements", "reviewer"),
+    ] {
+      for (role, client) in roles {
+        expect (client.post(path, `{}`).status() != 403) == allowed.contains(role)
+      }
+    }
+  })
+}
+
+fn Office.is_listed(self) -> Bool {
+  wait(2s)
+  @reviewer.get("/differences").int_at("items.0.draft_lines") > 0
+}
+
+test "a bonus that races its quarter's filing is either in it, or listed as a difference" {
+  set_time_limit(5m)
+  with_server(() => {
+    office = open_office(filed_quarters: 0)
+    simulate(only: [], () => {
+      _ = tasks.map_index(2, i => {
+        if i == 0 {
+          office.bonus("2026-01-01", bo, "1")
+        } else {
+          expect office.file(1).status() == 201
+        }
+      })
+    })
+
+    is_filed = office.lines_of(office.reviewer.get("{office.year}/filings").int_at("items.0.id"))
+        .json_at("items.1.after")
+      == figures(101, 101, 0.61)
+    expect office.is_listed() == not is_filed
+  })
+}
+
+test "corrections, a new ceiling, an amendment and a release can all come at once" {
+  set_time_limit(5m)
+  with_server(() => {
+    office = open_office(filed_quarters: 4)
+    office.bonus("2026-01-01", ann, "500")
+    draft = office.draft()
+    simulate(only: [], () => {
+      _ = tasks.map_index(5, i => match i {
+        0 => expect office.acme.void(3).status() == 200
+        1 => office.bonus("2026-07-01", bo, "1")
+        2 => expect office.set_tax("futa", "0.006", "5000").status() == 200
+        3 => expect office.file_draft(draft).status() is 201 | 409
+        else => expect office.release().status() == 200
+      })
+    })
+
+    expect office.amend().status() == 201 and office.release().int_at("held.size") == 0
+    shown = office.reviewer.get("{office.year}/reconciliation")
+    expect shown.json_at("items.0.agrees") == "true" and shown.json_at("items.1.agrees") == "true"
+    expect shown.json_at("items.0.statement.entries.0.figures") == figures(9500, 5000, 30)
+    expect shown.json_at("items.1.statement.entries.0.figures") == figures(401, 401, 2.41)
+    wait(2s)
+    expect office.reviewer.get("/differences").int_at("items.size") == 0
+  })
+}
+
+test "whatever fails, a year's amendments are filed once, and all or none" {
+  set_time_limit(10m)
+  with_server(() => {
+    opened = open_office(filed_quarters: 4)
+    opened.bonus("2026-01-01", ann, "500")
+    office = Office { ..opened, specialist: opened.specialist.with_header("idempotency-key", "k") }
+    draft = office.draft()
+    _ = simulate(() => office.file_draft(draft))
+    expect office.reviewer.get("{office.year}/filings").int_at("items.size") is 4 | 6
+
+    expect office.file_draft(draft).int_at("items.size") == 2
+    expect office.reviewer.get("{office.year}/filings").int_at("items.size") == 6
+    expect scenarios.becomes_true(
+      5m,
+      () => office.reviewer.get("/differences").int_at("items.size") == 0,
+    )
+  })
+}

@@ -244,6 +244,14 @@ pub fn editable_employees(submitter: Submitter) -> sql.Writable<Employees, sql.E
   submitter.viewer.own(Employees.rows())
 }
 
+// Has an employer's hires take turns, so that they can be counted.
+pub fn lock_employees(edit tx: Tx, submitter: Submitter) {
+  id = submitter.viewer.employer_id
+  _ = row.required(
+    tx.one<Int>("select id from {Employers.rows()} where id = {id} for no key update")
+  )
+}
+
 pub type PayRuns {}
 PayRuns is tables.Shared { name = "pay_run" }
 

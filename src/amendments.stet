@@ -16,8 +16,10 @@ import ./filings { Filed }
 import ./tax { Usd }
 
 pub fn add_routes(edit router: http.Router<Text>) {
-  router.query("GET /employers/:employer_id/years/:year/draft", show_draft)
-  router.change("POST /employers/:employer_id/years/:year/amendments", file_amendments)
+  router.with(books.whole_year, group => {
+    group.query("GET /employers/:employer_id/years/:year/draft", show_draft)
+    group.change("POST /employers/:employer_id/years/:year/amendments", file_amendments)
+  })
 }
 
 // How much an amendment adds to one tax, over all employees. It's negative for a refund.
@@ -91,7 +93,7 @@ data Approval is Json { fingerprint: Text, reason: Reason }
 data Amended is Json { items: List<Filed> }
 
 fn file_amendments(filer: Filer, edit tx: Tx, year: Year, approval: Approval) -> Created<Amended> {
-  amendments = books.load(edit tx, filer.viewer, year).draft_amendments()
+  amendments = books.lock_and_load(edit tx, filer.viewer, year).draft_amendments()
   if amendments.is_empty() {
     fail error.conflict("the filed quarters agree with the pay runs", code: "nothing_to_amend")
   }

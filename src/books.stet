@@ -3,11 +3,17 @@
 import json { Json }
 import sql { Row }
 import server/db { Tx }
+import server/http
 import server/row
 import ./access { Viewer }
 import ./book { Book, Ledger, Quarter, QuarterCount, Year }
+import ./locks
 import ./statement { Entry }
 import ./tax { Figures, Pay, Terms, Wages }
+
+// For a route that works on a whole year. The largest has 400,000 lines, which take about half a
+// minute to file.
+pub const whole_year = http.Options { time_limit: 5m, cpu: 10s, memory: 512 << 20 }
 
 data YearsTax is Row { id: Int, terms: Terms }
 data QuarterPay is Row { employee_id: Int, quarter: Quarter, wages: Wages }
@@ -44,6 +50,13 @@ pub fn load(edit tx: Tx, viewer: Viewer, year: Year, only: [Int]? = none) -> Boo
   }
 
   Book { year, filed_quarters: filed_quarters(edit tx, viewer, year), ledgers }
+}
+
+// Nobody else can change what this returns until the transaction ends.
+pub fn lock_and_load(edit tx: Tx, viewer: Viewer, year: Year) -> Book {
+  locks.keep_taxes(edit tx, year)
+  locks.employers_year(edit tx, viewer, year)
+  load(edit tx, viewer, year)
 }
 
 // Someone whose checks have all been voided is still listed, since they may have figures on file.

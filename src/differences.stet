@@ -63,11 +63,6 @@ fn list_differences(
 // Call this after adding or voiding a check. Pay in a quarter that isn't filed can't change one
 // that is, since it's later, so an ordinary pay run doesn't put its employer on the list.
 pub fn note_pay(edit tx: Tx, viewer: Viewer, year: Year, quarter: Quarter) {
-  tx.execute("""
-    insert into {access.summaries(viewer)} (employer_id, year, draft_lines, outdated_statements)
-    values ({viewer.employer_id}, {year}, 0, 0) on conflict (employer_id, year) do nothing
-    """)
-
   if quarter <= books.filed_quarters(edit tx, viewer, year) { note_change(edit tx, viewer, year) }
 }
 

@@ -28,6 +28,7 @@ data NewEmployee is Json { reference: Reference, name: Name }
 
 // Someone who was entered twice would get two ceilings, so a reference can only be used once.
 fn add_employee(submitter: Submitter, edit tx: Tx, new: NewEmployee) -> Created<Employee> {
+  access.lock_employees(edit tx, submitter)
   employees = access.editable_employees(submitter)
   if row.required(tx.one<Int>("select count(*) from {employees}")) >= max_employees {
     fail error.conflict(

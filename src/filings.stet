@@ -18,7 +18,9 @@ import ./tax { Figures, Wages }
 pub fn add_routes(edit router: http.Router<Text>) {
   router.query("GET /employers/:employer_id/years/:year/filings", list_filings)
   router.query("GET /employers/:employer_id/filings/:id/lines", list_lines)
-  router.change("POST /employers/:employer_id/years/:year/filings", file_quarter)
+  router.with(books.whole_year, group => {
+    group.change("POST /employers/:employer_id/years/:year/filings", file_quarter)
+  })
 }
 
 pub data Filed is Json, Row {
@@ -84,11 +86,11 @@ fn list_lines(viewer: Viewer, edit tx: Tx, id: Int, paging: owned.Wanted<1000>) 
 data NewFiling is Json { quarter: Quarter }
 
 fn file_quarter(filer: Filer, edit tx: Tx, year: Year, new: NewFiling) -> Created<Filed> {
+  current = books.lock_and_load(edit tx, filer.viewer, year)
   if tx.one<Int>("select id from {access.taxes()} where year = {year} limit 1") is none {
     fail error.conflict("that year's taxes haven't been entered", code: "no_taxes")
   }
 
-  current = books.load(edit tx, filer.viewer, year)
   filing = current.original_filing(new.quarter, time.date(Clock.now())) catch refusal {
     fail conflict(refusal)
   }

@@ -11,15 +11,26 @@ import server/http
 import ./access
 import ./accounts
 import ./amendments
+import ./books
 import ./database
 import ./differences
 import ./employees
 import ./employers
 import ./filings
+import ./locks
 import ./pay_runs
 import ./reconciliation
 import ./statements
 import ./taxes
+
+// Nothing is filed, and no pay is recorded, unless its transaction has locked that employer's year.
+claim before filings.save(_, filer, year, _, _) inside db.change {
+  books.lock_and_load(_, filer.viewer, year) returned _
+}
+
+claim before differences.note_pay(_, viewer, year, _) inside db.change {
+  locks.employers_year(_, viewer, year) returned _
+}
 
 fn add_routes(edit router: http.Router<Text>) {
   employers.add_routes(edit router)
@@ -50,9 +61,10 @@ fn main() {
   // Check the settings first, since a migration can't be undone.
   http_config.validate(host)
 
-  // Transactions behave as if they ran one at a time, across all copies of the server. So what a
-  // handler has checked is still true when it commits.
-  var opened = db.open_from_settings(db.all_serializable())
+  // locks.stet says how writers take turns. One that's waiting holds a connection, so it gives up
+  // before long, with a 503.
+  var opened = db.open_from_settings(db.all_read_committed())
+  opened.lock_timeout = 10s
   opened.migrate<database.Migrations>()
 
   // Up to four cores serve requests. They share what's created above, and the database's

@@ -108,6 +108,27 @@ test "a bonus that races its quarter's filing is either in it, or listed as a di
   })
 }
 
+test "a new rate that races a filing is either in it, or listed as a difference" {
+  set_time_limit(5m)
+  with_server(() => {
+    office = open_office(filed_quarters: 0)
+    simulate(only: [], () => {
+      statuses = tasks.map_index(2, i => {
+        if i == 0 {
+          office.set_tax("futa", "0.01", "7000").status()
+        } else {
+          office.file(1).status()
+        }
+      })
+
+      expect statuses == [200, 201]
+    })
+
+    is_filed = office.lines_of(1).json_at("items.1.after") == figures(100, 100, 1)
+    expect office.is_listed() == not is_filed
+  })
+}
+
 test "corrections, a new ceiling, an amendment and a release can all come at once" {
   set_time_limit(5m)
   with_server(() => {

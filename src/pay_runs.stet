@@ -13,6 +13,7 @@ import ./book { Quarter, Year }
 import ./differences
 import ./employees { max_employees }
 import ./fields { Paging, Reason, Reference }
+import ./locks
 import ./tax { Usd, Wages, max_wages }
 
 const max_checks_per_year = 1_000_000
@@ -77,6 +78,7 @@ fn add_pay_run(submitter: Submitter, edit tx: Tx, new: NewPayRun) -> Created<Pay
   error.check(new.paid_on <= time.date(Clock.now()), "paid_on must be from 2000 to today")
   quarter = book.quarter_of(new.paid_on)
   check_payees(edit tx, viewer, new.checks)
+  locks.employers_year(edit tx, viewer, year)
 
   run = tx.execute_one<PayRun>("""
     insert into {access.editable_pay_runs(submitter)}
@@ -137,15 +139,16 @@ data Period is Row { id: Int, year: Year, quarter: Quarter }
 fn void_check(submitter: Submitter, edit tx: Tx, id: Int, void: Void) -> Check {
   checks = access.editable_checks(submitter)
   found = error.found(tx.find<Check>(checks, id))
-  if found.voided_at is not none {
-    fail error.conflict("that check has been voided", code: "already_voided")
-  }
-
   paid = row.required(tx.find<Period>(access.pay_runs(submitter.viewer), found.pay_run_id))
-  differences.note_pay(edit tx, submitter.viewer, paid.year, paid.quarter)
-  row.required(tx.execute_one<Check>("""
+  locks.employers_year(edit tx, submitter.viewer, paid.year)
+
+  voided = tx.execute_one<Check>("""
     update {checks}
     set voided_at = now(), voided_by = {submitter.account_id}, void_reason = {void.reason}
-    where id = {id} returning *
-    """))
+    where id = {id} and voided_at is null returning *
+    """)
+    else fail error.conflict("that check has been voided", code: "already_voided")
+
+  differences.note_pay(edit tx, submitter.viewer, paid.year, paid.quarter)
+  voided
 }

@@ -76,3 +76,14 @@ test "a check is voided once, and not by another employer" {
     expect lines.int_at("items.size") == 1 and lines.int_at("items.0.employee_id") == scene.bo
   })
 }
+
+test "two pay runs at once can't pass the limit on wages together" {
+  with_server(() => {
+    acme = scene.add_company("acme")
+    ann = acme.hire("ann").int_at("id")
+    expect acme.pay("first", "2026-01-01", [(ann, "1")]).status() == 201
+    statuses =
+      tasks.map_index(2, i => acme.pay("r{i}", "2026-01-31", [(ann, "600000000")]).status())
+    expect statuses.sorted() == [201, 409]
+  })
+}

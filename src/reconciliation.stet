@@ -12,7 +12,10 @@ import ./statement { Standing }
 import ./tax { Figures, Usd }
 
 pub fn add_routes(edit router: http.Router<Text>) {
-  router.query("GET /employers/:employer_id/years/:year/quarters", show_quarters)
+  router.with(books.whole_year, group => {
+    group.query("GET /employers/:employer_id/years/:year/quarters", show_quarters)
+  })
+
   router.query("GET /employers/:employer_id/years/:year/reconciliation", reconcile_employees)
 }
 

@@ -15,7 +15,9 @@ import ./statement { Entry }
 
 pub fn add_routes(edit router: http.Router<Text>) {
   router.query("GET /employers/:employer_id/years/:year/statements", list_statements)
-  router.change("POST /employers/:employer_id/years/:year/statements", release_statements)
+  router.with(books.whole_year, group => {
+    group.change("POST /employers/:employer_id/years/:year/statements", release_statements)
+  })
 }
 
 data Heading is Row { employee_id: Int, number: Int, released_by: Int, released_at: Moment }
@@ -64,7 +66,7 @@ data Outcome is Json { released: List<Int> = [], held: List<Int> = [] }
 // One employee's unfiled difference doesn't hold up the others' statements.
 fn release_statements(releaser: Releaser, edit tx: Tx, year: Year) -> Outcome {
   viewer = releaser.viewer
-  current = books.load(edit tx, viewer, year)
+  current = books.lock_and_load(edit tx, viewer, year)
   if current.filed_quarters < 4 {
     fail error.conflict("all four quarters have to be filed first", code: "year_not_filed")
   }

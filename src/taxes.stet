@@ -11,6 +11,7 @@ import ./access { Specialist, Taxes }
 import ./book { Year }
 import ./differences
 import ./fields { Name }
+import ./locks
 import ./tax { Rate, Wages }
 
 const max_taxes_per_year = 20
@@ -37,6 +38,7 @@ data NewTax is Json { name: Name, rate: Rate, ceiling: Wages?? }
 
 fn set_tax(specialist: Specialist, edit tx: Tx, year: Year, code: Code, new: NewTax) -> Tax {
   ceiling = error.check_field("ceiling", new.ceiling, "is needed, and is null if there's none")
+  locks.change_taxes(edit tx, year)
   taxes = access.editable_taxes(specialist)
   others = tx.all<Tax>("select * from {taxes} where year = {year} and code <> {code}")
   if others.size >= max_taxes_per_year {
@@ -56,6 +58,7 @@ fn set_tax(specialist: Specialist, edit tx: Tx, year: Year, code: Code, new: New
 // This is for a tax that was entered by mistake. Once it may be on file, only an amendment can take
 // it back, so it has to stay.
 fn remove_tax(specialist: Specialist, edit tx: Tx, year: Year, code: Code) {
+  locks.change_taxes(edit tx, year)
   taxes = access.editable_taxes(specialist)
   id = error.found(tx.one<Int>("select id from {taxes} where year = {year} and code = {code}"))
   filings = access.all_filings(specialist.staff())

@@ -1,4 +1,5 @@
 import keys
+import tasks
 import server/scenarios
 import ./scene { test_keys, with_server }
 
@@ -56,5 +57,17 @@ test "a tax that was entered by mistake can be removed until its year has a fili
     expect office.specialist.delete("/years/2026/taxes/fuat").status() == 404
     expect office.file(1).int_at("line_count") == 2
     expect office.specialist.delete("/years/2026/taxes/futa").contains("year_has_filings")
+  })
+}
+
+test "two specialists can't both add a year's last tax" {
+  with_server(() => {
+    sam = scene.add_account("sam", "specialist")
+    for n in 0..19 {
+      expect sam.put("/years/2026/taxes/t{n}", futa).status() == 200
+    }
+
+    statuses = tasks.map_index(2, i => sam.put("/years/2026/taxes/last{i}", futa).status())
+    expect statuses.sorted() == [200, 409]
   })
 }

@@ -1,0 +1,34 @@
+// Transactions run at read committed, so these locks are what keeps a handler's checks true until
+// it commits. Serializable won't do: a large filing conflicts with other employers' pay runs on
+// every try.
+//
+// Take a lock before reading what it covers. To avoid deadlocks, a year's taxes come before an
+// employer's year.
+import server/db { Tx }
+import server/row
+import ./access { Viewer }
+import ./book { Year }
+
+// The first half of an advisory lock's key. The second is the year.
+const taxes_key = 941
+
+// Waits for that year's filings and releases to end, and keeps new ones from starting.
+pub fn change_taxes(edit tx: Tx, year: Year) {
+  tx.execute("select pg_advisory_xact_lock({taxes_key}::int, {year}::int)")
+}
+
+// Any number of employers can hold this at once.
+pub fn keep_taxes(edit tx: Tx, year: Year) {
+  tx.execute("select pg_advisory_xact_lock_shared({taxes_key}::int, {year}::int)")
+}
+
+// Covers the year's checks, filings and statements. The lock is on its summary, so that the job
+// which fills that in takes its turn too. A year that has no summary yet has nothing on file.
+pub fn employers_year(edit tx: Tx, viewer: Viewer, year: Year) {
+  summaries = access.summaries(viewer)
+  tx.execute("""
+    insert into {summaries} (employer_id, year, draft_lines, outdated_statements)
+    values ({viewer.employer_id}, {year}, 0, 0) on conflict (employer_id, year) do nothing
+    """)
+  _ = row.required(tx.one<Int>("select id from {summaries} where year = {year} for update"))
+}

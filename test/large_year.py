@@ -1,0 +1,157 @@
+#!/usr/bin/env python3
+"""Takes one large employer's year through the built program, while a small one keeps amending.
+
+EMPLOYEES, TAXES and PAY_RUNS set the size. slow/largest_year.sh sets them to the limits.
+"""
+import http.client
+import json
+import os
+import re
+import subprocess
+import threading
+import time
+from concurrent.futures import ThreadPoolExecutor
+from contextlib import contextmanager
+from decimal import ROUND_HALF_UP, Decimal
+
+EMPLOYEES = int(os.environ.get("EMPLOYEES", 500))
+TAXES = int(os.environ.get("TAXES", 20))
+PAY_RUNS = int(os.environ.get("PAY_RUNS", 12))  # a multiple of four
+ADMIN = "an-admin-token-for-this-script"
+GROSS = Decimal("1234.57")
+slowest = {}
+
+
+def call(token, method, path, body=None):
+    began = time.monotonic()
+    connection = http.client.HTTPConnection("127.0.0.1", int(os.environ["PORT"]), timeout=300)
+    headers = {"authorization": f"Bearer {token}", "content-type": "application/json"}
+    connection.request(method, path, json.dumps(body) if body else None, headers)
+    reply = connection.getresponse()
+    text = reply.read()
+    connection.close()
+    assert reply.status in (200, 201), (method, path, reply.status, text)
+    route = method + " " + re.sub(r"\d+", "N", path.split("?")[0])
+    if threading.current_thread() is not threading.main_thread():
+        route += " (the small employer)"
+    slowest[route] = max(slowest.get(route, 0), time.monotonic() - began)
+    return json.loads(text, parse_float=Decimal)
+
+
+def wait_until(condition):
+    deadline = time.monotonic() + 120
+    while not condition():
+        assert time.monotonic() < deadline, "it took too long"
+        time.sleep(0.1)
+
+
+def is_up():
+    try:
+        return call(ADMIN, "GET", "/employers")
+    except ConnectionError:
+        return False
+
+
+def add_account(role, **fields):
+    account = call(ADMIN, "POST", "/accounts", {"name": role, "role": role, **fields})
+    return call(ADMIN, "POST", f"/accounts/{account['id']}/token")["token"]
+
+
+def keep_correcting(stop, specialist):
+    """Another employer files the same year and amends it over and over, and is never refused."""
+    employer_id = call(ADMIN, "POST", "/employers", {"name": "Bolt"})["id"]
+    bolt, year = f"/employers/{employer_id}", f"/employers/{employer_id}/years/2025"
+    bo = call(specialist, "POST", f"{bolt}/employees", {"reference": "bo", "name": "Bo"})["id"]
+    for quarter in range(1, 5):
+        call(specialist, "POST", f"{year}/filings", {"quarter": quarter})
+
+    run = {"kind": "bonus", "paid_on": "2025-01-15", "checks": [{"employee_id": bo, "gross": 1}]}
+    while not stop.wait(0.2):
+        call(specialist, "POST", f"{bolt}/pay-runs", {**run, "reference": str(time.monotonic_ns())})
+        fingerprint = call(specialist, "GET", f"{year}/draft")["fingerprint"]
+        call(specialist, "POST", f"{year}/amendments", {"fingerprint": fingerprint, "reason": "late"})
+
+
+@contextmanager
+def busy_neighbor(specialist):
+    stop = threading.Event()
+    with ThreadPoolExecutor() as pool:
+        neighbor = pool.submit(keep_correcting, stop, specialist)
+        try:
+            yield
+        finally:
+            stop.set()
+        neighbor.result()
+
+
+def run_year():
+    employer_id = call(ADMIN, "POST", "/employers", {"name": "Acme"})["id"]
+    acme, year = f"/employers/{employer_id}", f"/employers/{employer_id}/years/2025"
+    owner = add_account("employer", employer_id=employer_id)
+    specialist, reviewer = add_account("specialist"), add_account("reviewer")
+
+    # The ceiling is reached in the fourth quarter.
+    ceiling = int(GROSS * PAY_RUNS) - 100
+
+    def set_taxes(rate):
+        for n in range(TAXES):
+            tax = {"name": "A tax", "rate": rate, "ceiling": ceiling}
+            call(specialist, "PUT", f"/years/2025/taxes/t{n}", tax)
+
+    def differences():
+        return call(reviewer, "GET", "/differences")["items"]
+
+    set_taxes(0.06)
+    ids = [
+        call(owner, "POST", f"{acme}/employees", {"reference": f"e{n}", "name": "Ann"})["id"]
+        for n in range(EMPLOYEES)
+    ]
+    checks = [{"employee_id": each, "gross": float(GROSS)} for each in ids]
+    for n in range(PAY_RUNS):
+        day = f"2025-{n % 4 * 3 + 1:02}-15"
+        run = {"reference": f"r{n}", "kind": "regular", "paid_on": day, "checks": checks}
+        call(owner, "POST", f"{acme}/pay-runs", run)
+
+    for quarter in range(1, 5):
+        filed = call(specialist, "POST", f"{year}/filings", {"quarter": quarter})
+        assert filed["line_count"] == EMPLOYEES * TAXES
+    assert len(call(reviewer, "POST", f"{year}/statements")["released"]) == EMPLOYEES
+
+    # A new rate changes every line of every quarter.
+    set_taxes(0.062)
+    check = call(owner, "GET", f"{acme}/checks?employee_id={ids[0]}")["items"][0]
+    call(owner, "POST", f"{acme}/checks/{check['id']}/void", {"reason": "never cashed"})
+    wait_until(lambda: differences()[0]["draft_lines"] is not None)
+    assert differences()[0]["draft_lines"] == 4 * EMPLOYEES * TAXES
+    draft = call(specialist, "GET", f"{year}/draft?limit=10000")
+    approval = {"fingerprint": draft["fingerprint"], "reason": "the rate was wrong"}
+    with busy_neighbor(specialist):
+        assert len(call(specialist, "POST", f"{year}/amendments", approval)["items"]) == 4
+        assert len(call(reviewer, "POST", f"{year}/statements")["released"]) == EMPLOYEES
+    wait_until(lambda: not differences())
+
+    totals = call(reviewer, "GET", f"{year}/quarters")["taxes"]
+    assert len(totals) == TAXES and all(tax["year"]["due"] == tax["year"]["filed"] for tax in totals)
+    assert all(each["agrees"] for each in call(owner, "GET", f"{year}/reconciliation")["items"])
+    for path in [f"{acme}/employees", f"{acme}/pay-runs", f"{acme}/checks", f"{year}/filings",
+                 f"{year}/statements", f"{acme}/filings/{filed['id']}/lines"]:
+        assert call(owner, "GET", path)["items"]
+
+    quarter = GROSS * PAY_RUNS / 4
+    taxable = [quarter] * 3 + [ceiling - 3 * quarter]
+    tax = sum((each * Decimal("0.062")).quantize(Decimal("0.01"), ROUND_HALF_UP) for each in taxable)
+    statement = call(owner, "GET", f"{year}/statements?employee_id={ids[-1]}")["items"][1]
+    assert statement["entries"][0]["figures"] == {"wages": 4 * quarter, "taxable": ceiling, "tax": tax}
+
+
+with open("server.log", "w") as log:
+    settings = {**os.environ, "ADMIN_TOKEN": ADMIN}
+    server = subprocess.Popen([os.environ["PROGRAM"]], env=settings, stdout=log, stderr=log)
+try:
+    wait_until(is_up)
+    run_year()
+finally:
+    server.terminate()
+    server.wait()
+    for route, seconds in slowest.items():
+        print(f"{seconds:6.2f} s  {route}")

@@ -1,4 +1,5 @@
 import keys
+import tasks
 import server/scenarios
 import ./scene { test_keys, with_server }
 
@@ -24,5 +25,16 @@ test "employees are seen by their employer and by staff, and a reviewer can't ad
     expect rita.post(path, ann).status() == 403 and sam.post(path, ann).status() == 201
     expect rita.get(path).int_at("items.size") == 1
     expect rita.get("/employers/9/employees").status() == 404
+  })
+}
+
+test "two hires at once can't both take an employer's last place" {
+  with_server(() => {
+    acme = scene.add_company("acme")
+    scene.insert("""
+      insert into employee (employer_id, reference, name)
+      select 1, n::text, 'Ann' from generate_series(1, 4999) n
+      """)
+    expect tasks.map_index(2, i => acme.hire("last{i}").status()).sorted() == [201, 409]
   })
 }

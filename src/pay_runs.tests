@@ -87,3 +87,16 @@ test "two pay runs at once can't pass the limit on wages together" {
     expect statuses.sorted() == [201, 409]
   })
 }
+
+test "an employer's checks for a year have a limit" {
+  with_server(() => {
+    acme = scene.add_company("acme")
+    ann = acme.hire("ann").int_at("id")
+    scene.insert(
+      "insert into pay_run values (99, 1, 'many', 'regular', '2026-01-01', 2026, 1, 999999, 1)"
+    )
+    expect acme.pay("a", "2026-02-01", [(ann, "1")]).status() == 201
+    expect acme.pay("b", "2026-02-01", [(ann, "1")]).contains("too_many_checks")
+    expect acme.pay("b", "2025-02-01", [(ann, "1")]).status() == 201
+  })
+}

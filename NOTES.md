@@ -20,3 +20,30 @@
 5. No check is counted twice, and a voided one isn't counted at all.
 6. Reviewers see every employer that still has unfiled differences.
 7. An employer never sees or changes another employer's payroll.
+
+## Other rules
+- Wages belong to the quarter of their pay date, which runs from 2000 to today. Dates go by UTC.
+- A voided check leaves the quarter in which it was paid. A void can't be undone, so pay it again.
+- A pay run has at most one check for each employee, and a check is more than zero.
+- Tax is rounded for each employee, tax and quarter, with half a cent going up. So a statement's
+  tax can be up to two cents from the rate times the year's taxable wages.
+- Each employer has its own ceiling for each employee. Wages above it are still reported, so a
+  change to them needs an amendment even though the tax is the same.
+- A year's quarters are filed in order from the first, even those with no pay, and only once the
+  year has a tax.
+- A year's drafted amendments are filed all together. Each quarter numbers its own from 1.
+- A draft that has changed since it was read is refused.
+- A tax's code has up to 40 lower-case letters, digits and hyphens, and its rate six places.
+- A tax can be corrected at any time. It can only be removed until anyone has filed for its year.
+  After that, set its rate and ceiling to 0.
+- A statement is held if any of that employee's quarters differs, even if the year's total doesn't.
+- A released statement stays as it is. After a correction and its amendments, a reviewer releases
+  another with the next number. Someone with no wages and no earlier statement gets none.
+- For a moment after a change, the reviewers' list shows the year with null counts, even if it
+  turns out to have no differences.
+- An employee's reference is unique for its employer, and so is a pay run's. Case matters. Employees,
+  employers and accounts can't be renamed or deleted.
+- Limits: 5,000 employees for an employer, counting those who have left; a million checks for an
+  employer in a year; 20 taxes in a year; and 1,000,000,000.00 in wages for an employee in a year.
+- Writes to one employer's year take turns, and a change to a tax waits for filings under way. One
+  that has waited 10 s gets 503, and can be sent again.

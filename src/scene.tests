@@ -72,19 +72,31 @@ pub fn Company.void(self, check_id: Int) -> Reply {
   @owner.post("{@path}/checks/{check_id}/void", `{"reason":"never cashed"}`)
 }
 
-// The provider's staff, and an employer whose year 2026 is at the path `year`.
-pub data Office { specialist: TestClient, reviewer: TestClient, acme: Company, year: Text }
+// The provider's staff, and one year of one employer, which is at the path `year`.
+pub data Office {
+  specialist: TestClient,
+  reviewer: TestClient,
+  acme: Company,
+  tax_year: Int,
+  year: Text,
+}
+
+// The same staff, working on another employer or year.
+pub fn Office.turn_to(self, company: Company, tax_year: Int) -> Office {
+  Office { ..self, acme: company, tax_year, year: "{company.path}/years/{tax_year}" }
+}
 
 pub const ann = 1
 pub const bo = 2
 
-// There's one tax, of 0.6% up to 7,000.
+// The year is 2026, and it has one tax, of 0.6% up to 7,000.
 pub fn new_office(employer: Str) -> Office {
   acme = add_company(employer)
   office = Office {
     specialist: add_account("sam", "specialist"),
     reviewer: add_account("rita", "reviewer"),
     acme,
+    tax_year: 2026,
     year: "{acme.path}/years/2026",
   }
 
@@ -97,17 +109,22 @@ pub fn open_office(filed_quarters: Int) -> Office {
   office = new_office("acme")
   acme = office.acme
   expect acme.hire("ann").int_at("id") == ann and acme.hire("bo").int_at("id") == bo
-  for day in ["2026-03-31", "2026-04-01", "2026-09-30", "2026-12-31"] {
-    expect acme.pay(day, day, [(ann, "3000"), (bo, "100")]).status() == 201
+  office.pay_and_file(filed_quarters)
+  office
+}
+
+pub fn Office.pay_and_file(self, filed_quarters: Int) {
+  for month_and_day in ["03-31", "04-01", "09-30", "12-31"] {
+    day = "{@tax_year}-{month_and_day}"
+    expect @acme.pay(day, day, [(ann, "3000"), (bo, "100")]).status() == 201
   }
 
-  for quarter in 1..filed_quarters + 1 { expect office.file(quarter).status() == 201 }
-  office
+  for quarter in 1..filed_quarters + 1 { expect @file(quarter).status() == 201 }
 }
 
 pub fn Office.set_tax(self, code: Str, rate: Str, ceiling: Str) -> Reply {
   @specialist.put(
-    "/years/2026/taxes/{code}",
+    "/years/{@tax_year}/taxes/{code}",
     """
       \{"name":"{code}","rate":{rate},"ceiling":{ceiling}}
       """,

@@ -74,6 +74,18 @@ data EmployeeYear is Json {
 }
 
 fn agrees(filed_quarters: QuarterCount, ledgers: [Ledger], latest: Released?) -> Bool {
+  // An employee agrees just when all four quarters are on file as the pay runs have them, and their
+  // latest statement is those quarters' total. Only someone who wasn't paid can do without one.
+  claim result
+    == (filed_quarters == 4
+      and (every ledger in ledgers {
+        every quarter in 1..=4 { book.is_unchanged(ledger, quarter) }
+      })
+      and match latest {
+        some(released) => statement.equals_filed(released.entries, ledgers)
+        none => statement.is_unpaid(ledgers)
+      })
+
   // Nobody is shown to agree while holding a statement that isn't what was filed.
   claim if result and latest is some(released) {
     released.entries.size == ledgers.size and every i in 0..ledgers.size {

@@ -62,3 +62,20 @@ test "an employer's totals show what a quarter will come to before it's filed" {
     expect totals.json_at("taxes.0.year.filed") == figures(6200, 6200, 37.20)
   })
 }
+
+test "someone who was paid still needs a statement while the year has no tax" {
+  with_server(() => {
+    office = open_office(filed_quarters: 0)
+    expect office.specialist.delete("/years/2026/taxes/futa").status() == 204
+    expect office.verdict(ann) == "false not_released"
+  })
+}
+
+test "someone whose checks were all voided agrees without a statement, once the year is filed" {
+  with_server(() => {
+    office = open_office(filed_quarters: 3)
+    for check_id in [2, 4, 6, 8] { expect office.acme.void(check_id).status() == 200 }
+    expect office.amend().status() == 201 and office.verdict(bo) == "false not_needed"
+    expect office.file(4).status() == 201 and office.verdict(bo) == "true not_needed"
+  })
+}

@@ -45,17 +45,46 @@ pub fn is_fully_filed(filed_quarters: QuarterCount, ledgers: [Ledger]) -> Bool {
     and ledgers.all(ledger => all_quarters.all(quarter => not ledger.differs(quarter)))
 }
 
+// The statement has an entry for each tax, with what the pay runs come to.
+spec fn equals_pay(entries: [Entry], ledgers: [Ledger]) -> Bool {
+  entries.size == ledgers.size and every i in 0..ledgers.size {
+    entries[i].tax_id == ledgers[i].tax_id
+      and is_total(entries[i].figures, tax.calculate(ledgers[i].terms, ledgers[i].pay))
+  }
+}
+
+// The same, with what the amended quarters come to.
+pub spec fn equals_filed(entries: [Entry], ledgers: [Ledger]) -> Bool {
+  entries.size == ledgers.size and every i in 0..ledgers.size {
+    entries[i].tax_id == ledgers[i].tax_id and is_total(entries[i].figures, ledgers[i].filed)
+  }
+}
+
+// Until a year has a tax there are no ledgers, and so nothing to show that someone wasn't paid.
+pub spec fn is_unpaid(ledgers: [Ledger]) -> Bool {
+  ledgers.size > 0 and every ledger in ledgers {
+    every q in 0..4 { ledger.pay.quarters[q] == 0 }
+  }
+}
+
 // How the latest statement compares with the pay runs. Someone whose checks were all voided before
 // they had a statement doesn't need one.
 pub type Standing = not_needed | not_released | current | outdated
 pub Standing is Json
 
 pub fn standing(ledgers: [Ledger], latest: [Entry]?) -> Standing {
-  entries = ledgers.map(entry_of)
-  match latest {
-    some(released) => if released == entries { :current } else { :outdated }
-    none => if entries.all(entry => entry.figures.wages == 0) { :not_needed } else { :not_released }
+  claim match latest {
+    some(released) => result == if equals_pay(released, ledgers) { :current } else { :outdated }
+    none => result == if is_unpaid(ledgers) { :not_needed } else { :not_released }
   }
+
+  entries = ledgers.map(entry_of)
+  if latest is some(released) {
+    return if released == entries { :current } else { :outdated }
+  }
+
+  has_no_wages = not entries.is_empty() and entries.all(entry => entry.figures.wages == 0)
+  if has_no_wages { :not_needed } else { :not_released }
 }
 
 pub type Decision = release(List<Entry>) | hold | leave
@@ -66,6 +95,15 @@ pub fn decide(filed_quarters: QuarterCount, ledgers: [Ledger], latest: [Entry]?)
     filed_quarters == 4 and entries.size == ledgers.size and every i in 0..ledgers.size {
       entries[i].tax_id == ledgers[i].tax_id and is_total(entries[i].figures, ledgers[i].filed)
     }
+  }
+
+  // It isn't enough that the year's totals agree. Each quarter has to.
+  claim if result is :release(_) { is_fully_filed(filed_quarters, ledgers) }
+
+  // Just those who have the right statement, or need none, are left alone.
+  claim (result is :leave) == match latest {
+    some(released) => equals_pay(released, ledgers)
+    none => is_unpaid(ledgers)
   }
 
   // Nobody gets the same statement twice in a row, and nobody waits without a reason.

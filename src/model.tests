@@ -1,6 +1,9 @@
-// Compares the server with a plain model of a year, which goes through the checks one at a time in
-// cents. It's written from the spec, and calls none of the server's arithmetic.
+// Compares the server with a plain model of two employers and two years, which goes through the
+// checks one at a time in cents. It's written from the spec, and calls none of the server's
+// arithmetic.
+import json
 import keys
+import random
 import server/scenarios { Reply, wait }
 import ./scene { Office, test_keys, with_server }
 import ./tax { Usd }
@@ -8,64 +11,29 @@ import ./tax { Usd }
 with scenarios
 with keys.Keys, keys.KeyChecks = test_keys()
 
-data Amounts { wages: Int = 0, taxable: Int = 0, tax: Int = 0 }
-data Check { employee: Int, quarter: Int, cents: Int, is_void: Bool = false }
+// ## What can happen
 
-data Model {
-  checks: List<Check> = [],
-  per_mille: Int = 6,
-  ceiling: Int? = 700_000,
-  filings: List<Int> = [],  // How many times each filed quarter has been filed or amended.
-  filed: Map<(Int, Int), Amounts> = Map(),  // By employee and quarter.
-  statements: Map<Int, Amounts> = Map(),
+// An employer's year, in the order of the reviewers' list.
+table Place | employer_id: Int | year: Int | employees: [Int; 2] {
+  acme_2025 | 1                | 2025      | [1, 2]
+  acme_2026 | 1                | 2026      | [1, 2]
+  bolt_2025 | 2                | 2025      | [3, 4]
+  bolt_2026 | 2                | 2026      | [3, 4]
 }
 
-const employees = [scene.ann, scene.bo]
-
-fn Model.due(self, employee: Int, quarter: Int) -> Amounts {
-  var due = Amounts {}, room = @ceiling else Int.max_value()
-  for check in @checks.sorted_by(check => check.quarter) {
-    if check.employee != employee or check.is_void { continue }
-    taxed = min(check.cents, room)
-    room -= taxed
-    if check.quarter == quarter {
-      due.wages += check.cents
-      due.taxable += taxed
-    }
-  }
-
-  Amounts { ..due, tax: (due.taxable * @per_mille + 500) / 1000 }
-}
-
-fn Model.on_file(self, employee: Int, quarter: Int) -> Amounts {
-  @filed.get((employee, quarter)) else Amounts {}
-}
-
-// Each is a filed quarter and an employee whose figures in it are wrong.
-fn Model.differences(self) -> List<(Int, Int)> {
-  var found = List<(Int, Int)>()
-  for quarter in 1..@filings.size + 1 {
-    for who in employees {
-      if @due(who, quarter) != @on_file(who, quarter) { found.push((quarter, who)) }
-    }
-  }
-
-  found
-}
-
-fn total(quarters: [Amounts]) -> Amounts {
-  Amounts {
-    wages: quarters.sum(each => each.wages),
-    taxable: quarters.sum(each => each.taxable),
-    tax: quarters.sum(each => each.tax),
-  }
-}
-
-fn Model.year_due(self, who: Int) -> Amounts { total([1, 2, 3, 4].map(q => @due(who, q))) }
-fn Model.year_filed(self, who: Int) -> Amounts { total([1, 2, 3, 4].map(q => @on_file(who, q))) }
-
-fn Amounts.json(self) -> Text {
-  scene.figures(Usd.units(@wages), Usd.units(@taxable), Usd.units(@tax))
+table Day   | date: Str | quarter: Int {
+  january   | "01-01"   | 1
+  february  | "02-28"   | 1
+  march     | "03-31"   | 1
+  april     | "04-01"   | 2
+  may       | "05-15"   | 2
+  june      | "06-30"   | 2
+  july      | "07-01"   | 3
+  august    | "08-15"   | 3
+  september | "09-30"   | 3
+  october   | "10-01"   | 4
+  november  | "11-15"   | 4
+  december  | "12-31"   | 4
 }
 
 table Amount | cents: Int {
@@ -80,132 +48,426 @@ table Rule | per_mille: Int | ceiling: Int? {
   lowered  | 6              | 30_000
   dearer   | 62             | 1_000_000
   uncapped | 15             | none
+  repealed | 0              | 0
 }
 
-type Who = ann | bo
-type When = first | second | third | fourth
-type Action = pay(Who, When, Amount) | void(u8) | set_tax(Rule) | file | amend | release
-type Actions = List<Action> where it.size <= 14
+type Code = futa | state | city
+type Who = first | second
 
-fn Model.act(edit self, office: Office, action: Action) {
-  match action {
-    :pay(who, when, amount) => {
-      check = Check { employee: employees[Int(who)], quarter: Int(when) + 1, cents: amount.cents }
-      day = "2026-{(3 * check.quarter).zero_pad(2)}-30"
-      gross = Usd.units(check.cents).text()
-      expect office.acme.pay("r{@checks.size}", day, [(check.employee, gross)]).status() == 201
-      @checks.push(check)
+// Each is done for the employer and the year that were last turned to.
+type Action =
+  | turn_to(Place)
+  | pay(Who, Day, Amount)
+  | void(u8)
+  | set_tax(Code, Rule)
+  | remove_tax(Code)
+  | file
+  | amend
+  | release
+
+// ## The model
+
+data Amounts { wages: Int = 0, taxable: Int = 0, tax: Int = 0 }
+data Tax { id: Int, code: Code, rule: Rule }
+data Check { id: Int, employee: Int, day: Day, cents: Int, is_void: Bool = false }
+data Statement { number: Int, entries: List<(Int, Amounts)> }  // Each entry has its tax's id.
+
+// Where one set of figures goes in a year's filings.
+data Cell { quarter: Int, employee: Int, tax_id: Int }
+
+// One employer's year. It knows nothing of any other.
+data Payroll {
+  place: Place,
+  taxes: List<Tax> = [],
+  checks: List<Check> = [],
+  filings: List<Int> = [],  // How many times each filed quarter has been filed or amended.
+  filed: Map<Cell, Amounts> = Map(),
+  statements: Map<Int, Statement> = Map(),  // Each employee's latest.
+}
+
+const quarters = [1, 2, 3, 4]
+
+fn Payroll.due(self, cell: Cell) -> Amounts {
+  rule = @taxes.first_where(each => each.id == cell.tax_id)?.rule else panic("it's this year's")
+  var due = Amounts {}, room = rule.ceiling else Int.max_value()
+  for check in @checks.sorted_by(check => Int(check.day)) {
+    if check.employee != cell.employee or check.is_void { continue }
+    taxed = min(check.cents, room)
+    room -= taxed
+    if check.day.quarter == cell.quarter {
+      due.wages += check.cents
+      due.taxable += taxed
     }
-    :void(n) => {
-      at = n % @checks.size
-      expect office.acme.void(at + 1).status() == if @checks[at].is_void { 409 } else { 200 }
-      @checks[at].is_void = true
+  }
+
+  Amounts { ..due, tax: (due.taxable * rule.per_mille + 500) / 1000 }
+}
+
+fn Payroll.on_file(self, cell: Cell) -> Amounts { @filed.get(cell) else Amounts {} }
+
+fn Payroll.cells(self, in_quarters: [Int], employees: [Int]) -> List<Cell> {
+  var cells = List<Cell>()
+  for quarter in in_quarters {
+    for employee in employees {
+      for each in @taxes { cells.push(Cell { quarter, employee, tax_id: each.id }) }
     }
-    :set_tax(rule) => {
-      ceiling = rule.ceiling.map(cents => Usd.units(cents).text()) else "null"
-      expect office.set_tax("futa", "0.{rule.per_mille.zero_pad(3)}", ceiling).status() == 200
-      @per_mille = rule.per_mille
-      @ceiling = rule.ceiling
-    }
-    :file => @file(office)
-    :amend => @amend(office)
-    :release => @release(office)
+  }
+
+  cells
+}
+
+fn Payroll.wrong_cells(self, in_quarters: [Int]) -> List<Cell> {
+  @cells(in_quarters, @place.employees).filter(cell => @due(cell) != @on_file(cell))
+}
+
+fn Payroll.differences(self) -> List<Cell> { @wrong_cells(quarters[..@filings.size]) }
+
+fn total(parts: [Amounts]) -> Amounts {
+  Amounts {
+    wages: parts.sum(each => each.wages),
+    taxable: parts.sum(each => each.taxable),
+    tax: parts.sum(each => each.tax),
   }
 }
 
-fn Model.file(edit self, office: Office) {
+// Each tax's total over these cells.
+fn Payroll.totals(self, cells: [Cell], amounts: fn(Cell) -> Amounts) -> List<(Int, Amounts)> {
+  @taxes.map(each => (each.id, total(cells.filter(cell => cell.tax_id == each.id).map(amounts))))
+}
+
+fn Payroll.standing(self, employee: Int) -> Text {
+  if @statements.get(employee) is some(statement) {
+    due = @totals(@cells(quarters, [employee]), cell => @due(cell))
+    return if statement.entries == due { "current" } else { "outdated" }
+  }
+
+  is_paid = @checks.any(check => check.employee == employee and not check.is_void)
+  if is_paid or @taxes.is_empty() { "not_released" } else { "not_needed" }
+}
+
+fn Payroll.awaits_statement(self, employee: Int) -> Bool {
+  @standing(employee) is "not_released" | "outdated"
+}
+
+fn Payroll.has_difference(self, employee: Int) -> Bool {
+  @differences().any(cell => cell.employee == employee)
+}
+
+// ## Doing the same to both
+
+fn Payroll.pay(edit self, office: Office, check: Check) {
+  (day, gross) = ("{@place.year}-{check.day.date}", Usd.units(check.cents).text())
+  expect office.acme.pay("r{check.id}", day, [(check.employee, gross)]).status() == 201
+  @checks.push(check)
+}
+
+fn Payroll.void(edit self, office: Office, n: Int) {
+  edit check = @checks[n % @checks.size]
+  expect office.acme.void(check.id).status() == if check.is_void { 409 } else { 200 }
+  check.is_void = true
+}
+
+fn Payroll.file(edit self, office: Office) {
   quarter = min(@filings.size + 1, 4)
-  is_allowed = @filings.size < 4 and @differences().is_empty()
-  expect office.file(quarter).status() == if is_allowed { 201 } else { 409 }
+  reply = office.file(quarter)
+  is_allowed = @filings.size < 4 and not @taxes.is_empty() and @differences().is_empty()
+  expect reply.status() == if is_allowed { 201 } else { 409 }
   if not is_allowed { return }
-  @filings.push(1)
-  for who in employees { @filed[(who, quarter)] = @due(who, quarter) }
+  @filings.push(0)
+  @record(office, quarter, reply.int_at("id"), reply.int_at("number"))
 }
 
-fn Model.amend(edit self, office: Office) {
-  differences = @differences()
+fn Payroll.amend(edit self, office: Office) {
+  amended = Set.of(@differences().map(cell => cell.quarter)).keys()
   reply = office.amend()
-  expect reply.status() == if differences.is_empty() { 409 } else { 201 }
-  for i, quarter in Set.of(differences.map(each => each.0)).keys() {
+  expect reply.status() == if amended.is_empty() { 409 } else { 201 }
+  if amended.is_empty() { return }
+  expect reply.int_at("items.size") == amended.size
+  for i, quarter in amended {
     expect reply.int_at("items.{i}.quarter") == quarter
-    expect reply.int_at("items.{i}.number") == @filings[quarter - 1]
-    @filings[quarter - 1] += 1
+    @record(office, quarter, reply.int_at("items.{i}.id"), reply.int_at("items.{i}.number"))
   }
-
-  for (quarter, who) in differences { @filed[(who, quarter)] = @due(who, quarter) }
 }
 
-fn Model.release(edit self, office: Office) {
+// Files the quarter in the model, and compares that with the filing that the server saved.
+fn Payroll.record(edit self, office: Office, quarter: Int, filing_id: Int, number: Int) {
+  expect number == @filings[quarter - 1]
+  expect office.lines_of(filing_id).json_at("items") == @lines(quarter)
+  @filings[quarter - 1] += 1
+  for cell in @wrong_cells([quarter]) { @filed[cell] = @due(cell) }
+}
+
+fn Payroll.release(edit self, office: Office) {
   reply = office.release()
   expect reply.status() == if @filings.size < 4 { 409 } else { 200 }
   if @filings.size < 4 { return }
-  for who in employees {
-    needs_one = @statements.has(who) or @year_due(who).wages > 0
-    if needs_one and @differences().all(each => each.1 != who) {
-      @statements[who] = @year_filed(who)
+
+  waiting = @place.employees.filter(employee => @awaits_statement(employee))
+  released = waiting.filter(employee => not @has_difference(employee))
+  expect reply.json_at("released") == json.encode(released)
+  expect reply.json_at("held") == json.encode(waiting.filter(each => not released.has(each)))
+  for employee in released {
+    @statements[employee] = Statement {
+      number: (@statements.get(employee)?.number else 0) + 1,
+      entries: @totals(@cells(quarters, [employee]), cell => @on_file(cell)),
     }
   }
 }
 
-// Each line of the draft, as its quarter, its employee and its corrected figures.
-fn drafted(draft: Reply) -> List<(Int, Int, Text)> {
-  var lines = List<(Int, Int, Text)>()
-  for i in 0..draft.int_at("amendments.size") {
-    expect draft.int_at("amendments.{i}.lines.size") > 0
-    for j in 0..draft.int_at("amendments.{i}.lines.size") {
-      line = "amendments.{i}.lines.{j}"
-      quarter = draft.int_at("amendments.{i}.quarter")
-      lines.push((quarter, draft.int_at("{line}.employee_id"), draft.json_at("{line}.after")))
-    }
-  }
+// The lists have an item for each Place.
+data World { offices: List<Office>, payrolls: List<Payroll>, at: Place = :acme_2025 }
 
-  lines
+fn World.act(edit self, action: Action) {
+  (office, place) = (@offices[Int(@at)], @at)
+  match action {
+    :turn_to(other) => @at = other
+    :pay(who, day, amount) => @pay(place.employees[Int(who)], day, amount.cents)
+    :void(n) => @payrolls[Int(place)].void(office, n)
+    :set_tax(code, rule) => @set_tax(code, rule)
+    :remove_tax(code) => @remove_tax(code)
+    :file => @payrolls[Int(place)].file(office)
+    :amend => @payrolls[Int(place)].amend(office)
+    :release => @payrolls[Int(place)].release(office)
+  }
 }
 
-fn Model.compare(self, office: Office) {
-  differences = @differences()
-  expect drafted(office.draft()) == differences.map(((q, who)) => (q, who, @due(who, q).json()))
+fn World.pay(edit self, employee: Int, day: Day, cents: Int) {
+  id = @payrolls.sum(payroll => payroll.checks.size) + 1
+  @payrolls[Int(@at)].pay(@offices[Int(@at)], Check { id, employee, day, cents })
+}
 
-  shown = office.reviewer.get("{office.year}/reconciliation")
-  for i, who in employees {
-    for q in 1..=4 {
-      expect shown.json_at("items.{i}.taxes.0.quarters.{q - 1}.filed") == @on_file(who, q).json()
-    }
-
-    if @statements.get(who) is some(statement) {
-      expect shown.json_at("items.{i}.statement.entries.0.figures") == statement.json()
+fn World.set_tax(edit self, code: Code, rule: Rule) {
+  ceiling = rule.ceiling.map(cents => Usd.units(cents).text()) else "null"
+  id = @offices[Int(@at)].set_tax(code.name, "0.{rule.per_mille.zero_pad(3)}", ceiling).int_at("id")
+  for edit payroll in @payrolls {
+    if payroll.place.year != @at.year { continue }
+    if payroll.taxes.find_where(each => each.code == code) is some(i) {
+      payroll.taxes[i].rule = rule
     } else {
-      expect shown.text_at("items.{i}.statement_is").starts_with("not_")
+      payroll.taxes.push(Tax { id, code, rule })
     }
   }
+}
+
+fn World.remove_tax(edit self, code: Code) {
+  year = @at.year
+  exists = @payrolls[Int(@at)].taxes.any(each => each.code == code)
+  is_filed = @payrolls.any(payroll => payroll.place.year == year and not payroll.filings.is_empty())
+  status = @offices[Int(@at)].specialist.delete("/years/{year}/taxes/{code.name}").status()
+  expect status == if not exists { 404 } else if is_filed { 409 } else { 204 }
+  for edit payroll in @payrolls {
+    if status == 204 and payroll.place.year == year {
+      payroll.taxes.retain(each => each.code != code)
+    }
+  }
+}
+
+// ## Comparing them
+
+fn Amounts.json(self) -> Text {
+  scene.figures(Usd.units(@wages), Usd.units(@taxable), Usd.units(@tax))
+}
+
+fn array(items: [Text]) -> Text { "[{items.join(",")}]" }
+
+// The JSON of the lines that would put this quarter right.
+fn Payroll.lines(self, quarter: Int) -> Text {
+  array(@wrong_cells([quarter]).map(cell => {
+    figures = "\"before\":{@on_file(cell).json()},\"after\":{@due(cell).json()}"
+    "\{\"employee_id\":{cell.employee},\"tax_id\":{cell.tax_id},{figures}}"
+  }))
+}
+
+fn Payroll.compare_draft(self, draft: Reply) {
+  amended = Set.of(@differences().map(cell => cell.quarter)).keys()
+  expect draft.int_at("amendments.size") == amended.size
+  for i, quarter in amended {
+    expect draft.int_at("amendments.{i}.quarter") == quarter
+    expect draft.int_at("amendments.{i}.number") == @filings[quarter - 1]
+    expect draft.json_at("amendments.{i}.lines") == @lines(quarter)
+
+    cells = @wrong_cells([quarter])
+    changed = @taxes.filter(each => cells.any(cell => cell.tax_id == each.id))
+    expect draft.int_at("amendments.{i}.changes.size") == changed.size
+    for j, each in changed {
+      of_tax = cells.filter(cell => cell.tax_id == each.id)
+      (due, filed) =
+        (total(of_tax.map(cell => @due(cell))), total(of_tax.map(cell => @on_file(cell))))
+      change = "amendments.{i}.changes.{j}"
+      expect draft.int_at("{change}.tax_id") == each.id
+      expect draft.json_at("{change}.wages") == Usd.units(due.wages - filed.wages).text()
+      expect draft.json_at("{change}.taxable") == Usd.units(due.taxable - filed.taxable).text()
+      expect draft.json_at("{change}.tax") == Usd.units(due.tax - filed.tax).text()
+    }
+  }
+}
+
+// The JSON that sets what's due beside what's filed, for each tax, over these employees.
+fn Payroll.comparisons(self, employees: [Int]) -> Text {
+  array(@taxes.map(each => {
+    by_quarter = array(quarters.map(quarter => @comparison(each.id, [quarter], employees)))
+    year = @comparison(each.id, quarters, employees)
+    "\{\"tax_id\":{each.id},\"quarters\":{by_quarter},\"year\":{year}}"
+  }))
+}
+
+fn Payroll.comparison(self, tax_id: Int, in_quarters: [Int], employees: [Int]) -> Text {
+  cells = @cells(in_quarters, employees).filter(cell => cell.tax_id == tax_id)
+  (due, filed) = (total(cells.map(cell => @due(cell))), total(cells.map(cell => @on_file(cell))))
+  "\{\"due\":{due.json()},\"filed\":{filed.json()}}"
+}
+
+fn Payroll.compare_reconciliation(self, shown: Reply) {
+  listed = @place.employees.filter(employee => @checks.any(check => check.employee == employee))
+  expect shown.int_at("items.size") == listed.size
+  for i, employee in listed {
+    expect shown.int_at("items.{i}.employee.id") == employee
+    expect shown.json_at("items.{i}.taxes") == @comparisons([employee])
+    expect shown.text_at("items.{i}.statement_is") == @standing(employee)
+    agrees =
+      @filings.size == 4 and not @has_difference(employee) and not @awaits_statement(employee)
+    expect shown.json_at("items.{i}.agrees") == "{agrees}"
+
+    statement = @statements.get(employee) else continue
+    entries = statement.entries.map(((id, year)) => "\{\"tax_id\":{id},\"figures\":{year.json()}}")
+    expect shown.int_at("items.{i}.statement.number") == statement.number
+    expect shown.json_at("items.{i}.statement.entries") == array(entries)
+  }
+}
+
+fn Payroll.compare(self, office: Office) {
+  @compare_draft(office.draft())
+  @compare_reconciliation(office.reviewer.get("{office.year}/reconciliation"))
+  totals = office.reviewer.get("{office.year}/quarters")
+  expect totals.int_at("filed_quarters") == @filings.size
+  expect totals.json_at("taxes") == @comparisons(@place.employees)
+}
+
+// Its unfiled quarters, its draft's lines and its outdated statements.
+fn Payroll.counts(self) -> [Int; 3] {
+  outdated = @place.employees.count(employee => @standing(employee) == "outdated")
+  [4 - @filings.size, @differences().size, outdated]
+}
+
+fn places_in(list: Reply) -> List<(Int, Int)> {
+  List.filled_by(Size(list.int_at("items.size")), i => {
+    (list.int_at("items.{i}.employer_id"), list.int_at("items.{i}.year"))
+  })
+}
+
+fn World.compare_list(self) {
+  reviewer = @offices[0].reviewer
+  open = @payrolls.filter(payroll => payroll.counts() != [0, 0, 0])
+  places = open.map(payroll => (payroll.place.employer_id, payroll.place.year))
+
+  // Nobody is missing even before the job has caught up.
+  at_once = places_in(reviewer.get("/differences"))
+  expect places.all(place => at_once.has(place))
 
   wait(1s)
-  listed = office.reviewer.get("/differences")
-  outdated = @statements.count((who, statement) => statement != @year_due(who))
-  if differences.is_empty() and outdated == 0 and @filings.size == 4 {
-    expect listed.int_at("items.size") == 0
-  } else {
-    expect listed.int_at("items.0.draft_lines") == differences.size
-    expect listed.int_at("items.0.outdated_statements") == outdated
-    expect listed.int_at("items.0.unfiled_quarters") == 4 - @filings.size
+  list = reviewer.get("/differences")
+  expect places_in(list) == places
+  for i, payroll in open {
+    fields = ["unfiled_quarters", "draft_lines", "outdated_statements"]
+    expect fields.map(field => list.int_at("items.{i}.{field}")) == payroll.counts()
   }
 }
 
-// Most runs should get as far as statements, so they may start with quarters already filed.
-test "the server agrees with a plain model of the year" (start: When, actions: Actions) {
-  set_time_limit(5m)
-  with_server(() => {
-    office = scene.open_office(filed_quarters: 0)
-    var model = Model {}
-    for quarter in 1..=4 {
-      model.checks.push(Check { employee: scene.ann, quarter, cents: 300_000 })
-      model.checks.push(Check { employee: scene.bo, quarter, cents: 10_000 })
+// ## The tests
+
+type Filed = Int where 0 <= it <= 4
+
+// Each year has two taxes with different ceilings. In each place the first employee earns 3,000 a
+// quarter, and at Acme the second earns 100.
+fn new_world(filed_quarters: [Filed; 4]) -> World {
+  office = scene.new_office("acme")
+  expect office.specialist.delete("/years/2026/taxes/futa").status() == 204
+  companies = [copy office.acme, scene.add_company("bolt")]
+  for company in companies {
+    expect company.hire("a").status() == 201 and company.hire("b").status() == 201
+  }
+
+  var world = World {
+    offices: Place.all.map(place => office.turn_to(companies[place.employer_id - 1], place.year)),
+    payrolls: Place.all.map(place => Payroll { place }),
+  }
+
+  for place in Place.all {
+    world.at = place
+    world.set_tax(:futa, :usual)
+    world.set_tax(:state, if place.year == 2025 { :lowered } else { :dearer })
+    for day in [Day.march, :april, :august, :december] {
+      world.pay(place.employees[0], day, 300_000)
+      if place.employer_id == 1 { world.pay(place.employees[1], day, 10_000) }
     }
 
-    for _ in 0..=Int(start) { model.act(office, :file) }
+    for _ in 0..filed_quarters[Int(place)] { world.act(:file) }
+  }
+
+  world
+}
+
+fn run(filed_quarters: [Filed; 4], actions: [Action]) {
+  with_server(() => {
+    var world = new_world(filed_quarters)
     for action in actions + [:amend, :file, :release] {
-      model.act(office, action)
-      model.compare(office)
+      world.act(action)
+      world.payrolls[Int(world.at)].compare(world.offices[Int(world.at)])
+      world.compare_list()
     }
+
+    for i, payroll in world.payrolls { payroll.compare(world.offices[i]) }
   })
+}
+
+type Actions = List<Action> where it.size <= 16
+
+test "the server agrees with a plain model" (filed_quarters: [Filed; 4], actions: Actions) {
+  set_time_limit(5m)
+  run(filed_quarters, actions)
+}
+
+fn pick<T: Copy + Owned>(edit rng: random.Rng, choices: [T]) -> T {
+  choices[rng.below(choices.size)]
+}
+
+// Generated runs are short, and a plain `stet test` tries few. This one is long enough to reach
+// later amendments and corrected statements, with three taxes.
+test "the server agrees with a plain model through a long season" {
+  set_time_limit(5m)
+  var rng = random.new(2026), actions = List<Action>()
+  for _ in 0..200 {
+    actions.push(match rng.below(20) {
+      0..=1 => :turn_to(pick(edit rng, Place.all))
+      2..=5 => :pay(pick(edit rng, Who.all), pick(edit rng, Day.all), pick(edit rng, Amount.all))
+      6..=7 => :void(u8(rng.below(256)))
+      8..=9 => :set_tax(pick(edit rng, Code.all), pick(edit rng, Rule.all))
+      10 => :remove_tax(pick(edit rng, Code.all))
+      11..=13 => :file
+      14..=16 => :amend
+      else => :release
+    })
+  }
+
+  run([4, 2, 3, 0], actions)
+}
+
+test "the server agrees with a plain model when a tax is added after the statements" {
+  set_time_limit(5m)
+  run(
+    [0, 4, 0, 4],
+    [
+      :release,
+      :set_tax(:city, :uncapped),
+      :release,
+      :turn_to(:acme_2026),
+      :amend,
+      :release,
+      :turn_to(:acme_2025),
+      :remove_tax(:futa),
+      :remove_tax(:state),
+      :file,
+      :set_tax(:city, :usual),
+    ],
+  )
 }

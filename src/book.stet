@@ -112,6 +112,28 @@ pub fn Book.draft_amendments(self) -> List<Filing> {
   amendments
 }
 
+// How many of a quarter's figures, for an employee and a tax, are wrong on file.
+spec fn wrong_in(book: Book, quarter: Quarter) -> Int {
+  if quarter > book.filed_quarters { return 0 }
+  book.ledgers.count(ledger => not is_unchanged(ledger, quarter))
+}
+
+pub spec fn needs_no_amendment(book: Book) -> Bool {
+  every quarter in 1..=book.filed_quarters {
+    every ledger in book.ledgers { is_unchanged(ledger, quarter) }
+  }
+}
+
+// The size of the draft, for the reviewers' list.
+pub fn Book.draft_line_count(self) -> Int {
+  claim result == wrong_in(self, 1) + wrong_in(self, 2) + wrong_in(self, 3) + wrong_in(self, 4)
+
+  // No difference is too small to be listed, even one that leaves the tax as it was.
+  claim (result > 0) == not needs_no_amendment(self)
+
+  @draft_amendments().sum(amendment => amendment.lines.size)
+}
+
 pub type Refusal = already_filed | earlier_quarter_unfiled | quarter_not_over | unfiled_differences
 
 // A quarter's taxable wages depend on the earlier ones, so those have to be right first. Otherwise

@@ -12,8 +12,8 @@ import server/http
 import server/row
 import server/verbs { Verbs }
 import ./access { Specialist, Staff, Viewer }
-import ./book { Quarter, Year }
-import ./books
+import ./book { Book, Quarter, Year }
+import ./books { Released }
 import ./fields { Paging }
 import ./statement
 
@@ -79,25 +79,38 @@ pub fn note_tax_change(edit tx: Tx, specialist: Specialist, year: Year) {
   )
 }
 
-fn recalculate(_: Text, edit tx: Tx, key: Str) {
-  id = key.to_int() else panic("a summary's key is its id")
-  viewer = access.viewer_for_job(edit tx, id)
-  summaries = access.summaries(viewer)
-  year = row.required(tx.one<Year>("select year from {summaries} where id = {id}"))
-
-  current = books.load(edit tx, viewer, year)
-  draft_lines = current.draft_amendments().sum(amendment => amendment.lines.size)
-  latest = books.latest_statements(edit tx, viewer, year)
-
-  var outdated = 0
-  for ledgers in current.ledgers.chunks_by(ledger => ledger.employee_id) {
-    released = latest.get(ledgers[0].employee_id)
-    if statement.standing(ledgers, released?.entries) is :outdated { outdated += 1 }
+fn count_outdated(current: Book, latest: Map<Int, Released>) -> Int {
+  // It's above zero just when somebody's latest statement differs from their pay.
+  claim (result > 0) == any ledgers in current.ledgers.chunks_by(ledger => ledger.employee_id) {
+    latest.get(ledgers[0].employee_id) is some(released)
+      and not statement.equals_pay(released.entries, ledgers)
   }
 
+  current.ledgers.chunks_by(ledger => ledger.employee_id).count(ledgers => {
+    statement.standing(ledgers, latest.get(ledgers[0].employee_id)?.entries) is :outdated
+  })
+}
+
+fn recalculate(_: Text, edit tx: Tx, key: Str) {
+  // A year is only saved as having no draft if, as it has just been read, it needs none.
+  claim before save_counts(_, viewer, year, draft_lines, _) {
+    last books.load(_, viewer, year, none) returned current
+      and (draft_lines > 0) == not book.needs_no_amendment(current)
+  }
+
+  id = key.to_int() else panic("a summary's key is its id")
+  viewer = access.viewer_for_job(edit tx, id)
+  year = row.required(tx.one<Year>("select year from {access.summaries(viewer)} where id = {id}"))
+
+  current = books.load(edit tx, viewer, year)
+  latest = books.latest_statements(edit tx, viewer, year)
+  save_counts(edit tx, viewer, year, current.draft_line_count(), count_outdated(current, latest))
+}
+
+fn save_counts(edit tx: Tx, viewer: Viewer, year: Year, draft_lines: Int, outdated: Int) {
   tx.must_change("""
-    update {summaries}
+    update {access.summaries(viewer)}
     set draft_lines = {draft_lines}, outdated_statements = {outdated}, recalculate_at = null
-    where id = {id}
+    where year = {year}
     """)
 }

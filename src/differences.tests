@@ -63,3 +63,29 @@ test "a corrected ceiling lists only the employers whose figures it changes" {
     expect office.listed() == []
   })
 }
+
+test "an employer is listed for a difference that changes no tax" {
+  with_server(() => {
+    office = open_office(filed_quarters: 4)
+
+    // Ann is past the ceiling by then, so only her wages change.
+    office.bonus("2026-12-01", ann, "500")
+    expect office.listed() == ["acme 0 1 0"]
+    expect office.amend().status() == 201 and office.listed() == []
+
+    // Only her taxable wages change, by too little to move the tax.
+    expect office.set_tax("futa", "0.006", "7000.01").status() == 200
+    expect office.listed() == ["acme 0 1 0"]
+  })
+}
+
+test "a change that the job hadn't counted when the server died is still listed" {
+  with_server(() => {
+    office = open_office(filed_quarters: 4)
+    office.bonus("2026-02-01", bo, "5")
+    scenarios.kill()
+    scenarios.start([])
+    expect office.reviewer.get("/differences").int_at("items.size") == 1
+    expect office.listed() == ["acme 0 1 0"]
+  })
+}

@@ -46,7 +46,7 @@ pub fn is_fully_filed(filed_quarters: QuarterCount, ledgers: [Ledger]) -> Bool {
 }
 
 // The statement has an entry for each tax, with what the pay runs come to.
-spec fn equals_pay(entries: [Entry], ledgers: [Ledger]) -> Bool {
+pub spec fn equals_pay(entries: [Entry], ledgers: [Ledger]) -> Bool {
   entries.size == ledgers.size and every i in 0..ledgers.size {
     entries[i].tax_id == ledgers[i].tax_id
       and is_total(entries[i].figures, tax.calculate(ledgers[i].terms, ledgers[i].pay))

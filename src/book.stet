@@ -65,7 +65,7 @@ pub spec fn is_unchanged(ledger: Ledger, quarter: Quarter) -> Bool {
 }
 
 // The filing has one line for each ledger that has changed in its quarter, and no other.
-spec fn is_exact(filing: Filing, ledgers: [Ledger]) -> Bool {
+pub spec fn is_exact(filing: Filing, ledgers: [Ledger]) -> Bool {
   filing.lines.size == ledgers.count(ledger => not is_unchanged(ledger, filing.quarter))
     and (every line in filing.lines {
       any ledger in ledgers { corrects(line, ledger, filing.quarter) }

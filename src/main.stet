@@ -11,6 +11,7 @@ import server/http
 import ./access
 import ./accounts
 import ./amendments
+import ./book
 import ./books
 import ./database
 import ./differences
@@ -23,11 +24,28 @@ import ./reconciliation
 import ./statements
 import ./taxes
 
-// Nothing is filed, and no pay is recorded, unless its transaction has locked that employer's year.
-claim before filings.save(_, filer, year, _, _) inside db.change {
-  books.lock_and_load(_, filer.viewer, year) returned _
+// The rules below cover every route, including any that's added later. SQL can only write to a
+// payroll table by taking it from one of access.stet's `editable_` functions.
+
+// Nothing is filed unless its transaction has locked that employer's year. What's filed is exactly
+// the difference that it then read.
+claim never uses access.editable_filings except [filings.save]
+claim never uses access.editable_filing_lines except [filings.save]
+
+claim before filings.save(_, filer, year, filing, _) inside db.change {
+  last books.lock_and_load(_, filer.viewer, year) returned current
+    and book.is_exact(filing, current.ledgers)
 }
 
+// Nor is any statement released without that lock.
+claim never uses access.editable_statements except [statements.save]
+claim never uses access.editable_statement_entries except [statements.save]
+
+claim before statements.save(_, releaser, year, _) inside db.change {
+  books.lock_and_load(_, releaser.viewer, year) returned _
+}
+
+// No pay is recorded unless its transaction has locked that employer's year.
 claim before differences.note_pay(_, viewer, year, _) inside db.change {
   locks.employers_year(_, viewer, year) returned _
 }

@@ -61,7 +61,9 @@ data StatementRow is Row { key: Key, entry_count: Int, released_by: Int }
 data EntryRow is Row { key: Key, entry: Entry }
 
 // These are employees' ids. Anyone in neither list has a current statement, or needs none.
-data Outcome is Json { released: List<Int> = [], held: List<Int> = [] }
+data Outcome is Json { released: List<Int>, held: List<Int> }
+
+data Release { employee_id: Int, number: Int, entries: List<Entry> }
 
 // One employee's unfiled difference doesn't hold up the others' statements.
 fn release_statements(releaser: Releaser, edit tx: Tx, year: Year) -> Outcome {
@@ -72,30 +74,37 @@ fn release_statements(releaser: Releaser, edit tx: Tx, year: Year) -> Outcome {
   }
 
   latest = books.latest_statements(edit tx, viewer, year)
-  var outcome = Outcome {}, statements = List<StatementRow>(), entry_rows = List<EntryRow>()
+  var releases = List<Release>(), held = List<Int>()
   for ledgers in current.ledgers.chunks_by(ledger => ledger.employee_id) {
     employee_id = ledgers[0].employee_id
     last = latest.get(employee_id)
     match statement.decide(current.filed_quarters, ledgers, last?.entries) {
       :leave => {}
-      :hold => outcome.held.push(employee_id)
-      :release(entries) => {
-        number = (last?.number else 0) + 1
-        key = Key { employer_id: viewer.employer_id, year, employee_id, number }
-        statements.push(StatementRow {
-          key,
-          entry_count: entries.size,
-          released_by: releaser.account_id,
-        })
-
-        for entry in entries { entry_rows.push(EntryRow { key, entry }) }
-        outcome.released.push(employee_id)
-      }
+      :hold => held.push(employee_id)
+      :release(entries) =>
+        releases.push(Release { employee_id, number: (last?.number else 0) + 1, entries })
     }
+  }
+
+  save(edit tx, releaser, year, releases)
+  if not releases.is_empty() { differences.note_change(edit tx, viewer, year) }
+  Outcome { released: releases.map(release => release.employee_id), held }
+}
+
+fn save(edit tx: Tx, releaser: Releaser, year: Year, releases: [Release]) {
+  var statements = List<StatementRow>(), entry_rows = List<EntryRow>()
+  for release in releases {
+    Release { employee_id, number, entries } = release
+    key = Key { employer_id: releaser.viewer.employer_id, year, employee_id, number }
+    statements.push(StatementRow {
+      key,
+      entry_count: entries.size,
+      released_by: releaser.account_id,
+    })
+
+    for entry in entries { entry_rows.push(EntryRow { key, entry }) }
   }
 
   _ = tx.insert_all(access.editable_statements(releaser), statements)
   _ = tx.insert_all(access.editable_statement_entries(releaser), entry_rows)
-  if not statements.is_empty() { differences.note_change(edit tx, viewer, year) }
-  outcome
 }

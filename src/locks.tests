@@ -1,0 +1,109 @@
+// Each test keeps a transaction of its own open, and sends a request in the meantime. So it doesn't
+// depend on a lucky order of tasks, as a race between two requests does.
+import keys
+import tasks
+import server/db
+import server/scenarios { Reply, wait }
+import server/test_db
+import ./scene { ann, figures, open_office, test_keys, with_server }
+
+with scenarios
+with keys.Keys, keys.KeyChecks = test_keys()
+
+type Work = void_first_check | raise_rate | file_empty_quarter
+
+// The lock that `employers_year` takes. Only a request has the Viewer that it needs.
+fn lock_year(edit tx: Tx) {
+  tx.execute(db.unchecked("select id from summary for update"))
+}
+
+// Each takes the locks that its route does.
+fn Work.begin(self, edit tx: Tx) {
+  match self {
+    :void_first_check => {
+      lock_year(edit tx)
+      tx.execute(db.unchecked("""
+        update pay_check set voided_at = now(), voided_by = 1, void_reason = 'lost' where id = 1
+        """))
+    }
+    :raise_rate => {
+      change_taxes(edit tx, 2026)
+      tx.execute(db.unchecked("update tax set rate = 0.01"))
+    }
+    :file_empty_quarter => {
+      keep_taxes(edit tx, 2026)
+      lock_year(edit tx)
+      tx.execute(db.unchecked("insert into filing values (9, 1, 2026, 1, 0, null, 0, 1)"))
+    }
+  }
+}
+
+// Sends the request a second after the work has begun, and commits that a second later.
+fn during(work: Work, request: concurrent fn() -> Reply) -> Reply {
+  (_, reply) = tasks.all(
+    () => with db.Pool = db.new_pool(), db.Db = test_db.of_scene() {
+      db.transaction_no_retry(tx => {
+        work.begin(edit tx)
+        _ = tasks.sleep(2s)
+      })
+    },
+    () => {
+      wait(1s)
+      request()
+    },
+  )
+
+  reply
+}
+
+test "a release waits for a void that's under way, and holds that statement" {
+  with_server(() => {
+    office = open_office(filed_quarters: 4)
+    expect during(:void_first_check, () => office.release()).body == `{"released":[2],"held":[1]}`
+  })
+}
+
+test "a release waits for a new rate that's under way, and holds every statement" {
+  with_server(() => {
+    office = open_office(filed_quarters: 4)
+    expect during(:raise_rate, () => office.release()).body == `{"released":[],"held":[1,2]}`
+  })
+}
+
+test "a filing waits for a void or a new rate that's under way, and has it" {
+  with_server(() => {
+    office = open_office(filed_quarters: 0)
+    expect during(:void_first_check, () => office.file(1)).int_at("line_count") == 1
+    expect during(:raise_rate, () => office.file(2)).contains("unfiled_differences")
+  })
+}
+
+test "an amendment waits for a void that's under way, and finds that its draft has changed" {
+  with_server(() => {
+    office = open_office(filed_quarters: 4)
+    office.bonus("2026-02-01", ann, "500")
+    draft = office.draft()
+    wait(2s)
+    expect during(:void_first_check, () => office.file_draft(draft)).contains("draft_changed")
+  })
+}
+
+test "pay waits for a filing that's under way, and is then listed as a difference" {
+  with_server(() => {
+    office = scene.new_office("acme")
+    expect office.acme.hire("ann").status() == 201
+    office.bonus("2026-12-01", ann, "1")
+    late = during(:file_empty_quarter, () => office.acme.pay("late", "2026-01-01", [(ann, "1")]))
+    expect late.status() == 201
+    wait(2s)
+    expect office.reviewer.get("/differences").int_at("items.0.draft_lines") == 1
+  })
+}
+
+test "a tax isn't removed from under a filing that's under way" {
+  with_server(() => {
+    office = open_office(filed_quarters: 0)
+    removal = during(:file_empty_quarter, () => office.specialist.delete("/years/2026/taxes/futa"))
+    expect removal.contains("year_has_filings")
+  })
+}

@@ -60,15 +60,20 @@ fn list_differences(
   tx.page<Difference>(open, "employer_id, year", paging.page())
 }
 
-// Call this after adding or voiding a check. Pay in a quarter that isn't filed can't change one
+// Call this before adding or voiding a check. Pay in a quarter that isn't filed can't change one
 // that is, since it's later, so an ordinary pay run doesn't put its employer on the list.
 pub fn note_pay(edit tx: Tx, viewer: Viewer, year: Year, quarter: Quarter) {
+  claim if succeeds {
+    note_change(_, viewer, year) returned _
+      or (last books.filed_quarters(_, viewer, year) returned filed and quarter > filed)
+  }
+
   if quarter <= books.filed_quarters(edit tx, viewer, year) { note_change(edit tx, viewer, year) }
 }
 
 const cleared: sql.Sql = "draft_lines = null, outdated_statements = null, recalculate_at = now()"
 
-// Call this after anything else that changes an employer's draft or statements.
+// Call this with anything else that changes an employer's draft or statements.
 pub fn note_change(edit tx: Tx, viewer: Viewer, year: Year) {
   tx.execute("update {access.summaries(viewer)} set {cleared} where year = {year}")
 }

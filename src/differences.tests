@@ -89,3 +89,16 @@ test "a change that the job hadn't counted when the server died is still listed"
     expect office.listed() == ["acme 0 1 0"]
   })
 }
+
+test "an ordinary pay run, or one that's refused, doesn't put its employer on the list" {
+  with_server(() => {
+    office = open_office(filed_quarters: 4)
+    expect office.acme.void(2).status() == 200 and office.amend().status() == 201
+    expect office.listed() == []
+
+    office.bonus("2027-01-15", ann, "5")
+    expect office.acme.pay("2026-03-31", "2026-03-31", [(ann, "5")]).contains("reference_taken")
+    expect office.acme.void(2).contains("already_voided")
+    expect office.reviewer.get("/differences").int_at("items.size") == 0
+  })
+}

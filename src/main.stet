@@ -45,9 +45,23 @@ claim before statements.save(_, releaser, year, _) inside db.change {
   books.lock_and_load(_, releaser.viewer, year) returned _
 }
 
-// No pay is recorded unless its transaction has locked that employer's year.
+// No check is added or voided unless its transaction has told the reviewers' list, with that
+// employer's year locked.
+claim before access.editable_checks(submitter) inside db.change {
+  differences.note_pay(_, submitter.viewer, _, _) returned _
+}
+
 claim before differences.note_pay(_, viewer, year, _) inside db.change {
   locks.employers_year(_, viewer, year) returned _
+}
+
+// The same goes for a tax, and the lock on its year's taxes.
+claim before access.editable_taxes(_) inside db.change {
+  differences.note_tax_change(_, _, _) returned _
+}
+
+claim before differences.note_tax_change(_, _, year) inside db.change {
+  locks.change_taxes(_, year) returned _
 }
 
 fn add_routes(edit router: http.Router<Text>) {

@@ -79,6 +79,7 @@ fn add_pay_run(submitter: Submitter, edit tx: Tx, new: NewPayRun) -> Created<Pay
   quarter = book.quarter_of(new.paid_on)
   check_payees(edit tx, viewer, new.checks)
   locks.employers_year(edit tx, viewer, year)
+  differences.note_pay(edit tx, viewer, year, quarter)
 
   run = tx.execute_one<PayRun>("""
     insert into {access.editable_pay_runs(submitter)}
@@ -100,7 +101,6 @@ fn add_pay_run(submitter: Submitter, edit tx: Tx, new: NewPayRun) -> Created<Pay
   )
 
   check_yearly_limits(edit tx, viewer, year, new.checks.map(each => each.employee_id))
-  differences.note_pay(edit tx, viewer, year, quarter)
   Created(run)
 }
 
@@ -137,18 +137,15 @@ data Period is Row { id: Int, year: Year, quarter: Quarter }
 
 // The check's wages leave the quarter in which it was paid, whenever it's voided.
 fn void_check(submitter: Submitter, edit tx: Tx, id: Int, void: Void) -> Check {
-  checks = access.editable_checks(submitter)
-  found = error.found(tx.find<Check>(checks, id))
+  found = error.found(tx.find<Check>(access.checks(submitter.viewer), id))
   paid = row.required(tx.find<Period>(access.pay_runs(submitter.viewer), found.pay_run_id))
   locks.employers_year(edit tx, submitter.viewer, paid.year)
+  differences.note_pay(edit tx, submitter.viewer, paid.year, paid.quarter)
 
-  voided = tx.execute_one<Check>("""
-    update {checks}
+  tx.execute_one<Check>("""
+    update {access.editable_checks(submitter)}
     set voided_at = now(), voided_by = {submitter.account_id}, void_reason = {void.reason}
     where id = {id} and voided_at is null returning *
     """)
     else fail error.conflict("that check has been voided", code: "already_voided")
-
-  differences.note_pay(edit tx, submitter.viewer, paid.year, paid.quarter)
-  voided
 }

@@ -39,15 +39,14 @@ data NewTax is Json { name: Name, rate: Rate, ceiling: Wages?? }
 fn set_tax(specialist: Specialist, edit tx: Tx, year: Year, code: Code, new: NewTax) -> Tax {
   ceiling = error.check_field("ceiling", new.ceiling, "is needed, and is null if there's none")
   locks.change_taxes(edit tx, year)
-  taxes = access.editable_taxes(specialist)
-  others = tx.all<Tax>("select * from {taxes} where year = {year} and code <> {code}")
+  others = tx.all<Tax>("select * from {access.taxes()} where year = {year} and code <> {code}")
   if others.size >= max_taxes_per_year {
     fail error.conflict("a year can have {max_taxes_per_year} taxes", code: "too_many_taxes")
   }
 
   differences.note_tax_change(edit tx, specialist, year)
   row.required(tx.execute_one<Tax>("""
-    insert into {taxes} (year, code, name, rate, ceiling)
+    insert into {access.editable_taxes(specialist)} (year, code, name, rate, ceiling)
     values ({year}, {code}, {new.name}, {new.rate}, {ceiling})
     on conflict (year, code)
     do update set name = excluded.name, rate = excluded.rate, ceiling = excluded.ceiling
@@ -59,7 +58,7 @@ fn set_tax(specialist: Specialist, edit tx: Tx, year: Year, code: Code, new: New
 // it back, so it has to stay.
 fn remove_tax(specialist: Specialist, edit tx: Tx, year: Year, code: Code) {
   locks.change_taxes(edit tx, year)
-  taxes = access.editable_taxes(specialist)
+  taxes = access.taxes()
   id = error.found(tx.one<Int>("select id from {taxes} where year = {year} and code = {code}"))
   filings = access.all_filings(specialist.staff())
   if tx.one<Int>("select id from {filings} where year = {year} limit 1") is not none {
@@ -69,5 +68,6 @@ fn remove_tax(specialist: Specialist, edit tx: Tx, year: Year, code: Code) {
     )
   }
 
-  tx.must_change("delete from {taxes} where id = {id}")
+  differences.note_tax_change(edit tx, specialist, year)
+  tx.must_change("delete from {access.editable_taxes(specialist)} where id = {id}")
 }

@@ -263,5 +263,65 @@ pub Migrations is db.Schema {
         select distinct employer_id, year, now() from pay_run
         """,
     ),
+
+    // books.stet takes a count of the originals to say which quarters are filed.
+    db_rules.on_insert(
+      "quarters_are_filed_in_order",
+      "filing",
+      """
+        new.quarter - 1 = (
+          select count(*) from filing earlier
+          where earlier.employer_id = new.employer_id and earlier.year = new.year
+            and earlier.number = 0 and earlier.quarter < new.quarter)
+        """,
+    ),
+
+    // It also adds up each line's change. That only comes to the latest line's `after` if each
+    // `before` is what the earlier lines add up to, which is zero for an original.
+    db_rules.on_insert(
+      "lines_start_from_what_was_filed",
+      "filing",
+      """
+        not exists (
+          select 1 from (
+            select line.employee_id, line.tax_id, filed.number,
+              case when filed.number < new.number then line.wages_after else 0 end
+                - line.wages_before as wages,
+              case when filed.number < new.number then line.taxable_after else 0 end
+                - line.taxable_before as taxable,
+              case when filed.number < new.number then line.tax_after else 0 end
+                - line.tax_before as tax
+            from filing filed join filing_line line on line.filing_id = filed.id
+            where filed.employer_id = new.employer_id and filed.year = new.year
+              and filed.quarter = new.quarter and filed.number <= new.number) amount
+          group by amount.employee_id, amount.tax_id
+          having max(amount.number) = new.number
+            and (sum(amount.wages) <> 0 or sum(amount.taxable) <> 0 or sum(amount.tax) <> 0))
+        """,
+    ),
+
+    // And it only reads the lines for that year's taxes, so a tax that moved would strand its
+    // lines.
+    db_rules.on_update("tax_keeps_its_year", "tax", "new.year = old.year"),
+
+    // Otherwise one quarter's negative wages could make room under the ceiling for another's.
+    db.step(
+      "line_figures_are_possible",
+      """
+        alter table filing_line add constraint line_figures_are_possible
+          check (0 <= tax_after and tax_after <= taxable_after and taxable_after <= wages_after)
+        """,
+    ),
+    db_rules.on_insert(
+      "statement_takes_next_number",
+      "statement",
+      """
+        new.number - 1 = (
+          select count(*) from statement earlier
+          where earlier.employer_id = new.employer_id and earlier.year = new.year
+            and earlier.employee_id = new.employee_id and earlier.number < new.number)
+        """,
+    ),
+    db_rules.on_delete("statement_is_kept", "statement", "false"),
   ]
 }

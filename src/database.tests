@@ -69,15 +69,14 @@ test "the database refuses to change a check, except to void it" {
 test "the database refuses a statement that isn't the amended quarters, or a change to one" {
   with_server(() => {
     office = open_office(filed_quarters: 3)
-    heading: sql.Sql = "insert into statement values (1, 2026, 1, 2, 1, 1)"
     expect_broken("statement_equals_quarters", [
-      heading,
-      "insert into statement_entry values (1, 2026, 1, 2, 1, 9000, 7000, 42)",
+      "insert into statement values (1, 2026, 1, 1, 1, 1)",
+      "insert into statement_entry values (1, 2026, 1, 1, 1, 9000, 7000, 42)",
     ])
 
     expect office.file(4).status() == 201 and office.release().status() == 200
     expect_broken("statement_equals_quarters", [
-      heading,
+      "insert into statement values (1, 2026, 1, 2, 1, 1)",
       "insert into statement_entry values (1, 2026, 1, 2, 1, 12000, 7000, 42.01)",
     ])
     expect_broken("statement_equals_quarters", [
@@ -89,5 +88,78 @@ test "the database refuses a statement that isn't the amended quarters, or a cha
       "delete from statement_entry",
       "delete from statement",
     ])
+  })
+}
+
+test "the database refuses a quarter before the earlier ones of that employer's year" {
+  with_server(() => {
+    _ = open_office(filed_quarters: 1)
+    _ = scene.add_company("bolt")
+    rule = "quarters_are_filed_in_order"
+    expect_broken(rule, ["insert into filing values (9, 1, 2026, 3, 0, null, 0, 1)"])
+    expect_broken(rule, ["insert into filing values (9, 1, 2025, 2, 0, null, 0, 1)"])
+    expect_broken(rule, ["insert into filing values (9, 1, 2027, 2, 0, null, 0, 1)"])
+    expect_broken(rule, ["insert into filing values (9, 2, 2026, 2, 0, null, 0, 1)"])
+  })
+}
+
+test "the database refuses a line that doesn't start from what was on file" {
+  with_server(() => {
+    office = open_office(filed_quarters: 1)
+    office.bonus("2026-01-01", scene.ann, "500")
+    expect office.amend().status() == 201 and office.acme.hire("cy").status() == 201
+
+    // Ann has 3500, 3500 and 21 on file. The fourth is her original, and Cy has nothing.
+    lines: List<Sql> = [
+      "insert into filing_line values (1, 9, 1, 1, 3500.01, 3500, 21, 4000, 4000, 24)",
+      "insert into filing_line values (1, 9, 1, 1, 3500, 3499.99, 21, 4000, 4000, 24)",
+      "insert into filing_line values (1, 9, 1, 1, 3500, 3500, 21.01, 4000, 4000, 24)",
+      "insert into filing_line values (1, 9, 1, 1, 3000, 3000, 18, 4000, 4000, 24)",
+      "insert into filing_line values (1, 9, 3, 1, 1, 0, 0, 2, 0, 0)",
+    ]
+
+    rule = "lines_start_from_what_was_filed"
+    for line in lines {
+      expect_broken(rule, ["insert into filing values (9, 1, 2026, 1, 2, 'why', 1, 1)", line])
+    }
+
+    // An original starts from zero, and not from the quarter before it.
+    expect_broken(rule, [
+      "insert into filing values (9, 1, 2026, 2, 0, null, 1, 1)",
+      "insert into filing_line values (1, 9, 1, 1, 3500, 3500, 21, 4000, 4000, 24)",
+    ])
+  })
+}
+
+test "the database refuses to move a tax to another year, or a line whose figures can't be" {
+  with_server(() => {
+    _ = open_office(filed_quarters: 0)
+    expect_broken("tax_keeps_its_year", ["update tax set year = 2024 where id = 1"])
+
+    heading: Sql = "insert into filing values (9, 1, 2026, 1, 0, null, 1, 1)"
+    lines: List<Sql> = [
+      "insert into filing_line values (1, 9, 1, 1, 0, 0, 0, 1, 1, -0.01)",
+      "insert into filing_line values (1, 9, 1, 1, 0, 0, 0, 1, -0.01, 0)",
+      "insert into filing_line values (1, 9, 1, 1, 0, 0, 0, 1, 1.01, 0)",
+    ]
+    for line in lines { expect_broken("line_figures_are_possible", [heading, line]) }
+  })
+}
+
+test "the database refuses a gap in an employee's statements" {
+  with_server(() => {
+    office = open_office(filed_quarters: 4)
+    expect office.release().status() == 200 and office.acme.hire("cy").status() == 201
+    expect_broken("statement_takes_next_number", [
+      "insert into statement values (1, 2026, 1, 3, 1, 1)",
+      "insert into statement_entry values (1, 2026, 1, 3, 1, 12000, 7000, 42)",
+    ])
+
+    // Cy has no statement, and nothing on file.
+    expect_broken("statement_takes_next_number", [
+      "insert into statement values (1, 2026, 3, 2, 0, 1)",
+    ])
+    scene.insert("insert into statement values (1, 2026, 3, 1, 0, 1)")
+    expect_broken("statement_is_kept", ["delete from statement where employee_id = 3"])
   })
 }

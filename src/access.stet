@@ -32,6 +32,10 @@ table may(role: Role, right: Right) -> Bool {
   _                                  | _                  => false
 }
 
+// An employer only submits pay, and nobody both files a year and releases its statements.
+claim every right: Right { may(:employer, right) == (right == :submit_pay) }
+claim every role: Role { not (may(role, :file) and may(role, :release)) }
+
 fn roles_without(right: Right) -> List<Str> {
   Role.all.filter(role => not may(role, right)).map(role => role.name)
 }

@@ -93,6 +93,15 @@ data Approval is Json { fingerprint: Text, reason: Reason }
 data Amended is Json { items: List<Filed> }
 
 fn file_amendments(filer: Filer, edit tx: Tx, year: Year, approval: Approval) -> Created<Amended> {
+  // No quarter that needs an amendment is left out.
+  claim if succeeds {
+    last books.lock_and_load(_, filer.viewer, year) returned current
+      and every quarter in 1..=current.filed_quarters {
+        (every ledger in current.ledgers { book.is_unchanged(ledger, quarter) })
+          or any filings.save(_, _, _, filing, _) returned _ { filing.quarter == quarter }
+      }
+  }
+
   amendments = books.lock_and_load(edit tx, filer.viewer, year).draft_amendments()
   if amendments.is_empty() {
     fail error.conflict("the filed quarters agree with the pay runs", code: "nothing_to_amend")

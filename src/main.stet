@@ -37,12 +37,14 @@ claim before filings.save(_, filer, year, filing, _) inside db.change {
     and book.is_exact(filing, current.ledgers)
 }
 
-// Nor is any statement released without that lock.
+// Nor is any statement released without that lock. Each is the total of that employee's four
+// amended quarters, as they were then read.
 claim never uses access.editable_statements except [statements.save]
 claim never uses access.editable_statement_entries except [statements.save]
 
-claim before statements.save(_, releaser, year, _) inside db.change {
-  books.lock_and_load(_, releaser.viewer, year) returned _
+claim before statements.save(_, releaser, year, releases) inside db.change {
+  last books.lock_and_load(_, releaser.viewer, year) returned current
+    and every release in releases { statements.is_cleared(release, current) }
 }
 
 // No check is added or voided unless its transaction has told the reviewers' list, with that

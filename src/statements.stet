@@ -7,8 +7,8 @@ import server/db { Page, Tx }
 import server/http
 import server/verbs { Verbs }
 import ./access { Releaser, Viewer }
-import ./book { Year }
-import ./books
+import ./book { Book, Year }
+import ./books { Released }
 import ./differences
 import ./fields { Paging }
 import ./statement { Entry }
@@ -63,9 +63,39 @@ data EntryRow is Row { key: Key, entry: Entry }
 // These are employees' ids. Anyone in neither list has a current statement, or needs none.
 data Outcome is Json { released: List<Int>, held: List<Int> }
 
-data Release { employee_id: Int, number: Int, entries: List<Entry> }
+pub data Release { employee_id: Int, number: Int, entries: List<Entry> }
+
+// That employee has no unfiled difference, and the entries are their amended quarters' totals.
+pub spec fn is_cleared(release: Release, current: Book) -> Bool {
+  any ledgers in current.ledgers.chunks_by(ledger => ledger.employee_id) {
+    ledgers.size > 0
+      and ledgers[0].employee_id == release.employee_id
+      and statement.is_fully_filed(current.filed_quarters, ledgers)
+      and statement.equals_filed(release.entries, ledgers)
+  }
+}
+
+data Plan { releases: List<Release> = [], held: List<Int> = [] }
 
 // One employee's unfiled difference doesn't hold up the others' statements.
+fn plan_releases(current: Book, latest: Map<Int, Released>) -> Plan {
+  claim every release in result.releases { is_cleared(release, current) }
+
+  var plan = Plan {}
+  for ledgers in current.ledgers.chunks_by(ledger => ledger.employee_id) {
+    employee_id = ledgers[0].employee_id
+    last = latest.get(employee_id)
+    number = (last?.number else 0) + 1
+    match statement.decide(current.filed_quarters, ledgers, last?.entries) {
+      :leave => {}
+      :hold => plan.held.push(employee_id)
+      :release(entries) => plan.releases.push(Release { employee_id, number, entries })
+    }
+  }
+
+  plan
+}
+
 fn release_statements(releaser: Releaser, edit tx: Tx, year: Year) -> Outcome {
   viewer = releaser.viewer
   current = books.lock_and_load(edit tx, viewer, year)
@@ -73,19 +103,7 @@ fn release_statements(releaser: Releaser, edit tx: Tx, year: Year) -> Outcome {
     fail error.conflict("all four quarters have to be filed first", code: "year_not_filed")
   }
 
-  latest = books.latest_statements(edit tx, viewer, year)
-  var releases = List<Release>(), held = List<Int>()
-  for ledgers in current.ledgers.chunks_by(ledger => ledger.employee_id) {
-    employee_id = ledgers[0].employee_id
-    last = latest.get(employee_id)
-    match statement.decide(current.filed_quarters, ledgers, last?.entries) {
-      :leave => {}
-      :hold => held.push(employee_id)
-      :release(entries) =>
-        releases.push(Release { employee_id, number: (last?.number else 0) + 1, entries })
-    }
-  }
-
+  Plan { releases, held } = plan_releases(current, books.latest_statements(edit tx, viewer, year))
   save(edit tx, releaser, year, releases)
   if not releases.is_empty() { differences.note_change(edit tx, viewer, year) }
   Outcome { released: releases.map(release => release.employee_id), held }

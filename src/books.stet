@@ -49,6 +49,12 @@ pub fn load(edit tx: Tx, viewer: Viewer, year: Year, only: [Int]? = none) -> Boo
     }
   }
 
+  // Figures that are in no ledger would never be compared with the pay runs, or amended.
+  found = ledgers.count(ledger => filed.has((ledger.employee_id, ledger.tax_id)))
+  if found != filed.size {
+    panic("all that's on file is for that year's checks and taxes")
+  }
+
   Book { year, filed_quarters: filed_quarters(edit tx, viewer, year), ledgers }
 }
 

@@ -1,5 +1,6 @@
 // Every customer has several years, and none of them may show in another.
 import keys
+import sim
 import server/scenarios { Reply, wait }
 import ./scene { Office, ann, bo, figures, test_keys, with_server }
 
@@ -118,5 +119,18 @@ test "the limits on wages and taxes are for one year" {
     for tax_year in [2024, 2026] {
       expect office.turn_to(office.acme, tax_year).set_tax("more", "0", "0").status() == 200
     }
+  })
+}
+
+test "a year isn't worked out if it has another year's tax on file" {
+  with_server(() => {
+    office = scene.open_office(filed_quarters: 0)
+    expect office.turn_to(office.acme, 2025).set_tax("futa", "0.006", "7000").int_at("id") == 2
+    scene.insert("""
+      with added as (insert into filing values (9, 1, 2026, 1, 0, null, 1, 1))
+      insert into filing_line values (1, 9, 1, 2, 0, 0, 0, 3000, 3000, 18)
+      """)
+    sim.allow_panics(1)
+    expect office.draft().status() == 500
   })
 }

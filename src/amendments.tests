@@ -102,3 +102,25 @@ test "a draft's lines come in pages" {
     expect last.int_at("amendments.1.lines.0.employee_id") == bo
   })
 }
+
+test "a draft has changed even if only its wages have, or only its quarter" {
+  with_server(() => {
+    office = open_office(filed_quarters: 4)
+
+    // Ann is past the ceiling by then.
+    office.bonus("2026-12-01", ann, "5")
+    fewer_wages = office.draft()
+    office.bonus("2026-12-02", ann, "5")
+    expect office.file_draft(fewer_wages).contains("draft_changed")
+    expect office.amend().status() == 201
+
+    // Bo has the same figures in each quarter. The first of these bonuses is the eleventh check.
+    office.bonus("2026-02-01", bo, "5")
+    first_quarter = office.draft()
+    expect office.acme.void(11).status() == 200
+    office.bonus("2026-05-01", bo, "5")
+    lines = "amendments.0.lines"
+    expect office.draft().json_at(lines) == first_quarter.json_at(lines)
+    expect office.file_draft(first_quarter).contains("draft_changed")
+  })
+}

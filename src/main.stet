@@ -66,6 +66,13 @@ claim before differences.note_tax_change(_, _, year) inside db.change {
   locks.change_taxes(_, year) returned _
 }
 
+// Only the job fills in a year's counts, so no route can take an employer off the list.
+claim never uses access.summaries except [
+  locks.employers_year,
+  differences.note_change,
+  differences.recalculate,
+]
+
 fn add_routes(edit router: http.Router<Text>) {
   employers.add_routes(edit router)
   accounts.add_routes(edit router)

@@ -1,6 +1,10 @@
 # Notes
 
 ## Open questions about the spec
+- **May an employer learn how busy the others are?** Here it can. Employees, pay runs, checks and
+  filings take their ids from counters that all employers share, so the gaps in its own ids show how
+  many the others have added between them. They don't show whose, or any amount. Hiding that would
+  change the API's ids.
 - **Does every tax apply to every employer?** Here it does. The spec names no states, no rates of
   an employer's own, and no wages that are exempt from one tax.
 - **Where do filed figures come from?** The service works them out from the pay runs when a
@@ -39,6 +43,7 @@
 - A statement is held if any of that employee's quarters differs, even if the year's total doesn't.
 - A released statement stays as it is. After a correction and its amendments, a reviewer releases
   another with the next number. Someone with no wages and no earlier statement gets none.
+- Until a year has a tax, everyone with a check in it is shown as `not_released`.
 - For a moment after a change, the reviewers' list shows the year with null counts, even if it
   turns out to have no differences.
 - An employee's reference is unique for its employer, and so is a pay run's. Case matters. Employees,

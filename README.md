@@ -83,30 +83,66 @@ page's `after`. A write that's repeated with the same `Idempotency-Key` header g
 A refusal is `{"error": …}`, with a `code` if a client might act on it. NOTES.md has the finer rules.
 
 ## What's proved, and what's only tested
-**Proved, for any pay, rates and ceilings.** These are about the calculation. Reading a year from the
-database and saving the result are only tested.
+The numbers in brackets are the rules in NOTES.md.
+
+**Proved of the calculation, for any pay, rates and ceilings.**
 - By the end of each quarter, the year's wages so far have been taxed up to the ceiling and never
-  past it. Each quarter's tax is right to the nearest cent. Pay never changes an earlier quarter.
+  past it. Each quarter's tax is right to the nearest cent. Pay never changes an earlier quarter. (2)
 - A draft has one line for each employee and tax whose figures in a filed quarter have changed, and
-  no other. An unchanged quarter gets no amendment.
-- A quarter can be filed just when it's next, it has ended, and the earlier ones need no amendment.
-  Filing it keeps each employee within the ceiling.
-- A statement is only cleared for release if four quarters are filed and it equals their amended
-  total to the cent. It's only held if a quarter is unfiled, or that employee has a difference.
+  no other. An unchanged quarter gets no amendment. (3)
+- A quarter is cleared for filing just when it's next, it has ended, and the earlier ones need no
+  amendment. Filing it keeps each employee within the ceiling. (2)
+- Someone who needs a statement gets one just when four quarters are filed and none of theirs
+  differs. It equals their amended total to the cent. (4)
+- A statement is `current` just when it equals the pay runs. An employee `agrees` just when four
+  quarters are filed, none of theirs differs, and their latest statement is the total, or they have
+  neither wages nor a statement.
+- The reviewers' count of draft lines has every difference, even one that changes no tax. Their
+  count of outdated statements is zero only if there are none. (6)
 
-**Checked by the database on every write.** Filings and statements are never changed, and a check
-can only be voided. Amendments are numbered without gaps, and none is empty. No filing leaves anyone
-over a ceiling. A new statement equals the amended quarters. A pay run's reference is used once.
+**Proved of every route, including any that's added later.**
+- Nothing is filed or released unless its transaction has locked that year's taxes and that
+  employer's year, and then read the year. A filing is exactly its quarter's differences in what was
+  read, and a statement is that employee's four amended quarters. (3, 4)
+- No check is added or voided, and no tax changed, unless its transaction has taken a lock and told
+  the reviewers' list. (6)
 
-**Only tested.** That voided checks are left out, the reviewers' list, the reconciliation's totals,
-roles, keeping employers apart, and requests that race or crash. Generated years are compared with a
-plain model.
+Filing a draft is also proved to leave out no changed quarter, and the job to save a year as having
+no draft only if it needs none. An employer's role can only submit pay, and no role can both file
+and release.
+
+**The proofs stop at the SQL.** They know which functions are called, and not what a statement reads,
+writes or locks. They also trust a route to give the right day, and the right year and quarter for
+the check or the tax that it changes.
+
+**Checked at run time.** The database refuses any write, from any program, that would break these:
+- Filings and statements are never changed or deleted, and a check can only be voided. (1, 5)
+- Quarters are filed in order. Amendments and statements are numbered without gaps, and no amendment
+  is empty. Each line starts from what was on file. (1)
+- No filing leaves anyone over a ceiling, or with more tax than taxable wages, or more of those than
+  wages. A tax stays in its year. (2)
+- A new statement equals the amended quarters. (4)
+- An employer uses a pay run's reference once, and a run has at most one check for an employee. (5)
+
+The server also answers 500 for a year that has figures on file for a tax or an employee that the
+year doesn't have.
+
+**Only tested.**
+- Reading and saving a year, with voided checks left out (5), the reviewers' list itself (6), the
+  totals, and the draft's fingerprint. src/model.tests compares these with a plain model of two
+  employers, two years and three taxes, except the fingerprint, which has examples.
+- That one year never shows in another (src/years.tests).
+- That the locks make a request wait (src/locks.tests), and requests that race or crash.
+- Which role may use each route, and keeping employers apart (7). src/privacy.tests compares all that
+  an employer is sent under two different payrolls for another. It doesn't compare timing, and both
+  payrolls have as many employees and checks, since ids give those numbers away (see NOTES.md).
 
 **At its largest,** a year has 5,000 employees, 20 taxes and a million checks. On four cores, its
-draft took under 2 s, filing a quarter 6 s, and amending all 400,000 lines about 20 s.
+draft took about 2 s, filing a quarter 7 s, and amending all 400,000 lines about 25 s.
 slow/largest_year.sh runs that.
 
 ## The code
 src/tax.stet, book.stet and statement.stet have the rules, and use no database. books.stet loads a
 year, access.stet says who may reach which rows, locks.stet how writers take turns, and database.stet
-has the tables. Most other modules have the routes that they're named for.
+has the tables. main.stet has the claims about every route. Most other modules have the routes that
+they're named for.

@@ -92,8 +92,8 @@ The numbers in brackets are the rules in NOTES.md.
   no other. An unchanged quarter gets no amendment. (3)
 - A quarter is cleared for filing just when it's next, it has ended, and the earlier ones need no
   amendment. Filing it keeps each employee within the ceiling. (2)
-- Someone who needs a statement gets one just when four quarters are filed and none of theirs
-  differs. It equals their amended total to the cent. (4)
+- Someone who needs a statement is cleared for one just when four quarters are filed and none of
+  theirs differs. It equals their amended total to the cent. (4)
 - A statement is `current` just when it equals the pay runs. An employee `agrees` just when four
   quarters are filed, none of theirs differs, and their latest statement is the total, or they have
   neither wages nor a statement.
@@ -129,8 +129,9 @@ year doesn't have.
 
 **Only tested.**
 - Reading and saving a year, with voided checks left out (5), the reviewers' list itself (6), the
-  totals, and the draft's fingerprint. src/model.tests compares these with a plain model of two
-  employers, two years and three taxes, except the fingerprint, which has examples.
+  totals, and that everyone who is cleared gets their statement. src/model.tests compares these with
+  a plain model of two employers, two years and three taxes.
+- That a draft which has changed since it was read is refused.
 - That one year never shows in another (src/years.tests).
 - That the locks make a request wait (src/locks.tests), and requests that race or crash.
 - Which role may use each route, and keeping employers apart (7). src/privacy.tests compares all that

@@ -71,3 +71,13 @@ test "two specialists can't both add a year's last tax" {
     expect statuses.sorted() == [200, 409]
   })
 }
+
+test "a code that's mistyped after the year was filed can be removed, and nothing is amended" {
+  with_server(() => {
+    office = scene.open_office(filed_quarters: 4)
+    expect office.set_tax("fuat", "0.008", "7000").status() == 200
+    expect office.specialist.delete("/years/2026/taxes/fuat").status() == 204
+    expect office.draft().int_at("amendments.size") == 0
+    expect office.release().body == `{"released":[1,2],"held":[]}`
+  })
+}

@@ -1,0 +1,50 @@
+// People mistype. Until it has been filed, a mistake can be taken back, and then leaves nobody with
+// anything more to amend, file or release, however far the year had got.
+import keys
+import server/scenarios { wait }
+import ./scene { Office, test_keys, with_server }
+
+with scenarios
+with keys.Keys, keys.KeyChecks = test_keys()
+
+table Stage | filed_quarters: Int {
+  unfiled   | 0
+  begun     | 1
+  filed     | 4
+  released  | 4
+}
+
+// All that tells the staff what's left to do, once the job has caught up.
+fn Office.work_left(self) -> List<Text> {
+  wait(2s)
+  paths: List<Text> = ["/differences", "{@year}/draft", "{@year}/reconciliation"]
+  paths.map(path => @reviewer.get(path).body)
+}
+
+fn expect_no_trace(stage: Stage, make_and_take_back: fn(Office)) {
+  with_server(() => {
+    office = scene.open_office(stage.filed_quarters)
+    if stage == :released { expect office.release().status() == 200 }
+    before = office.work_left()
+    make_and_take_back(office)
+    expect office.work_left() == before
+  })
+}
+
+test "a tax with the wrong code or year leaves no trace" {
+  (code, year) = each(("fuat", 2026), ("futa", 2025))
+  expect_no_trace(each(Stage.all), office => {
+    expect office.turn_to(office.acme, year).set_tax(code, "0.008", "7000").status() == 200
+    wait(2s)
+    expect office.specialist.delete("/years/{year}/taxes/{code}").status() == 204
+  })
+}
+
+test "a wrong rate or ceiling leaves no trace" {
+  (rate, ceiling) = each(("0.06", "7000"), ("0.006", "700"))
+  expect_no_trace(each(Stage.all), office => {
+    expect office.set_tax("futa", rate, ceiling).status() == 200
+    wait(2s)
+    expect office.set_tax("futa", "0.006", "7000").status() == 200
+  })
+}

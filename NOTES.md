@@ -38,8 +38,9 @@
 - A year's drafted amendments are filed all together. Each quarter numbers its own from 1.
 - A draft that has changed since it was read is refused.
 - A tax's code has up to 40 lower-case letters, digits and hyphens, and its rate six places.
-- A tax can be corrected at any time. It can only be removed until anyone has filed for its year.
-  After that, set its rate and ceiling to 0.
+- A tax can be corrected at any time. It can be removed until it's in anyone's filing or statement,
+  though a year that has filings keeps at least one. After that, set its rate and ceiling to 0. Its
+  wages are still reported.
 - A statement is held if any of that employee's quarters differs, even if the year's total doesn't.
 - A released statement stays as it is. After a correction and its amendments, a reviewer releases
   another with the next number. Someone with no wages and no earlier statement gets none.

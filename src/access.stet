@@ -221,6 +221,14 @@ pub fn taxes() -> sql.Rows<Taxes> { Taxes.rows().read_only() }
 
 pub fn editable_taxes(_: Specialist) -> sql.Writable<Taxes, sql.Everyone> { Taxes.rows() }
 
+// Whether any employer has it in a filing or a statement.
+pub fn is_tax_on_file(edit tx: Tx, _: Specialist, tax_id: Int) -> Bool {
+  row.required(tx.one<Bool>("""
+    select exists (select 1 from {FilingLines.rows()} where tax_id = {tax_id})
+      or exists (select 1 from {Entries.rows()} where tax_id = {tax_id})
+    """))
+}
+
 // ## One employer's payroll
 
 fn Viewer.own<T: sql.Named>(

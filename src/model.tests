@@ -153,6 +153,13 @@ fn Payroll.has_difference(self, employee: Int) -> Bool {
   @differences().any(cell => cell.employee == employee)
 }
 
+fn Payroll.needs_tax(self, code: Code) -> Bool {
+  id = @taxes.first_where(each => each.code == code)?.id else return false
+  @filed.any((cell, _) => cell.tax_id == id)
+    or @statements.any((_, statement) => statement.entries.any(entry => entry.0 == id))
+    or (@taxes.size == 1 and not @filings.is_empty())
+}
+
 // ## Doing the same to both
 
 fn Payroll.pay(edit self, office: Office, check: Check) {
@@ -252,9 +259,9 @@ fn World.set_tax(edit self, code: Code, rule: Rule) {
 fn World.remove_tax(edit self, code: Code) {
   year = @at.year
   exists = @payrolls[Int(@at)].taxes.any(each => each.code == code)
-  is_filed = @payrolls.any(payroll => payroll.place.year == year and not payroll.filings.is_empty())
+  is_needed = @payrolls.any(payroll => payroll.place.year == year and payroll.needs_tax(code))
   status = @offices[Int(@at)].specialist.delete("/years/{year}/taxes/{code.name}").status()
-  expect status == if not exists { 404 } else if is_filed { 409 } else { 204 }
+  expect status == if not exists { 404 } else if is_needed { 409 } else { 204 }
   for edit payroll in @payrolls {
     if status == 204 and payroll.place.year == year {
       payroll.taxes.retain(each => each.code != code)

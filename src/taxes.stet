@@ -54,18 +54,24 @@ fn set_tax(specialist: Specialist, edit tx: Tx, year: Year, code: Code, new: New
     """))
 }
 
-// This is for a tax that was entered by mistake. Once it may be on file, only an amendment can take
-// it back, so it has to stay.
+// This is for a tax that was entered by mistake. Once it's on file, only an amendment can take it
+// back, so it has to stay.
 fn remove_tax(specialist: Specialist, edit tx: Tx, year: Year, code: Code) {
   locks.change_taxes(edit tx, year)
   taxes = access.taxes()
   id = error.found(tx.one<Int>("select id from {taxes} where year = {year} and code = {code}"))
-  filings = access.all_filings(specialist.staff())
-  if tx.one<Int>("select id from {filings} where year = {year} limit 1") is not none {
+  if access.is_tax_on_file(edit tx, specialist, id) {
     fail error.conflict(
-      "that year has filings, so set the rate and ceiling to 0",
+      "that tax is on file, so set its rate and ceiling to 0 and amend",
       code: "year_has_filings",
     )
+  }
+
+  // Wages are compared tax by tax. With no tax, late pay in a filed quarter would go unnoticed.
+  filings = access.all_filings(specialist.staff())
+  if tx.one<Int>("select id from {taxes} where year = {year} and id <> {id} limit 1") is none
+      and tx.one<Int>("select id from {filings} where year = {year} limit 1") is not none {
+    fail error.conflict("that year has filings, so it needs a tax", code: "year_has_filings")
   }
 
   differences.note_tax_change(edit tx, specialist, year)

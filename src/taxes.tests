@@ -48,7 +48,7 @@ test "a year that has all the taxes it can hold still takes corrections" {
   })
 }
 
-test "a tax that was entered by mistake can be removed until its year has a filing" {
+test "a tax that was entered by mistake can be removed until it's on file" {
   with_server(() => {
     office = scene.open_office(filed_quarters: 0)
     expect office.set_tax("fuat", "0.006", "7000").status() == 200
@@ -79,5 +79,31 @@ test "a code that's mistyped after the year was filed can be removed, and nothin
     expect office.specialist.delete("/years/2026/taxes/fuat").status() == 204
     expect office.draft().int_at("amendments.size") == 0
     expect office.release().body == `{"released":[1,2],"held":[]}`
+  })
+}
+
+test "a tax stays once it's in any employer's filing, or only in a statement" {
+  with_server(() => {
+    office = scene.open_office(filed_quarters: 4)
+    expect office.release().status() == 200
+    for check_id in [2, 4, 6, 8] { expect office.acme.void(check_id).status() == 200 }
+    expect office.amend().status() == 201
+
+    // Bo's corrected statement has a zero for the new tax, and needs no amendment first.
+    expect office.set_tax("city", "0.01", "null").status() == 200
+    expect office.release().body == `{"released":[2],"held":[1]}`
+    for code in ["futa", "city"] {
+      expect office.specialist.delete("/years/2026/taxes/{code}").contains("is on file")
+    }
+  })
+}
+
+test "a year that has filings keeps a tax, even if they're all empty" {
+  with_server(() => {
+    office = scene.new_office("acme")
+    expect office.file(1).int_at("line_count") == 0
+    expect office.specialist.delete("/years/2026/taxes/futa").contains("needs a tax")
+    expect office.set_tax("state", "0.01", "null").status() == 200
+    expect office.specialist.delete("/years/2026/taxes/futa").status() == 204
   })
 }

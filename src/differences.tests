@@ -102,3 +102,13 @@ test "an ordinary pay run, or one that's refused, doesn't put its employer on th
     expect office.reviewer.get("/differences").int_at("items.size") == 0
   })
 }
+
+test "a check that was dated in the wrong year, and voided, takes that year off the list" {
+  with_server(() => {
+    office = open_office(filed_quarters: 4)
+    office.bonus("2006-02-01", ann, "500")
+    expect office.listed() == ["acme 4 0 0"]
+    expect office.acme.void(9).status() == 200
+    expect office.listed() == []
+  })
+}

@@ -2,7 +2,7 @@
 // anything more to amend, file or release, however far the year had got.
 import keys
 import server/scenarios { wait }
-import ./scene { Office, test_keys, with_server }
+import ./scene { Office, ann, test_keys, with_server }
 
 with scenarios
 with keys.Keys, keys.KeyChecks = test_keys()
@@ -46,5 +46,14 @@ test "a wrong rate or ceiling leaves no trace" {
     expect office.set_tax("futa", rate, ceiling).status() == 200
     wait(2s)
     expect office.set_tax("futa", "0.006", "7000").status() == 200
+  })
+}
+
+test "a check that's voided leaves no trace, whatever its date" {
+  paid_on = each("2026-01-01", "2026-12-31", "2027-01-01", "2025-12-31", "2006-06-01")
+  expect_no_trace(each(Stage.all), office => {
+    office.bonus(paid_on, ann, "500")
+    wait(2s)
+    expect office.acme.void(9).status() == 200
   })
 }

@@ -47,6 +47,7 @@
 - Until a year has a tax, everyone with a check in it is shown as `not_released`.
 - For a moment after a change, the reviewers' list shows the year with null counts, even if it
   turns out to have no differences.
+- A year isn't on the reviewers' list if it has no filing and all of its checks are voided.
 - An employee's reference is unique for its employer, and so is a pay run's. Case matters. Employees,
   employers and accounts can't be renamed or deleted.
 - Limits: 5,000 employees for an employer, counting those who have left; a million checks for an

@@ -347,6 +347,16 @@ pub fn editable_statement_entries(releaser: Releaser) -> sql.Writable<Entries, s
 
 pub fn all_filings(_: Staff) -> sql.Rows<Filings> { Filings.rows().read_only() }
 
+// Those that have a check which isn't voided.
+pub fn all_runs_with_wages(_: Staff) -> sql.Rows<PayRuns> {
+  PayRuns.rows().read_only().where("""
+    exists (
+      select 1 from {Checks.rows()}
+      where pay_check.employer_id = pay_run.employer_id and pay_check.pay_run_id = pay_run.id
+        and pay_check.voided_at is null)
+    """)
+}
+
 pub type Summaries {}
 
 Summaries is tables.Shared {

@@ -44,6 +44,8 @@ fn list_differences(
 ) -> Page<Difference> {
   today = time.date(Clock.now())
   ended_this_year = book.quarter_of(today) - 1
+
+  // A year whose checks were all voided before anything was filed has nothing to file.
   years: sql.Rows<Difference> = """
     select employer_id, employer.name, year, draft_lines, outdated_statements,
       case when year < {Int(today.year)} then 4 else {ended_this_year} end - (
@@ -51,6 +53,12 @@ fn list_differences(
         where filing.employer_id = summary.employer_id and filing.year = summary.year
           and filing.number = 0) as unfiled_quarters
     from {access.all_summaries(staff)} join {access.all_employers(staff)} on employer.id = employer_id
+    where exists (
+        select 1 from {access.all_filings(staff)}
+        where filing.employer_id = summary.employer_id and filing.year = summary.year)
+      or exists (
+        select 1 from {access.all_runs_with_wages(staff)}
+        where pay_run.employer_id = summary.employer_id and pay_run.year = summary.year)
     """
 
   var open = years.where(

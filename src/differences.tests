@@ -112,3 +112,18 @@ test "a check that was dated in the wrong year, and voided, takes that year off 
     expect office.listed() == []
   })
 }
+
+test "a year that has a filing stays listed when all of its checks are voided" {
+  with_server(() => {
+    office = open_office(filed_quarters: 1)
+    for check_id in 1..=8 { expect office.acme.void(check_id).status() == 200 }
+    expect office.listed() == ["acme 3 2 0"]
+
+    // Acme's filing and wages don't keep Bolt's year on the list.
+    bolt = scene.add_company("bolt")
+    expect bolt.pay("a", "2026-05-01", [(bolt.hire("cy").int_at("id"), "10")]).status() == 201
+    office.bonus("2026-12-01", ann, "5")
+    expect office.listed() == ["acme 3 2 0", "bolt 4 0 0"]
+    expect bolt.void(9).status() == 200 and office.listed() == ["acme 3 2 0"]
+  })
+}

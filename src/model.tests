@@ -352,6 +352,7 @@ fn Payroll.compare(self, office: Office) {
 
 // Its unfiled quarters, its draft's lines and its outdated statements.
 fn Payroll.counts(self) -> [Int; 3] {
+  if @filings.is_empty() and @checks.all(check => check.is_void) { return [0, 0, 0] }
   outdated = @place.employees.count(employee => @standing(employee) == "outdated")
   [4 - @filings.size, @differences().size, outdated]
 }

@@ -3,58 +3,19 @@
 
 EMPLOYEES, TAXES and PAY_RUNS set the size. slow/largest_year.sh sets them to the limits.
 """
-import http.client
-import json
 import os
-import re
-import subprocess
 import threading
 import time
 from concurrent.futures import ThreadPoolExecutor
 from contextlib import contextmanager
 from decimal import ROUND_HALF_UP, Decimal
 
+from harness import ADMIN, add_account, call, server, wait_until
+
 EMPLOYEES = int(os.environ.get("EMPLOYEES", 500))
 TAXES = int(os.environ.get("TAXES", 20))
 PAY_RUNS = int(os.environ.get("PAY_RUNS", 12))  # a multiple of four
-ADMIN = "an-admin-token-for-this-script"
 GROSS = Decimal("1234.57")
-slowest = {}
-
-
-def call(token, method, path, body=None):
-    began = time.monotonic()
-    connection = http.client.HTTPConnection("127.0.0.1", int(os.environ["PORT"]), timeout=300)
-    headers = {"authorization": f"Bearer {token}", "content-type": "application/json"}
-    connection.request(method, path, json.dumps(body) if body else None, headers)
-    reply = connection.getresponse()
-    text = reply.read()
-    connection.close()
-    assert reply.status in (200, 201), (method, path, reply.status, text)
-    route = method + " " + re.sub(r"\d+", "N", path.split("?")[0])
-    if threading.current_thread() is not threading.main_thread():
-        route += " (the small employer)"
-    slowest[route] = max(slowest.get(route, 0), time.monotonic() - began)
-    return json.loads(text, parse_float=Decimal)
-
-
-def wait_until(condition):
-    deadline = time.monotonic() + 120
-    while not condition():
-        assert time.monotonic() < deadline, "it took too long"
-        time.sleep(0.1)
-
-
-def is_up():
-    try:
-        return call(ADMIN, "GET", "/employers")
-    except ConnectionError:
-        return False
-
-
-def add_account(role, **fields):
-    account = call(ADMIN, "POST", "/accounts", {"name": role, "role": role, **fields})
-    return call(ADMIN, "POST", f"/accounts/{account['id']}/token")["token"]
 
 
 def keep_correcting(stop, specialist):
@@ -144,14 +105,5 @@ def run_year():
     assert statement["entries"][0]["figures"] == {"wages": 4 * quarter, "taxable": ceiling, "tax": tax}
 
 
-with open("server.log", "w") as log:
-    settings = {**os.environ, "ADMIN_TOKEN": ADMIN}
-    server = subprocess.Popen([os.environ["PROGRAM"]], env=settings, stdout=log, stderr=log)
-try:
-    wait_until(is_up)
+with server():
     run_year()
-finally:
-    server.terminate()
-    server.wait()
-    for route, seconds in slowest.items():
-        print(f"{seconds:6.2f} s  {route}")

@@ -7,17 +7,15 @@ Postgres plans for months as if the year had one pay run.
 import os
 import subprocess
 
-from harness import ADMIN, add_account, call, server
+from harness import ADMIN, add_account, call, server, slowest, wait_until
 
 EMPLOYEES = 5000
 RUNS = """insert into pay_run
   (employer_id, reference, kind, paid_on, year, quarter, check_count, submitted_by)"""
 CHECKS = "insert into pay_check (employer_id, pay_run_id, employee_id, gross)"
 
-# Acme and 299 small employers paid weekly in 2024. In 2025, Acme has paid 10,000 single bonuses.
-HISTORY = f"""
-  alter table pay_run set (autovacuum_enabled = off);
-  alter table pay_check set (autovacuum_enabled = off);
+# Acme and 299 small employers paid weekly in 2024.
+LAST_YEAR = f"""
   insert into employer (name) select n from generate_series(2, 300) n;
   insert into employee (employer_id, reference, name)
   select id, n, 'Ann' from employer, generate_series(1, case id when 1 then {EMPLOYEES} else 10 end) n
@@ -27,18 +25,59 @@ HISTORY = f"""
   analyze employee, pay_run;
   {CHECKS} select employer_id, pay_run.id, employee.id, 1
   from pay_run join employee using (employer_id) order by pay_run.id;
-  analyze pay_check;
+  analyze pay_check
+"""
+
+SINGLE_BONUSES = f"""
   with added as (
     {RUNS} select 1, 'b' || n, 'bonus', '2025-01-01', 2025, 1, 1, 1 from generate_series(1, 10000) n
     returning id)
   {CHECKS} select 1, id, id % {EMPLOYEES} + 1, 1 from added
 """
 
-with server():
-    acme = f"/employers/{call(ADMIN, 'POST', '/employers', {'name': 'Acme'})['id']}"
-    specialist = add_account("specialist")
-    subprocess.run(["psql", "-Xq", os.environ["DATABASE_URL"], "-c", HISTORY], check=True)
 
+def sql(statements):
+    subprocess.run(["psql", "-Xq", os.environ["DATABASE_URL"], "-c", statements], check=True)
+
+
+def freeze_statistics():
+    for table in ["tax", "pay_run", "pay_check", "filing", "filing_line", "statement",
+                  "statement_entry", "summary"]:
+        sql(f"alter table {table} set (autovacuum_enabled = off); analyze {table}")
+
+
+def work_through(tax_year, specialist, reviewer):
+    acme, year = "/employers/1", f"/employers/1/years/{tax_year}"
+    call(specialist, "PUT", f"/years/{tax_year}/taxes/a", {"name": "A", "rate": 0.1, "ceiling": 250})
     checks = [{"employee_id": n + 1, "gross": 100} for n in range(EMPLOYEES)]
-    run = {"reference": "r", "kind": "regular", "paid_on": "2025-01-15", "checks": checks}
-    call(specialist, "POST", f"{acme}/pay-runs", run)
+    for quarter in range(1, 5):
+        day = f"{tax_year}-{3 * quarter:02}-15"
+        run = {"reference": day, "kind": "regular", "paid_on": day, "checks": checks}
+        run_id = call(specialist, "POST", f"{acme}/pay-runs", run)["id"]
+        assert call(reviewer, "GET", f"/differences?year={tax_year}")["items"]
+        filed = call(specialist, "POST", f"{year}/filings", {"quarter": quarter})
+        assert filed["line_count"] == EMPLOYEES
+
+    check = call(specialist, "GET", f"{acme}/checks?pay_run_id={run_id}")["items"][0]
+    call(specialist, "POST", f"{acme}/checks/{check['id']}/void", {"reason": "never cashed"})
+    fingerprint = call(specialist, "GET", f"{year}/draft")["fingerprint"]
+    call(specialist, "POST", f"{year}/amendments", {"fingerprint": fingerprint, "reason": "a void"})
+    assert len(call(reviewer, "POST", f"{year}/statements")["released"]) == EMPLOYEES
+    shown = call(reviewer, "GET", f"{year}/reconciliation?limit=100")["items"]
+    assert [each["agrees"] for each in shown] == [True] * 100
+    assert call(reviewer, "GET", f"{year}/quarters")["filed_quarters"] == 4
+    assert call(reviewer, "GET", f"{year}/statements")["items"]
+    wait_until(lambda: not call(reviewer, "GET", "/differences")["items"])
+
+
+with server():
+    call(ADMIN, "POST", "/employers", {"name": "Acme"})
+    staff = add_account("specialist"), add_account("reviewer")
+    sql(LAST_YEAR)
+    work_through(2024, *staff)
+    freeze_statistics()
+    sql(SINGLE_BONUSES)
+    work_through(2025, *staff)
+
+    # Each takes about a second. Routes that work on a whole year would only time out in minutes.
+    assert max(slowest.values()) < 20

@@ -122,12 +122,14 @@ fn check_yearly_limits(edit tx: Tx, viewer: Viewer, year: Year, employee_ids: [I
     fail error.conflict("a year can have {max_checks_per_year} checks", code: "too_many_checks")
   }
 
-  overpaid = tx.one<Int>("""
+  // With a `limit`, Postgres would count on finding someone early, and pick a plan that can take
+  // minutes to find nobody.
+  overpaid = tx.all<Int>("""
     select employee_id from {access.checks(viewer)} join {runs} on pay_run.id = pay_run_id
     where employee_id = any({employee_ids}) and voided_at is null
-    group by employee_id having sum(gross) > {max_wages} limit 1
+    group by employee_id having sum(gross) > {max_wages}
     """)
-  if overpaid is some(id) {
+  if overpaid.first() is some(id) {
     fail error.conflict("employee {id} would be paid over the yearly limit", code: "wages_too_high")
   }
 }

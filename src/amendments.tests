@@ -124,3 +124,17 @@ test "a draft has changed even if only its wages have, or only its quarter" {
     expect office.file_draft(first_quarter).contains("draft_changed")
   })
 }
+
+test "an approval that has been used doesn't file a later amendment with the same lines" {
+  with_server(() => {
+    office = open_office(filed_quarters: 1)
+    office.bonus("2026-02-01", bo, "5")
+    first = office.draft()
+    expect office.file_draft(first).status() == 201
+    expect office.acme.void(9).status() == 200 and office.amend().status() == 201
+
+    office.bonus("2026-02-02", bo, "5")
+    expect office.file_draft(first).contains("draft_changed")
+    expect numbers(office.amend(), "items") == [(1, 3)]
+  })
+}

@@ -417,11 +417,17 @@ fn new_world(filed_quarters: [Filed; 4]) -> World {
 
 fn run(filed_quarters: [Filed; 4], actions: [Action]) {
   with_server(() => {
-    var world = new_world(filed_quarters)
+    var world = new_world(filed_quarters), drafts = Map<Text, Text>()
     for action in actions + [:amend, :file, :release] {
       world.act(action)
       world.payrolls[Int(world.at)].compare(world.offices[Int(world.at)])
       world.compare_list()
+
+      // No two drafts that read differently have the same fingerprint.
+      draft = world.offices[Int(world.at)].draft()
+      fingerprint = draft.text_at("fingerprint")
+      if drafts.get(fingerprint) is some(earlier) { expect draft.body == earlier }
+      drafts[fingerprint] = draft.body
     }
 
     for i, payroll in world.payrolls { payroll.compare(world.offices[i]) }
@@ -478,4 +484,10 @@ test "the server agrees with a plain model when a tax is added after the stateme
       :set_tax(:city, :usual),
     ],
   )
+}
+
+test "the server agrees with a plain model when a correction is undone and made again" {
+  set_time_limit(5m)
+  (wrong, right) = (Action.set_tax(:futa, :dearer), Action.set_tax(:futa, :usual))
+  run([0, 0, 0, 4], [wrong, :amend, :release, right, :amend, :release, wrong])
 }

@@ -37,11 +37,14 @@ fn changes_by_tax(lines: [Line]) -> List<Change> {
   changes.values().sorted_by(change => change.tax_id)
 }
 
-// Names a draft by its lines, so that a specialist files just what they have read.
-fn fingerprint_of(amendments: [Filing]) -> Text {
+// Names a draft by its numbers and lines, so that a specialist files just what they have read,
+// once.
+fn fingerprint_of(edit tx: Tx, viewer: Viewer, year: Year, amendments: [Filing]) -> Text {
   var hash = sha256.Sha256.new()
   for amendment in amendments {
-    for line in amendment.lines { hash.add("{amendment.quarter}{json.encode(line)}") }
+    number = filings.next_number(edit tx, viewer, year, amendment.quarter)
+    hash.add("{amendment.quarter}.{number}")
+    for line in amendment.lines { hash.add(json.encode(line)) }
   }
 
   codec.hex(hash.digest())
@@ -83,7 +86,7 @@ fn show_draft(viewer: Viewer, edit tx: Tx, year: Year, page: DraftPage) -> Draft
   }
 
   Draft {
-    fingerprint: fingerprint_of(amendments),
+    fingerprint: fingerprint_of(edit tx, viewer, year, amendments),
     amendments: drafted,
     next: if end < earlier_lines { end } else { none },
   }
@@ -107,7 +110,7 @@ fn file_amendments(filer: Filer, edit tx: Tx, year: Year, approval: Approval) ->
     fail error.conflict("the filed quarters agree with the pay runs", code: "nothing_to_amend")
   }
 
-  if fingerprint_of(amendments) != approval.fingerprint {
+  if fingerprint_of(edit tx, filer.viewer, year, amendments) != approval.fingerprint {
     fail error.conflict("the draft has changed, so read it again", code: "draft_changed")
   }
 

@@ -5,7 +5,7 @@ import tasks
 import server/db
 import server/scenarios { Reply, wait }
 import server/test_db
-import ./scene { ann, figures, open_office, test_keys, with_server }
+import ./scene { Company, ann, figures, open_office, test_keys, with_server }
 
 with scenarios
 with keys.Keys, keys.KeyChecks = test_keys()
@@ -105,5 +105,31 @@ test "a tax isn't removed from under a filing that's under way" {
     office = open_office(filed_quarters: 0)
     removal = during(:file_empty_quarter, () => office.specialist.delete("/years/2026/taxes/futa"))
     expect removal.contains("year_has_filings")
+  })
+}
+
+// Sends 30 requests at once, which is more than there are connections, while their year is locked.
+// Another employer mustn't have to wait for that lock.
+fn expect_unhindered(other: Company, request: concurrent fn(Int) -> Reply) {
+  _ = during(:void_first_check, () => {
+    (_, reply) = tasks.all(
+      () => tasks.map_index(30, i => request(i).status()),
+      () => {
+        wait(100ms)
+        began = Clock.monotonic()
+        hired = other.hire("cy")
+        expect hired.status() == 201 and Clock.monotonic() - began < 500ms
+        hired
+      },
+    )
+
+    reply
+  })
+}
+
+test "an employer's voids that wait for its year don't hold up another employer" {
+  with_server(() => {
+    office = open_office(filed_quarters: 0)
+    expect_unhindered(scene.add_company("bolt"), _ => office.acme.void(2))
   })
 }

@@ -133,3 +133,24 @@ test "an employer's voids that wait for its year don't hold up another employer"
     expect_unhindered(scene.add_company("bolt"), _ => office.acme.void(2))
   })
 }
+
+type Flood = pay_runs | many_accounts | filings | releases | taxes
+
+test "nobody's requests hold up another employer, whatever they are and however many accounts" {
+  flood = each(Flood.all)
+  with_server(() => {
+    office = open_office(filed_quarters: 0)
+    clerks = List.filled_by(10, i => Company {
+      ..office.acme,
+      owner: scene.add_account("clerk{i}", "employer", 1),
+    })
+
+    expect_unhindered(scene.add_company("bolt"), i => match flood {
+      :pay_runs => office.acme.pay("r{i}", "2026-01-01", [(ann, "1")])
+      :many_accounts => clerks[i % clerks.size].void(2)
+      :filings => office.file(1)
+      :releases => office.release()
+      :taxes => office.set_tax("futa", "0.01", "7000")
+    })
+  })
+}

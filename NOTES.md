@@ -54,3 +54,5 @@
   employer in a year; 20 taxes in a year; and 1,000,000,000.00 in wages for an employee in a year.
 - Writes to one employer's year take turns, and a change to a tax waits for filings under way. One
   that has waited 10 s gets 503, and can be sent again.
+- An employer, over all of its accounts, can have six requests open at once on each copy of the
+  server. So can each member of staff. Another gets 429, and can be sent again.

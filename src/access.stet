@@ -58,10 +58,15 @@ pub fn sign_in(request: http.SignInRequest, admin_token: keys.Key) -> auth.SignI
     return auth.by_proof_lookup(proof, _ => :found(copy admin_id, Int(Role.admin)))
   }
 
-  auth.by_hash(request.bearer(), hash => {
+  // An employer's accounts share one limit on requests at once. With no tenant, each has its own.
+  var tenant = ""
+  signed_in = auth.by_hash(request.bearer(), hash => {
     owner = Accounts.whole().find_by_token<Account>("token_hash", hash) else return :unknown
+    if owner.employer_id is some(id) { tenant = "employer:{id}" }
     :found("{owner.id}", Int(owner.role))
   })
+
+  signed_in.limit_by_tenant(_ => tenant)
 }
 
 fn account_of(edit tx: Tx, caller: SignedIn<Text>) -> Account {

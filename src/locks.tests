@@ -154,3 +154,29 @@ test "nobody's requests hold up another employer, whatever they are and however 
     })
   })
 }
+
+test "an employer and a specialist can each have six requests waiting, and a seventh is sent back" {
+  with_server(() => {
+    office = open_office(filed_quarters: 0)
+    senders = [copy office.acme, Company { ..office.acme, owner: office.specialist }]
+    seventh = during(:void_first_check, () => {
+      (statuses, reply) = tasks.all(
+        () => tasks.map_index(
+          12,
+          i => senders[i % 2].pay("r{i}", "2026-01-01", [(ann, "1")]).status(),
+        ),
+        () => {
+          wait(100ms)
+          expect office.reviewer.get("/employers").status() == 200
+          office.acme.void(2)
+        },
+      )
+
+      expect statuses.all(status => status == 201)
+      reply
+    })
+
+    expect seventh.status() == 429 and seventh.contains("retry-after")
+    expect office.acme.void(2).status() == 200
+  })
+}

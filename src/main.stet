@@ -97,7 +97,9 @@ fn main() {
     fail config.invalid("ADMIN_TOKEN", "it's under 16 bytes, so it could be guessed")
   }
 
-  http_config = http.Config { max_body: 65_536 }
+  // A request holds one of 16 connections, even while it waits for a lock. So one caller, or two,
+  // mustn't be able to take them all.
+  http_config = http.Config { max_body: 65_536, calls_per_tenant: 6 }
 
   // Check the settings first, since a migration can't be undone.
   http_config.validate(host)

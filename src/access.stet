@@ -12,6 +12,7 @@ import server/row
 import server/row_ids
 import server/tables
 import server/verbs
+import ./book { Year }
 
 // ## Roles
 
@@ -224,7 +225,9 @@ pub Taxes is row_ids.Table {
 
 pub fn taxes() -> sql.Rows<Taxes> { Taxes.rows().read_only() }
 
-pub fn editable_taxes(_: Specialist) -> sql.Writable<Taxes, sql.Everyone> { Taxes.rows() }
+pub fn editable_taxes(_: Specialist, year: Year) -> sql.Writable<Taxes, sql.Everyone> {
+  Taxes.rows().restrict_to("year = {year}")
+}
 
 // Whether any employer has it in a filing or a statement.
 pub fn is_tax_on_file(edit tx: Tx, _: Specialist, tax_id: Int) -> Bool {

@@ -92,12 +92,16 @@ pub fn note_tax_change(edit tx: Tx, specialist: Specialist, year: Year) {
   )
 }
 
-fn count_outdated(current: Book, latest: Map<Int, Released>) -> Int {
-  // It's above zero just when somebody's latest statement differs from their pay.
-  claim (result > 0) == any ledgers in current.ledgers.chunks_by(ledger => ledger.employee_id) {
+// Somebody's latest statement differs from their pay.
+spec fn has_outdated(current: Book, latest: Map<Int, Released>) -> Bool {
+  any ledgers in current.ledgers.chunks_by(ledger => ledger.employee_id) {
     latest.get(ledgers[0].employee_id) is some(released)
       and not statement.equals_pay(released.entries, ledgers)
   }
+}
+
+fn count_outdated(current: Book, latest: Map<Int, Released>) -> Int {
+  claim (result > 0) == has_outdated(current, latest)
 
   current.ledgers.chunks_by(ledger => ledger.employee_id).count(ledgers => {
     statement.standing(ledgers, latest.get(ledgers[0].employee_id)?.entries) is :outdated
@@ -109,6 +113,13 @@ fn recalculate(_: Text, edit tx: Tx, key: Str) {
   claim before save_counts(_, viewer, year, draft_lines, _) {
     last books.load(_, viewer, year, none) returned current
       and (draft_lines > 0) == not book.needs_no_amendment(current)
+  }
+
+  // The same goes for having no outdated statement.
+  claim before save_counts(_, viewer, year, _, outdated) {
+    last books.load(_, viewer, year, none) returned current
+      and last books.latest_statements(_, viewer, year, none) returned latest
+      and (outdated > 0) == has_outdated(current, latest)
   }
 
   id = key.to_int() else panic("a summary's key is its id")

@@ -58,8 +58,8 @@ claim before differences.note_pay(_, viewer, year, _) inside db.change {
 }
 
 // The same goes for a tax, and the lock on its year's taxes.
-claim before access.editable_taxes(_) inside db.change {
-  differences.note_tax_change(_, _, _) returned _
+claim before access.editable_taxes(_, year) inside db.change {
+  differences.note_tax_change(_, _, year) returned _
 }
 
 claim before differences.note_tax_change(_, _, year) inside db.change {
@@ -72,6 +72,8 @@ claim never uses access.summaries except [
   differences.note_change,
   differences.recalculate,
 ]
+
+claim never uses access.summaries_for_tax_change except [differences.note_tax_change]
 
 fn add_routes(edit router: http.Router<Text>) {
   employers.add_routes(edit router)

@@ -46,7 +46,7 @@ fn set_tax(specialist: Specialist, edit tx: Tx, year: Year, code: Code, new: New
 
   differences.note_tax_change(edit tx, specialist, year)
   row.required(tx.execute_one<Tax>("""
-    insert into {access.editable_taxes(specialist)} (year, code, name, rate, ceiling)
+    insert into {access.editable_taxes(specialist, year)} (year, code, name, rate, ceiling)
     values ({year}, {code}, {new.name}, {new.rate}, {ceiling})
     on conflict (year, code)
     do update set name = excluded.name, rate = excluded.rate, ceiling = excluded.ceiling
@@ -75,5 +75,5 @@ fn remove_tax(specialist: Specialist, edit tx: Tx, year: Year, code: Code) {
   }
 
   differences.note_tax_change(edit tx, specialist, year)
-  tx.must_change("delete from {access.editable_taxes(specialist)} where id = {id}")
+  tx.must_change("delete from {access.editable_taxes(specialist, year)} where id = {id}")
 }

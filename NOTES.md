@@ -14,7 +14,20 @@
   wins: the old figures stand, above the new ceiling, until the drafted amendments are filed.
   Nothing else can be filed for that year, or released for that employee, in the meantime.
 - **Who files, and who releases statements?** Specialists file quarters and amendments, and
-  reviewers release statements, so that each takes two people.
+  reviewers release statements, so that each takes two accounts. The admin can issue a token for any
+  account, and so could do both, under other people's names.
+- **Is a statement that was never released a difference?** Here it isn't. Once its quarters are
+  right, an employer leaves the reviewers' list even if someone still has no statement, as when a
+  late bonus is their only pay that year. Only the reconciliation shows it. The list could count
+  those too, and would then show every employer until its statements are out.
+- **Should people who have left count toward the 5,000 employees?** Here they do, for good, so an
+  employer with high turnover will one day be unable to add anyone. The limit could be on those who
+  are paid in one year.
+- **May a very large employer delay the others by a few seconds?** Here it can, in two ways. The
+  database checks one filing at a time at commit, so others' filings wait up to 6 s behind the largest
+  amendment. Ending that would take hand-written triggers in place of two of the database's rules.
+  And a change to a tax can hold up that year's pay runs while it waits for one employer's
+  recalculation, which was 3 s at the largest.
 
 ## Rules that must always hold
 1. What was filed changes only through a numbered amendment.

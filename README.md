@@ -79,7 +79,8 @@ and reviewers) can read everything under `E`, and an employer can read its own.
 | `GET /differences` | staff | Each employer's year that has `draft_lines`, `unfiled_quarters` or `outdated_statements`. It takes `year` |
 
 Amounts are exact JSON numbers with two places. A list takes `limit`, and its `next` is the next
-page's `after`. A write that's repeated with the same `Idempotency-Key` header gets the first reply.
+page's `after`. A write that's repeated within a day with the same `Idempotency-Key` header gets the
+first reply, except that a token is always new.
 A refusal is `{"error": …}`, with a `code` if a client might act on it. NOTES.md has the finer rules.
 
 ## What's proved, and what's only tested
@@ -105,15 +106,17 @@ The numbers in brackets are the rules in NOTES.md.
   employer's year, and then read the year. A filing is exactly its quarter's differences in what was
   read, and a statement is that employee's four amended quarters. (3, 4)
 - No check is added or voided, and no tax changed, unless its transaction has taken a lock and told
-  the reviewers' list. (6)
+  the reviewers' list. For a tax, both are for its own year. (6)
 
 Filing a draft is also proved to leave out no changed quarter, and the job to save a year as having
-no draft only if it needs none. An employer's role can only submit pay, and no role can both file
-and release.
+no draft, or no outdated statement, only if that's so. In the table of roles, an employer can only
+submit pay, and no role can both file and release. That each route asks for the proper right is only
+tested.
 
 **The proofs stop at the SQL.** They know which functions are called, and not what a statement reads,
 writes or locks. They also trust a route to give the right day, and the right year and quarter for
-the check or the tax that it changes.
+the check that it changes. A later route could still file a quarter that hasn't ended, file part of
+a draft, or change pay between reading a year and filing it.
 
 **Checked at run time.** The database refuses any write, from any program, that would break these:
 - Filings and statements are never changed or deleted, and a check can only be voided. (1, 5)
@@ -132,15 +135,19 @@ year doesn't have.
   totals, and that everyone who is cleared gets their statement. src/model.tests compares these with
   a plain model of two employers, two years and three taxes.
 - That a draft which has changed since it was read is refused.
+- That a mistake which is taken back before it's filed leaves nothing to do (src/mistakes.tests).
 - That one year never shows in another (src/years.tests).
 - That the locks make a request wait (src/locks.tests), and requests that race or crash.
+- That one caller's requests can't take all of the database's connections (src/locks.tests).
 - Which role may use each route, and keeping employers apart (7). src/privacy.tests compares all that
   an employer is sent under two different payrolls for another. It doesn't compare timing, and both
   payrolls have as many employees and checks, since ids give those numbers away (see NOTES.md).
 
 **At its largest,** a year has 5,000 employees, 20 taxes and a million checks. On four cores, its
 draft took about 2 s, filing a quarter 7 s, and amending all 400,000 lines about 25 s.
-slow/largest_year.sh runs that.
+slow/largest_year.sh runs that. It slows as amendments pile up: after three or four such, the draft
+took 5 s and the next one 45 s. test/new_year.py, which needs `psql`, times a year that Postgres has
+no statistics for yet.
 
 ## The code
 src/tax.stet, book.stet and statement.stet have the rules, and use no database. books.stet loads a

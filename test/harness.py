@@ -29,6 +29,10 @@ def call(token, method, path, body=None):
     return json.loads(text, parse_float=Decimal)
 
 
+def sql(statements):
+    subprocess.run(["psql", "-Xq", os.environ["DATABASE_URL"], "-c", statements], check=True)
+
+
 def wait_until(condition):
     deadline = time.monotonic() + 120
     while not condition():

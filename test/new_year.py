@@ -4,10 +4,7 @@
 They're only refreshed once a tenth of a table has changed. So for a provider with a long history,
 Postgres plans for months as if the year had one pay run.
 """
-import os
-import subprocess
-
-from harness import ADMIN, add_account, call, server, slowest, wait_until
+from harness import ADMIN, add_account, call, server, slowest, sql, wait_until
 
 EMPLOYEES = 5000
 RUNS = """insert into pay_run
@@ -34,10 +31,6 @@ SINGLE_BONUSES = f"""
     returning id)
   {CHECKS} select 1, id, id % {EMPLOYEES} + 1, 1 from added
 """
-
-
-def sql(statements):
-    subprocess.run(["psql", "-Xq", os.environ["DATABASE_URL"], "-c", statements], check=True)
 
 
 def freeze_statistics():

@@ -29,6 +29,13 @@ def pay(token, employee_ids):
 
 REQUESTS = {
     "paying everyone": lambda token: pay(token, range(1, 5001)),
+    "paying one": lambda token: pay(token, [2500]),
+    "paying the first and the last": lambda token: pay(token, [1, 5000]),
+    **{
+        page: lambda token, page=page: call(token, "GET", f"/employers/1/{page}")
+        for page in ["years/2025/reconciliation?limit=100", "years/2025/draft", "checks?employee_id=9"]
+    },
+    "the reviewers' list": lambda token: call(token, "GET", "/differences"),
 }
 
 

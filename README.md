@@ -146,8 +146,8 @@ year doesn't have.
 **At its largest,** a year has 5,000 employees, 20 taxes and a million checks. On four cores, its
 draft took about 2 s, filing a quarter 7 s, and amending all 400,000 lines about 25 s.
 slow/largest_year.sh runs that. It slows as amendments pile up: after three or four such, the draft
-took 5 s and the next one 45 s. test/new_year.py, which needs `psql`, times a year that Postgres has
-no statistics for yet.
+took 5 s and the next one 45 s. test/new_year.py and cached_plans.py, which need `psql`, time a large
+year when Postgres has little to plan by.
 
 ## The code
 src/tax.stet, book.stet and statement.stet have the rules, and use no database. books.stet loads a

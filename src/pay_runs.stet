@@ -122,11 +122,14 @@ fn check_yearly_limits(edit tx: Tx, viewer: Viewer, year: Year, employee_ids: [I
     fail error.conflict("a year can have {max_checks_per_year} checks", code: "too_many_checks")
   }
 
-  // With a `limit`, Postgres would count on finding someone early, and pick a plan that can take
-  // minutes to find nobody.
+  // This is shaped for Postgres's planner. With a `limit`, it would count on finding someone early,
+  // and could take minutes to find nobody. With a list of ids, it might go through that for every
+  // check. A range will do, since the others in it were within the limit already.
+  first = employee_ids.min() else panic("a pay run has a check")
+  last = employee_ids.max() else panic("a pay run has a check")
   overpaid = tx.all<Int>("""
     select employee_id from {access.checks(viewer)} join {runs} on pay_run.id = pay_run_id
-    where employee_id = any({employee_ids}) and voided_at is null
+    where employee_id between {first} and {last} and voided_at is null
     group by employee_id having sum(gross) > {max_wages}
     """)
   if overpaid.first() is some(id) {

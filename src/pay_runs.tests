@@ -100,3 +100,17 @@ test "an employer's checks for a year have a limit" {
     expect acme.pay("b", "2025-02-01", [(ann, "1")]).status() == 201
   })
 }
+
+test "the limit on wages holds for each employee in a run, in any order" {
+  (rich, order) = (each(1..=3), each([1, 2, 3], [3, 2, 1], [2, 3, 1]))
+  with_server(() => {
+    acme = scene.add_company("acme")
+    for name in ["ann", "bo", "cy"] { expect acme.hire(name).status() == 201 }
+    expect acme.pay("a", "2026-01-01", [(rich, "1000000000")]).status() == 201
+
+    cent: Str = "0.01"
+    checks = order.map(id => (id, cent))
+    expect acme.pay("b", "2026-02-01", checks).contains("employee {rich} would be paid over")
+    expect acme.pay("b", "2026-02-01", checks.filter(check => check.0 != rich)).status() == 201
+  })
+}

@@ -1,33 +1,7 @@
 # Notes
 
 ## Open questions about the spec
-- **May an employer learn how busy the others are?** Here it can. Employees, pay runs, checks and
-  filings take their ids from counters that all employers share, so the gaps in its own ids show how
-  many the others have added between them. They don't show whose, or any amount. Hiding that would
-  change the API's ids.
-- **Does every tax apply to every employer?** Here it does. The spec names no states, no rates of
-  an employer's own, and no wages that are exempt from one tax.
-- **Where do filed figures come from?** The service works them out from the pay runs when a
-  specialist files a quarter. It sends nothing to an agency, and can't import a filing that was
-  made elsewhere.
-- **What if a ceiling is lowered after filing?** "Filed figures change only through amendments"
-  wins: the old figures stand, above the new ceiling, until the drafted amendments are filed.
-  Nothing else can be filed for that year, or released for that employee, in the meantime.
-- **Who files, and who releases statements?** Specialists file quarters and amendments, and
-  reviewers release statements, so that each takes two accounts. The admin can issue a token for any
-  account, and so could do both, under other people's names.
-- **Is a statement that was never released a difference?** Here it isn't. Once its quarters are
-  right, an employer leaves the reviewers' list even if someone still has no statement, as when a
-  late bonus is their only pay that year. Only the reconciliation shows it. The list could count
-  those too, and would then show every employer until its statements are out.
-- **Should people who have left count toward the 5,000 employees?** Here they do, for good, so an
-  employer with high turnover will one day be unable to add anyone. The limit could be on those who
-  are paid in one year.
-- **May a very large employer delay the others by a few seconds?** Here it can, in two ways. The
-  database checks one filing at a time at commit, so others' filings wait up to 6 s behind the largest
-  amendment. Ending that would take hand-written triggers in place of two of the database's rules.
-  And a change to a tax can hold up that year's pay runs while it waits for one employer's
-  recalculation, which was 3 s at the largest.
+None.
 
 ## Rules that must always hold
 1. What was filed changes only through a numbered amendment.
@@ -37,8 +11,21 @@
 5. No check is counted twice, and a voided one isn't counted at all.
 6. Reviewers see every employer that still has unfiled differences.
 7. An employer never sees or changes another employer's payroll.
+8. A year whose four quarters are filed is never off the reviewers' list while anyone in its
+   reconciliation doesn't agree. Once it's recalculated and they all agree, it's off.
+9. No employer has checks for more than 5,000 people in one year, even when pay runs arrive at once.
 
 ## Other rules
+- Every tax applies to every employer. There are no states, no rates of an employer's own, and no
+  wages that are exempt from one tax.
+- Filed figures are worked out here, from the pay runs. The service sends nothing to an agency, and
+  can't import a filing that was made elsewhere.
+- If a ceiling is lowered after filing, the old figures stand above it until they're amended. Nothing
+  else can be filed for that year, or released for that employee, in the meantime.
+- Specialists file quarters and amendments, and reviewers release statements. The admin is trusted
+  with everyone's tokens, and so could do both.
+- Employees, pay runs, checks and filings take their ids from counters that all employers share. The
+  gaps in an employer's ids show how many the others have added, but not whose, or any amount.
 - Wages belong to the quarter of their pay date, which runs from 2000 to today. Dates go by UTC.
 - A voided check leaves the quarter in which it was paid. A void can't be undone, so pay it again.
 - A pay run has at most one check for each employee, and a check is more than zero.
@@ -48,6 +35,7 @@
   change to them needs an amendment even though the tax is the same.
 - A year's quarters are filed in order from the first, even those with no pay, and only once the
   year has a tax.
+- A quarter can be filed, and counts as unfiled, only once its last day is over.
 - A year's drafted amendments are filed all together. Each quarter numbers its own from 1.
 - A draft that has changed since it was read is refused.
 - A tax's code has up to 40 lower-case letters, digits and hyphens, and its rate six places.
@@ -58,14 +46,23 @@
 - A released statement stays as it is. After a correction and its amendments, a reviewer releases
   another with the next number. Someone with no wages and no earlier statement gets none.
 - Until a year has a tax, everyone with a check in it is shown as `not_released`.
-- For a moment after a change, the reviewers' list shows the year with null counts, even if it
-  turns out to have no differences.
+- Once a year's four quarters are filed, its `unreleased_statements` counts the employees who are
+  `not_released`, held or not, and the year is listed while there are any. Until then it's 0.
+- For a moment after a change, or the filing of a fourth quarter, the reviewers' list shows the year
+  with null for `draft_lines`, `outdated_statements` and `unreleased_statements`, even if it turns
+  out to have no differences.
 - A year isn't on the reviewers' list if it has no filing and all of its checks are voided.
 - An employee's reference is unique for its employer, and so is a pay run's. Case matters. Employees,
   employers and accounts can't be renamed or deleted.
-- Limits: 5,000 employees for an employer, counting those who have left; a million checks for an
+- Limits: 50,000 employees for an employer, counting those who have left; a million checks for an
   employer in a year; 20 taxes in a year; and 1,000,000,000.00 in wages for an employee in a year.
+- A voided check counts toward the 5,000 people paid in its year. A pay run that would pass that gets
+  409 `too_many_paid`, and nothing of it is saved. Any other refusal comes first, so one with over
+  5,000 checks gets 400.
 - Writes to one employer's year take turns, and a change to a tax waits for filings under way. One
   that has waited 10 s gets 503, and can be sent again.
+- A very large employer may delay the others by a few seconds. Their filings wait up to 6 s behind
+  the largest amendment, and a change to a tax can hold up that year's pay runs for 3 s while it
+  waits for the largest recalculation.
 - An employer, over all of its accounts, can have six requests open at once on each copy of the
   server. So can each member of staff. Another gets 429, and can be sent again.

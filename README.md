@@ -14,6 +14,9 @@ Postgres 14 or later has to be installed.
 `HOST` and `PORT` say where it listens, and `HOSTS` which names it answers to. Several copies can
 share a database.
 
+Each copy has 16 connections to the database, and lets a caller have six requests open at once. So
+three busy callers together can still take all of the connections, and make everyone else wait.
+
 ## A year, from start to finish
 Run this on an empty database, in a shell that has the same `ADMIN_TOKEN`.
 

@@ -110,6 +110,7 @@ The numbers in brackets are the rules in NOTES.md.
   read, and a statement is that employee's four amended quarters. (3, 4)
 - No check is added or voided, and no tax changed, unless its transaction has taken a lock and told
   the reviewers' list. For a tax, both are for its own year. (6)
+- A route that asks whether a quarter is cleared for filing gives the clock's own date, in UTC.
 
 Filing a draft is also proved to leave out no changed quarter, and the job to save a year as having
 no draft, or no outdated statement, only if that's so. In the table of roles, an employer can only
@@ -117,8 +118,8 @@ submit pay, and no role can both file and release. That each route asks for the 
 tested.
 
 **The proofs stop at the SQL.** They know which functions are called, and not what a statement reads,
-writes or locks. They also trust a route to give the right day, and the right year and quarter for
-the check that it changes. A later route could still file a quarter that hasn't ended, file part of
+writes or locks. They also trust a route to give the right year and quarter for the check that it
+changes. A later route could still file a quarter without asking whether it's cleared, file part of
 a draft, or change pay between reading a year and filing it.
 
 **Checked at run time.** The database refuses any write, from any program, that would break these:
@@ -137,6 +138,8 @@ year doesn't have.
 - Reading and saving a year, with voided checks left out (5), the reviewers' list itself (6), the
   totals, and that everyone who is cleared gets their statement. src/model.tests compares these with
   a plain model of two employers, two years and three taxes.
+- That the reviewers' list counts a quarter as unfiled from the second that it ends, and no sooner
+  (src/filings.tests).
 - That a draft which has changed since it was read is refused.
 - That a mistake which is taken back before it's filed leaves nothing to do (src/mistakes.tests).
 - That one year never shows in another (src/years.tests).

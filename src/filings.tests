@@ -35,6 +35,34 @@ test "only a specialist files, in order, once the year has taxes and the quarter
   })
 }
 
+test "a quarter can't be filed, and isn't listed as unfiled, until its last day is over" {
+  with_server(() => {
+    opened = scene.new_office("acme")
+    office = opened.turn_to(opened.acme, 2027)
+    expect office.set_tax("futa", "0.006", "7000").status() == 200
+    office.bonus("2027-01-15", office.acme.hire("ann").int_at("id"), "500")
+
+    for i, (last_day, next_day) in [
+      ("2027-03-31", "2027-04-01"),
+      ("2027-06-30", "2027-07-01"),
+      ("2027-09-30", "2027-10-01"),
+      ("2027-12-31", "2028-01-01"),
+    ] {
+      for time_of_day in ["00:00:00", "23:59:00", "23:59:59"] {
+        scene.set_clock("{last_day}T{time_of_day}Z")
+        early = office.file(i + 1)
+        expect early.status() == 409 and early.text_at("code") == "quarter_not_over"
+        expect office.reviewer.get("/differences").int_at("items.size") == 0
+      }
+
+      scene.set_clock("{next_day}T00:00:00Z")
+      listed = office.reviewer.get("/differences")
+      expect listed.int_at("items.size") == 1 and listed.int_at("items.0.unfiled_quarters") == 1
+      expect office.file(i + 1).status() == 201
+    }
+  })
+}
+
 test "a quarter that's filed twice at once is filed once" {
   with_server(() => {
     office = open_office(filed_quarters: 0)

@@ -5,6 +5,7 @@ import cores
 import keys
 import settings
 import system
+import time
 import server/config
 import server/db { Db, Tx }
 import server/http
@@ -37,7 +38,12 @@ claim before filings.save(_, filer, year, filing, _) inside db.change {
     and book.is_exact(filing, current.ledgers)
 }
 
-// Nor is any statement released without that lock. Each is the total of that employee's four
+// Whether a quarter has ended is judged by the clock's own date, in UTC.
+claim before book.Book.original_filing(_, _, today) inside db.change {
+  last Clock.now() returned now and today == time.date(now)
+}
+
+// No statement is released without that lock either. Each is the total of that employee's four
 // amended quarters, as they were then read.
 claim never uses access.editable_statements except [statements.save]
 claim never uses access.editable_statement_entries except [statements.save]

@@ -3,6 +3,7 @@
 import json
 import keys { FakeKeys }
 import sql
+import time
 import server/db { Schema }
 import server/scenarios { Reply, TestClient, as_user }
 import server/test_db
@@ -18,6 +19,12 @@ pub fn test_keys() -> FakeKeys {
 }
 
 pub fn with_server(scene: fn()) { test_db.run(main.main, database.Migrations.steps, scene) }
+
+// Sets the server's clock, which then runs on from there.
+pub fn set_clock(utc: Str) {
+  moment = time.parse(utc) else panic("a test gives a time in RFC 3339")
+  scenarios.move_clock(moment - Clock.now())
+}
 
 // Adds rows that would take too many requests.
 pub fn insert(statement: sql.Sql) {

@@ -12,7 +12,8 @@ Postgres 14 or later has to be installed.
     stet release    # builds it into out/, to run on the Postgres that DATABASE_URL names
 
 `HOST` and `PORT` say where it listens, and `HOSTS` which names it answers to. Several copies can
-share a database.
+share a database. When upgrading from a build that has no `unreleased_statements`, stop its copies
+first, since they can't write to a year once the new build has started, and won't start again.
 
 Each copy has 16 connections to the database, and lets a caller have six requests open at once. So
 three busy callers together can still take all of the connections, and make everyone else wait.
@@ -79,7 +80,7 @@ and reviewers) can read everything under `E`, and an employer can read its own.
 | `GET Y/filings`, `E/filings/:id/lines` | | What was filed. A line has one employee's figures for one tax, `before` and `after` |
 | `POST Y/statements` | reviewer | Releases all that it can, and lists the employees `released` and `held` |
 | `GET Y/statements`, `Y/reconciliation` | | The second says whether each employee `agrees`. Both take `employee_id` |
-| `GET /differences` | staff | Each employer's year that has `draft_lines`, `unfiled_quarters` or `outdated_statements`. It takes `year` |
+| `GET /differences` | staff | Each employer's year that has `draft_lines`, `unfiled_quarters`, `outdated_statements` or `unreleased_statements`. It takes `year` |
 
 Amounts are exact JSON numbers with two places. A list takes `limit`, and its `next` is the next
 page's `after`. A write that's repeated within a day with the same `Idempotency-Key` header gets the
@@ -103,6 +104,9 @@ The numbers in brackets are the rules in NOTES.md.
   neither wages nor a statement.
 - The reviewers' count of draft lines has every difference, even one that changes no tax. Their
   count of outdated statements is zero only if there are none. (6)
+- Their count of unreleased statements is 0 until four quarters are filed, and then it's everyone who
+  has wages and no statement. From then on, those three counts are all zero just when everyone who
+  was read with the year `agrees`. (8)
 
 **Proved of every route, including any that's added later.**
 - Nothing is filed or released unless its transaction has locked that year's taxes and that
@@ -112,10 +116,11 @@ The numbers in brackets are the rules in NOTES.md.
   the reviewers' list. For a tax, both are for its own year. (6)
 - A route that asks whether a quarter is cleared for filing gives the clock's own date, in UTC.
 
-Filing a draft is also proved to leave out no changed quarter, and the job to save a year as having
-no draft, or no outdated statement, only if that's so. In the table of roles, an employer can only
-submit pay, and no role can both file and release. That each route asks for the proper right is only
-tested.
+Filing a draft is also proved to leave out no changed quarter, and filing a fourth quarter to tell
+the reviewers' list. The job is proved to save a year as having no draft, no outdated statement, or
+after four quarters nothing left to do, only if that's so of what it read. In the table of roles, an
+employer can only submit pay, and no role can both file and release. That each route asks for the
+proper right is only tested.
 
 **The proofs stop at the SQL.** They know which functions are called, and not what a statement reads,
 writes or locks. They also trust a route to give the right year and quarter for the check that it
@@ -135,9 +140,11 @@ The server also answers 500 for a year that has figures on file for a tax or an 
 year doesn't have.
 
 **Only tested.**
-- Reading and saving a year, with voided checks left out (5), the reviewers' list itself (6), the
-  totals, and that everyone who is cleared gets their statement. src/model.tests compares these with
-  a plain model of two employers, two years and three taxes.
+- Reading and saving a year, with voided checks left out (5), the reviewers' list itself (6, 8),
+  the totals, and that everyone who is cleared gets their statement. src/model.tests compares these
+  with a plain model of two employers, two years and three taxes.
+- That years which an older build filed come to have their unreleased statements counted
+  (src/differences.tests).
 - That the reviewers' list counts a quarter as unfiled from the second that it ends, and no sooner
   (src/filings.tests).
 - That a draft which has changed since it was read is refused.

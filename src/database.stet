@@ -323,5 +323,23 @@ pub Migrations is db.Schema {
         """,
     ),
     db_rules.on_delete("statement_is_kept", "statement", "false"),
+
+    // Years whose four quarters are already filed go back to the job, and are listed until it has
+    // counted them. The column has no default, so a build that doesn't know of it can't lock a
+    // year, and so can't file a fourth quarter without listing it.
+    db.step(
+      "count_unreleased_statements",
+      """
+        alter table summary add unreleased_statements integer;
+        update summary set draft_lines = null, outdated_statements = null, recalculate_at = now()
+        where exists (
+          select 1 from filing
+          where filing.employer_id = summary.employer_id and filing.year = summary.year
+            and filing.quarter = 4);
+        update summary set unreleased_statements = 0 where recalculate_at is null;
+        alter table summary add constraint summary_is_counted_whole
+          check ((recalculate_at is null) = (unreleased_statements is not null))
+        """,
+    ).block_rollback(),
   ]
 }

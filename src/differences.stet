@@ -1,4 +1,4 @@
-// The reviewers' list of employers with something left to file or correct.
+// The reviewers' list of employers with something left to file, correct or release.
 //
 // A corrected tax can affect every employer, which is too much to recalculate in one request. So
 // each employer's year has a saved summary. A change clears it in the same transaction, and a job
@@ -12,9 +12,10 @@ import server/http
 import server/row
 import server/verbs { Verbs }
 import ./access { Specialist, Staff, Viewer }
-import ./book { Book, Quarter, Year }
+import ./book { Book, Ledger, Quarter, Year }
 import ./books { Released }
 import ./fields { Paging }
+import ./reconciliation
 import ./statement
 
 pub fn add_routes(edit router: http.Router<Text>) {
@@ -22,7 +23,7 @@ pub fn add_routes(edit router: http.Router<Text>) {
   router.background(() => access.summaries_due().when_due(recalculate))
 }
 
-// The two counts are null while the year is being recalculated.
+// The last three counts are null while the year is being recalculated.
 data Difference is Row {
   employer_id: Int,
   name: Text,
@@ -30,6 +31,7 @@ data Difference is Row {
   unfiled_quarters: Int,
   draft_lines: Int?,
   outdated_statements: Int?,
+  unreleased_statements: Int?,
 }
 
 Difference is Json { writes_null = true }
@@ -47,7 +49,7 @@ fn list_differences(
 
   // A year whose checks were all voided before anything was filed has nothing to file.
   years: sql.Rows<Difference> = """
-    select employer_id, employer.name, year, draft_lines, outdated_statements,
+    select employer_id, employer.name, year, draft_lines, outdated_statements, unreleased_statements,
       case when year < {Int(today.year)} then 4 else {ended_this_year} end - (
         select count(*) from {access.all_filings(staff)}
         where filing.employer_id = summary.employer_id and filing.year = summary.year
@@ -61,9 +63,10 @@ fn list_differences(
         where pay_run.employer_id = summary.employer_id and pay_run.year = summary.year)
     """
 
-  var open = years.where(
-    "draft_lines is null or draft_lines > 0 or outdated_statements > 0 or unfiled_quarters > 0"
-  )
+  var open = years.where("""
+    draft_lines is null or draft_lines > 0 or outdated_statements > 0 or unreleased_statements > 0
+      or unfiled_quarters > 0
+    """)
   if filter.year is some(year) { open = open.where("year = {year}") }
   tx.page<Difference>(open, "employer_id, year", paging.page())
 }
@@ -79,7 +82,10 @@ pub fn note_pay(edit tx: Tx, viewer: Viewer, year: Year, quarter: Quarter) {
   if quarter <= books.filed_quarters(edit tx, viewer, year) { note_change(edit tx, viewer, year) }
 }
 
-const cleared: sql.Sql = "draft_lines = null, outdated_statements = null, recalculate_at = now()"
+const cleared: sql.Sql = """
+  draft_lines = null, outdated_statements = null, unreleased_statements = null,
+  recalculate_at = now()
+  """
 
 // Call this with anything else that changes an employer's draft or statements.
 pub fn note_change(edit tx: Tx, viewer: Viewer, year: Year) {
@@ -108,18 +114,82 @@ fn count_outdated(current: Book, latest: Map<Int, Released>) -> Int {
   })
 }
 
+// How many employees were paid, and have never had a statement.
+spec fn without_statement(current: Book, latest: Map<Int, Released>) -> Int {
+  current.ledgers.chunks_by(ledger => ledger.employee_id).count(ledgers => {
+    not latest.has(ledgers[0].employee_id) and not statement.is_unpaid(ledgers)
+  })
+}
+
+fn count_unreleased(current: Book, latest: Map<Int, Released>) -> Int {
+  claim result == if current.filed_quarters == 4 { without_statement(current, latest) } else { 0 }
+
+  if current.filed_quarters < 4 { return 0 }
+  current.ledgers.chunks_by(ledger => ledger.employee_id).count(ledgers => {
+    statement.standing(ledgers, latest.get(ledgers[0].employee_id)?.entries) is :not_released
+  })
+}
+
+spec fn everyone_agrees(current: Book, latest: Map<Int, Released>) -> Bool {
+  every ledgers in current.ledgers.chunks_by(ledger => ledger.employee_id) {
+    reconciliation.agrees(current.filed_quarters, ledgers, latest.get(ledgers[0].employee_id))
+  }
+}
+
+// A draft's line is some employee's, so that employee doesn't agree.
+proof fn every_ledger_has_an_employee(all: [Ledger]) {
+  decreases all.size
+  claim every ledger in all {
+    any ledgers in all.chunks_by(each => each.employee_id) { ledgers.has(ledger) }
+  }
+
+  if all.size > 0 {
+    every_ledger_has_an_employee(all[all.chunks_by(each => each.employee_id)[0].size..])
+  }
+}
+
+data Counts { draft_lines: Int, outdated: Int, unreleased: Int }
+
+fn counts_of(current: Book, latest: Map<Int, Released>) -> Counts {
+  claim if current.filed_quarters == 4 {
+    (result.draft_lines > 0 or result.outdated > 0 or result.unreleased > 0)
+      == not everyone_agrees(current, latest)
+  }
+
+  proof every_ledger_has_an_employee(current.ledgers)
+  prove if everyone_agrees(current, latest) { book.needs_no_amendment(current) }
+  prove if everyone_agrees(current, latest) { not has_outdated(current, latest) }
+  prove if everyone_agrees(current, latest) { without_statement(current, latest) == 0 }
+  Counts {
+    draft_lines: current.draft_line_count(),
+    outdated: count_outdated(current, latest),
+    unreleased: count_unreleased(current, latest),
+  }
+}
+
 fn recalculate(_: Text, edit tx: Tx, key: Str) {
   // A year is only saved as having no draft if, as it has just been read, it needs none.
-  claim before save_counts(_, viewer, year, draft_lines, _) {
+  claim before save_counts(_, viewer, year, counts) {
     last books.load(_, viewer, year, none) returned current
-      and (draft_lines > 0) == not book.needs_no_amendment(current)
+      and (counts.draft_lines > 0) == not book.needs_no_amendment(current)
   }
 
   // The same goes for having no outdated statement.
-  claim before save_counts(_, viewer, year, _, outdated) {
+  claim before save_counts(_, viewer, year, counts) {
     last books.load(_, viewer, year, none) returned current
       and last books.latest_statements(_, viewer, year, none) returned latest
-      and (outdated > 0) == has_outdated(current, latest)
+      and (counts.outdated > 0) == has_outdated(current, latest)
+  }
+
+  // Reviewers take an empty list to mean that their work is done. So once a year's four quarters
+  // are filed, it's left with nothing to count just when everyone in it agrees.
+  claim before save_counts(_, viewer, year, counts) {
+    last books.load(_, viewer, year, none) returned current
+      and last books.latest_statements(_, viewer, year, none) returned latest
+      and if current.filed_quarters == 4 {
+        (counts.draft_lines > 0 or counts.outdated > 0 or counts.unreleased > 0)
+          == not everyone_agrees(current, latest)
+      }
   }
 
   id = key.to_int() else panic("a summary's key is its id")
@@ -128,13 +198,14 @@ fn recalculate(_: Text, edit tx: Tx, key: Str) {
 
   current = books.load(edit tx, viewer, year)
   latest = books.latest_statements(edit tx, viewer, year)
-  save_counts(edit tx, viewer, year, current.draft_line_count(), count_outdated(current, latest))
+  save_counts(edit tx, viewer, year, counts_of(current, latest))
 }
 
-fn save_counts(edit tx: Tx, viewer: Viewer, year: Year, draft_lines: Int, outdated: Int) {
+fn save_counts(edit tx: Tx, viewer: Viewer, year: Year, counts: Counts) {
   tx.must_change("""
     update {access.summaries(viewer)}
-    set draft_lines = {draft_lines}, outdated_statements = {outdated}, recalculate_at = null
+    set draft_lines = {counts.draft_lines}, outdated_statements = {counts.outdated},
+      unreleased_statements = {counts.unreleased}, recalculate_at = null
     where year = {year}
     """)
 }

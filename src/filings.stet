@@ -12,6 +12,7 @@ import server/verbs { Verbs }
 import ./access { Filer, Filings, Viewer }
 import ./book { Filing, Line, Quarter, Refusal, Year }
 import ./books
+import ./differences
 import ./fields { Paging }
 import ./tax { Figures, Wages }
 
@@ -86,6 +87,10 @@ fn list_lines(viewer: Viewer, edit tx: Tx, id: Int, paging: owned.Wanted<1000>) 
 data NewFiling is Json { quarter: Quarter }
 
 fn file_quarter(filer: Filer, edit tx: Tx, year: Year, new: NewFiling) -> Created<Filed> {
+  claim if succeeds and new.quarter == 4 {
+    differences.note_change(_, filer.viewer, year) returned _
+  }
+
   current = books.lock_and_load(edit tx, filer.viewer, year)
   if tx.one<Int>("select id from {access.taxes()} where year = {year} limit 1") is none {
     fail error.conflict("that year's taxes haven't been entered", code: "no_taxes")
@@ -95,6 +100,8 @@ fn file_quarter(filer: Filer, edit tx: Tx, year: Year, new: NewFiling) -> Create
     fail conflict(refusal)
   }
 
+  // The year's statements are now due.
+  if filing.quarter == 4 { differences.note_change(edit tx, filer.viewer, year) }
   Created(save(edit tx, filer, year, filing, reason: none))
 }
 

@@ -27,8 +27,9 @@ pub fn keep_taxes(edit tx: Tx, year: Year) {
 pub fn employers_year(edit tx: Tx, viewer: Viewer, year: Year) {
   summaries = access.summaries(viewer)
   tx.execute("""
-    insert into {summaries} (employer_id, year, draft_lines, outdated_statements)
-    values ({viewer.employer_id}, {year}, 0, 0) on conflict (employer_id, year) do nothing
+    insert into {summaries}
+      (employer_id, year, draft_lines, outdated_statements, unreleased_statements)
+    values ({viewer.employer_id}, {year}, 0, 0, 0) on conflict (employer_id, year) do nothing
     """)
   _ = row.required(tx.one<Int>("select id from {summaries} where year = {year} for update"))
 }

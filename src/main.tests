@@ -167,6 +167,7 @@ test "whatever fails, a year's amendments are filed once, and all or none" {
 
     expect office.file_draft(draft).int_at("items.size") == 2
     expect office.reviewer.get("{office.year}/filings").int_at("items.size") == 6
+    expect office.release().int_at("released.size") == 2
     expect scenarios.becomes_true(
       5m,
       () => office.reviewer.get("/differences").int_at("items.size") == 0,

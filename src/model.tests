@@ -135,6 +135,10 @@ fn Payroll.totals(self, cells: [Cell], amounts: fn(Cell) -> Amounts) -> List<(In
   @taxes.map(each => (each.id, total(cells.filter(cell => cell.tax_id == each.id).map(amounts))))
 }
 
+fn Payroll.with_checks(self) -> List<Int> {
+  @place.employees.filter(employee => @checks.any(check => check.employee == employee))
+}
+
 fn Payroll.standing(self, employee: Int) -> Text {
   if @statements.get(employee) is some(statement) {
     due = @totals(@cells(quarters, [employee]), cell => @due(cell))
@@ -325,7 +329,7 @@ fn Payroll.comparison(self, tax_id: Int, in_quarters: [Int], employees: [Int]) -
 }
 
 fn Payroll.compare_reconciliation(self, shown: Reply) {
-  listed = @place.employees.filter(employee => @checks.any(check => check.employee == employee))
+  listed = @with_checks()
   expect shown.int_at("items.size") == listed.size
   for i, employee in listed {
     expect shown.int_at("items.{i}.employee.id") == employee
@@ -350,11 +354,17 @@ fn Payroll.compare(self, office: Office) {
   expect totals.json_at("taxes") == @comparisons(@place.employees)
 }
 
-// Its unfiled quarters, its draft's lines and its outdated statements.
-fn Payroll.counts(self) -> [Int; 3] {
-  if @filings.is_empty() and @checks.all(check => check.is_void) { return [0, 0, 0] }
+// Its unfiled quarters, its draft's lines, and its outdated and unreleased statements.
+fn Payroll.counts(self) -> [Int; 4] {
+  if @filings.is_empty() and @checks.all(check => check.is_void) { return [0, 0, 0, 0] }
   outdated = @place.employees.count(employee => @standing(employee) == "outdated")
-  [4 - @filings.size, @differences().size, outdated]
+  unreleased = @with_checks().count(employee => @standing(employee) == "not_released")
+  [
+    4 - @filings.size,
+    @differences().size,
+    outdated,
+    if @filings.size == 4 { unreleased } else { 0 },
+  ]
 }
 
 fn places_in(list: Reply) -> List<(Int, Int)> {
@@ -365,7 +375,7 @@ fn places_in(list: Reply) -> List<(Int, Int)> {
 
 fn World.compare_list(self) {
   reviewer = @offices[0].reviewer
-  open = @payrolls.filter(payroll => payroll.counts() != [0, 0, 0])
+  open = @payrolls.filter(payroll => payroll.counts() != [0, 0, 0, 0])
   places = open.map(payroll => (payroll.place.employer_id, payroll.place.year))
 
   // Nobody is missing even before the job has caught up.
@@ -376,8 +386,15 @@ fn World.compare_list(self) {
   list = reviewer.get("/differences")
   expect places_in(list) == places
   for i, payroll in open {
-    fields = ["unfiled_quarters", "draft_lines", "outdated_statements"]
+    fields = ["unfiled_quarters", "draft_lines", "outdated_statements", "unreleased_statements"]
     expect fields.map(field => list.int_at("items.{i}.{field}")) == payroll.counts()
+  }
+
+  // Whatever the counts are, a filed year is listed just when the server says someone disagrees.
+  for i, payroll in @payrolls {
+    if payroll.filings.size < 4 { continue }
+    disagrees = reviewer.get("{@offices[i].year}/reconciliation").contains(`"agrees":false`)
+    expect places_in(list).has((payroll.place.employer_id, payroll.place.year)) == disagrees
   }
 }
 

@@ -73,7 +73,7 @@ data EmployeeYear is Json {
   statement: Released?,
 }
 
-fn agrees(filed_quarters: QuarterCount, ledgers: [Ledger], latest: Released?) -> Bool {
+pub fn agrees(filed_quarters: QuarterCount, ledgers: [Ledger], latest: Released?) -> Bool {
   // An employee agrees just when all four quarters are on file as the pay runs have them, and their
   // latest statement is those quarters' total. Only someone who wasn't paid can do without one.
   claim result

@@ -20,6 +20,11 @@ pub fn test_keys() -> FakeKeys {
 
 pub fn with_server(scene: fn()) { test_db.run(main.main, database.Migrations.steps, scene) }
 
+// Starts the server on rows that were written when there were only this many migrations.
+pub fn with_upgraded_server(old_steps: Int, inserts: [Sql], scene: fn()) {
+  test_db.run(main.main, database.Migrations.steps[..old_steps], inserts: inserts, scene)
+}
+
 // Sets the server's clock, which then runs on from there.
 pub fn set_clock(utc: Str) {
   moment = time.parse(utc) else panic("a test gives a time in RFC 3339")

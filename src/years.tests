@@ -101,7 +101,7 @@ test "the reviewers' list counts each year by itself" {
     expect office.reviewer.get("/differences").int_at("items.size") == 1
     wait(2s)
     expect office.reviewer.get("/differences").json_at("items")
-      == `[{"employer_id":1,"name":"acme","year":2025,"unfiled_quarters":3,"draft_lines":2,"outdated_statements":0}]`
+      == `[{"employer_id":1,"name":"acme","year":2025,"unfiled_quarters":3,"draft_lines":2,"outdated_statements":0,"unreleased_statements":0}]`
     for other in [2024, 2026] {
       expect office.reviewer.get("/differences?year={other}").int_at("items.size") == 0
     }

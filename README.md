@@ -135,6 +135,7 @@ a draft, or change pay between reading a year and filing it.
   wages. A tax stays in its year. (2)
 - A new statement equals the amended quarters. (4)
 - An employer uses a pay run's reference once, and a run has at most one check for an employee. (5)
+- Whoever gets a check is recorded as a payee of its year, for good. The reconciliation lists those.
 
 The server also answers 500 for a year that has figures on file for a tax or an employee that the
 year doesn't have.

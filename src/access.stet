@@ -304,6 +304,14 @@ pub fn editable_checks(submitter: Submitter) -> sql.Writable<Checks, sql.Everyon
   submitter.viewer.own(Checks.rows())
 }
 
+pub type Payees {}
+Payees is tables.Shared { name = "payee" }
+
+// Those who have a check in the year, even a voided one. The database adds them with their checks.
+pub fn payees(viewer: Viewer, year: Year) -> sql.Rows<Payees> {
+  viewer.own(Payees.rows()).read_only().where("year = {year}")
+}
+
 pub type Filings {}
 Filings is tables.Shared { name = "filing" }
 

@@ -341,5 +341,33 @@ pub Migrations is db.Schema {
           check ((recalculate_at is null) = (unreleased_statements is not null))
         """,
     ).block_rollback(),
+
+    // Who has a check in each year, even a voided one. Finding that from the checks can mean
+    // reading millions of them. A trigger adds the rows, so that no writer of checks can leave one
+    // out.
+    db.step(
+      "create_payee",
+      """
+        create table payee (
+          employer_id bigint not null,
+          year integer not null,
+          employee_id bigint not null,
+          primary key (employer_id, year, employee_id));
+        create function add_payees() returns trigger language plpgsql as $$
+          begin
+            insert into payee
+            select employer_id, (select year from pay_run where id = pay_run_id), employee_id
+            from added on conflict do nothing;
+            return null;
+          end $$;
+        create trigger add_payees after insert on pay_check referencing new table as added
+          for each statement execute function add_payees();
+        insert into payee
+        select distinct pay_check.employer_id, year, employee_id
+        from pay_check join pay_run on pay_run.id = pay_run_id
+        """,
+    ),
+    db_rules.on_update("payee_is_final", "payee", "false"),
+    db_rules.on_delete("payee_is_kept", "payee", "false"),
   ]
 }

@@ -66,6 +66,19 @@ test "the database refuses to change a check, except to void it" {
   })
 }
 
+test "the database records who has a check in each year, and refuses to forget anyone" {
+  with_server(() => {
+    office = open_office(filed_quarters: 0)
+    scene.insert("insert into pay_run values (9, 1, 'x', 'bonus', '2025-05-01', 2025, 2, 1, 1)")
+    scene.insert("insert into pay_check values (99, 1, 9, 2, 5)")
+    shown = office.reviewer.get("{office.acme.path}/years/2025/reconciliation")
+    expect shown.int_at("items.size") == 1 and shown.int_at("items.0.employee.id") == scene.bo
+
+    expect_broken("payee_is_final", ["update payee set year = 2024 where year = 2025"])
+    expect_broken("payee_is_kept", ["delete from payee where year = 2025"])
+  })
+}
+
 test "the database refuses a statement that isn't the amended quarters, or a change to one" {
   with_server(() => {
     office = open_office(filed_quarters: 3)

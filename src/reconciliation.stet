@@ -107,12 +107,8 @@ fn reconcile_employees(
   filter: EmployeeFilter,
   paging: owned.Wanted<100>,
 ) -> Page<EmployeeYear> {
-  var paid = access.employees(viewer).where("""
-    exists (
-      select 1 from {access.checks(viewer)} join {access.pay_runs(viewer)}
-        on pay_run.id = pay_check.pay_run_id
-      where pay_check.employee_id = employee.id and pay_run.year = {year})
-    """)
+  payees = access.payees(viewer, year)
+  var paid = access.employees(viewer).where("id in (select payee.employee_id from {payees})")
   if filter.employee_id is some(id) { paid = paid.where("id = {id}") }
   page = tx.page<Employee>(paid, "id", paging.page())
 

@@ -52,6 +52,39 @@ test "the reconciliation pages through the employees who were paid that year" {
   })
 }
 
+// Acme paid Ann twice in 2026, and Bo once in 2025. Cy's only check is voided. Di is Bolt's.
+const rows_before_payees: List<Sql> = [
+  "insert into employer values (1, 'acme'), (2, 'bolt')",
+  "insert into employee values (1, 1, 'a', 'ann'), (2, 1, 'b', 'bo'), (3, 1, 'c', 'cy'), (4, 2, 'd', 'di')",
+  """
+    insert into pay_run values
+      (1, 1, 'a', 'regular', '2026-01-31', 2026, 1, 2, 1),
+      (2, 1, 'b', 'regular', '2026-04-30', 2026, 2, 1, 1),
+      (3, 1, 'c', 'regular', '2025-12-31', 2025, 4, 1, 1),
+      (4, 2, 'a', 'regular', '2026-01-31', 2026, 1, 1, 1)
+    """,
+  """
+    insert into pay_check values
+      (1, 1, 1, 1, 5), (2, 1, 1, 3, 5), (3, 1, 2, 1, 5), (4, 1, 3, 2, 5), (5, 2, 4, 4, 5)
+    """,
+  "update pay_check set voided_at = now(), voided_by = 1, void_reason = 'lost' where id = 2",
+]
+
+test "the reconciliation has those who were paid before payees were recorded" {
+  scene.with_upgraded_server(old_steps: 33, rows_before_payees, () => {
+    for (year, names) in [
+      ("1/years/2026", "ann cy"),
+      ("1/years/2025", "bo"),
+      ("2/years/2026", "di"),
+      ("2/years/2025", ""),
+    ] {
+      shown = scene.admin().get("/employers/{year}/reconciliation")
+      count = Size(shown.int_at("items.size"))
+      expect List.filled_by(count, i => shown.text_at("items.{i}.employee.name")).join(" ") == names
+    }
+  })
+}
+
 test "an employer's totals show what a quarter will come to before it's filed" {
   with_server(() => {
     office = open_office(filed_quarters: 2)

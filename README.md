@@ -69,8 +69,8 @@ and reviewers) can read everything under `E`, and an employer can read its own.
 | `POST, DELETE /accounts/:id/token` | admin | Replaces or revokes its token |
 | `GET /years/:year/taxes` | any account | Each tax, with the `id` that figures refer to |
 | `PUT, DELETE /years/:year/taxes/:code` | specialist | `name`, `rate` (6.2% is `0.062`) and `ceiling`, which may be null |
-| `POST E/employees` | employer, specialist | `reference` and `name` |
-| `POST E/pay-runs` | employer, specialist | `reference`, `kind` (`regular` or `bonus`), `paid_on` and `checks` |
+| `POST E/employees` | employer, specialist | `reference` and `name`. An employer can have 50,000 |
+| `POST E/pay-runs` | employer, specialist | `reference`, `kind` (`regular` or `bonus`), `paid_on` and `checks`. Up to 5,000 people can be paid in a year |
 | `POST E/checks/:id/void` | employer, specialist | `reason` |
 | `GET E/employees`, `E/pay-runs`, `E/checks` | | Checks can be filtered by `employee_id` or `pay_run_id` |
 | `GET Y/quarters` | | Each tax's totals, as `due` from the pay runs and as `filed` |
@@ -136,6 +136,8 @@ a draft, or change pay between reading a year and filing it.
 - A new statement equals the amended quarters. (4)
 - An employer uses a pay run's reference once, and a run has at most one check for an employee. (5)
 - Whoever gets a check is recorded as a payee of its year, for good. The reconciliation lists those.
+- An employer has at most 5,000 payees in a year. That a pay run which would pass that gets
+  `too_many_paid`, even if it races another, is only tested. (9)
 
 The server also answers 500 for a year that has figures on file for a tax or an employee that the
 year doesn't have.

@@ -369,5 +369,14 @@ pub Migrations is db.Schema {
     ),
     db_rules.on_update("payee_is_final", "payee", "false"),
     db_rules.on_delete("payee_is_kept", "payee", "false"),
+    db_rules.always(
+      "payees_within_yearly_limit",
+      "employer",
+      """
+        not exists (
+          select 1 from payee where payee.employer_id = employer.id
+          group by payee.year having count(*) > 5000)
+        """,
+    ),
   ]
 }

@@ -79,6 +79,18 @@ test "the database records who has a check in each year, and refuses to forget a
   })
 }
 
+test "the database refuses a check for a 5,001st person in one year" {
+  with_server(() => {
+    acme = scene.add_company("acme")
+    scene.insert_employees(5001)
+    expect acme.pay_all("a", "2026-01-01", 1, 5000).status() == 201
+    expect_broken("payees_within_yearly_limit", [
+      "insert into pay_run values (9, 1, 'b', 'bonus', '2026-12-01', 2026, 4, 1, 1)",
+      "insert into pay_check values (9999, 1, 9, 5001, 5)",
+    ])
+  })
+}
+
 test "the database refuses a statement that isn't the amended quarters, or a change to one" {
   with_server(() => {
     office = open_office(filed_quarters: 3)

@@ -10,8 +10,8 @@ import server/verbs { Verbs }
 import ./access { Employees, Submitter, Viewer }
 import ./fields { Name, Paging, Reference }
 
-// A year is recalculated in memory, in one request.
-pub const max_employees = 5000
+// This counts those who have left. pay_runs.stet limits how many are paid in one year.
+const max_employees = 50_000
 
 pub fn add_routes(edit router: http.Router<Text>) {
   router.query("GET /employers/:employer_id/employees", list_employees)

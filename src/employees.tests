@@ -31,10 +31,21 @@ test "employees are seen by their employer and by staff, and a reviewer can't ad
 test "two hires at once can't both take an employer's last place" {
   with_server(() => {
     acme = scene.add_company("acme")
-    scene.insert("""
-      insert into employee (employer_id, reference, name)
-      select 1, n::text, 'Ann' from generate_series(1, 4999) n
-      """)
+    scene.insert_employees(49_999)
     expect tasks.map_index(2, i => acme.hire("last{i}").status()).sorted() == [201, 409]
+    expect acme.hire("another").text_at("code") == "too_many_employees"
+    expect scene.add_company("bolt").hire("another").status() == 201
+  })
+}
+
+test "people who were paid in earlier years don't stop an employer from hiring and paying" {
+  with_server(() => {
+    acme = scene.add_company("acme")
+    scene.insert_employees(5000)
+    expect acme.pay_all("a", "2024-06-30", 1, 2500).status() == 201
+    expect acme.pay_all("b", "2025-06-30", 2501, 5000).status() == 201
+    hired = acme.hire("cy")
+    expect hired.status() == 201
+    expect acme.pay("c", "2026-01-15", [(hired.int_at("id"), "1")]).status() == 201
   })
 }

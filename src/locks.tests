@@ -10,7 +10,7 @@ import ./scene { Company, ann, figures, open_office, test_keys, with_server }
 with scenarios
 with keys.Keys, keys.KeyChecks = test_keys()
 
-type Work = void_first_check | raise_rate | file_empty_quarter
+type Work = void_first_check | raise_rate | file_empty_quarter | pay_5000th_person
 
 // The lock that `employers_year` takes. Only a request has the Viewer that it needs.
 fn lock_year(edit tx: Tx) {
@@ -34,6 +34,10 @@ fn Work.begin(self, edit tx: Tx) {
       keep_taxes(edit tx, 2026)
       lock_year(edit tx)
       tx.execute(db.unchecked("insert into filing values (9, 1, 2026, 1, 0, null, 0, 1)"))
+    }
+    :pay_5000th_person => {
+      lock_year(edit tx)
+      tx.execute(db.unchecked("insert into pay_check values (9999, 1, 1, 5000, 1)"))
     }
   }
 }
@@ -97,6 +101,16 @@ test "pay waits for a filing that's under way, and is then listed as a differenc
     expect late.status() == 201
     wait(2s)
     expect office.reviewer.get("/differences").int_at("items.0.draft_lines") == 1
+  })
+}
+
+test "a pay run waits for one that's under way, and finds the year's last place taken" {
+  with_server(() => {
+    acme = scene.add_company("acme")
+    scene.insert_employees(5001)
+    expect acme.pay_all("a", "2026-01-01", 1, 4999).status() == 201
+    late = during(:pay_5000th_person, () => acme.pay("b", "2026-12-01", [(5001, "1")]))
+    expect late.status() == 409 and late.text_at("code") == "too_many_paid"
   })
 }
 

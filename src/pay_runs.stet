@@ -11,11 +11,12 @@ import server/verbs { Verbs }
 import ./access { Checks, PayRuns, Submitter, Viewer }
 import ./book { Quarter, Year }
 import ./differences
-import ./employees { max_employees }
 import ./fields { Paging, Reason, Reference }
 import ./locks
 import ./tax { Usd, Wages, max_wages }
 
+// A year is recalculated in memory, in one request.
+const max_paid_per_year = 5000
 const max_checks_per_year = 1_000_000
 
 pub fn add_routes(edit router: http.Router<Text>) {
@@ -67,7 +68,7 @@ fn list_checks(viewer: Viewer, edit tx: Tx, filter: CheckFilter, paging: Paging)
 type Gross = Wages where it > 0
 
 data NewCheck is Json { employee_id: Int, gross: Gross }
-type NewChecks = List<NewCheck> where 1 <= it.size <= max_employees
+type NewChecks = List<NewCheck> where 1 <= it.size <= max_paid_per_year
 data NewPayRun is Json { reference: Reference, kind: Kind, paid_on: Date, checks: NewChecks }
 
 data CheckRow is Row { employer_id: Int, pay_run_id: Int, employee_id: Int, gross: Usd }
@@ -134,6 +135,11 @@ fn check_yearly_limits(edit tx: Tx, viewer: Viewer, year: Year, employee_ids: [I
     """)
   if overpaid.first() is some(id) {
     fail error.conflict("employee {id} would be paid over the yearly limit", code: "wages_too_high")
+  }
+
+  paid = row.required(tx.one<Int>("select count(*) from {access.payees(viewer, year)}"))
+  if paid > max_paid_per_year {
+    fail error.conflict("{max_paid_per_year} people can be paid in a year", code: "too_many_paid")
   }
 }
 

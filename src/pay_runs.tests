@@ -1,6 +1,6 @@
 import keys
 import tasks
-import server/scenarios
+import server/scenarios { Reply }
 import ./scene { Company, test_keys, with_server }
 
 with scenarios
@@ -112,5 +112,58 @@ test "the limit on wages holds for each employee in a run, in any order" {
     checks = order.map(id => (id, cent))
     expect acme.pay("b", "2026-02-01", checks).contains("employee {rich} would be paid over")
     expect acme.pay("b", "2026-02-01", checks.filter(check => check.0 != rich)).status() == 201
+  })
+}
+
+// Acme has 5,002 employees, and the first `count` have a check in 2026. The first one's is voided.
+fn with_people_paid(count: Int) -> Company {
+  acme = scene.add_company("acme")
+  scene.insert_employees(5002)
+  expect acme.pay_all("first", "2026-01-01", 1, count).status() == 201
+  expect acme.void(1).status() == 200
+  acme
+}
+
+fn refusal(reply: Reply) -> Text { "{reply.status()} {reply.text_at("code")}" }
+
+test "5,000 people can be paid in a year, counting one whose only check is voided" {
+  with_server(() => {
+    acme = with_people_paid(4999)
+    expect refusal(acme.pay_all("two", "2026-12-31", 5000, 5001)) == "409 too_many_paid"
+    expect acme.owner.get("{acme.path}/pay-runs").int_at("items.size") == 1
+    expect acme.check_count("?employee_id=5000") == 0
+    shown = acme.owner.get("{acme.path}/years/2026/reconciliation?employee_id=5000")
+    expect shown.int_at("items.size") == 0
+
+    replies = tasks.map_index(2, i => acme.pay("r{i}", "2026-07-01", [(5000 + i, "1")]))
+    winner = if replies[0].status() == 201 { 0 } else { 1 }
+    expect replies[winner].status() == 201 and refusal(replies[1 - winner]) == "409 too_many_paid"
+
+    // The refused run's reference is still free.
+    gross: Str = "1"
+    everyone = List.filled_by(4999, i => (i + 1, gross)) + [(5000 + winner, gross)]
+    expect acme.pay("two", "2026-12-31", everyone).status() == 201
+    expect acme.pay("earlier", "2025-12-31", [(5001 - winner, "1")]).status() == 201
+
+    bolt = scene.add_company("bolt")
+    expect bolt.pay("a", "2026-01-01", [(bolt.hire("bo").int_at("id"), "1")]).status() == 201
+  })
+}
+
+test "a pay run for too many people keeps any other refusal that it would get" {
+  with_server(() => {
+    acme = with_people_paid(5000)
+    (day, extra): (Str, (Int, Str)) = ("2026-02-01", (5001, "1"))
+    expect refusal(acme.pay("a", day, [extra])) == "409 too_many_paid"
+    expect acme.pay_all("a", day, 1, 5001).status() == 400
+    expect acme.pay("a", day, [extra, extra]).status() == 400
+    expect refusal(acme.pay("a", day, [extra, (9999, "1")])) == "400 unknown_employee"
+    expect refusal(acme.pay("first", day, [extra])) == "409 reference_taken"
+    expect refusal(acme.pay("a", day, [extra, (2, "1000000000")])) == "409 wages_too_high"
+
+    scene.insert(
+      "insert into pay_run values (99, 1, 'many', 'regular', '2026-01-01', 2026, 1, 995000, 1)"
+    )
+    expect refusal(acme.pay("a", day, [extra])) == "409 too_many_checks"
   })
 }

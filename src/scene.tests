@@ -38,6 +38,14 @@ pub fn insert(statement: sql.Sql) {
   }
 }
 
+// Gives the first employer this many employees. If they're the first, their ids count from 1.
+pub fn insert_employees(count: Int) {
+  insert("""
+    insert into employee (employer_id, reference, name)
+    select 1, n::text, 'Ann' from generate_series(1, {count}::int) n
+    """)
+}
+
 pub fn with_token(name: Str, token: Str) -> TestClient {
   as_user(name).with_header("authorization", "Bearer {token}")
 }
@@ -78,6 +86,12 @@ pub fn Company.pay(
       \{"reference":"{reference}","kind":"{kind}","paid_on":"{paid_on}","checks":[{list}]}
       """,
   )
+}
+
+// Pays 1.00 to each employee whose id is from `first` to `last`.
+pub fn Company.pay_all(self, reference: Str, paid_on: Str, first: Int, last: Int) -> Reply {
+  gross: Str = "1"
+  @pay(reference, paid_on, List.filled_by(Size(last - first + 1), i => (first + i, gross)))
 }
 
 pub fn Company.void(self, check_id: Int) -> Reply {

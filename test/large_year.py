@@ -18,7 +18,7 @@ PAY_RUNS = int(os.environ.get("PAY_RUNS", 12))  # a multiple of four
 GROSS = Decimal("1234.57")
 
 
-def keep_correcting(stop, specialist):
+def keep_correcting(stop, specialist, reviewer):
     """Another employer files the same year and amends it over and over, and is never refused."""
     employer_id = call(ADMIN, "POST", "/employers", {"name": "Bolt"})["id"]
     bolt, year = f"/employers/{employer_id}", f"/employers/{employer_id}/years/2025"
@@ -31,13 +31,14 @@ def keep_correcting(stop, specialist):
         call(specialist, "POST", f"{bolt}/pay-runs", {**run, "reference": str(time.monotonic_ns())})
         fingerprint = call(specialist, "GET", f"{year}/draft")["fingerprint"]
         call(specialist, "POST", f"{year}/amendments", {"fingerprint": fingerprint, "reason": "late"})
+    call(reviewer, "POST", f"{year}/statements")
 
 
 @contextmanager
-def busy_neighbor(specialist):
+def busy_neighbor(specialist, reviewer):
     stop = threading.Event()
     with ThreadPoolExecutor() as pool:
-        neighbor = pool.submit(keep_correcting, stop, specialist)
+        neighbor = pool.submit(keep_correcting, stop, specialist, reviewer)
         try:
             yield
         finally:
@@ -76,6 +77,8 @@ def run_year():
     for quarter in range(1, 5):
         filed = call(specialist, "POST", f"{year}/filings", {"quarter": quarter})
         assert filed["line_count"] == EMPLOYEES * TAXES
+    wait_until(lambda: differences()[0]["unreleased_statements"] is not None)
+    assert differences()[0]["unreleased_statements"] == EMPLOYEES
     assert len(call(reviewer, "POST", f"{year}/statements")["released"]) == EMPLOYEES
 
     # A new rate changes every line of every quarter.
@@ -86,7 +89,7 @@ def run_year():
     assert differences()[0]["draft_lines"] == 4 * EMPLOYEES * TAXES
     draft = call(specialist, "GET", f"{year}/draft?limit=10000")
     approval = {"fingerprint": draft["fingerprint"], "reason": "the rate was wrong"}
-    with busy_neighbor(specialist):
+    with busy_neighbor(specialist, reviewer):
         assert len(call(specialist, "POST", f"{year}/amendments", approval)["items"]) == 4
         assert len(call(reviewer, "POST", f"{year}/statements")["released"]) == EMPLOYEES
     wait_until(lambda: not differences())

@@ -105,11 +105,21 @@ fn add_pay_run(submitter: Submitter, edit tx: Tx, new: NewPayRun) -> Created<Pay
   Created(run)
 }
 
+// Statements pick out a run's people by the range of their ids. Given the list, Postgres might go
+// through it for every row.
+fn id_range(employee_ids: [Int]) -> (Int, Int) {
+  first = employee_ids.min() else panic("a pay run has a check")
+  last = employee_ids.max() else panic("a pay run has a check")
+  (first, last)
+}
+
 fn check_payees(edit tx: Tx, viewer: Viewer, checks: [NewCheck]) {
   ids = checks.map(each => each.employee_id)
   error.check(Set.of(ids).size == ids.size, "a pay run has at most one check for each employee")
 
-  known = Set.of(tx.all<Int>("select id from {access.employees(viewer)} where id = any({ids})"))
+  (first, last) = id_range(ids)
+  employees = access.employees(viewer)
+  known = Set.of(tx.all<Int>("select id from {employees} where id between {first} and {last}"))
   if ids.find_where(id => not known.has(id)) is some(at) {
     fail error.bad_request("checks[{at}] isn't for one of your employees", code: "unknown_employee")
   }
@@ -124,14 +134,17 @@ fn check_yearly_limits(edit tx: Tx, viewer: Viewer, year: Year, employee_ids: [I
   }
 
   // This is shaped for Postgres's planner. With a `limit`, it would count on finding someone early,
-  // and could take minutes to find nobody. With a list of ids, it might go through that for every
-  // check. A range will do, since the others in it were within the limit already.
-  first = employee_ids.min() else panic("a pay run has a check")
-  last = employee_ids.max() else panic("a pay run has a check")
+  // and could take minutes to find nobody. With a wide range, it might read every year's checks for
+  // all who have left. Adding up other people does no harm, as they were within the limit already.
+  var checks = access.checks(viewer)
+  (first, last) = id_range(employee_ids)
+  if last - first < 1000 {
+    checks = checks.where("employee_id between {first} and {last}")
+  }
+
   overpaid = tx.all<Int>("""
-    select employee_id from {access.checks(viewer)} join {runs} on pay_run.id = pay_run_id
-    where employee_id between {first} and {last} and voided_at is null
-    group by employee_id having sum(gross) > {max_wages}
+    select employee_id from {checks} join {runs} on pay_run.id = pay_run_id
+    where voided_at is null group by employee_id having sum(gross) > {max_wages}
     """)
   if overpaid.first() is some(id) {
     fail error.conflict("employee {id} would be paid over the yearly limit", code: "wages_too_high")

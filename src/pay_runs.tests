@@ -167,3 +167,16 @@ test "a pay run for too many people keeps any other refusal that it would get" {
     expect refusal(acme.pay("a", day, [extra])) == "409 too_many_checks"
   })
 }
+
+test "the limit on wages holds in a run for people whose ids are far apart" {
+  (rich, last) = (each(1, 500), each(1000, 1001, 1002))
+  with_server(() => {
+    acme = scene.add_company("acme")
+    scene.insert_employees(1002)
+    expect acme.pay("a", "2026-01-01", [(rich, "1000000000")]).status() == 201
+    over = acme.pay("b", "2026-02-01", [(last, "0.01"), (1, "0.01"), (500, "0.01")])
+    expect over.contains("employee {rich} would be paid over")
+    expect acme.pay("b", "2026-02-01", [(last, "0.01"), (2, "0.01")]).status() == 201
+    expect acme.pay("c", "2025-02-01", [(last, "0.01"), (rich, "0.01")]).status() == 201
+  })
+}

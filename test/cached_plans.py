@@ -6,7 +6,7 @@ It may switch to one of those on a statement's sixth use, and they mustn't be mu
 import os
 import time
 
-from harness import ADMIN, add_account, call, server, sql
+from harness import ADMIN, add_account, call, force_plans, server, sql, time_of
 
 YEAR_SO_FAR = """
   alter table pay_run set (autovacuum_enabled = off);
@@ -40,19 +40,11 @@ REQUESTS = {
 
 
 def best_time(request, token):
-    times = []
-    for _ in range(3):
-        began = time.monotonic()
-        request(token)
-        times.append(time.monotonic() - began)
-    return min(times)
+    return min(time_of(request, token) for _ in range(3))
 
 
 def times_with(plans, token):
-    sql(f"""do $$ begin
-      execute format('alter role current_user in database %I set plan_cache_mode = force_{plans}_plan',
-        current_database());
-    end $$""")
+    force_plans(plans)
     with server():
         return {name: best_time(request, token) for name, request in REQUESTS.items()}
 

@@ -159,11 +159,12 @@ year doesn't have.
   an employer is sent under two different payrolls for another. It doesn't compare timing, and both
   payrolls have as many employees and checks, since ids give those numbers away (see NOTES.md).
 
-**At its largest,** a year has 5,000 employees, 20 taxes and a million checks. On four cores, its
-draft took about 2 s, filing a quarter 7 s, and amending all 400,000 lines about 25 s.
-slow/largest_year.sh runs that. It slows as amendments pile up: after three or four such, the draft
-took 5 s and the next one 45 s. test/new_year.py and cached_plans.py, which need `psql`, time a large
-year when Postgres has little to plan by.
+**At its largest,** a year pays 5,000 of 50,000 employees, and has 20 taxes and a million checks. On
+four cores, a pay run took under 1 s, the draft 2 to 3 s, filing a quarter 7 to 11 s, and amending all
+400,000 lines 25 to 45 s. slow/largest_year.sh runs that. It slows as amendments pile up: after three
+or four such, the draft and the next one took about twice as long. test/new_year.py and
+cached_plans.py time a large year when Postgres has little to plan by, and scattered_year.py compares
+it with one whose employer has only 5,000 employees. Those three need `psql`.
 
 ## The code
 src/tax.stet, book.stet and statement.stet have the rules, and use no database. books.stet loads a

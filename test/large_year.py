@@ -1,7 +1,8 @@
 #!/usr/bin/env python3
 """Takes one large employer's year through the built program, while a small one keeps amending.
 
-EMPLOYEES, TAXES and PAY_RUNS set the size. slow/largest_year.sh sets them to the limits.
+EMPLOYEES, TAXES and PAY_RUNS set the size, and one in SPREAD of those who are hired is paid.
+slow/largest_year.sh sets them to the limits.
 """
 import os
 import threading
@@ -15,6 +16,7 @@ from harness import ADMIN, add_account, call, server, wait_until
 EMPLOYEES = int(os.environ.get("EMPLOYEES", 500))
 TAXES = int(os.environ.get("TAXES", 20))
 PAY_RUNS = int(os.environ.get("PAY_RUNS", 12))  # a multiple of four
+SPREAD = int(os.environ.get("SPREAD", 2))
 GROSS = Decimal("1234.57")
 
 
@@ -66,8 +68,8 @@ def run_year():
     set_taxes(0.06)
     ids = [
         call(owner, "POST", f"{acme}/employees", {"reference": f"e{n}", "name": "Ann"})["id"]
-        for n in range(EMPLOYEES)
-    ]
+        for n in range(EMPLOYEES * SPREAD)
+    ][::SPREAD]
     checks = [{"employee_id": each, "gross": float(GROSS)} for each in ids]
     for n in range(PAY_RUNS):
         day = f"2025-{n % 4 * 3 + 1:02}-15"

@@ -181,6 +181,14 @@ fn recalculate(_: Text, edit tx: Tx, key: Str) {
       and (counts.outdated > 0) == has_outdated(current, latest)
   }
 
+  // Statements aren't due until the four quarters are filed.
+  claim before save_counts(_, viewer, year, counts) {
+    last books.load(_, viewer, year, none) returned current
+      and last books.latest_statements(_, viewer, year, none) returned latest
+      and counts.unreleased
+        == if current.filed_quarters == 4 { without_statement(current, latest) } else { 0 }
+  }
+
   // Reviewers take an empty list to mean that their work is done. So once a year's four quarters
   // are filed, it's left with nothing to count just when everyone in it agrees.
   claim before save_counts(_, viewer, year, counts) {

@@ -1,7 +1,9 @@
 # Notes
 
 ## Open questions about the spec
-None.
+- Should an employer that owes no tax in an early quarter be able to file the later ones? Today it
+  can't: that quarter gets `no_taxes`, and quarters are filed in order. So its year stays on the
+  reviewers' list. A rate of 0 gets past that, but reports the quarter's wages and uses up the ceiling.
 
 ## Rules that must always hold
 1. What was filed changes only through a numbered amendment.
@@ -14,10 +16,28 @@ None.
 8. A year whose four quarters are filed is never off the reviewers' list while anyone in its
    reconciliation doesn't agree. Once it's recalculated and they all agree, it's off.
 9. No employer has checks for more than 5,000 people in one year, even when pay runs arrive at once.
+10. An employer is charged only the taxes that it owes, at that quarter's rate, and never past the
+    ceiling.
+11. One employer's rates never change another's figures, and are never shown to another.
+12. An employer owes at least one tax in every filed quarter, even when changes and filings arrive
+    at once.
 
 ## Other rules
-- Every tax applies to every employer. There are no states, no rates of an employer's own, and no
-  wages that are exempt from one tax.
+- A tax applies to `all` employers or to those `assigned` it, and that can change at any time. If
+  `applies_to` is left out, a new tax gets `all` and an existing one keeps its value. Null gets 400.
+- An employer's rate for a tax in a quarter is its own, `"standard"` (the tax's, even if that's
+  corrected later) or `"exempt"`. With none set, it's standard for an `all` tax and otherwise exempt.
+  Rates cover all of its employees and every kind of pay, and don't carry over to the next year.
+- An exempt quarter has no wages for that tax, and doesn't use up its ceiling. A rate of 0 still
+  reports wages and uses it up.
+- An employer's taxes for a year are those that it owes in any quarter, and those in its filings or
+  statements, even if they've been amended to zero. Its totals, reconciliation and new statements
+  show just those.
+- A change to rates or to `applies_to` is a correction like any other. One to an employer's rates
+  puts no other on the reviewers' list, even for a moment.
+- A change to a tax or to rates, or the removal of either, gets 409 `year_has_filings` if it would
+  leave an employer owing no tax in a filed quarter. Otherwise it gets 409 `too_many_taxes` if it
+  would pass a limit on taxes. Nothing of it is saved.
 - Filed figures are worked out here, from the pay runs. The service sends nothing to an agency, and
   can't import a filing that was made elsewhere.
 - If a ceiling is lowered after filing, the old figures stand above it until they're amended. Nothing
@@ -33,19 +53,20 @@ None.
   tax can be up to two cents from the rate times the year's taxable wages.
 - Each employer has its own ceiling for each employee. Wages above it are still reported, so a
   change to them needs an amendment even though the tax is the same.
-- A year's quarters are filed in order from the first, even those with no pay, and only once the
-  year has a tax.
+- A year's quarters are filed in order from the first, even those with no pay. One in which the
+  employer owes no tax gets 409 `no_taxes`, before any other conflict.
 - A quarter can be filed, and counts as unfiled, only once its last day is over.
 - A year's drafted amendments are filed all together. Each quarter numbers its own from 1.
 - A draft that has changed since it was read is refused.
 - A tax's code has up to 40 lower-case letters, digits and hyphens, and its rate six places.
 - A tax can be corrected at any time. It can be removed until it's in anyone's filing or statement,
-  though a year that has filings keeps at least one. After that, set its rate and ceiling to 0. Its
-  wages are still reported.
+  and its employers' rates go with it. After that, make it `assigned`, delete its rates and amend.
 - A statement is held if any of that employee's quarters differs, even if the year's total doesn't.
 - A released statement stays as it is. After a correction and its amendments, a reviewer releases
   another with the next number. Someone with no wages and no earlier statement gets none.
-- Until a year has a tax, everyone with a check in it is shown as `not_released`.
+- In comparing a statement, a missing entry equals one of zeros. Whether someone needs a statement
+  goes by their pay, even if it's all exempt.
+- While an employer has no taxes in a year, everyone with a check in it is shown as `not_released`.
 - Once a year's four quarters are filed, its `unreleased_statements` counts the employees who are
   `not_released`, held or not, and the year is listed while there are any. Until then it's 0.
 - For a moment after a change, or the filing of a fourth quarter, the reviewers' list shows the year
@@ -55,12 +76,13 @@ None.
 - An employee's reference is unique for its employer, and so is a pay run's. Case matters. Employees,
   employers and accounts can't be renamed or deleted.
 - Limits: 50,000 employees for an employer, counting those who have left; a million checks for an
-  employer in a year; 20 taxes in a year; and 1,000,000,000.00 in wages for an employee in a year.
+  employer in a year; 200 taxes in a year, of which 20 can be `all`; 20 taxes for an employer in a
+  year; and 1,000,000,000.00 in wages for an employee in a year.
 - A voided check counts toward the 5,000 people paid in its year. A pay run that would pass that gets
   409 `too_many_paid`, and nothing of it is saved. Any other refusal comes first, so one with over
   5,000 checks gets 400.
-- Writes to one employer's year take turns, and a change to a tax waits for filings under way. One
-  that has waited 10 s gets 503, and can be sent again.
+- Writes to one employer's year, including its rates, take turns, and a change to a tax waits for
+  filings under way. One that has waited 10 s gets 503, and can be sent again.
 - A very large employer may delay the others by a few seconds. Their filings wait up to 6 s behind
   the largest amendment, and a change to a tax can hold up that year's pay runs for 3 s while it
   waits for the largest recalculation.

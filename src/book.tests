@@ -1,6 +1,6 @@
 import ./tax { Wages }
 
-const unemployment = Terms { rate: 0.006, ceiling: 7000 }
+const unemployment = Terms { rates: [0.006; 4], ceiling: 7000 }
 
 fn day(text: Str) -> Date { Date.read(text) else panic("that's a date") }
 

@@ -9,13 +9,13 @@ import ./access { Viewer }
 import ./book { Book, Ledger, Quarter, QuarterCount, Year }
 import ./locks
 import ./statement { Entry }
-import ./tax { Figures, Pay, Terms, Wages }
+import ./tax { Figures, Pay, Rate, Terms, Wages }
 
 // For a route that works on a whole year. The largest has 400,000 lines, which take about half a
 // minute to file.
 pub const whole_year = http.Options { time_limit: 5m, cpu: 10s, memory: 512 << 20 }
 
-data YearsTax is Row { id: Int, terms: Terms }
+data YearsTax is Row { id: Int, rate: Rate, ceiling: Wages? }
 data QuarterPay is Row { employee_id: Int, quarter: Quarter, wages: Wages }
 data QuarterFiled is Row { employee_id: Int, tax_id: Int, quarter: Quarter, figures: Figures }
 
@@ -42,7 +42,7 @@ pub fn load(edit tx: Tx, viewer: Viewer, year: Year, only: [Int]? = none) -> Boo
       ledgers.push(Ledger {
         employee_id,
         tax_id: each.id,
-        terms: each.terms,
+        terms: Terms { rates: [each.rate; 4], ceiling: each.ceiling },
         pay: Pay { quarters },
         filed: filed.get((employee_id, each.id)) else [Figures {}; 4],
       })

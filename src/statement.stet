@@ -78,13 +78,12 @@ pub fn standing(ledgers: [Ledger], latest: [Entry]?) -> Standing {
     none => result == if is_unpaid(ledgers) { :not_needed } else { :not_released }
   }
 
-  entries = ledgers.map(entry_of)
   if latest is some(released) {
-    return if released == entries { :current } else { :outdated }
+    return if released == ledgers.map(entry_of) { :current } else { :outdated }
   }
 
-  has_no_wages = not entries.is_empty() and entries.all(entry => entry.figures.wages == 0)
-  if has_no_wages { :not_needed } else { :not_released }
+  has_no_pay = not ledgers.is_empty() and ledgers.all(ledger => ledger.pay.quarters == [0; 4])
+  if has_no_pay { :not_needed } else { :not_released }
 }
 
 pub type Decision = release(List<Entry>) | hold | leave

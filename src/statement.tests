@@ -1,6 +1,6 @@
 import ./tax { Pay, Terms, Wages }
 
-const terms = Terms { rate: 0.006, ceiling: 7000 }
+const terms = Terms { rates: [0.006; 4], ceiling: 7000 }
 const steady: [Wages; 4] = [3000, 3000, 3000, 3000]
 
 fn ledgers_of(filed: [Wages; 4], paid: [Wages; 4]) -> List<Ledger> {
@@ -33,4 +33,11 @@ test "voiding all of someone's pay corrects their statement to zero, if they had
   ledgers = ledgers_of([0; 4], [0; 4])
   expect decide(4, ledgers, none) == :leave
   expect decide(4, ledgers, entries_of(10, 10, 0.06)) == :release(entries_of(0, 0, 0))
+}
+
+test "someone whose pay is all exempt still needs a statement" {
+  exempt = Terms { rates: [none, 0.006, 0.006, 0.006], ceiling: 7000 }
+  pay = Pay { quarters: [3000, 0, 0, 0] }
+  ledger = Ledger { employee_id: 1, tax_id: 1, terms: exempt, pay, filed: [Figures {}; 4] }
+  expect standing([ledger], none) == :not_released
 }

@@ -1,4 +1,4 @@
-const unemployment = Terms { rate: 0.006, ceiling: 7000 }
+const unemployment = Terms { rates: [0.006; 4], ceiling: 7000 }
 
 fn taxable(terms: Terms, quarters: [Wages; 4]) -> List<Wages> {
   calculate(terms, Pay { quarters }).map(figures => figures.taxable)
@@ -15,8 +15,8 @@ test "a bonus brings the ceiling forward" {
 }
 
 test "no ceiling taxes everything, and a ceiling of zero taxes nothing" {
-  expect taxable(Terms { rate: 0.0145, ceiling: none }, [9000, 0, 1, 2]) == [9000, 0, 1, 2]
-  expect taxable(Terms { rate: 0.0145, ceiling: 0 }, [9000, 0, 1, 2]) == [0, 0, 0, 0]
+  expect taxable(Terms { rates: [0.0145; 4], ceiling: none }, [9000, 0, 1, 2]) == [9000, 0, 1, 2]
+  expect taxable(Terms { rates: [0.0145; 4], ceiling: 0 }, [9000, 0, 1, 2]) == [0, 0, 0, 0]
 }
 
 test "half a cent rounds up" {
@@ -25,6 +25,26 @@ test "half a cent rounds up" {
 }
 
 test "the highest wages can be taxed in full" {
-  year = calculate(Terms { rate: 1, ceiling: none }, Pay { quarters: [0, 0, 0, max_wages] })
+  year = calculate(Terms { rates: [1; 4], ceiling: none }, Pay { quarters: [0, 0, 0, max_wages] })
   expect year[3].tax == max_wages
+}
+
+fn year_at(rates: [Rate?; 4]) -> [Figures; 4] {
+  calculate(Terms { rates, ceiling: 7000 }, Pay { quarters: [3000; 4] })
+}
+
+test "each quarter is taxed at its own rate, under one ceiling" {
+  expect year_at([0.034, 0.04, 0.05, 0.05]).map(figures => figures.tax) == [102, 120, 50, 0]
+}
+
+test "an exempt quarter has no wages, and doesn't use up the ceiling" {
+  year = year_at([0.034, none, 0.034, 0.034])
+  expect year[1] == Figures {}
+  expect year.map(figures => figures.taxable) == [3000, 0, 3000, 1000]
+}
+
+test "a rate of 0 reports wages, and uses up the ceiling" {
+  year = year_at([0, 0, 0.034, 0.034])
+  expect year[1] == Figures { wages: 3000, taxable: 3000, tax: 0 }
+  expect year[2] == Figures { wages: 3000, taxable: 1000, tax: 34 }
 }

@@ -378,5 +378,17 @@ pub Migrations is db.Schema {
           group by payee.year having count(*) > 5000)
         """,
     ),
+
+    // A statement that only lacks an entry of zeros used to be outdated. No release would replace
+    // it now, so its year would stay listed if the job didn't count it again.
+    db.step(
+      "recount_outdated_statements",
+      """
+        update summary
+        set draft_lines = null, outdated_statements = null, unreleased_statements = null,
+          recalculate_at = now()
+        where outdated_statements > 0
+        """,
+    ),
   ]
 }

@@ -237,3 +237,26 @@ test "a year that was filed before unreleased statements were counted is listed 
     expect listed_for(admin) == ["acme 1 0 0 0", "acme 1 0 0 0", "acme 0 0 0 1"]
   })
 }
+
+// Ann's only check is voided, and her statement is all zeros. It was counted as outdated because a
+// second tax came after it.
+const rows_with_a_missing_entry: List<Sql> = [
+  "insert into employer values (1, 'acme')",
+  "insert into employee values (1, 1, 'ann', 'ann')",
+  "insert into tax values (1, 2026, 'futa', 'futa', 0.006, 7000), (2, 2026, 'city', 'city', 0.01, null)",
+  "insert into pay_run values (1, 1, 'a', 'regular', '2026-03-30', 2026, 1, 1, 1)",
+  "insert into pay_check values (1, 1, 1, 1, 3000, now(), 1, 'lost')",
+  "insert into filing select q, 1, 2026, q, 0, null, 0, 1 from generate_series(1, 4) q",
+  """
+    with released as (insert into statement values (1, 2026, 1, 1, 1, 1))
+    insert into statement_entry values (1, 2026, 1, 1, 1, 0, 0, 0)
+    """,
+  "insert into summary values (1, 1, 2026, 0, 1, null, 0)",
+]
+
+test "a year that was listed for a missing entry of zeros leaves the list by itself" {
+  scene.with_upgraded_server(old_steps: 38, rows_with_a_missing_entry, () => {
+    expect listed_for(scene.admin()) == []
+    expect scene.admin().get("/employers/1/years/2026/reconciliation").contains(`"agrees":true`)
+  })
+}

@@ -139,10 +139,18 @@ fn Payroll.with_checks(self) -> List<Int> {
   @place.employees.filter(employee => @checks.any(check => check.employee == employee))
 }
 
+fn without_zeros(entries: [(Int, Amounts)]) -> List<(Int, Amounts)> {
+  entries.filter(entry => entry.1 != Amounts {})
+}
+
 fn Payroll.standing(self, employee: Int) -> Text {
   if @statements.get(employee) is some(statement) {
     due = @totals(@cells(quarters, [employee]), cell => @due(cell))
-    return if statement.entries == due { "current" } else { "outdated" }
+    return if without_zeros(statement.entries) == without_zeros(due) {
+      "current"
+    } else {
+      "outdated"
+    }
   }
 
   is_paid = @checks.any(check => check.employee == employee and not check.is_void)

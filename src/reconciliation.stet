@@ -88,8 +88,10 @@ pub fn agrees(filed_quarters: QuarterCount, ledgers: [Ledger], latest: Released?
 
   // Nobody is shown to agree while holding a statement that isn't what was filed.
   claim if result and latest is some(released) {
-    released.entries.size == ledgers.size and every i in 0..ledgers.size {
-      statement.is_total(released.entries[i].figures, ledgers[i].filed)
+    every ledger in ledgers {
+      statement.is_total(Figures {}, ledger.filed) or any entry in released.entries {
+        entry.tax_id == ledger.tax_id and statement.is_total(entry.figures, ledger.filed)
+      }
     }
   }
 

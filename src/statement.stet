@@ -45,22 +45,51 @@ pub fn is_fully_filed(filed_quarters: QuarterCount, ledgers: [Ledger]) -> Bool {
     and ledgers.all(ledger => all_quarters.all(quarter => not ledger.differs(quarter)))
 }
 
-// The statement has an entry for each tax, with what the pay runs come to.
+spec fn shows(entry: Entry, tax_id: Int, quarters: [Figures; 4]) -> Bool {
+  entry.tax_id == tax_id and is_total(entry.figures, quarters)
+}
+
+// The statement has what the pay runs come to for each tax, and nothing else. A missing entry
+// equals one of zeros.
 pub spec fn equals_pay(entries: [Entry], ledgers: [Ledger]) -> Bool {
-  entries.size == ledgers.size and every i in 0..ledgers.size {
-    entries[i].tax_id == ledgers[i].tax_id
-      and is_total(entries[i].figures, tax.calculate(ledgers[i].terms, ledgers[i].pay))
-  }
+  (every ledger in ledgers {
+    is_total(Figures {}, tax.calculate(ledger.terms, ledger.pay)) or any entry in entries {
+      shows(entry, ledger.tax_id, tax.calculate(ledger.terms, ledger.pay))
+    }
+  })
+    and (every entry in entries {
+      entry.figures == Figures {} or any ledger in ledgers {
+        shows(entry, ledger.tax_id, tax.calculate(ledger.terms, ledger.pay))
+      }
+    })
 }
 
 // The same, with what the amended quarters come to.
 pub spec fn equals_filed(entries: [Entry], ledgers: [Ledger]) -> Bool {
+  (every ledger in ledgers {
+    is_total(Figures {}, ledger.filed)
+      or any entry in entries { shows(entry, ledger.tax_id, ledger.filed) }
+  })
+    and (every entry in entries {
+      entry.figures == Figures {}
+        or any ledger in ledgers { shows(entry, ledger.tax_id, ledger.filed) }
+    })
+}
+
+// A new statement also has just one entry for each of the employer's taxes, even if it's all zeros.
+pub spec fn lists_filed(entries: [Entry], ledgers: [Ledger]) -> Bool {
   entries.size == ledgers.size and every i in 0..ledgers.size {
     entries[i].tax_id == ledgers[i].tax_id and is_total(entries[i].figures, ledgers[i].filed)
   }
 }
 
-// Until a year has a tax there are no ledgers, and so nothing to show that someone wasn't paid.
+fn has_same_figures(these: [Entry], those: [Entry]) -> Bool {
+  these.all(entry => entry.figures == Figures {} or those.has(entry))
+    and those.all(entry => entry.figures == Figures {} or these.has(entry))
+}
+
+// While an employer has no taxes there are no ledgers, and so nothing to show that someone wasn't
+// paid.
 pub spec fn is_unpaid(ledgers: [Ledger]) -> Bool {
   ledgers.size > 0 and every ledger in ledgers {
     every q in 0..4 { ledger.pay.quarters[q] == 0 }
@@ -79,7 +108,7 @@ pub fn standing(ledgers: [Ledger], latest: [Entry]?) -> Standing {
   }
 
   if latest is some(released) {
-    return if released == ledgers.map(entry_of) { :current } else { :outdated }
+    return if has_same_figures(released, ledgers.map(entry_of)) { :current } else { :outdated }
   }
 
   has_no_pay = not ledgers.is_empty() and ledgers.all(ledger => ledger.pay.quarters == [0; 4])
@@ -105,12 +134,16 @@ pub fn decide(filed_quarters: QuarterCount, ledgers: [Ledger], latest: [Entry]?)
     none => is_unpaid(ledgers)
   }
 
-  // Nobody gets the same statement twice in a row, and nobody waits without a reason.
-  claim if result is :release(entries) and latest is some(released) { released != entries }
+  // Nobody gets the same figures twice in a row, and nobody waits without a reason.
+  claim if result is :release(entries) and latest is some(released) {
+    released.filter(entry => entry.figures != Figures {})
+      != entries.filter(entry => entry.figures != Figures {})
+  }
+
   claim if result is :hold { not is_fully_filed(filed_quarters, ledgers) }
   claim if result is :leave {
     match latest {
-      some(released) => released == ledgers.map(entry_of)
+      some(released) => has_same_figures(released, ledgers.map(entry_of))
       none => every ledger in ledgers {
         every q in 0..4 { ledger.pay.quarters[q] == 0 }
       }

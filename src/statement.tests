@@ -41,3 +41,15 @@ test "someone whose pay is all exempt still needs a statement" {
   ledger = Ledger { employee_id: 1, tax_id: 1, terms: exempt, pay, filed: [Figures {}; 4] }
   expect standing([ledger], none) == :not_released
 }
+
+test "a missing entry equals one of zeros, and no other" {
+  (ledgers, entries) = (ledgers_of(steady, steady), entries_of(12_000, 7000, 42))
+  exempt = Terms { rates: [none; 4], ceiling: none }
+  unowed = Ledger { ..ledgers[0], tax_id: 2, terms: exempt, filed: [Figures {}; 4] }
+  expect decide(4, ledgers + [unowed], entries) == :leave
+  expect decide(4, ledgers, entries + [Entry { tax_id: 2, figures: Figures {} }]) == :leave
+
+  cent = Entry { tax_id: 2, figures: Figures { wages: 0.01 } }
+  expect decide(4, ledgers, entries + [cent]) == :release(entries)
+  expect decide(4, ledgers + [Ledger { ..ledgers[0], tax_id: 2 }], entries) is :release(_)
+}

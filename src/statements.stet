@@ -71,7 +71,7 @@ pub spec fn is_cleared(release: Release, current: Book) -> Bool {
     ledgers.size > 0
       and ledgers[0].employee_id == release.employee_id
       and statement.is_fully_filed(current.filed_quarters, ledgers)
-      and statement.equals_filed(release.entries, ledgers)
+      and statement.lists_filed(release.entries, ledgers)
   }
 }
 

@@ -58,3 +58,15 @@ test "two releases at once give each employee one statement" {
     expect tasks.map_index(2, _ => office.release().int_at("released.size")).sorted() == [0, 2]
   })
 }
+
+test "a new tax doesn't outdate a statement of zeros" {
+  with_server(() => {
+    office = open_office(filed_quarters: 4)
+    _ = office.release()
+    for check_id in [1, 3, 5, 7] { expect office.acme.void(check_id).status() == 200 }
+    expect office.amend().status() == 201 and office.release().json_at("released") == "[{ann}]"
+
+    expect office.set_tax("city", "0.01", "null").status() == 200 and office.amend().status() == 201
+    expect office.release().body == `{"released":[2],"held":[]}`
+  })
+}

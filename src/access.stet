@@ -229,12 +229,13 @@ pub fn editable_taxes(_: Specialist, year: Year) -> sql.Writable<Taxes, sql.Ever
   Taxes.rows().restrict_to("year = {year}")
 }
 
-// Whether any employer has it in a filing or a statement.
-pub fn is_tax_on_file(edit tx: Tx, _: Specialist, tax_id: Int) -> Bool {
-  row.required(tx.one<Bool>("""
-    select exists (select 1 from {FilingLines.rows()} where tax_id = {tax_id})
-      or exists (select 1 from {Entries.rows()} where tax_id = {tax_id})
-    """))
+pub type TaxesOnFile {}
+TaxesOnFile is tables.Shared { name = "tax_on_file" }
+
+// The taxes in each employer's filings or statements. The database adds them with their lines and
+// entries.
+pub fn all_taxes_on_file(_: Staff, year: Year) -> sql.Rows<TaxesOnFile> {
+  TaxesOnFile.rows().read_only().where("year = {year}")
 }
 
 // ## One employer's payroll

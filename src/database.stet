@@ -390,5 +390,41 @@ pub Migrations is db.Schema {
         where outdated_statements > 0
         """,
     ),
+
+    // The taxes that are in each employer's filings or statements. As with payees, triggers add the
+    // rows, so that nobody has to read a whole year's lines to find them.
+    db.step(
+      "create_tax_on_file",
+      """
+        create table tax_on_file (
+          employer_id bigint not null,
+          year integer not null,
+          tax_id bigint not null,
+          primary key (year, employer_id, tax_id));
+        create function add_filed_taxes() returns trigger language plpgsql as $$
+          begin
+            insert into tax_on_file
+            select employer_id, (select year from filing where id = filing_id), tax_id
+            from (select distinct employer_id, filing_id, tax_id from added) line
+            on conflict do nothing;
+            return null;
+          end $$;
+        create trigger add_filed_taxes after insert on filing_line referencing new table as added
+          for each statement execute function add_filed_taxes();
+        create function add_released_taxes() returns trigger language plpgsql as $$
+          begin
+            insert into tax_on_file select distinct employer_id, year, tax_id from added
+            on conflict do nothing;
+            return null;
+          end $$;
+        create trigger add_released_taxes after insert on statement_entry
+          referencing new table as added for each statement execute function add_released_taxes();
+        insert into tax_on_file
+        select filing.employer_id, year, tax_id from filing_line join filing on filing.id = filing_id
+        union select employer_id, year, tax_id from statement_entry
+        """,
+    ),
+    db_rules.on_update("tax_on_file_is_final", "tax_on_file", "false"),
+    db_rules.on_delete("tax_on_file_is_kept", "tax_on_file", "false"),
   ]
 }

@@ -79,6 +79,21 @@ test "the database records who has a check in each year, and refuses to forget a
   })
 }
 
+test "the database records the taxes that are on file, and refuses to forget one" {
+  with_server(() => {
+    office = open_office(filed_quarters: 0)
+    expect office.set_tax("city", "0.01", "null").int_at("id") == 2
+    scene.insert("""
+      with added as (insert into filing values (9, 1, 2026, 1, 0, null, 1, 1))
+      insert into filing_line values (1, 9, 1, 2, 0, 0, 0, 3000, 3000, 30)
+      """)
+    expect office.specialist.delete("/years/2026/taxes/city").contains("is on file")
+
+    expect_broken("tax_on_file_is_final", ["update tax_on_file set tax_id = 1"])
+    expect_broken("tax_on_file_is_kept", ["delete from tax_on_file"])
+  })
+}
+
 test "the database refuses a check for a 5,001st person in one year" {
   with_server(() => {
     acme = scene.add_company("acme")

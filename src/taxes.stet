@@ -60,7 +60,8 @@ fn remove_tax(specialist: Specialist, edit tx: Tx, year: Year, code: Code) {
   locks.change_taxes(edit tx, year)
   taxes = access.taxes()
   id = error.found(tx.one<Int>("select id from {taxes} where year = {year} and code = {code}"))
-  if access.is_tax_on_file(edit tx, specialist, id) {
+  on_file = access.all_taxes_on_file(specialist.staff(), year)
+  if tx.one<Int>("select tax_id from {on_file} where tax_id = {id} limit 1") is not none {
     fail error.conflict(
       "that tax is on file, so set its rate and ceiling to 0 and amend",
       code: "year_has_filings",

@@ -107,3 +107,35 @@ test "a year that has filings keeps a tax, even if they're all empty" {
     expect office.specialist.delete("/years/2026/taxes/futa").status() == 204
   })
 }
+
+// Acme has `futa` in a filing, and Bolt has `city` only in a statement. Nobody has `typo` on file.
+const rows_before_upgrade: List<Sql> = [
+  "insert into employer values (1, 'acme'), (2, 'bolt')",
+  "insert into employee values (1, 1, 'ann', 'ann'), (2, 2, 'bo', 'bo')",
+  """
+    insert into tax (year, code, name, rate, ceiling)
+    select 2026, code, code, 0.006, 7000 from unnest(array['futa', 'city', 'typo']) code
+    """,
+  "insert into pay_run values (1, 1, 'a', 'regular', '2026-03-30', 2026, 1, 1, 1)",
+  "insert into pay_check values (1, 1, 1, 1, 3000)",
+  """
+    with filed as (insert into filing values (9, 1, 2026, 1, 0, null, 1, 1))
+    insert into filing_line values (1, 9, 1, 1, 0, 0, 0, 3000, 3000, 18)
+    """,
+  "insert into filing select 10 + q, 2, 2026, q, 0, null, 0, 1 from generate_series(1, 4) q",
+  """
+    with released as (insert into statement values (2, 2026, 2, 1, 1, 1))
+    insert into statement_entry values (2, 2026, 2, 1, 2, 0, 0, 0)
+    """,
+]
+
+test "a tax that an older build put on file still can't be removed" {
+  scene.with_upgraded_server(old_steps: 38, rows_before_upgrade, () => {
+    sam = scene.add_account("sam", "specialist")
+    for code in ["futa", "city"] {
+      expect sam.delete("/years/2026/taxes/{code}").contains("is on file")
+    }
+
+    expect sam.delete("/years/2026/taxes/typo").status() == 204
+  })
+}

@@ -177,6 +177,18 @@ pub Releaser is verbs.Caller<Text> {
   }
 }
 
+// Someone who may set that employer's rates.
+pub check RateSetter { pub readonly viewer: Viewer }
+
+pub RateSetter is verbs.Caller<Text> {
+  checks = roles_without(:set_taxes)
+  fn admit(take by: SignedIn<Text>, given: InEmployer, edit tx: Tx) -> RateSetter {
+    account = account_of(edit tx, by)
+    account.needs(:set_taxes)
+    RateSetter { viewer: account.view(edit tx, given.employer_id) }
+  }
+}
+
 // ## Accounts and employers
 
 pub type Accounts {}
@@ -236,6 +248,29 @@ TaxesOnFile is tables.Shared { name = "tax_on_file" }
 // entries.
 pub fn all_taxes_on_file(_: Staff, year: Year) -> sql.Rows<TaxesOnFile> {
   TaxesOnFile.rows().read_only().where("year = {year}")
+}
+
+pub fn taxes_on_file(viewer: Viewer, year: Year) -> sql.Rows<TaxesOnFile> {
+  viewer.own(TaxesOnFile.rows()).read_only().where("year = {year}")
+}
+
+pub type EmployerRates {}
+
+EmployerRates is tables.Shared {
+  name = "employer_rate"
+  fixed = ["employer_id", "year", "tax_id"]
+}
+
+pub fn all_rates(_: Staff, year: Year) -> sql.Rows<EmployerRates> {
+  EmployerRates.rows().read_only().where("year = {year}")
+}
+
+pub fn rates(viewer: Viewer, year: Year) -> sql.Rows<EmployerRates> {
+  viewer.own(EmployerRates.rows()).read_only().where("year = {year}")
+}
+
+pub fn editable_rates(setter: RateSetter, year: Year) -> sql.Writable<EmployerRates, sql.Everyone> {
+  setter.viewer.own(EmployerRates.rows()).restrict_to("year = {year}")
 }
 
 // ## One employer's payroll

@@ -8,14 +8,14 @@ import server/row
 import ./access { Viewer }
 import ./book { Book, Ledger, Quarter, QuarterCount, Year }
 import ./locks
+import ./rate { EmployerTax }
 import ./statement { Entry }
-import ./tax { Figures, Pay, Rate, Terms, Wages }
+import ./tax { Figures, Pay, Wages }
 
 // For a route that works on a whole year. The largest has 400,000 lines, which take about half a
 // minute to file.
 pub const whole_year = http.Options { time_limit: 5m, cpu: 10s, memory: 512 << 20 }
 
-data YearsTax is Row { id: Int, rate: Rate, ceiling: Wages? }
 data QuarterPay is Row { employee_id: Int, quarter: Quarter, wages: Wages }
 data QuarterFiled is Row { employee_id: Int, tax_id: Int, quarter: Quarter, figures: Figures }
 
@@ -31,9 +31,19 @@ fn among<T: sql.Named>(take rows: sql.Rows<T>, employee_ids: [Int]?) -> sql.Rows
   if employee_ids is some(ids) { rows.where("employee_id = any({ids})") } else { rows }
 }
 
+// All of the year's taxes in order of id, including those that aren't the employer's.
+pub fn years_taxes(edit tx: Tx, viewer: Viewer, year: Year) -> List<EmployerTax> {
+  tx.all<EmployerTax>("""
+    select tax.*, employer_rate.rates as chosen,
+      id in (select tax_on_file.tax_id from {access.taxes_on_file(viewer, year)}) as is_on_file
+    from {access.taxes()} left join {access.rates(viewer, year)} on tax_id = id
+    where tax.year = {year} order by id
+    """)
+}
+
 // The ledgers are in order of employee and then tax. `only` limits them to some employees.
 pub fn load(edit tx: Tx, viewer: Viewer, year: Year, only: [Int]? = none) -> Book {
-  taxes = tx.all<YearsTax>("select * from {access.taxes()} where year = {year} order by id")
+  taxes = years_taxes(edit tx, viewer, year).filter(each => each.is_reported())
   filed = filed_by_ledger(edit tx, viewer, year, only)
 
   var ledgers = List<Ledger>()
@@ -42,7 +52,7 @@ pub fn load(edit tx: Tx, viewer: Viewer, year: Year, only: [Int]? = none) -> Boo
       ledgers.push(Ledger {
         employee_id,
         tax_id: each.id,
-        terms: Terms { rates: [each.rate; 4], ceiling: each.ceiling },
+        terms: each.terms(),
         pay: Pay { quarters },
         filed: filed.get((employee_id, each.id)) else [Figures {}; 4],
       })

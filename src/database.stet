@@ -426,5 +426,21 @@ pub Migrations is db.Schema {
     ),
     db_rules.on_update("tax_on_file_is_final", "tax_on_file", "false"),
     db_rules.on_delete("tax_on_file_is_kept", "tax_on_file", "false"),
+
+    // `rates` has an entry for each quarter, which is a number, "standard" or "exempt". A build
+    // that doesn't know of them would file the wrong figures.
+    db.step(
+      "create_employer_rate",
+      """
+        alter table tax add unique (year, id);
+        create table employer_rate (
+          employer_id bigint not null references employer,
+          year integer not null,
+          tax_id bigint not null,
+          rates jsonb not null check (jsonb_array_length(rates) = 4),
+          primary key (year, employer_id, tax_id),
+          foreign key (year, tax_id) references tax (year, id) on delete cascade)
+        """,
+    ).block_rollback(),
   ]
 }

@@ -17,3 +17,7 @@ pub type Reference = Text
 // Why a check was voided, or a quarter amended.
 pub type Reason = Text
   where not it.is_blank() and it.char_count() <= 1000, "must have 1 to 1000 characters"
+
+// A tax's code.
+pub type Code = Text
+  where 1 <= it.size <= 40 and it.bytes.all(b => b is 'a'..='z' | '0'..='9' | '-')

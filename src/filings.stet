@@ -92,8 +92,8 @@ fn file_quarter(filer: Filer, edit tx: Tx, year: Year, new: NewFiling) -> Create
   }
 
   current = books.lock_and_load(edit tx, filer.viewer, year)
-  if tx.one<Int>("select id from {access.taxes()} where year = {year} limit 1") is none {
-    fail error.conflict("that year's taxes haven't been entered", code: "no_taxes")
+  if not books.years_taxes(edit tx, filer.viewer, year).any(each => each.is_owed(new.quarter)) {
+    fail error.conflict("the employer owes no tax in that quarter", code: "no_taxes")
   }
 
   filing = current.original_filing(new.quarter, time.date(Clock.now())) catch refusal {

@@ -12,7 +12,8 @@ import ./book { Year }
 // The first half of an advisory lock's key. The second is the year.
 const taxes_key = 941
 
-// Waits for that year's filings and releases to end, and keeps new ones from starting.
+// Waits for that year's filings, releases and changes to rates to end, and keeps new ones from
+// starting.
 pub fn change_taxes(edit tx: Tx, year: Year) {
   tx.execute("select pg_advisory_xact_lock({taxes_key}::int, {year}::int)")
 }
@@ -22,8 +23,8 @@ pub fn keep_taxes(edit tx: Tx, year: Year) {
   tx.execute("select pg_advisory_xact_lock_shared({taxes_key}::int, {year}::int)")
 }
 
-// Covers the year's checks, filings and statements. The lock is on its summary, so that the job
-// which fills that in takes its turn too. A year that has no summary yet has nothing on file.
+// Covers the year's rates, checks, filings and statements. The lock is on its summary, so that the
+// job which fills that in takes its turn too. A year that has no summary yet has nothing on file.
 pub fn employers_year(edit tx: Tx, viewer: Viewer, year: Year) {
   summaries = access.summaries(viewer)
   tx.execute("""

@@ -21,6 +21,7 @@ import ./employers
 import ./filings
 import ./locks
 import ./pay_runs
+import ./rates
 import ./reconciliation
 import ./statements
 import ./taxes
@@ -85,6 +86,7 @@ fn add_routes(edit router: http.Router<Text>) {
   employers.add_routes(edit router)
   accounts.add_routes(edit router)
   taxes.add_routes(edit router)
+  rates.add_routes(edit router)
   employees.add_routes(edit router)
   pay_runs.add_routes(edit router)
   filings.add_routes(edit router)

@@ -14,6 +14,8 @@ fn set_up_employer(name: Str) -> Customer {
   employee = acme.hire("{name}-worker").int_at("id")
   _ = acme.hire("{name}-helper")
   _ = acme.pay("{name}-1", "2026-01-31", [(employee, "1234.56")])
+  expect office.set_rates("futa", scene.exempt).status() == 200
+  expect office.remove_rates("futa").status() == 204
   for quarter in 1..=4 { _ = office.file(quarter) }
   _ = office.release()
   _ = acme.pay("{name}-2", "2026-02-28", [(employee, "78.90")], "bonus")
@@ -21,7 +23,8 @@ fn set_up_employer(name: Str) -> Customer {
   _ = acme.pay("{name}-3", "2026-03-31", [(employee, "45.67")], "bonus")
   _ = office.specialist.put("/years/2027/taxes/typo", `{"name":"A","rate":0,"ceiling":0}`)
   expect office.specialist.delete("/years/2027/taxes/typo").status() == 204
-  for page in ["draft", "quarters", "reconciliation", "statements", "filings"] {
+  expect office.set_rates("futa", `0.01,0.02,"standard",0`).status() == 200
+  for page in ["taxes", "draft", "quarters", "reconciliation", "statements", "filings"] {
     expect owner.get("{office.year}/{page}").status() == 200
   }
 
@@ -33,7 +36,7 @@ fn set_up_employer(name: Str) -> Customer {
       "/employers",
       "/differences",
       "PUT DELETE /years/:year/taxes/:code",
-      "POST /employers/:employer_id/years/*",
+      "POST PUT DELETE /employers/:employer_id/years/*",
     ],
   }
 }

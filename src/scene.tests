@@ -157,6 +157,20 @@ pub fn Office.set_tax(self, code: Str, rate: Str, ceiling: Str) -> Reply {
   )
 }
 
+// The entries of `rates`, for a whole year.
+pub const standard: Str = `"standard","standard","standard","standard"`
+pub const exempt: Str = `"exempt","exempt","exempt","exempt"`
+
+pub fn Office.set_rates(self, code: Str, entries: Str) -> Reply {
+  @specialist.put("{@year}/taxes/{code}", "\{\"rates\":[{entries}]}")
+}
+
+pub fn Office.remove_rates(self, code: Str) -> Reply { @specialist.delete("{@year}/taxes/{code}") }
+
+pub fn is_conflict(reply: Reply, code: Str) -> Bool {
+  reply.status() == 409 and reply.text_at("code") == code
+}
+
 pub fn Office.file(self, quarter: Int) -> Reply {
   @specialist.post("{@year}/filings", json.object().put("quarter", quarter).finish())
 }

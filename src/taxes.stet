@@ -10,8 +10,9 @@ import server/verbs { Verbs }
 import ./access { Specialist, Taxes }
 import ./book { Year }
 import ./differences
-import ./fields { Name }
+import ./fields { Code, Name }
 import ./locks
+import ./owed
 import ./tax { Rate, Wages }
 
 const max_taxes_per_year = 20
@@ -21,8 +22,6 @@ pub fn add_routes(edit router: http.Router<Text>) {
   router.change("PUT /years/:year/taxes/:code", set_tax)
   router.change("DELETE /years/:year/taxes/:code", remove_tax)
 }
-
-type Code = Text where 1 <= it.size <= 40 and it.bytes.all(b => b is 'a'..='z' | '0'..='9' | '-')
 
 data Tax is Row { id: Id<Taxes>, year: Int, code: Text, name: Text, rate: Rate, ceiling: Wages? }
 Tax is Json { writes_null = true }
@@ -55,7 +54,7 @@ fn set_tax(specialist: Specialist, edit tx: Tx, year: Year, code: Code, new: New
 }
 
 // This is for a tax that was entered by mistake. Once it's on file, only an amendment can take it
-// back, so it has to stay.
+// back, so it has to stay. Its employers' rates go with it.
 fn remove_tax(specialist: Specialist, edit tx: Tx, year: Year, code: Code) {
   locks.change_taxes(edit tx, year)
   taxes = access.taxes()
@@ -68,13 +67,7 @@ fn remove_tax(specialist: Specialist, edit tx: Tx, year: Year, code: Code) {
     )
   }
 
-  // Wages are compared tax by tax. With no tax, late pay in a filed quarter would go unnoticed.
-  filings = access.all_filings(specialist.staff())
-  if tx.one<Int>("select id from {taxes} where year = {year} and id <> {id} limit 1") is none
-      and tx.one<Int>("select id from {filings} where year = {year} limit 1") is not none {
-    fail error.conflict("that year has filings, so it needs a tax", code: "year_has_filings")
-  }
-
   differences.note_tax_change(edit tx, specialist, year)
   tx.must_change("delete from {access.editable_taxes(specialist, year)} where id = {id}")
+  owed.check_all_employers(edit tx, specialist.staff(), year)
 }

@@ -1,0 +1,49 @@
+// Which of a year's taxes an employer owes, and at what rates. This module uses no database.
+import json { Json }
+import sql { Row }
+import ./book { Quarter, all_quarters }
+import ./tax { Rate, Terms, Wages }
+
+pub type Status = standard | exempt
+
+// What a specialist sets for one quarter. In JSON it's a number, "standard" or "exempt".
+pub type Choice = own(Rate) | status(Status)
+pub Choice is Json { tag = :untagged }
+
+pub type Choices = [Choice; 4]
+
+// One of the year's taxes, as it stands for one employer. `chosen` is none if no rates are set.
+pub data EmployerTax is Row {
+  id: Int,
+  code: Text,
+  name: Text,
+  rate: Rate,
+  ceiling: Wages?,
+  chosen: json.AsText<Choices>?,
+  is_on_file: Bool,
+}
+
+pub fn EmployerTax.choices(self) -> Choices {
+  if @chosen is some(chosen) { return chosen.value }
+  [:status(:standard); 4]
+}
+
+fn EmployerTax.rate_in(self, quarter: Quarter) -> Rate? {
+  match @choices()[quarter - 1] {
+    :own(rate) => rate
+    :status(:standard) => @rate
+    :status(:exempt) => none
+  }
+}
+
+pub fn EmployerTax.terms(self) -> Terms {
+  Terms { rates: [@rate_in(1), @rate_in(2), @rate_in(3), @rate_in(4)], ceiling: @ceiling }
+}
+
+pub fn EmployerTax.is_owed(self, quarter: Quarter) -> Bool { @rate_in(quarter) is not none }
+
+// Whether it's one of the employer's taxes. One that's on file stays, so that it can be amended to
+// zero.
+pub fn EmployerTax.is_reported(self) -> Bool {
+  @is_on_file or all_quarters.any(quarter => @is_owed(quarter))
+}

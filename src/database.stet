@@ -442,5 +442,12 @@ pub Migrations is db.Schema {
           foreign key (year, tax_id) references tax (year, id) on delete cascade)
         """,
     ).block_rollback(),
+    db.step(
+      "add_applies_to",
+      """
+        alter table tax
+          add applies_to text not null default 'all' check (applies_to in ('all', 'assigned'))
+        """,
+    ).block_rollback(),
   ]
 }

@@ -1,24 +1,10 @@
 import keys
 import tasks
-import server/scenarios { TestClient, wait }
-import ./scene { Office, ann, bo, open_office, test_keys, with_server }
+import server/scenarios { wait }
+import ./scene { Office, ann, bo, listed_for, open_office, test_keys, with_server }
 
 with scenarios
 with keys.Keys, keys.KeyChecks = test_keys()
-
-// The list once the job has caught up. Each item is an employer's name, then its unfiled quarters,
-// draft lines, outdated statements and unreleased statements.
-fn listed_for(staff: TestClient, query: Str = "") -> List<Text> {
-  wait(2s)
-  reply = staff.get("/differences{query}")
-  fields = ["unfiled_quarters", "draft_lines", "outdated_statements", "unreleased_statements"]
-  List.filled_by(Size(reply.int_at("items.size")), i => {
-    counts = fields.map(field => reply.json_at("items.{i}.{field}"))
-    "{reply.text_at("items.{i}.name")} {counts.join(" ")}"
-  })
-}
-
-fn Office.listed(self, query: Str = "") -> List<Text> { listed_for(@reviewer, query) }
 
 test "an employer is listed from a correction until it's amended and its statements are right" {
   with_server(() => {

@@ -23,7 +23,8 @@ fn check_filed_quarters(
   filings: sql.Rows<Filings>,
   rates: sql.Rows<EmployerRates>,
 ) {
-  for_all = tx.all<Int>("select id from {access.taxes()} where year = {year}")
+  for_all =
+    tx.all<Int>("select id from {access.taxes()} where year = {year} and applies_to = 'all'")
 
   // Start from the taxes that apply to all, and put each that has rates right.
   untaxed = tx.all<Int>("""

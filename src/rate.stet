@@ -4,6 +4,11 @@ import sql { Row }
 import ./book { Quarter, all_quarters }
 import ./tax { Rate, Terms, Wages }
 
+// Who owes a tax when no rates are set for them.
+pub type AppliesTo = everyone | assigned
+pub AppliesTo is Json { everyone as "all" }
+pub AppliesTo is Row { everyone as "all" }
+
 pub type Status = standard | exempt
 
 // What a specialist sets for one quarter. In JSON it's a number, "standard" or "exempt".
@@ -19,13 +24,17 @@ pub data EmployerTax is Row {
   name: Text,
   rate: Rate,
   ceiling: Wages?,
+  applies_to: AppliesTo,
   chosen: json.AsText<Choices>?,
   is_on_file: Bool,
 }
 
 pub fn EmployerTax.choices(self) -> Choices {
   if @chosen is some(chosen) { return chosen.value }
-  [:status(:standard); 4]
+  match @applies_to {
+    :everyone => [:status(:standard); 4]
+    :assigned => [:status(:exempt); 4]
+  }
 }
 
 fn EmployerTax.rate_in(self, quarter: Quarter) -> Rate? {

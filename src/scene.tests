@@ -148,11 +148,12 @@ pub fn Office.pay_and_file(self, filed_quarters: Int) {
   for quarter in 1..filed_quarters + 1 { expect @file(quarter).status() == 201 }
 }
 
-pub fn Office.set_tax(self, code: Str, rate: Str, ceiling: Str) -> Reply {
+pub fn Office.set_tax(self, code: Str, rate: Str, ceiling: Str, applies_to: Str? = none) -> Reply {
+  more = if applies_to is some(whom) { ",\"applies_to\":\"{whom}\"" } else { "" }
   @specialist.put(
     "/years/{@tax_year}/taxes/{code}",
     """
-      \{"name":"{code}","rate":{rate},"ceiling":{ceiling}}
+      \{"name":"{code}","rate":{rate},"ceiling":{ceiling}{more}}
       """,
   )
 }
@@ -194,6 +195,20 @@ pub fn Office.release(self) -> Reply { @reviewer.post("{@year}/statements", "") 
 pub fn Office.lines_of(self, filing_id: Int) -> Reply {
   @acme.owner.get("{@acme.path}/filings/{filing_id}/lines")
 }
+
+// The list once the job has caught up. Each item is an employer's name, then its unfiled quarters,
+// draft lines, outdated statements and unreleased statements.
+pub fn listed_for(staff: TestClient, query: Str = "") -> List<Text> {
+  scenarios.wait(2s)
+  reply = staff.get("/differences{query}")
+  fields = ["unfiled_quarters", "draft_lines", "outdated_statements", "unreleased_statements"]
+  List.filled_by(Size(reply.int_at("items.size")), i => {
+    counts = fields.map(field => reply.json_at("items.{i}.{field}"))
+    "{reply.text_at("items.{i}.name")} {counts.join(" ")}"
+  })
+}
+
+pub fn Office.listed(self, query: Str = "") -> List<Text> { listed_for(@reviewer, query) }
 
 // The JSON of a `Figures`.
 pub fn figures(wages: Usd, taxable: Usd, tax: Usd) -> Text {

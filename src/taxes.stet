@@ -1,4 +1,4 @@
-// Specialists enter each year's taxes, which apply to every employer.
+// Specialists enter each year's taxes. rates.stet says which of them an employer owes.
 import error
 import json { Json }
 import sql { Row }
@@ -13,6 +13,7 @@ import ./differences
 import ./fields { Code, Name }
 import ./locks
 import ./owed
+import ./rate { AppliesTo }
 import ./tax { Rate, Wages }
 
 const max_taxes_per_year = 20
@@ -23,7 +24,16 @@ pub fn add_routes(edit router: http.Router<Text>) {
   router.change("DELETE /years/:year/taxes/:code", remove_tax)
 }
 
-data Tax is Row { id: Id<Taxes>, year: Int, code: Text, name: Text, rate: Rate, ceiling: Wages? }
+data Tax is Row {
+  id: Id<Taxes>,
+  year: Int,
+  code: Text,
+  name: Text,
+  rate: Rate,
+  ceiling: Wages?,
+  applies_to: AppliesTo,
+}
+
 Tax is Json { writes_null = true }
 
 data TaxList is Json { items: List<Tax> }
@@ -33,7 +43,8 @@ fn list_taxes(_: http.SignedIn<Text>, edit tx: Tx, year: Year) -> TaxList {
 }
 
 // The ceiling has to be sent even if it's null, so that nobody lifts one by leaving it out.
-data NewTax is Json { name: Name, rate: Rate, ceiling: Wages?? }
+data NewTax { name: Name, rate: Rate, ceiling: Wages??, applies_to: AppliesTo? }
+NewTax is Json { null_is_none = false }
 
 fn set_tax(specialist: Specialist, edit tx: Tx, year: Year, code: Code, new: NewTax) -> Tax {
   ceiling = error.check_field("ceiling", new.ceiling, "is needed, and is null if there's none")
@@ -43,14 +54,25 @@ fn set_tax(specialist: Specialist, edit tx: Tx, year: Year, code: Code, new: New
     fail error.conflict("a year can have {max_taxes_per_year} taxes", code: "too_many_taxes")
   }
 
+  applied_to = tx.one<AppliesTo>(
+    "select applies_to from {access.taxes()} where year = {year} and code = {code}"
+  )
+  applies_to = new.applies_to else applied_to else :everyone
+
   differences.note_tax_change(edit tx, specialist, year)
-  row.required(tx.execute_one<Tax>("""
-    insert into {access.editable_taxes(specialist, year)} (year, code, name, rate, ceiling)
-    values ({year}, {code}, {new.name}, {new.rate}, {ceiling})
+  saved = row.required(tx.execute_one<Tax>("""
+    insert into {access.editable_taxes(specialist, year)}
+      (year, code, name, rate, ceiling, applies_to)
+    values ({year}, {code}, {new.name}, {new.rate}, {ceiling}, {applies_to})
     on conflict (year, code)
-    do update set name = excluded.name, rate = excluded.rate, ceiling = excluded.ceiling
+    do update set name = excluded.name, rate = excluded.rate, ceiling = excluded.ceiling,
+      applies_to = excluded.applies_to
     returning *
     """))
+
+  // A new name, rate or ceiling doesn't change who owes the tax.
+  if applied_to != some(applies_to) { owed.check_all_employers(edit tx, specialist.staff(), year) }
+  saved
 }
 
 // This is for a tax that was entered by mistake. Once it's on file, only an amendment can take it

@@ -15,7 +15,7 @@ test "a specialist enters a tax for one year, and can correct it" {
     expect sam.put("/years/2026/taxes/futa", futa).json_at("ceiling") == "7000.00"
     _ = sam.put("/years/2026/taxes/futa", `{"name":"FUTA","rate":0.008,"ceiling":null}`)
     expect rita.get("/years/2026/taxes").json_at("items")
-      == `[{"id":1,"year":2026,"code":"futa","name":"FUTA","rate":0.008000,"ceiling":null}]`
+      == `[{"id":1,"year":2026,"code":"futa","name":"FUTA","rate":0.008000,"ceiling":null,"applies_to":"all"}]`
     expect rita.get("/years/2025/taxes").int_at("items.size") == 0
   })
 }
@@ -30,6 +30,8 @@ test "a rate or a ceiling that can't be right is refused" {
       `"rate":0.1,"ceiling":-1`,
       `"rate":0.1,"ceiling":0.001`,
       `"rate":0.1`,
+      `"rate":0.1,"ceiling":null,"applies_to":"everyone"`,
+      `"rate":0.1,"ceiling":null,"applies_to":null`,
     ] {
       expect sam.put("/years/2026/taxes/futa", "\{\"name\":\"FUTA\",{terms}}").status() == 400
     }
@@ -137,5 +139,21 @@ test "a tax that an older build put on file still can't be removed" {
     }
 
     expect sam.delete("/years/2026/taxes/typo").status() == 204
+  })
+}
+
+test "an older build's taxes apply to all, and its figures stand" {
+  scene.with_upgraded_server(old_steps: 38, rows_before_upgrade, () => {
+    admin = scene.admin()
+    taxes = admin.get("/years/2026/taxes")
+    for i in 0..3 { expect taxes.text_at("items.{i}.applies_to") == "all" }
+
+    // Acme filed before the last two were entered.
+    draft = admin.get("/employers/1/years/2026/draft")
+    expect draft.int_at("amendments.size") == 1 and draft.int_at("amendments.0.line_count") == 2
+    for i in 0..2 {
+      expect draft.int_at("amendments.0.lines.{i}.tax_id") == i + 2
+      expect draft.json_at("amendments.0.lines.{i}.after") == scene.figures(3000, 3000, 18)
+    }
   })
 }

@@ -16,8 +16,6 @@ import ./owed
 import ./rate { AppliesTo }
 import ./tax { Rate, Wages }
 
-const max_taxes_per_year = 20
-
 pub fn add_routes(edit router: http.Router<Text>) {
   router.query("GET /years/:year/taxes", list_taxes)
   router.change("PUT /years/:year/taxes/:code", set_tax)
@@ -49,11 +47,6 @@ NewTax is Json { null_is_none = false }
 fn set_tax(specialist: Specialist, edit tx: Tx, year: Year, code: Code, new: NewTax) -> Tax {
   ceiling = error.check_field("ceiling", new.ceiling, "is needed, and is null if there's none")
   locks.change_taxes(edit tx, year)
-  others = tx.all<Tax>("select * from {access.taxes()} where year = {year} and code <> {code}")
-  if others.size >= max_taxes_per_year {
-    fail error.conflict("a year can have {max_taxes_per_year} taxes", code: "too_many_taxes")
-  }
-
   applied_to = tx.one<AppliesTo>(
     "select applies_to from {access.taxes()} where year = {year} and code = {code}"
   )

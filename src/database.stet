@@ -449,5 +449,26 @@ pub Migrations is db.Schema {
           add applies_to text not null default 'all' check (applies_to in ('all', 'assigned'))
         """,
     ).block_rollback(),
+    db.step(
+      "index_taxes_for_all",
+      "create index tax_for_all on tax (year) where applies_to = 'all'",
+    ),
+
+    // Either its own rates have it owe one, or there's a tax for all for which it has none.
+    db_rules.always(
+      "filed_quarter_has_tax",
+      "filing",
+      """
+        number > 0
+          or exists (
+            select 1 from employer_rate own
+            where own.year = filing.year and own.employer_id = filing.employer_id
+              and own.rates ->> (filing.quarter - 1) <> 'exempt')
+          or (select count(*) from tax where tax.year = filing.year and tax.applies_to = 'all') > (
+            select count(*) from employer_rate own join tax on tax.id = own.tax_id
+            where own.year = filing.year and own.employer_id = filing.employer_id
+              and tax.year = filing.year and tax.applies_to = 'all')
+        """,
+    ),
   ]
 }

@@ -186,6 +186,26 @@ test "the database refuses to move a tax to another year, or a line whose figure
   })
 }
 
+test "the database refuses to leave a filed quarter with no tax" {
+  with_server(() => {
+    office = open_office(filed_quarters: 0)
+    expect office.set_rates("futa", `0,"exempt",0,0`).status() == 200
+    rule = "filed_quarter_has_tax"
+    scene.insert("insert into filing values (8, 1, 2026, 1, 0, null, 0, 1)")
+    expect_broken(rule, ["insert into filing values (9, 1, 2026, 2, 0, null, 0, 1)"])
+    expect_broken(rule, [`update employer_rate set rates = '["exempt", 0, 0, 0]'`])
+    expect_broken(rule, ["delete from tax"])
+    expect_broken(rule, ["update tax set applies_to = 'assigned'", "delete from employer_rate"])
+
+    // Bolt's rates do nothing for Acme.
+    bolt = office.turn_to(scene.add_company("bolt"), 2026)
+    expect bolt.set_rates("futa", scene.standard).status() == 200
+    expect office.remove_rates("futa").status() == 204
+    expect_broken(rule, ["update tax set applies_to = 'assigned'"])
+    expect_broken(rule, [`insert into employer_rate values (1, 2026, 1, '["exempt", 0, 0, 0]')`])
+  })
+}
+
 test "the database refuses a gap in an employee's statements" {
   with_server(() => {
     office = open_office(filed_quarters: 4)

@@ -5,12 +5,18 @@ import tasks
 import server/db
 import server/scenarios { Reply, wait }
 import server/test_db
-import ./scene { Company, ann, figures, open_office, test_keys, with_server }
+import ./scene { Company, ann, figures, is_conflict, open_office, test_keys, with_server }
 
 with scenarios
 with keys.Keys, keys.KeyChecks = test_keys()
 
-type Work = void_first_check | raise_rate | file_empty_quarter | pay_5000th_person
+type Work =
+  | void_first_check
+  | raise_rate
+  | assign_taxes
+  | exempt_from_first_tax
+  | file_empty_quarter
+  | pay_5000th_person
 
 // The lock that `employers_year` takes. Only a request has the Viewer that it needs.
 fn lock_year(edit tx: Tx) {
@@ -29,6 +35,17 @@ fn Work.begin(self, edit tx: Tx) {
     :raise_rate => {
       change_taxes(edit tx, 2026)
       tx.execute(db.unchecked("update tax set rate = 0.01"))
+    }
+    :assign_taxes => {
+      change_taxes(edit tx, 2026)
+      tx.execute(db.unchecked("update tax set applies_to = 'assigned'"))
+    }
+    :exempt_from_first_tax => {
+      keep_taxes(edit tx, 2026)
+      lock_year(edit tx)
+      tx.execute(db.unchecked("""
+        insert into employer_rate values (1, 2026, 1, '["exempt", "exempt", "exempt", "exempt"]')
+        """))
     }
     :file_empty_quarter => {
       keep_taxes(edit tx, 2026)
@@ -122,6 +139,52 @@ test "a tax isn't removed from under a filing that's under way" {
   })
 }
 
+test "an employer's last tax isn't taken from under a filing that's under way" {
+  is_by_rates = each(true, false)
+  with_server(() => {
+    office = open_office(filed_quarters: 0)
+    change = during(:file_empty_quarter, () => if is_by_rates {
+      office.set_rates("futa", scene.exempt)
+    } else {
+      office.set_tax("futa", "0.006", "7000", "assigned")
+    })
+
+    expect is_conflict(change, "year_has_filings")
+  })
+}
+
+test "a filing waits for a change that's under way, and finds that it owes no tax" {
+  work = each(Work.assign_taxes, :exempt_from_first_tax)
+  with_server(() => {
+    office = open_office(filed_quarters: 0)
+    expect is_conflict(during(work, () => office.file(1)), "no_taxes")
+  })
+}
+
+test "two changes that each leave a filed quarter one tax can't leave it none" {
+  (work, is_by_rates) = each(
+    (Work.exempt_from_first_tax, true),
+    (Work.exempt_from_first_tax, false),
+    (Work.assign_taxes, true),
+  )
+
+  with_server(() => {
+    office = open_office(filed_quarters: 1)
+    expect office.set_tax("city", "0.01", "null").status() == 200
+    if is_by_rates {
+      expect office.set_rates("city", scene.standard).status() == 200
+    }
+
+    second = during(work, () => if is_by_rates {
+      office.set_rates("city", scene.exempt)
+    } else {
+      office.specialist.delete("/years/2026/taxes/city")
+    })
+
+    expect is_conflict(second, "year_has_filings")
+  })
+}
+
 // Sends 30 requests at once, which is more than there are connections, while their year is locked.
 // Another employer mustn't have to wait for that lock.
 fn expect_unhindered(other: Company, request: concurrent fn(Int) -> Reply) {
@@ -148,7 +211,7 @@ test "an employer's voids that wait for its year don't hold up another employer"
   })
 }
 
-type Flood = pay_runs | many_accounts | filings | releases | taxes
+type Flood = pay_runs | many_accounts | filings | releases | taxes | rates
 
 test "nobody's requests hold up another employer, whatever they are and however many accounts" {
   flood = each(Flood.all)
@@ -165,6 +228,7 @@ test "nobody's requests hold up another employer, whatever they are and however 
       :filings => office.file(1)
       :releases => office.release()
       :taxes => office.set_tax("futa", "0.01", "7000")
+      :rates => office.set_rates("futa", scene.standard)
     })
   })
 }

@@ -132,6 +132,27 @@ test "a new rate that races a filing is either in it, or listed as a difference"
   })
 }
 
+test "whichever order a filing and the loss of its taxes come in, one of them is refused" {
+  set_time_limit(5m)
+  with_server(() => {
+    office = open_office(filed_quarters: 0)
+    expect office.set_tax("city", "0.01", "null").status() == 200
+    replies = simulate(only: [], () => tasks.map_index(3, i => match i {
+      0 => office.file(1)
+      1 => office.set_rates("futa", scene.exempt)
+      else => office.set_tax("city", "0.01", "null", "assigned")
+    }))
+
+    expect replies.count(reply => reply.status() is 200 | 201) == 2
+    expect scene.is_conflict(replies[0], "no_taxes")
+      or replies[1..].any(reply => scene.is_conflict(reply, "year_has_filings"))
+
+    // If the filing came before a change, that's listed as a difference.
+    has_draft = office.draft().int_at("amendments.size") > 0
+    expect office.is_listed() == has_draft
+  })
+}
+
 test "corrections, a new ceiling, an amendment and a release can all come at once" {
   set_time_limit(5m)
   with_server(() => {

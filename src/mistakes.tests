@@ -57,3 +57,13 @@ test "a check that's voided leaves no trace, whatever its date" {
     expect office.acme.void(9).status() == 200
   })
 }
+
+test "wrong rates leave no trace, and nor does assigning the wrong tax" {
+  (code, rates) = each(("futa", `0.06,0,"standard",0.06`), ("wa", `"exempt",0,0,"standard"`))
+  expect_no_trace(each(Stage.all), office => {
+    expect office.set_tax("wa", "0.012", "78200", "assigned").status() == 200
+    expect office.set_rates(code, rates).status() == 200
+    wait(2s)
+    expect office.remove_rates(code).status() == 204
+  })
+}

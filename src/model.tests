@@ -5,7 +5,7 @@ import json
 import keys
 import random
 import server/scenarios { Reply, wait }
-import ./scene { Office, test_keys, with_server }
+import ./scene { Office, is_conflict, test_keys, with_server }
 import ./tax { Usd }
 
 with scenarios
@@ -53,14 +53,25 @@ table Rule | per_mille: Int | ceiling: Int? {
 
 type Code = futa | state | city
 type Who = first | second
+type Whom = everybody | assigned
+
+// One quarter's entry in an employer's rates.
+table Entry | json: Str {
+  standard  | `"standard"`
+  exempt    | `"exempt"`
+  zero      | "0.000000"
+  high      | "0.054000"
+}
 
 // Each is done for the employer and the year that were last turned to.
 type Action =
   | turn_to(Place)
   | pay(Who, Day, Amount)
   | void(u8)
-  | set_tax(Code, Rule)
+  | set_tax(Code, Rule, Whom?)
   | remove_tax(Code)
+  | set_rates(Code, [Entry; 4])
+  | remove_rates(Code)
   | file
   | amend
   | release
@@ -68,7 +79,7 @@ type Action =
 // ## The model
 
 data Amounts { wages: Int = 0, taxable: Int = 0, tax: Int = 0 }
-data Tax { id: Int, code: Code, rule: Rule }
+data Tax { id: Int, code: Code, rule: Rule, whom: Whom, rates: [Entry; 4]? = none }
 data Check { id: Int, employee: Int, day: Day, cents: Int, is_void: Bool = false }
 data Statement { number: Int, entries: List<(Int, Amounts)> }  // Each entry has its tax's id.
 
@@ -78,7 +89,7 @@ data Cell { quarter: Int, employee: Int, tax_id: Int }
 // One employer's year. It knows nothing of any other.
 data Payroll {
   place: Place,
-  taxes: List<Tax> = [],
+  taxes: List<Tax> = [],  // All of the year's, with this employer's rates.
   checks: List<Check> = [],
   filings: List<Int> = [],  // How many times each filed quarter has been filed or amended.
   filed: Map<Cell, Amounts> = Map(),
@@ -87,11 +98,36 @@ data Payroll {
 
 const quarters = [1, 2, 3, 4]
 
+fn Tax.entry(self, quarter: Int) -> Entry {
+  if @rates is some(rates) { return rates[quarter - 1] }
+  if @whom == :everybody { :standard } else { :exempt }
+}
+
+fn Payroll.owes_a_tax(self, quarter: Int) -> Bool {
+  @taxes.any(each => each.entry(quarter) != :exempt)
+}
+
+fn Payroll.has_untaxed_filing(self) -> Bool {
+  quarters[..@filings.size].any(quarter => not @owes_a_tax(quarter))
+}
+
+fn Payroll.has_on_file(self, tax_id: Int) -> Bool {
+  @filed.any((cell, _) => cell.tax_id == tax_id)
+    or @statements.any((_, statement) => statement.entries.any(entry => entry.0 == tax_id))
+}
+
+fn Payroll.is_own(self, tax: Tax) -> Bool {
+  quarters.any(quarter => tax.entry(quarter) != :exempt) or @has_on_file(tax.id)
+}
+
+fn Payroll.own_taxes(self) -> List<Tax> { @taxes.filter(each => @is_own(each)) }
+
 fn Payroll.due(self, cell: Cell) -> Amounts {
-  rule = @taxes.first_where(each => each.id == cell.tax_id)?.rule else panic("it's this year's")
-  var due = Amounts {}, room = rule.ceiling else Int.max_value()
+  owed = @taxes.first_where(each => each.id == cell.tax_id) else panic("it's this year's")
+  var due = Amounts {}, room = owed.rule.ceiling else Int.max_value()
   for check in @checks.sorted_by(check => Int(check.day)) {
     if check.employee != cell.employee or check.is_void { continue }
+    if owed.entry(check.day.quarter) == :exempt { continue }
     taxed = min(check.cents, room)
     room -= taxed
     if check.day.quarter == cell.quarter {
@@ -100,7 +136,13 @@ fn Payroll.due(self, cell: Cell) -> Amounts {
     }
   }
 
-  Amounts { ..due, tax: (due.taxable * rule.per_mille + 500) / 1000 }
+  per_mille = match owed.entry(cell.quarter) {
+    :standard => owed.rule.per_mille
+    :exempt | :zero => 0
+    :high => 54
+  }
+
+  Amounts { ..due, tax: (due.taxable * per_mille + 500) / 1000 }
 }
 
 fn Payroll.on_file(self, cell: Cell) -> Amounts { @filed.get(cell) else Amounts {} }
@@ -132,7 +174,8 @@ fn total(parts: [Amounts]) -> Amounts {
 
 // Each tax's total over these cells.
 fn Payroll.totals(self, cells: [Cell], amounts: fn(Cell) -> Amounts) -> List<(Int, Amounts)> {
-  @taxes.map(each => (each.id, total(cells.filter(cell => cell.tax_id == each.id).map(amounts))))
+  @own_taxes()
+    .map(each => (each.id, total(cells.filter(cell => cell.tax_id == each.id).map(amounts))))
 }
 
 fn Payroll.with_checks(self) -> List<Int> {
@@ -154,7 +197,7 @@ fn Payroll.standing(self, employee: Int) -> Text {
   }
 
   is_paid = @checks.any(check => check.employee == employee and not check.is_void)
-  if is_paid or @taxes.is_empty() { "not_released" } else { "not_needed" }
+  if is_paid or @own_taxes().is_empty() { "not_released" } else { "not_needed" }
 }
 
 fn Payroll.awaits_statement(self, employee: Int) -> Bool {
@@ -167,9 +210,8 @@ fn Payroll.has_difference(self, employee: Int) -> Bool {
 
 fn Payroll.needs_tax(self, code: Code) -> Bool {
   id = @taxes.first_where(each => each.code == code)?.id else return false
-  @filed.any((cell, _) => cell.tax_id == id)
-    or @statements.any((_, statement) => statement.entries.any(entry => entry.0 == id))
-    or (@taxes.size == 1 and not @filings.is_empty())
+  without = Payroll { ..self, taxes: @taxes.filter(each => each.id != id) }
+  @has_on_file(id) or without.has_untaxed_filing()
 }
 
 // ## Doing the same to both
@@ -186,10 +228,31 @@ fn Payroll.void(edit self, office: Office, n: Int) {
   check.is_void = true
 }
 
+// None removes the rates.
+fn Payroll.change_rates(edit self, office: Office, code: Code, rates: [Entry; 4]?) {
+  reply = match rates {
+    some(entries) => office.set_rates(code.name, entries.map(entry => entry.json).join(","))
+    none => office.remove_rates(code.name)
+  }
+
+  i = @taxes.find_where(each => each.code == code and (rates else each.rates) is not none) else {
+    expect reply.status() == 404
+    return
+  }
+
+  before = replace(edit @taxes[i].rates, rates)
+  if @has_untaxed_filing() {
+    expect is_conflict(reply, "year_has_filings")
+    @taxes[i].rates = before
+  } else {
+    expect reply.status() == if rates is none { 204 } else { 200 }
+  }
+}
+
 fn Payroll.file(edit self, office: Office) {
   quarter = min(@filings.size + 1, 4)
   reply = office.file(quarter)
-  is_allowed = @filings.size < 4 and not @taxes.is_empty() and @differences().is_empty()
+  is_allowed = @filings.size < 4 and @owes_a_tax(quarter) and @differences().is_empty()
   expect reply.status() == if is_allowed { 201 } else { 409 }
   if not is_allowed { return }
   @filings.push(0)
@@ -242,8 +305,10 @@ fn World.act(edit self, action: Action) {
     :turn_to(other) => @at = other
     :pay(who, day, amount) => @pay(place.employees[Int(who)], day, amount.cents)
     :void(n) => @payrolls[Int(place)].void(office, n)
-    :set_tax(code, rule) => @set_tax(code, rule)
+    :set_tax(code, rule, whom) => @set_tax(code, rule, whom)
     :remove_tax(code) => @remove_tax(code)
+    :set_rates(code, rates) => @payrolls[Int(place)].change_rates(office, code, rates)
+    :remove_rates(code) => @payrolls[Int(place)].change_rates(office, code, none)
     :file => @payrolls[Int(place)].file(office)
     :amend => @payrolls[Int(place)].amend(office)
     :release => @payrolls[Int(place)].release(office)
@@ -255,16 +320,32 @@ fn World.pay(edit self, employee: Int, day: Day, cents: Int) {
   @payrolls[Int(@at)].pay(@offices[Int(@at)], Check { id, employee, day, cents })
 }
 
-fn World.set_tax(edit self, code: Code, rule: Rule) {
+fn World.set_tax(edit self, code: Code, rule: Rule, whom: Whom? = none) {
   ceiling = rule.ceiling.map(cents => Usd.units(cents).text()) else "null"
-  id = @offices[Int(@at)].set_tax(code.name, "0.{rule.per_mille.zero_pad(3)}", ceiling).int_at("id")
+  applies_to: Str? = match whom {
+    some(:everybody) => "all"
+    some(:assigned) => "assigned"
+    none => none
+  }
+
+  rate = "0.{rule.per_mille.zero_pad(3)}"
+  reply = @offices[Int(@at)].set_tax(code.name, rate, ceiling, applies_to)
+  before = copy @payrolls
   for edit payroll in @payrolls {
     if payroll.place.year != @at.year { continue }
     if payroll.taxes.find_where(each => each.code == code) is some(i) {
       payroll.taxes[i].rule = rule
+      if whom is some(changed) { payroll.taxes[i].whom = changed }
     } else {
-      payroll.taxes.push(Tax { id, code, rule })
+      payroll.taxes.push(Tax { id: reply.int_at("id"), code, rule, whom: whom else :everybody })
     }
+  }
+
+  if @payrolls.any(payroll => payroll.has_untaxed_filing()) {
+    expect is_conflict(reply, "year_has_filings")
+    @payrolls = before
+  } else {
+    expect reply.status() == 200
   }
 }
 
@@ -323,7 +404,7 @@ fn Payroll.compare_draft(self, draft: Reply) {
 
 // The JSON that sets what's due beside what's filed, for each tax, over these employees.
 fn Payroll.comparisons(self, employees: [Int]) -> Text {
-  array(@taxes.map(each => {
+  array(@own_taxes().map(each => {
     by_quarter = array(quarters.map(quarter => @comparison(each.id, [quarter], employees)))
     year = @comparison(each.id, quarters, employees)
     "\{\"tax_id\":{each.id},\"quarters\":{by_quarter},\"year\":{year}}"
@@ -354,7 +435,18 @@ fn Payroll.compare_reconciliation(self, shown: Reply) {
   }
 }
 
+fn Payroll.compare_rates(self, shown: Reply) {
+  listed = @taxes.filter(each => @is_own(each) or each.rates is not none)
+  expect shown.int_at("items.size") == listed.size
+  for i, each in listed {
+    expect shown.int_at("items.{i}.id") == each.id
+    entries = quarters.map(quarter => each.entry(quarter).json)
+    expect shown.json_at("items.{i}.rates") == "[{entries.join(",")}]"
+  }
+}
+
 fn Payroll.compare(self, office: Office) {
+  @compare_rates(office.acme.owner.get("{office.year}/taxes"))
   @compare_draft(office.draft())
   @compare_reconciliation(office.reviewer.get("{office.year}/reconciliation"))
   totals = office.reviewer.get("{office.year}/quarters")
@@ -480,7 +572,7 @@ test "the server agrees with a plain model through a long season" {
       0..=1 => :turn_to(pick(edit rng, Place.all))
       2..=5 => :pay(pick(edit rng, Who.all), pick(edit rng, Day.all), pick(edit rng, Amount.all))
       6..=7 => :void(u8(rng.below(256)))
-      8..=9 => :set_tax(pick(edit rng, Code.all), pick(edit rng, Rule.all))
+      8..=9 => :set_tax(pick(edit rng, Code.all), pick(edit rng, Rule.all), none)
       10 => :remove_tax(pick(edit rng, Code.all))
       11..=13 => :file
       14..=16 => :amend
@@ -491,13 +583,44 @@ test "the server agrees with a plain model through a long season" {
   run([4, 2, 3, 0], actions)
 }
 
+// About half of the entries are exempt, so that many changes would leave a filed quarter with no
+// tax.
+fn pick_rates(edit rng: random.Rng) -> [Entry; 4] {
+  var rates = [Entry.exempt; 4]
+  if rng.below(4) == 0 { return rates }
+  for edit entry in rates { entry = pick(edit rng, Entry.all[..] + [Entry.exempt]) }
+  rates
+}
+
+test "the server agrees with a plain model through a season of changes to who owes what" {
+  set_time_limit(5m)
+  var rng = random.new(2027), actions = List<Action>()
+  for _ in 0..200 {
+    code = pick(edit rng, Code.all)
+    actions.push(match rng.below(20) {
+      0..=1 => :turn_to(pick(edit rng, Place.all))
+      2 => :pay(pick(edit rng, Who.all), pick(edit rng, Day.all), pick(edit rng, Amount.all))
+      3 => :void(u8(rng.below(256)))
+      4..=6 => :set_tax(code, pick(edit rng, Rule.all), pick(edit rng, Whom.all))
+      7 => :remove_tax(code)
+      8..=11 => :set_rates(code, pick_rates(edit rng))
+      12..=13 => :remove_rates(code)
+      14..=15 => :file
+      16..=17 => :amend
+      else => :release
+    })
+  }
+
+  run([0, 4, 4, 1], actions)
+}
+
 test "the server agrees with a plain model when a tax is added after the statements" {
   set_time_limit(5m)
   run(
     [0, 4, 0, 4],
     [
       :release,
-      :set_tax(:city, :uncapped),
+      :set_tax(:city, :uncapped, none),
       :release,
       :turn_to(:acme_2026),
       :amend,
@@ -506,13 +629,13 @@ test "the server agrees with a plain model when a tax is added after the stateme
       :remove_tax(:futa),
       :remove_tax(:state),
       :file,
-      :set_tax(:city, :usual),
+      :set_tax(:city, :usual, none),
     ],
   )
 }
 
 test "the server agrees with a plain model when a correction is undone and made again" {
   set_time_limit(5m)
-  (wrong, right) = (Action.set_tax(:futa, :dearer), Action.set_tax(:futa, :usual))
+  (wrong, right) = (Action.set_tax(:futa, :dearer, none), Action.set_tax(:futa, :usual, none))
   run([0, 0, 0, 4], [wrong, :amend, :release, right, :amend, :release, wrong])
 }

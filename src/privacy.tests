@@ -43,3 +43,24 @@ test "an employer can't tell whom another has hired, or what it has paid, voided
     _ = bolt.void(1)
   })
 }
+
+// With these rates to copy, the search for a PUT that Bolt may send outgrows what a test can hold.
+// The test above tries that route, and here Bolt sends it by hand.
+test "an employer can't tell another's rates, even from its own figures" {
+  set_time_limit(5m)
+  two_worlds.run(
+    with_server,
+    worlds => {
+      (office, bolt) = (scene.new_office("acme"), scene.add_company("bolt"))
+      _ = bolt.pay("a", "2026-01-01", [(bolt.hire("bo").int_at("id"), "100")])
+      _ = worlds.secretly(
+        owner: office.acme.owner,
+        outsiders: [bolt.owner],
+        () => office.set_rates("futa", `0.054,"exempt",0,0`),
+      )
+
+      _ = bolt.owner.put("{office.year}/taxes/futa", `{"rates":[0,0,0,0]}`)
+    },
+    except: ["PUT /employers/:employer_id/years/:year/taxes/:code"],
+  )
+}

@@ -43,6 +43,15 @@ pub fn years_taxes(edit tx: Tx, viewer: Viewer, year: Year) -> List<EmployerTax>
 
 // The ledgers are in order of employee and then tax. `only` limits them to some employees.
 pub fn load(edit tx: Tx, viewer: Viewer, year: Year, only: [Int]? = none) -> Book {
+  // Each ledger is for one of this employer's taxes, on this employer's terms.
+  claim if succeeds {
+    last years_taxes(_, viewer, year) returned found and every ledger in result.ledgers {
+      any each in found {
+        each.id == ledger.tax_id and each.is_reported() and ledger.terms == each.terms()
+      }
+    }
+  }
+
   taxes = years_taxes(edit tx, viewer, year).filter(each => each.is_reported())
   filed = filed_by_ledger(edit tx, viewer, year, only)
 

@@ -91,6 +91,11 @@ fn file_quarter(filer: Filer, edit tx: Tx, year: Year, new: NewFiling) -> Create
     differences.note_change(_, filer.viewer, year) returned _
   }
 
+  claim before save(_, _, _, filing, _) {
+    last books.years_taxes(_, filer.viewer, year) returned found
+      and any each in found { each.is_owed(filing.quarter) }
+  }
+
   current = books.lock_and_load(edit tx, filer.viewer, year)
   if not books.years_taxes(edit tx, filer.viewer, year).any(each => each.is_owed(new.quarter)) {
     fail error.conflict("the employer owes no tax in that quarter", code: "no_taxes")

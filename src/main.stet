@@ -73,6 +73,16 @@ claim before differences.note_tax_change(_, _, year) inside db.change {
   locks.change_taxes(_, year) returned _
 }
 
+// And for an employer's rates, with the year's taxes held still.
+claim before access.editable_rates(setter, year) inside db.change {
+  locks.keep_taxes(_, year) returned _
+    and locks.employers_year(_, setter.viewer, year) returned _
+    and differences.note_change(_, setter.viewer, year) returned _
+}
+
+// Only a change to a tax puts other employers on the list.
+claim never uses differences.note_tax_change except [taxes.set_tax, taxes.remove_tax]
+
 // Only the job fills in a year's counts, so no route can take an employer off the list.
 claim never uses access.summaries except [
   locks.employers_year,

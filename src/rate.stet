@@ -2,7 +2,7 @@
 import json { Json }
 import sql { Row }
 import ./book { Quarter, all_quarters }
-import ./tax { Rate, Terms, Wages }
+import ./tax { Figures, Pay, Rate, Terms, Wages }
 
 // Who owes a tax when no rates are set for them.
 pub type AppliesTo = everyone | assigned
@@ -46,13 +46,38 @@ fn EmployerTax.rate_in(self, quarter: Quarter) -> Rate? {
 }
 
 pub fn EmployerTax.terms(self) -> Terms {
+  claim result.ceiling == @ceiling
+  claim every q in 0..4 {
+    match @chosen {
+      some(chosen) => match chosen.value[q] {
+        :own(rate) => result.rates[q] == some(rate)
+        :status(:standard) => result.rates[q] == some(@rate)
+        :status(:exempt) => result.rates[q] is none
+      }
+      none => result.rates[q] == if @applies_to == :everyone { some(@rate) } else { none }
+    }
+  }
+
   Terms { rates: [@rate_in(1), @rate_in(2), @rate_in(3), @rate_in(4)], ceiling: @ceiling }
 }
 
-pub fn EmployerTax.is_owed(self, quarter: Quarter) -> Bool { @rate_in(quarter) is not none }
+pub fn EmployerTax.is_owed(self, quarter: Quarter) -> Bool {
+  claim result == (@terms().rates[quarter - 1] is not none)
+
+  @rate_in(quarter) is not none
+}
 
 // Whether it's one of the employer's taxes. One that's on file stays, so that it can be amended to
 // zero.
 pub fn EmployerTax.is_reported(self) -> Bool {
+  claim result == (@is_on_file or any q in 0..4 { @terms().rates[q] is not none })
+
   @is_on_file or all_quarters.any(quarter => @is_owed(quarter))
+}
+
+// Nobody is charged another state's tax, and leaving a tax out of an employer's year loses nothing
+// that it owes.
+pub proof fn charges_nothing(unowed: EmployerTax, pay: Pay) {
+  require (unowed.applies_to == :assigned and unowed.chosen is none) or not unowed.is_reported()
+  claim every q in 0..4 { tax.calculate(unowed.terms(), pay)[q] == Figures {} }
 }

@@ -21,12 +21,12 @@ def call(token, method, path, body=None):
     reply = connection.getresponse()
     text = reply.read()
     connection.close()
-    assert reply.status in (200, 201), (method, path, reply.status, text)
+    assert reply.status in ((204,) if method == "DELETE" else (200, 201)), (method, path, reply.status, text)
     route = method + " " + re.sub(r"\d+", "N", path.split("?")[0])
     if threading.current_thread() is not threading.main_thread():
         route += " (in the background)"
     slowest[route] = max(slowest.get(route, 0), time.monotonic() - began)
-    return json.loads(text, parse_float=Decimal)
+    return json.loads(text, parse_float=Decimal) if text else None
 
 
 def sql(statements):

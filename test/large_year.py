@@ -2,7 +2,8 @@
 """Takes one large employer's year through the built program, while a small one keeps amending.
 
 EMPLOYEES, TAXES and PAY_RUNS set the size, and one in SPREAD of those who are hired is paid.
-slow/largest_year.sh sets them to the limits.
+slow/largest_year.sh sets them to the limits. The year has 200 taxes, and half of the employer's are
+assigned to it.
 """
 import os
 import threading
@@ -30,6 +31,7 @@ def keep_correcting(stop, specialist, reviewer):
 
     run = {"kind": "bonus", "paid_on": "2025-01-15", "checks": [{"employee_id": bo, "gross": 1}]}
     while not stop.wait(0.2):
+        call(specialist, "PUT", f"{year}/taxes/t0", {"rates": ["standard", 0.01, 0.01, "standard"]})
         call(specialist, "POST", f"{bolt}/pay-runs", {**run, "reference": str(time.monotonic_ns())})
         fingerprint = call(specialist, "GET", f"{year}/draft")["fingerprint"]
         call(specialist, "POST", f"{year}/amendments", {"fingerprint": fingerprint, "reason": "late"})
@@ -57,15 +59,20 @@ def run_year():
     # The ceiling is reached in the fourth quarter.
     ceiling = int(GROSS * PAY_RUNS) - 100
 
-    def set_taxes(rate):
-        for n in range(TAXES):
-            tax = {"name": "A tax", "rate": rate, "ceiling": ceiling}
+    def set_taxes(rate, count=TAXES):
+        for n in range(count):
+            applies_to = "all" if n < TAXES / 2 else "assigned"
+            tax = {"name": "A tax", "rate": rate, "ceiling": ceiling, "applies_to": applies_to}
             call(specialist, "PUT", f"/years/2025/taxes/t{n}", tax)
 
     def differences():
         return call(reviewer, "GET", "/differences")["items"]
 
-    set_taxes(0.06)
+    # It's exempt from all of the others by its own rates, so it has as many of those as it can.
+    set_taxes(0.06, count=200)
+    for n in range(200):
+        rates = ["standard" if n < TAXES else "exempt"] * 4
+        call(specialist, "PUT", f"{year}/taxes/t{n}", {"rates": rates})
     ids = [
         call(owner, "POST", f"{acme}/employees", {"reference": f"e{n}", "name": "Ann"})["id"]
         for n in range(EMPLOYEES * SPREAD)
@@ -85,6 +92,7 @@ def run_year():
 
     # A new rate changes every line of every quarter.
     set_taxes(0.062)
+    call(specialist, "PUT", f"{year}/taxes/t0", {"rates": [0.062] * 4})
     check = call(owner, "GET", f"{acme}/checks?employee_id={ids[0]}")["items"][0]
     call(owner, "POST", f"{acme}/checks/{check['id']}/void", {"reason": "never cashed"})
     wait_until(lambda: differences()[0]["draft_lines"] is not None)
@@ -100,7 +108,7 @@ def run_year():
     assert len(totals) == TAXES and all(tax["year"]["due"] == tax["year"]["filed"] for tax in totals)
     assert all(each["agrees"] for each in call(owner, "GET", f"{year}/reconciliation")["items"])
     for path in [f"{acme}/employees", f"{acme}/pay-runs", f"{acme}/checks", f"{year}/filings",
-                 f"{year}/statements", f"{acme}/filings/{filed['id']}/lines"]:
+                 f"{year}/statements", f"{year}/taxes", f"{acme}/filings/{filed['id']}/lines"]:
         assert call(owner, "GET", path)["items"]
 
     quarter = GROSS * PAY_RUNS / 4

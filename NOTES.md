@@ -60,10 +60,11 @@
 - A draft that has changed since it was read is refused.
 - A tax's code has up to 40 lower-case letters, digits and hyphens, and its rate six places.
 - A tax can be corrected at any time. It can be removed until it's in anyone's filing or statement,
-  and its employers' rates go with it. After that, make it `assigned`, delete its rates and amend.
+  and its employers' rates go with it. After that, make it `assigned`, delete its rates and amend, which
+  takes it to zero.
 - A statement is held if any of that employee's quarters differs, even if the year's total doesn't.
 - A released statement stays as it is. After a correction and its amendments, a reviewer releases
-  another with the next number. Someone with no wages and no earlier statement gets none.
+  another with the next number. Someone with no pay and no earlier statement gets none.
 - In comparing a statement, a missing entry equals one of zeros. Whether someone needs a statement
   goes by their pay, even if it's all exempt.
 - While an employer has no taxes in a year, everyone with a check in it is shown as `not_released`.
@@ -83,8 +84,8 @@
   5,000 checks gets 400.
 - Writes to one employer's year, including its rates, take turns, and a change to a tax waits for
   filings under way. One that has waited 10 s gets 503, and can be sent again.
-- A very large employer may delay the others by a few seconds. Their filings wait up to 6 s behind
-  the largest amendment, and a change to a tax can hold up that year's pay runs for 3 s while it
-  waits for the largest recalculation.
+- A very large employer may delay the others by a few seconds. Their filings and changes to rates
+  wait up to 6 s behind the largest amendment, and a change to a tax can hold up that year's pay runs
+  for 3 s while it waits for the largest recalculation.
 - An employer, over all of its accounts, can have six requests open at once on each copy of the
   server. So can each member of staff. Another gets 429, and can be sent again.

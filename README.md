@@ -1,8 +1,9 @@
 # Payroll filing corrections
 
 An HTTP service on Postgres that matches pay runs to quarterly filings and annual statements. After
-a late bonus, a voided check or a corrected tax, it recalculates the year and drafts an amendment for
-every filed quarter that changes, including later ones where a wage ceiling now comes sooner.
+a late bonus, a voided check, or a correction to a tax or to an employer's own rates, it recalculates
+the year and drafts an amendment for every filed quarter that changes, including later ones where a
+wage ceiling now comes sooner.
 
 ## Running it
 Postgres 14 or later has to be installed.
@@ -12,8 +13,9 @@ Postgres 14 or later has to be installed.
     stet release    # builds it into out/, to run on the Postgres that DATABASE_URL names
 
 `HOST` and `PORT` say where it listens, and `HOSTS` which names it answers to. Several copies can
-share a database. When upgrading from a build that has no `unreleased_statements`, stop its copies
-first, since they can't write to a year once the new build has started, and won't start again.
+share a database. When upgrading from a build that has no `applies_to`, stop its copies first. One
+that kept running would charge every tax to every employer, at the tax's own rate. They won't start
+again once the new build has. Its first start reads every filed line once.
 
 Each copy has 16 connections to the database, and lets a caller have six requests open at once. So
 three busy callers together can still take all of the connections, and make everyone else wait.
@@ -67,13 +69,15 @@ and reviewers) can read everything under `E`, and an employer can read its own.
 | `POST /employers` | admin | `name`. Staff can `GET` the list |
 | `GET, POST /accounts` | admin | `name`, `role`, and for an employer `employer_id` |
 | `POST, DELETE /accounts/:id/token` | admin | Replaces or revokes its token |
-| `GET /years/:year/taxes` | any account | Each tax, with the `id` that figures refer to |
-| `PUT, DELETE /years/:year/taxes/:code` | specialist | `name`, `rate` (6.2% is `0.062`) and `ceiling`, which may be null |
+| `GET /years/:year/taxes` | any account | Each tax, with its `applies_to` and the `id` that figures refer to |
+| `PUT, DELETE /years/:year/taxes/:code` | specialist | `name`, `rate` (6.2% is `0.062`) and `ceiling`, which may be null. `applies_to` is `all` or `assigned`, and may be left out |
+| `PUT, DELETE Y/taxes/:code` | specialist | `rates`, with one for each quarter: a rate, `"standard"` or `"exempt"`. With none, an `all` tax is standard and an `assigned` one exempt |
+| `GET Y/taxes` | | The employer's taxes, and any other for which it has rates. Each has its `id`, `code`, `name`, `ceiling` and `rates` |
 | `POST E/employees` | employer, specialist | `reference` and `name`. An employer can have 50,000 |
 | `POST E/pay-runs` | employer, specialist | `reference`, `kind` (`regular` or `bonus`), `paid_on` and `checks`. Up to 5,000 people can be paid in a year |
 | `POST E/checks/:id/void` | employer, specialist | `reason` |
 | `GET E/employees`, `E/pay-runs`, `E/checks` | | Checks can be filtered by `employee_id` or `pay_run_id` |
-| `GET Y/quarters` | | Each tax's totals, as `due` from the pay runs and as `filed` |
+| `GET Y/quarters` | | The totals for each of the employer's taxes, as `due` from the pay runs and as `filed` |
 | `POST Y/filings` | specialist | `quarter`. Files it as number 0 |
 | `GET Y/draft` | | The amendments that are needed, and their `fingerprint` |
 | `POST Y/amendments` | specialist | `fingerprint` and `reason`. Files the whole draft |
@@ -91,36 +95,43 @@ A refusal is `{"error": …}`, with a `code` if a client might act on it. NOTES.
 The numbers in brackets are the rules in NOTES.md.
 
 **Proved of the calculation, for any pay, rates and ceilings.**
-- By the end of each quarter, the year's wages so far have been taxed up to the ceiling and never
-  past it. Each quarter's tax is right to the nearest cent. Pay never changes an earlier quarter. (2)
+- A quarter's rate is the employer's own, the tax's, or exempt, as its rates say. With none set, it's
+  the tax's for an `all` tax, and an `assigned` one comes to nothing. Each tax that a year is worked
+  out with is one that the employer owes or has on file, at the rates that were read for it. (10)
+- An exempt quarter's figures are zero, and its pay changes no other's. Any other quarter reports all
+  of its pay, and its tax is right to the nearest cent at that quarter's rate. (10)
+- By the end of each quarter, the wages reported so far have been taxed up to the ceiling and never
+  past it. Pay never changes an earlier quarter. (2, 10)
 - A draft has one line for each employee and tax whose figures in a filed quarter have changed, and
   no other. An unchanged quarter gets no amendment. (3)
 - A quarter is cleared for filing just when it's next, it has ended, and the earlier ones need no
   amendment. Filing it keeps each employee within the ceiling. (2)
 - Someone who needs a statement is cleared for one just when four quarters are filed and none of
   theirs differs. It equals their amended total to the cent. (4)
-- A statement is `current` just when it equals the pay runs. An employee `agrees` just when four
-  quarters are filed, none of theirs differs, and their latest statement is the total, or they have
-  neither wages nor a statement.
+- A statement is `current` just when it equals the pay runs, with a missing entry taken as zeros. An
+  employee `agrees` just when four quarters are filed, none of theirs differs, and their latest
+  statement is the total, or they have neither pay nor a statement. Nobody is cleared for the same
+  figures twice in a row.
 - The reviewers' count of draft lines has every difference, even one that changes no tax. Their
   count of outdated statements is zero only if there are none. (6)
 - Their count of unreleased statements is 0 until four quarters are filed, and then it's everyone who
-  has wages and no statement. From then on, those three counts are all zero just when everyone who
+  has pay and no statement. From then on, those three counts are all zero just when everyone who
   was read with the year `agrees`. (8)
 
 **Proved of every route, including any that's added later.**
 - Nothing is filed or released unless its transaction has locked that year's taxes and that
   employer's year, and then read the year. A filing is exactly its quarter's differences in what was
   read, and a statement is that employee's four amended quarters. (3, 4)
-- No check is added or voided, and no tax changed, unless its transaction has taken a lock and told
-  the reviewers' list. For a tax, both are for its own year. (6)
+- No check is added or voided, and no tax or rates changed, unless its transaction has taken a lock
+  and told the reviewers' list. For a tax, both are for its own year, and for rates they're for that
+  employer's year. Only setting or removing a tax sends every employer to be recalculated. (6)
 - A route that asks whether a quarter is cleared for filing gives the clock's own date, in UTC.
 
-Filing a draft is also proved to leave out no changed quarter, and filing a fourth quarter to tell
-the reviewers' list. The job is proved to save a year as having no draft, no outdated statement, or
-after four quarters nothing left to do, only if that's so of what it read. In the table of roles, an
-employer can only submit pay, and no role can both file and release. That each route asks for the
-proper right is only tested.
+Filing a draft is also proved to leave out no changed quarter, filing a quarter to have found a tax
+that's owed in it, and filing a fourth to tell the reviewers' list. The job is proved to save a year
+as having no draft, no outdated statement, or after four quarters nothing left to do, only if that's
+so of what it read. In the table of roles, an employer can only submit pay, and no role can both
+file and release. That each route asks for the proper right is only tested.
 
 **The proofs stop at the SQL.** They know which functions are called, and not what a statement reads,
 writes or locks. They also trust a route to give the right year and quarter for the check that it
@@ -134,6 +145,9 @@ a draft, or change pay between reading a year and filing it.
 - No filing leaves anyone over a ceiling, or with more tax than taxable wages, or more of those than
   wages. A tax stays in its year. (2)
 - A new statement equals the amended quarters. (4)
+- An employer owes a tax in every filed quarter. That a change which would break that gets
+  `year_has_filings`, even if it races a filing or another change, is only tested. (12)
+- A tax that's in an employer's filing or statement is recorded as on file for it, for good.
 - An employer uses a pay run's reference once, and a run has at most one check for an employee. (5)
 - Whoever gets a check is recorded as a payee of its year, for good. The reconciliation lists those.
 - An employer has at most 5,000 payees in a year. That a pay run which would pass that gets
@@ -144,10 +158,12 @@ year doesn't have.
 
 **Only tested.**
 - Reading and saving a year, with voided checks left out (5), the reviewers' list itself (6, 8),
-  the totals, and that everyone who is cleared gets their statement. src/model.tests compares these
-  with a plain model of two employers, two years and three taxes.
-- That years which an older build filed come to have their unreleased statements counted
-  (src/differences.tests).
+  the totals, and that everyone who is cleared gets their statement. So are finding an employer's
+  rates and leaving out none of its taxes (10, 11). src/model.tests compares these with a plain model
+  of two employers, two years and three taxes, and src/states.tests has worked examples.
+- The limits on taxes, even for changes that race (src/owed.tests).
+- That years which an older build filed come to have their unreleased and outdated statements counted
+  afresh (src/differences.tests), and that its taxes apply to all (src/taxes.tests).
 - That the reviewers' list counts a quarter as unfiled from the second that it ends, and no sooner
   (src/filings.tests).
 - That a draft which has changed since it was read is refused.
@@ -155,19 +171,23 @@ year doesn't have.
 - That one year never shows in another (src/years.tests).
 - That the locks make a request wait (src/locks.tests), and requests that race or crash.
 - That one caller's requests can't take all of the database's connections (src/locks.tests).
-- Which role may use each route, and keeping employers apart (7). src/privacy.tests compares all that
-  an employer is sent under two different payrolls for another. It doesn't compare timing, and both
-  payrolls have as many employees and checks, since ids give those numbers away (see NOTES.md).
+- Which role may use each route, and keeping employers apart (7, 11). src/privacy.tests compares all
+  that an employer is sent under two different payrolls for another, and with and without another's
+  rates. It doesn't compare timing, and both payrolls have as many employees and checks, since ids
+  give those numbers away (see NOTES.md).
 
-**At its largest,** a year pays 5,000 of 50,000 employees, and has 20 taxes and a million checks. On
-four cores, a pay run took under 1 s, the draft 2 to 3 s, filing a quarter 7 to 11 s, and amending all
-400,000 lines 25 to 45 s. slow/largest_year.sh runs that. It slows as amendments pile up: after three
-or four such, the draft and the next one took about twice as long. test/new_year.py and
-cached_plans.py time a large year when Postgres has little to plan by, and scattered_year.py compares
-it with one whose employer has only 5,000 employees. Those three need `psql`.
+**At its largest,** a year pays 5,000 of 50,000 employees, and has 20 of 200 taxes and a million
+checks. On four cores, a pay run took under 1 s, the draft 2 to 3 s, filing a quarter 7 to 11 s, and
+amending all 400,000 lines 25 to 45 s. slow/largest_year.sh runs that. It slows as amendments pile
+up: after three or four such, the draft and the next one took about twice as long. test/new_year.py
+and cached_plans.py time a large year when Postgres has little to plan by, and scattered_year.py
+compares it with one whose employer has only 5,000 employees. Adding or removing a tax, or changing
+whom it applies to, is checked against every employer, which took about 1 s for 20,000 that had
+filed (many_employers.py). Those four need `psql`.
 
 ## The code
-src/tax.stet, book.stet and statement.stet have the rules, and use no database. books.stet loads a
-year, access.stet says who may reach which rows, locks.stet how writers take turns, and database.stet
-has the tables. main.stet has the claims about every route. Most other modules have the routes that
-they're named for.
+src/tax.stet, rate.stet, book.stet and statement.stet have the rules, and use no database.
+books.stet loads a year, access.stet says who may reach which rows, locks.stet how writers take
+turns, owed.stet when a change to a tax or to rates is refused, and database.stet has the tables.
+main.stet has the claims about every route. Most other modules have the routes that they're named
+for.

@@ -3,7 +3,8 @@
 ## Open questions about the spec
 - Should an employer that owes no tax in an early quarter be able to file the later ones? Today it
   can't: that quarter gets `no_taxes`, and quarters are filed in order. So its year stays on the
-  reviewers' list. A rate of 0 gets past that, but reports the quarter's wages and uses up the ceiling.
+  reviewers' list. A rate of 0 gets past that, but reports the quarter's wages and uses up the
+  ceiling.
 
 ## Rules that must always hold
 1. What was filed changes only through a numbered amendment.
@@ -60,8 +61,8 @@
 - A draft that has changed since it was read is refused.
 - A tax's code has up to 40 lower-case letters, digits and hyphens, and its rate six places.
 - A tax can be corrected at any time. It can be removed until it's in anyone's filing or statement,
-  and its employers' rates go with it. After that, make it `assigned`, delete its rates and amend, which
-  takes it to zero.
+  and its employers' rates go with it. After that, make it `assigned`, delete its rates and amend,
+  which takes it to zero.
 - A statement is held if any of that employee's quarters differs, even if the year's total doesn't.
 - A released statement stays as it is. After a correction and its amendments, a reviewer releases
   another with the next number. Someone with no pay and no earlier statement gets none.

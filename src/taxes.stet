@@ -1,4 +1,4 @@
-// Specialists enter each year's taxes. rates.stet says which of them an employer owes.
+// Specialists enter each year's taxes. rate.stet says which of them an employer owes.
 import error
 import json { Json }
 import sql { Row }

@@ -1,10 +1,9 @@
 # Notes
 
 ## Open questions about the spec
-- Should an employer that owes no tax in an early quarter be able to file the later ones? Today it
-  can't: that quarter gets `no_taxes`, and quarters are filed in order. So its year stays on the
-  reviewers' list. A rate of 0 gets past that, but reports the quarter's wages and uses up the
-  ceiling.
+- If a run is corrected to another year, should someone who was already filed in the old year, and
+  now has no check there, still count toward its 5,000 people? Today they do, as with a voided check,
+  since the year still has to be amended and reconciled for them. Anyone else gives up their place.
 
 ## Rules that must always hold
 1. What was filed changes only through a numbered amendment.
@@ -22,6 +21,9 @@
 11. One employer's rates never change another's figures, and are never shown to another.
 12. An employer owes at least one tax in every filed quarter, even when changes and filings arrive
     at once.
+13. Correcting a date never changes who was paid, or how much.
+14. The date that a run was submitted with is never lost.
+15. A refused correction saves nothing.
 
 ## Other rules
 - A tax applies to `all` employers or to those `assigned` it, and that can change at any time. If
@@ -49,13 +51,25 @@
   gaps in an employer's ids show how many the others have added, but not whose, or any amount.
 - Wages belong to the quarter of their pay date, which runs from 2000 to today. Dates go by UTC.
 - A voided check leaves the quarter in which it was paid. A void can't be undone, so pay it again.
+- A run's date can be corrected any number of times, to any other pay date, even in another year.
+  Its wages then count as paid on that date. It keeps its id, reference, kind, submitter and checks,
+  and a voided check stays voided. The date that it already has gets 409 `same_date`.
+- A corrected run shows `first_paid_on`, and who made the latest correction, when and why, even if
+  it's back on its first date. Earlier corrections aren't kept.
+- A run that's corrected to another year takes all of its checks, even voided ones, and has to fit
+  that year's limits as a new run would. Otherwise it gets 409 `too_many_checks`, `wages_too_high` or
+  `too_many_paid`.
+- A year's people are those who have a check in it, even a voided one, and those in its filings or
+  statements, even if they've been amended to zero. Its reconciliation lists just those.
 - A pay run has at most one check for each employee, and a check is more than zero.
 - Tax is rounded for each employee, tax and quarter, with half a cent going up. So a statement's
   tax can be up to two cents from the rate times the year's taxable wages.
 - Each employer has its own ceiling for each employee. Wages above it are still reported, so a
   change to them needs an amendment even though the tax is the same.
 - A year's quarters are filed in order from the first, even those with no pay. One in which the
-  employer owes no tax gets 409 `no_taxes`, before any other conflict.
+  employer owes no tax gets 409 `no_taxes`, before any other conflict, so the later ones can't be
+  filed either. A client that joins in July can stay liable for a tax from January, and file the
+  first two quarters empty, which uses up no ceiling.
 - A quarter can be filed, and counts as unfiled, only once its last day is over.
 - A year's drafted amendments are filed all together. Each quarter numbers its own from 1.
 - A draft that has changed since it was read is refused.
@@ -80,11 +94,12 @@
 - Limits: 50,000 employees for an employer, counting those who have left; a million checks for an
   employer in a year; 200 taxes in a year, of which 20 can be `all`; 20 taxes for an employer in a
   year; and 1,000,000,000.00 in wages for an employee in a year.
-- A voided check counts toward the 5,000 people paid in its year. A pay run that would pass that gets
-  409 `too_many_paid`, and nothing of it is saved. Any other refusal comes first, so one with over
-  5,000 checks gets 400.
+- All of a year's people count toward its 5,000, even if their checks are voided. A pay run that would
+  pass that gets 409 `too_many_paid`, and nothing of it is saved. Any other refusal comes first, so
+  one with over 5,000 checks gets 400.
 - Writes to one employer's year, including its rates, take turns, and a change to a tax waits for
-  filings under way. One that has waited 10 s gets 503, and can be sent again.
+  filings under way. A correction to a run's date takes its turn in both years, and with voids in
+  that run. One that has waited 10 s for a turn gets 503, and can be sent again.
 - A very large employer may delay the others by a few seconds. Their filings and changes to rates
   wait up to 6 s behind the largest amendment, and a change to a tax can hold up that year's pay runs
   for 3 s while it waits for the largest recalculation.

@@ -60,6 +60,10 @@ call "$reviewer" POST $year/statements
 call "$reviewer" GET $year/reconciliation
 ```
 
+Quarters are filed in order from the first, and an employer has to owe a tax in each. So for a client
+that joins in July, don't exempt the first two quarters from everything. Leave it liable for a tax
+from January, and file those two empty, which uses up no ceiling.
+
 ## Routes
 `E` stands for `/employers/:employer_id`, and `Y` for `E/years/:year`. Staff (the admin, specialists
 and reviewers) can read everything under `E`, and an employer can read its own.

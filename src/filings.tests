@@ -80,3 +80,13 @@ test "a late bonus leaves the filing as it was, and holds up the next quarter" {
     expect office.file(2).contains("unfiled_differences")
   })
 }
+
+test "a client that joins in July files two empty quarters, and still has its whole ceiling" {
+  with_server(() => {
+    office = scene.new_office("acme")
+    office.bonus("2026-07-15", office.acme.hire("ann").int_at("id"), "8000")
+    for quarter in 1..=2 { expect office.file(quarter).int_at("line_count") == 0 }
+    lines = office.lines_of(office.file(3).int_at("id"))
+    expect lines.json_at("items.0.after") == figures(8000, 7000, 42)
+  })
+}

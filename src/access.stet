@@ -343,7 +343,8 @@ pub fn editable_checks(submitter: Submitter) -> sql.Writable<Checks, sql.Everyon
 pub type Payees {}
 Payees is tables.Shared { name = "payee" }
 
-// Those who have a check in the year, even a voided one. The database adds them with their checks.
+// Those who have a check in the year, even a voided one, or are in its filings or statements. The
+// database keeps them in step with the checks and their runs' dates.
 pub fn payees(viewer: Viewer, year: Year) -> sql.Rows<Payees> {
   viewer.own(Payees.rows()).read_only().where("year = {year}")
 }

@@ -71,7 +71,7 @@ pub fn load(edit tx: Tx, viewer: Viewer, year: Year, only: [Int]? = none) -> Boo
   // Figures that are in no ledger would never be compared with the pay runs, or amended.
   found = ledgers.count(ledger => filed.has((ledger.employee_id, ledger.tax_id)))
   if found != filed.size {
-    panic("all that's on file is for that year's checks and taxes")
+    panic("all that's on file is for that year's payees and taxes")
   }
 
   Book { year, filed_quarters: filed_quarters(edit tx, viewer, year), ledgers }
@@ -93,9 +93,15 @@ pub fn lock_and_load(edit tx: Tx, viewer: Viewer, year: Year) -> Book {
   load(edit tx, viewer, year)
 }
 
-// Someone whose checks have all been voided is still listed, since they may have figures on file.
-// Checks are never deleted, so that covers everyone who does.
+// Every payee is listed. One whose checks have all been voided, or have moved to another year, may
+// still have figures on file.
 fn pay_by_employee(edit tx: Tx, viewer: Viewer, year: Year, only: [Int]?) -> Map<Int, [Wages; 4]> {
+  var pay = Map<Int, [Wages; 4]>()
+  payees = among(access.payees(viewer, year), only)
+  for id in tx.all<Int>("select employee_id from {payees} order by employee_id") {
+    pay[id] = [0; 4]
+  }
+
   rows = tx.all<QuarterPay>("""
     select employee_id, quarter, coalesce(sum(gross) filter (where voided_at is null), 0) as wages
     from {among(access.checks(viewer), only)}
@@ -104,9 +110,9 @@ fn pay_by_employee(edit tx: Tx, viewer: Viewer, year: Year, only: [Int]?) -> Map
     group by employee_id, quarter order by employee_id
     """)
 
-  var pay = Map<Int, [Wages; 4]>()
   for each in rows {
-    pay.get_or_insert(each.employee_id, [0; 4])[each.quarter - 1] = each.wages
+    edit quarters = pay.get(each.employee_id) else panic("whoever has a check is a payee")
+    quarters[each.quarter - 1] = each.wages
   }
 
   pay

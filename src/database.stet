@@ -470,5 +470,83 @@ pub Migrations is db.Schema {
               and tax.year = filing.year and tax.applies_to = 'all')
         """,
     ),
+
+    // A build that takes a run's date to be fixed would lock the wrong year for a void, and
+    // couldn't work out a year that someone's only check has left.
+    db.step(
+      "correct_dates",
+      """
+        alter table pay_run
+          add first_paid_on date,
+          add date_changed_by bigint references account,
+          add date_changed_at timestamptz,
+          add date_change_reason text,
+          add constraint correction_is_whole check (
+            num_nulls(first_paid_on, date_changed_by, date_changed_at, date_change_reason) in (0, 4))
+        """,
+    ).block_rollback(),
+    db_rules.on_update(
+      "only_a_runs_date_changes",
+      "pay_run",
+      """
+        new.paid_on <> old.paid_on and new.id = old.id and new.employer_id = old.employer_id
+          and new.reference = old.reference and new.kind = old.kind
+          and new.check_count = old.check_count and new.submitted_by = old.submitted_by
+          and new.submitted_at = old.submitted_at
+        """,
+    ),
+    db_rules.on_update(
+      "first_date_is_kept",
+      "pay_run",
+      "new.first_paid_on = coalesce(old.first_paid_on, old.paid_on)",
+    ),
+
+    // A run that moves to another year takes its people along. They also stay in the old year if
+    // they have another check there, or anything on file that may need amending.
+    //
+    // Postgres may know nothing of either year, so these compare whole sets, which reads a year
+    // once. A rule on each deleted payee would read all that they were ever paid.
+    db.step(
+      "move_payees",
+      """
+        create function people_of(bigint, integer) returns setof bigint language sql stable as $$
+          select employee_id from pay_check join pay_run on pay_run.id = pay_run_id
+          where pay_check.employer_id = $1 and pay_run.employer_id = $1 and year = $2
+          union
+          select employee_id from filing_line join filing on filing.id = filing_id
+          where filing.employer_id = $1 and year = $2
+          union
+          select employee_id from statement where employer_id = $1 and year = $2 $$;
+        create function move_payees() returns trigger language plpgsql as $$
+          begin
+            insert into payee
+            select employer_id, new.year, employee_id from pay_check
+            where employer_id = new.employer_id and pay_run_id = new.id on conflict do nothing;
+            delete from payee
+            where employer_id = old.employer_id and year = old.year and employee_id = any(array(
+              select employee_id from pay_check
+              where employer_id = old.employer_id and pay_run_id = old.id
+              except select * from people_of(old.employer_id, old.year)));
+            return null;
+          end $$;
+        create trigger move_payees after update on pay_run
+          for each row when (new.year <> old.year) execute function move_payees();
+        create function keep_payees() returns trigger language plpgsql as $$
+          begin
+            if exists (
+              select employer_id, year, employee_id from removed
+              intersect
+              select employer_id, year, people_of(employer_id, year)
+              from (select distinct employer_id, year from removed) years)
+            then raise check_violation using constraint = 'payee_is_kept_while_needed';
+            end if;
+            return null;
+          end $$;
+        create trigger keep_payees after delete on payee referencing old table as removed
+          for each statement execute function keep_payees()
+        """,
+    ),
+    db_rules.drop("payee_is_kept"),
+    db_rules.drop("pay_run_is_final"),
   ]
 }

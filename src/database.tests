@@ -57,7 +57,7 @@ test "the database refuses an amendment that's empty, misnumbered or over the ce
 test "the database refuses to change a check, except to void it" {
   with_server(() => {
     expect open_office(filed_quarters: 0).acme.void(1).status() == 200
-    expect_broken("pay_run_is_final", ["update pay_run set kind = 'bonus'"])
+    expect_broken("only_a_runs_date_changes", ["update pay_run set kind = 'bonus'"])
     expect_broken("check_is_kept", ["delete from pay_check"])
     expect_broken("check_can_only_be_voided", ["update pay_check set gross = 1 where id = 2"])
     expect_broken("check_can_only_be_voided", [
@@ -221,5 +221,67 @@ test "the database refuses a gap in an employee's statements" {
     ])
     scene.insert("insert into statement values (1, 2026, 3, 1, 0, 1)")
     expect_broken("statement_is_kept", ["delete from statement where employee_id = 3"])
+  })
+}
+
+// Moves each run back a day, and sets all that a correction does but `first_paid_on`.
+const correction: Sql = """
+  update pay_run set paid_on = paid_on - 1, date_changed_by = 1, date_changed_at = now(),
+    date_change_reason = 'typo'
+  """
+
+test "the database refuses to change anything of a run but its date, or to lose its first one" {
+  with_server(() => {
+    office = scene.new_office("acme")
+    office.bonus("2026-03-30", office.acme.hire("ann").int_at("id"), "1")
+    others: List<Sql> = [
+      "reference = 'x'",
+      "kind = 'regular'",
+      "check_count = 2",
+      "submitted_by = 1",
+      "submitted_at = '2026-01-01'",
+    ]
+    for other in others {
+      expect_broken("only_a_runs_date_changes", ["{correction}, first_paid_on = paid_on, {other}"])
+    }
+
+    expect_broken("first_date_is_kept", ["update pay_run set paid_on = paid_on - 1"])
+    expect_broken("first_date_is_kept", ["{correction}, first_paid_on = paid_on - 1"])
+    expect_broken("correction_is_whole", [
+      "update pay_run set paid_on = paid_on - 1, first_paid_on = paid_on",
+    ])
+
+    scene.insert("{correction}, first_paid_on = paid_on")
+    expect_broken("first_date_is_kept", ["{correction}, first_paid_on = paid_on"])
+    expect_broken("only_a_runs_date_changes", ["update pay_run set date_change_reason = 'x'"])
+    expect_broken("pay_check_employer_id_pay_run_id_fkey", ["delete from pay_run"])
+  })
+}
+
+test "the database moves a run's payees to its new year, and keeps those that the old one needs" {
+  with_server(() => {
+    office = scene.new_office("acme")
+    scene.insert_employees(4)
+
+    // The first is filed, the second has another check, and the third's check is voided unfiled.
+    expect office.acme.pay_all("filed", "2026-03-30", 1, 1).status() == 201
+    expect office.file(1).status() == 201
+    expect office.acme.pay_all("stays", "2026-06-30", 2, 2).status() == 201
+    expect office.acme.pay_all("unfiled", "2026-09-30", 2, 4).status() == 201
+    expect office.acme.void(4).status() == 200
+    scene.insert("""
+      update pay_run set paid_on = '2025-12-30', year = 2025, quarter = 4, first_paid_on = paid_on,
+        date_changed_by = 1, date_changed_at = now(), date_change_reason = 'typo'
+      where reference <> 'stays'
+      """)
+
+    payees = test_db.rows("select year || ' ' || employee_id from payee order by 1")
+    expect payees.map(row => copy row[0] else "")
+      == ["2025 1", "2025 2", "2025 3", "2025 4", "2026 1", "2026 2"]
+    expect office.draft().json_at("amendments.0.lines.0.after") == scene.figures(0, 0, 0)
+
+    rule = "payee_is_kept_while_needed"
+    expect_broken(rule, ["delete from payee where year = 2026 and employee_id = 1"])
+    expect_broken(rule, ["delete from payee where year = 2026 and employee_id = 2"])
   })
 }

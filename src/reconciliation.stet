@@ -101,7 +101,7 @@ pub fn agrees(filed_quarters: QuarterCount, ledgers: [Ledger], latest: Released?
 
 data EmployeeFilter is http.Query { employee_id: Int? }
 
-// Lists the employees who have a check in the year, even a voided one.
+// Lists the employees who have a check in the year, even a voided one, or anything on file for it.
 fn reconcile_employees(
   viewer: Viewer,
   edit tx: Tx,

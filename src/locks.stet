@@ -2,12 +2,14 @@
 // it commits. Serializable won't do: a large filing conflicts with other employers' pay runs on
 // every try.
 //
-// Take a lock before reading what it covers. To avoid deadlocks, a year's taxes come before an
-// employer's year.
+// Take a lock before reading what it covers. To avoid deadlocks, a year's taxes or a run's date
+// come before an employer's year.
+import error
+import sql { Row }
 import server/db { Tx }
 import server/row
-import ./access { Viewer }
-import ./book { Year }
+import ./access { Submitter, Viewer }
+import ./book { Quarter, Year }
 
 // The first half of an advisory lock's key. The second is the year.
 const taxes_key = 941
@@ -21,6 +23,16 @@ pub fn change_taxes(edit tx: Tx, year: Year) {
 // Any number of employers can hold this at once.
 pub fn keep_taxes(edit tx: Tx, year: Year) {
   tx.execute("select pg_advisory_xact_lock_shared({taxes_key}::int, {year}::int)")
+}
+
+// When a run's wages count as paid.
+pub data Period is Row { year: Year, quarter: Quarter }
+
+// Waits for a correction to the run's date, and keeps another from starting. Until then, there's no
+// telling which year to lock for its checks. Any number of voids can hold this at once.
+pub fn keep_date(edit tx: Tx, submitter: Submitter, run_id: Int) -> Period {
+  runs = access.editable_pay_runs(submitter)
+  error.found(tx.one<Period>("select year, quarter from {runs} where id = {run_id} for share"))
 }
 
 // Covers the year's rates, checks, filings and statements. The lock is on its summary, so that the

@@ -17,6 +17,7 @@ type Work =
   | exempt_from_first_tax
   | file_empty_quarter
   | pay_5000th_person
+  | move_first_run_to_2025
 
 // The lock that `employers_year` takes. Only a request has the Viewer that it needs.
 fn lock_year(edit tx: Tx) {
@@ -55,6 +56,15 @@ fn Work.begin(self, edit tx: Tx) {
     :pay_5000th_person => {
       lock_year(edit tx)
       tx.execute(db.unchecked("insert into pay_check values (9999, 1, 1, 5000, 1)"))
+    }
+    :move_first_run_to_2025 => {
+      tx.execute(db.unchecked("select id from pay_run where id = 1 for no key update"))
+      lock_year(edit tx)
+      tx.execute(db.unchecked("""
+        update pay_run set paid_on = '2025-03-30', year = 2025, quarter = 1, first_paid_on = paid_on,
+          date_changed_by = 1, date_changed_at = now(), date_change_reason = 'typo'
+        where id = 1
+        """))
     }
   }
 }
@@ -128,6 +138,21 @@ test "a pay run waits for one that's under way, and finds the year's last place 
     expect acme.pay_all("a", "2026-01-01", 1, 4999).status() == 201
     late = during(:pay_5000th_person, () => acme.pay("b", "2026-12-01", [(5001, "1")]))
     expect late.status() == 409 and late.text_at("code") == "too_many_paid"
+  })
+}
+
+test "a void waits for a correction that's under way, and is listed in the run's new year" {
+  with_server(() => {
+    office = scene.new_office("acme")
+    office.bonus("2026-12-30", office.acme.hire("ann").int_at("id"), "100")
+    earlier = office.turn_to(office.acme, 2025)
+    expect earlier.set_tax("futa", "0.006", "7000").status() == 200
+    expect earlier.file(1).status() == 201
+
+    // This stands for what the job would count once the run has moved. The void makes it wrong.
+    scene.insert("update summary set draft_lines = 1 where year = 2025")
+    expect during(:move_first_run_to_2025, () => office.acme.void(1)).status() == 200
+    expect earlier.listed() == ["acme 3 0 0 0"]
   })
 }
 

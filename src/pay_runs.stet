@@ -157,12 +157,11 @@ fn check_yearly_limits(edit tx: Tx, viewer: Viewer, year: Year, employee_ids: [I
 }
 
 data Void is Json { reason: Reason }
-data Period is Row { id: Int, year: Year, quarter: Quarter }
 
 // The check's wages leave the quarter in which it was paid, whenever it's voided.
 fn void_check(submitter: Submitter, edit tx: Tx, id: Int, void: Void) -> Check {
   found = error.found(tx.find<Check>(access.checks(submitter.viewer), id))
-  paid = row.required(tx.find<Period>(access.pay_runs(submitter.viewer), found.pay_run_id))
+  paid = locks.keep_date(edit tx, submitter, found.pay_run_id)
   locks.employers_year(edit tx, submitter.viewer, paid.year)
   differences.note_pay(edit tx, submitter.viewer, paid.year, paid.quarter)
 

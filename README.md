@@ -79,6 +79,7 @@ and reviewers) can read everything under `E`, and an employer can read its own.
 | `GET Y/taxes` | | The employer's taxes, and any other for which it has rates. Each has its `id`, `code`, `name`, `ceiling` and `rates` |
 | `POST E/employees` | employer, specialist | `reference` and `name`. An employer can have 50,000 |
 | `POST E/pay-runs` | employer, specialist | `reference`, `kind` (`regular` or `bonus`), `paid_on` and `checks`. Up to 5,000 people can be paid in a year |
+| `POST E/pay-runs/:id/date` | employer, specialist | `paid_on` and `reason`. Corrects the run's date, even to another year. The run then also shows `first_paid_on`, `date_changed_by`, `date_changed_at` and `date_change_reason` |
 | `POST E/checks/:id/void` | employer, specialist | `reason` |
 | `GET E/employees`, `E/pay-runs`, `E/checks` | | Checks can be filtered by `employee_id` or `pay_run_id` |
 | `GET Y/quarters` | | The totals for each of the employer's taxes, as `due` from the pay runs and as `filed` |

@@ -309,7 +309,11 @@ pub fn lock_employees(edit tx: Tx, submitter: Submitter) {
 }
 
 pub type PayRuns {}
-PayRuns is tables.Shared { name = "pay_run" }
+
+PayRuns is tables.Shared {
+  name = "pay_run"
+  fixed = ["employer_id", "reference", "kind", "check_count", "submitted_by", "submitted_at"]
+}
 
 pub PayRuns is row_ids.Table {
   Key = Int

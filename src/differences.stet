@@ -71,7 +71,7 @@ fn list_differences(
   tx.page<Difference>(open, "employer_id, year", paging.page())
 }
 
-// Call this before adding or voiding a check. Pay in a quarter that isn't filed can't change one
+// Call this before a check enters or leaves a quarter. Pay in one that isn't filed can't change one
 // that is, since it's later, so an ordinary pay run doesn't put its employer on the list.
 pub fn note_pay(edit tx: Tx, viewer: Viewer, year: Year, quarter: Quarter) {
   claim if succeeds {

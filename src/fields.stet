@@ -14,7 +14,7 @@ pub type Reference = Text
   where 1 <= it.size <= 64 and it.bytes.all(b => b is '!'..='~'),
     "must have 1 to 64 ASCII characters, and no spaces"
 
-// Why a check was voided, or a quarter amended.
+// Why a check was voided, a date corrected or a quarter amended.
 pub type Reason = Text
   where not it.is_blank() and it.char_count() <= 1000, "must have 1 to 1000 characters"
 

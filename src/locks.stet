@@ -3,7 +3,7 @@
 // every try.
 //
 // Take a lock before reading what it covers. To avoid deadlocks, a year's taxes or a run's date
-// come before an employer's year.
+// come before an employer's year, and an earlier year before a later one.
 import error
 import sql { Row }
 import server/db { Tx }
@@ -27,6 +27,12 @@ pub fn keep_taxes(edit tx: Tx, year: Year) {
 
 // When a run's wages count as paid.
 pub data Period is Row { year: Year, quarter: Quarter }
+
+// Waits for that run's voids and corrections to end, and keeps new ones from starting.
+pub fn change_date(edit tx: Tx, submitter: Submitter, run_id: Int) -> Period {
+  runs = access.editable_pay_runs(submitter)
+  error.found(tx.one<Period>("select year, quarter from {runs} where id = {run_id} for update"))
+}
 
 // Waits for a correction to the run's date, and keeps another from starting. Until then, there's no
 // telling which year to lock for its checks. Any number of voids can hold this at once.

@@ -20,7 +20,8 @@ fn set_up_employer(name: Str) -> Customer {
   _ = office.release()
   _ = acme.pay("{name}-2", "2026-02-28", [(employee, "78.90")], "bonus")
   _ = office.amend()
-  _ = acme.pay("{name}-3", "2026-03-31", [(employee, "45.67")], "bonus")
+  run = acme.pay("{name}-3", "2026-03-31", [(employee, "45.67")], "bonus").int_at("id")
+  expect acme.correct(run, "2026-03-30", "{name}-typo").status() == 200
   _ = office.specialist.put("/years/2027/taxes/typo", `{"name":"A","rate":0,"ceiling":0}`)
   expect office.specialist.delete("/years/2027/taxes/typo").status() == 204
   expect office.set_rates("futa", `0.01,0.02,"standard",0`).status() == 200
@@ -74,6 +75,7 @@ test "each role makes only its own kinds of change" {
       ("{acme}/employees", "specialist employer"),
       ("{acme}/pay-runs", "specialist employer"),
       ("{acme}/checks/1/void", "specialist employer"),
+      ("{acme}/pay-runs/1/date", "specialist employer"),
       ("{year}/filings", "specialist"),
       ("{year}/amendments", "specialist"),
       ("{year}/statements", "reviewer"),

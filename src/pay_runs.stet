@@ -12,7 +12,7 @@ import ./access { Checks, PayRuns, Submitter, Viewer }
 import ./book { Quarter, Year }
 import ./differences
 import ./fields { Paging, Reason, Reference }
-import ./locks
+import ./locks { Period }
 import ./tax { Usd, Wages, max_wages }
 
 // A year is recalculated in memory, in one request.
@@ -23,6 +23,7 @@ pub fn add_routes(edit router: http.Router<Text>) {
   router.query("GET /employers/:employer_id/pay-runs", list_pay_runs)
   router.query("GET /employers/:employer_id/checks", list_checks)
   router.change("POST /employers/:employer_id/checks/:id/void", void_check)
+  router.change("POST /employers/:employer_id/pay-runs/:id/date", correct_date)
   router.with(http.Options { max_body: 1 << 20 }, group => {
     group.change("POST /employers/:employer_id/pay-runs", add_pay_run)
   })
@@ -32,6 +33,7 @@ type Kind = regular | bonus
 Kind is Json
 Kind is Row
 
+// Only a run whose date has been corrected has the last four fields.
 data PayRun is Json, Row {
   id: Id<PayRuns>,
   reference: Text,
@@ -40,6 +42,10 @@ data PayRun is Json, Row {
   check_count: Int,
   submitted_by: Int,
   submitted_at: Moment,
+  first_paid_on: Date?,
+  date_changed_by: Int?,
+  date_changed_at: Moment?,
+  date_change_reason: Text?,
 }
 
 fn list_pay_runs(viewer: Viewer, edit tx: Tx, paging: Paging) -> Page<PayRun> {
@@ -73,11 +79,15 @@ data NewPayRun is Json { reference: Reference, kind: Kind, paid_on: Date, checks
 
 data CheckRow is Row { employer_id: Int, pay_run_id: Int, employee_id: Int, gross: Usd }
 
+fn period_of(paid_on: Date) -> Period {
+  year = Year.of(paid_on.year) else fail error.bad_request("paid_on must be from 2000 to today")
+  error.check(paid_on <= time.date(Clock.now()), "paid_on must be from 2000 to today")
+  Period { year, quarter: book.quarter_of(paid_on) }
+}
+
 fn add_pay_run(submitter: Submitter, edit tx: Tx, new: NewPayRun) -> Created<PayRun> {
   viewer = submitter.viewer
-  year = Year.of(new.paid_on.year) else fail error.bad_request("paid_on must be from 2000 to today")
-  error.check(new.paid_on <= time.date(Clock.now()), "paid_on must be from 2000 to today")
-  quarter = book.quarter_of(new.paid_on)
+  Period { year, quarter } = period_of(new.paid_on)
   check_payees(edit tx, viewer, new.checks)
   locks.employers_year(edit tx, viewer, year)
   differences.note_pay(edit tx, viewer, year, quarter)
@@ -125,7 +135,7 @@ fn check_payees(edit tx: Tx, viewer: Viewer, checks: [NewCheck]) {
   }
 }
 
-// Call this once the checks have been added. If it fails, they're rolled back.
+// Call this once the checks are in that year. If it fails, the change is rolled back.
 fn check_yearly_limits(edit tx: Tx, viewer: Viewer, year: Year, employee_ids: [Int]) {
   runs = access.pay_runs(viewer).where("year = {year}")
   check_count = row.required(tx.one<Int>("select coalesce(sum(check_count), 0) from {runs}"))
@@ -171,4 +181,36 @@ fn void_check(submitter: Submitter, edit tx: Tx, id: Int, void: Void) -> Check {
     where id = {id} and voided_at is null returning *
     """)
     else fail error.conflict("that check has been voided", code: "already_voided")
+}
+
+data NewDate is Json { paid_on: Date, reason: Reason }
+
+// A check has no date of its own, so the run's checks move with it and aren't written to.
+fn correct_date(submitter: Submitter, edit tx: Tx, id: Int, new: NewDate) -> PayRun {
+  viewer = submitter.viewer
+  to = period_of(new.paid_on)
+  from = locks.change_date(edit tx, submitter, id)
+  locks.employers_year(edit tx, viewer, min(from.year, to.year))
+  locks.employers_year(edit tx, viewer, max(from.year, to.year))
+  differences.note_pay(edit tx, viewer, from.year, from.quarter)
+  differences.note_pay(edit tx, viewer, to.year, to.quarter)
+
+  run = save_date(edit tx, submitter, id, new, to)
+  if to.year != from.year {
+    paid = tx.all<Int>("select employee_id from {access.checks(viewer)} where pay_run_id = {id}")
+    check_yearly_limits(edit tx, viewer, to.year, paid)
+  }
+
+  run
+}
+
+fn save_date(edit tx: Tx, submitter: Submitter, id: Int, new: NewDate, to: Period) -> PayRun {
+  tx.execute_one<PayRun>("""
+    update {access.editable_pay_runs(submitter)}
+    set paid_on = {new.paid_on}, year = {to.year}, quarter = {to.quarter},
+      first_paid_on = coalesce(first_paid_on, paid_on), date_changed_by = {submitter.account_id},
+      date_changed_at = now(), date_change_reason = {new.reason}
+    where id = {id} and paid_on <> {new.paid_on} returning *
+    """)
+    else fail error.conflict("the pay run already has that date", code: "same_date")
 }

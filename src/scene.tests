@@ -98,6 +98,11 @@ pub fn Company.void(self, check_id: Int) -> Reply {
   @owner.post("{@path}/checks/{check_id}/void", `{"reason":"never cashed"}`)
 }
 
+pub fn Company.correct(self, run_id: Int, paid_on: Str, reason: Str = "Typo") -> Reply {
+  body = json.object().put("paid_on", paid_on).put("reason", reason)
+  @owner.post("{@path}/pay-runs/{run_id}/date", body.finish())
+}
+
 // The provider's staff, and one year of one employer, which is at the path `year`.
 pub data Office {
   specialist: TestClient,

@@ -1,0 +1,178 @@
+// Correcting a pay run's date.
+import keys
+import server/scenarios { Reply }
+import ./scene { Company, Office, ann, bo, figures, is_conflict, test_keys, with_server }
+
+with scenarios
+with keys.Keys, keys.KeyChecks = test_keys()
+
+// The runs' ids.
+const march = 1
+const june = 2
+const december = 4
+
+// The accounts' ids.
+const owner_id = 2
+const specialist_id = 3
+
+// Acme pays Ann 3,000 on the 30th of each quarter's last month. `more` is added to the March run.
+fn open_year(more: [(Int, Str)] = []) -> Office {
+  office = scene.new_office("acme")
+  acme = office.acme
+  expect acme.hire("ann").int_at("id") == ann and acme.hire("bo").int_at("id") == bo
+  checks: List<(Int, Str)> = [(ann, "3000")]
+  expect acme.pay("03", "2026-03-30", checks + more).int_at("id") == march
+  for month in ["06", "09", "12"] {
+    expect acme.pay(month, "2026-{month}-30", checks).status() == 201
+  }
+
+  office
+}
+
+fn Office.close(self) {
+  for quarter in 1..=4 { expect @file(quarter).status() == 201 }
+  expect @release().json_at("held") == "[]"
+}
+
+fn closed_year() -> Office {
+  office = open_year()
+  office.close()
+  office
+}
+
+fn Office.get(self, page: Str) -> Reply { @reviewer.get("{@year}/{page}") }
+
+fn Company.get(self, page: Str) -> Reply { @owner.get("{@path}/{page}") }
+
+fn Office.ann_agrees(self) -> Bool { @get("reconciliation").json_at("items.0.agrees") == "true" }
+
+// Each line's quarter, its employee and its new figures.
+fn Office.drafted(self) -> List<Text> {
+  draft = @draft()
+  var lines = List<Text>()
+  for i in 0..draft.int_at("amendments.size") {
+    for j in 0..draft.int_at("amendments.{i}.lines.size") {
+      line = "amendments.{i}.lines.{j}"
+      name = ["ann", "bo"][draft.int_at("{line}.employee_id") - 1]
+      after = ["wages", "taxable", "tax"].map(field => draft.json_at("{line}.after.{field}"))
+      quarter = draft.int_at("amendments.{i}.quarter")
+      lines.push("Q{quarter} {name} {after.join("/").replace(".00", "")}")
+    }
+  }
+
+  lines
+}
+
+fn has_new_fields(run: Str) -> Bool { run.contains("first_paid_on") or run.contains("date_change") }
+
+test "a date that's corrected within its quarter is recorded, and leaves nothing to do" {
+  with_server(() => {
+    office = closed_year()
+    submitted = office.acme.get("pay-runs")
+    scene.set_clock("2027-03-05T12:00:00Z")
+    run = office.acme.correct(march, "2026-03-27", "Typo")
+    expect run.status() == 200
+    for field in ["id", "reference", "kind", "check_count", "submitted_by", "submitted_at"] {
+      expect run.json_at(field) == submitted.json_at("items.0.{field}")
+    }
+
+    expect run.text_at("paid_on") == "2026-03-27" and run.text_at("first_paid_on") == "2026-03-30"
+    expect run.int_at("date_changed_by") == owner_id and run.text_at("date_change_reason") == "Typo"
+    expect run.text_at("date_changed_at").starts_with("2027-03-05T12:00:00")
+
+    runs = office.acme.get("pay-runs")
+    expect runs.json_at("items.0") == run.body
+    for i in 1..4 { expect not has_new_fields(runs.json_at("items.{i}")) }
+    expect office.drafted() == [] and office.ann_agrees() and office.listed() == []
+  })
+}
+
+test "a run that moves to the next quarter amends both, and needs no second statement" {
+  with_server(() => {
+    office = closed_year()
+    run = Company { ..office.acme, owner: office.specialist }.correct(march, "2026-04-02")
+    expect run.int_at("date_changed_by") == specialist_id and run.int_at("submitted_by") == owner_id
+    expect office.drafted() == ["Q1 ann 0/0/0", "Q2 ann 6000/6000/36"]
+    expect office.listed() == ["acme 0 2 0 0"]
+    expect office.amend().status() == 201 and office.ann_agrees()
+    expect office.release().body == `{"released":[],"held":[]}`
+    expect office.get("statements").int_at("items.size") == 1
+  })
+}
+
+test "a run that's corrected back keeps its first date, and shows the latest reason" {
+  with_server(() => {
+    office = closed_year()
+    expect office.acme.correct(december, "2026-01-15").status() == 200
+    expect office.drafted()
+      == ["Q1 ann 6000/6000/36", "Q2 ann 3000/1000/6", "Q3 ann 3000/0/0", "Q4 ann 0/0/0"]
+
+    run = office.acme.correct(december, "2026-12-30", "Wrong run")
+    expect office.drafted() == []
+    expect run.text_at("paid_on") == "2026-12-30" and run.text_at("first_paid_on") == "2026-12-30"
+    expect run.text_at("date_change_reason") == "Wrong run"
+  })
+}
+
+test "a run that moves is taxed at its new quarter's rate" {
+  with_server(() => {
+    office = open_year()
+    expect office.set_rates("futa", `"standard","standard",0.01,0.01`).status() == 200
+    office.close()
+    expect office.acme.correct(june, "2026-07-01").status() == 200
+    expect office.drafted() == ["Q2 ann 0/0/0", "Q3 ann 6000/4000/40"]
+    expect office.listed() == ["acme 0 2 1 0"]
+
+    expect office.amend().status() == 201 and office.release().status() == 200
+    statements = office.get("statements")
+    expect statements.json_at("items.0.entries.0.figures") == figures(12_000, 7000, 46)
+    expect statements.json_at("items.1.entries.0.figures") == figures(12_000, 7000, 58)
+  })
+}
+
+test "a voided check stays voided when its run moves, and a later void leaves the new quarter" {
+  with_server(() => {
+    office = open_year([(bo, "1000")])
+    expect office.acme.void(2).int_at("employee_id") == bo
+    office.close()
+    checks = office.acme.get("checks").body
+    expect office.acme.correct(march, "2026-04-02").status() == 200
+    expect office.acme.get("checks").body == checks
+    expect office.drafted() == ["Q1 ann 0/0/0", "Q2 ann 6000/6000/36"]
+
+    expect office.acme.void(1).status() == 200
+    expect office.drafted() == ["Q1 ann 0/0/0", "Q3 ann 3000/3000/18", "Q4 ann 3000/1000/6"]
+  })
+}
+
+test "a correction that's refused saves nothing" {
+  with_server(() => {
+    (office, bolt) = (closed_year(), scene.add_company("bolt"))
+    (acme, runs) = (office.acme, office.acme.get("pay-runs").body)
+    expect office.listed() == []
+
+    expect is_conflict(acme.correct(march, "2026-03-30"), "same_date")
+    for paid_on in ["2027-03-02", "1999-12-31", "2026-02-30", "9999-01-01"] {
+      expect acme.correct(march, paid_on).status() == 400
+    }
+
+    for reason in [copy "", " ", "a".repeat(1001)] {
+      expect acme.correct(march, "2026-04-02", reason).status() == 400
+    }
+
+    for body in [`{"paid_on":"2026-04-02"}`, `{"reason":"Typo"}`] {
+      expect acme.owner.post("{acme.path}/pay-runs/{march}/date", body).status() == 400
+    }
+
+    for (owner, status) in [(office.reviewer, 403), (scene.admin(), 403), (bolt.owner, 404)] {
+      expect Company { ..acme, owner }.correct(march, "2026-04-02").status() == status
+    }
+
+    expect bolt.correct(march, "2026-04-02").status() == 404
+    expect Company { ..bolt, owner: office.specialist }.correct(march, "2026-04-02").status() == 404
+    expect acme.correct(99, "2026-04-02").status() == 404
+
+    expect acme.get("pay-runs").body == runs and not has_new_fields(runs)
+    expect office.reviewer.get("/differences").int_at("items.size") == 0
+  })
+}

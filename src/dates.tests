@@ -176,3 +176,125 @@ test "a correction that's refused saves nothing" {
     expect office.reviewer.get("/differences").int_at("items.size") == 0
   })
 }
+
+// ## From one year to another
+
+fn Office.people(self) -> List<Text> {
+  shown = @get("reconciliation")
+  List.filled_by(Size(shown.int_at("items.size")), i => shown.text_at("items.{i}.employee.name"))
+}
+
+// The same employer's 2025, which has the same tax.
+fn Office.year_before(self) -> Office {
+  earlier = @turn_to(@acme, 2025)
+  expect earlier.set_tax("futa", "0.006", "7000").status() == 200
+  earlier
+}
+
+test "a run can be corrected to any day from the first of 2000 to today" {
+  with_server(() => {
+    office = closed_year()
+    for paid_on in ["2000-01-01", "2027-03-01"] {
+      expect office.acme.correct(march, paid_on).text_at("paid_on") == paid_on
+    }
+  })
+}
+
+test "someone whose only check moves to another year is amended to zero, and is paid in that one" {
+  with_server(() => {
+    office = open_year([(bo, "1000")])
+    earlier = office.year_before()
+    office.close()
+    earlier.close()
+    expect office.listed() == []
+
+    expect office.acme.correct(march, "2025-12-30").status() == 200
+    expect office.reviewer.get("/differences").int_at("items.size") == 2
+    expect office.listed() == ["acme 0 2 0 2", "acme 0 4 2 0"]
+    expect earlier.drafted() == ["Q4 ann 3000/3000/18", "Q4 bo 1000/1000/6"]
+    expect office.drafted()
+      == ["Q1 ann 0/0/0", "Q1 bo 0/0/0", "Q3 ann 3000/3000/18", "Q4 ann 3000/1000/6"]
+    expect office.get("reconciliation?employee_id={bo}").json_at("items.0.agrees") == "false"
+    expect office.release().body == `{"released":[],"held":[1,2]}`
+
+    for year in [copy earlier, copy office] {
+      expect year.amend().status() == 201 and year.release().json_at("released") == "[1,2]"
+      expect year.people() == ["ann", "bo"]
+    }
+
+    latest = office.get("statements?employee_id={bo}").json_at("items.1.entries.0.figures")
+    expect latest == figures(0, 0, 0) and office.listed() == []
+  })
+}
+
+test "a run that was entered in the wrong year leaves nothing there once it's corrected" {
+  with_server(() => {
+    office = closed_year()
+    typo = office.turn_to(office.acme, 2006)
+    run = office.acme.pay("late", "2006-12-01", [(ann, "1"), (bo, "1")]).int_at("id")
+    expect office.acme.void(6).int_at("employee_id") == bo
+    expect typo.people() == ["ann", "bo"] and office.listed() == ["acme 4 0 0 0"]
+
+    expect office.acme.correct(run, "2026-12-01").status() == 200
+    expect typo.people() == [] and office.people() == ["ann", "bo"]
+    expect office.listed() == ["acme 0 1 1 0"]
+  })
+}
+
+// Tries to correct a run in 2025 to 2026.
+fn Office.expect_refused(self, run_id: Int, code: Str) {
+  earlier = @turn_to(@acme, 2025)
+  before = (@acme.get("pay-runs").body, earlier.people(), @people())
+  expect is_conflict(@acme.correct(run_id, "2026-06-01"), code)
+  expect (@acme.get("pay-runs").body, earlier.people(), @people()) == before
+}
+
+test "a run can't move to a year in which someone would be paid over the limit" {
+  with_server(() => {
+    office = open_year()
+    run = office.acme.pay("a", "2025-01-01", [(bo, "1"), (ann, "999988000.01")]).int_at("id")
+    office.expect_refused(run, "wages_too_high")
+
+    // A voided check doesn't count, and nor is a run counted twice in its own year.
+    expect office.acme.correct(run, "2025-12-31").status() == 200
+    expect office.acme.void(6).status() == 200
+    expect office.acme.correct(run, "2026-06-01").status() == 200
+  })
+}
+
+test "a run can't move to a year that has no room for its checks" {
+  with_server(() => {
+    office = open_year()
+    scene.insert(
+      "insert into pay_run values (99, 1, 'many', 'regular', '2026-01-01', 2026, 1, 999995, 1)"
+    )
+    run = office.acme.pay_all("a", "2025-01-01", ann, bo).int_at("id")
+    office.expect_refused(run, "too_many_checks")
+    expect office.acme.correct(march, "2024-03-30").status() == 200
+    expect office.acme.correct(run, "2026-06-01").status() == 200
+  })
+}
+
+test "a run can't take a year past 5,000 people, and one that leaves frees their place unless filed" {
+  is_filed = each(false, true)
+  with_server(() => {
+    office = scene.new_office("acme")
+    acme = office.acme
+    scene.insert_employees(5001)
+    leaving = acme.pay_all("leaving", "2026-01-01", 5000, 5000).int_at("id")
+    coming = acme.pay_all("coming", "2025-01-01", 5001, 5001).int_at("id")
+    expect acme.pay_all("most", "2026-12-01", 1, 4999).status() == 201
+    if is_filed { expect office.file(1).status() == 201 }
+
+    expect acme.void(2).int_at("employee_id") == 5001
+    office.expect_refused(coming, "too_many_paid")
+    expect office.get("reconciliation?employee_id=5001").int_at("items.size") == 0
+
+    expect acme.correct(leaving, "2025-01-01").status() == 200
+    if is_filed {
+      office.expect_refused(coming, "too_many_paid")
+    } else {
+      expect acme.correct(coming, "2026-06-01").status() == 200
+    }
+  })
+}

@@ -67,3 +67,12 @@ test "wrong rates leave no trace, and nor does assigning the wrong tax" {
     expect office.remove_rates(code).status() == 204
   })
 }
+
+test "a wrong correction to a date leaves no trace, whatever its quarter or year" {
+  paid_on = each("2026-01-01", "2026-12-31", "2027-01-01", "2006-03-31")
+  expect_no_trace(each(Stage.all), office => {
+    expect office.acme.correct(1, paid_on).status() == 200
+    wait(2s)
+    expect office.acme.correct(1, "2026-03-31").status() == 200
+  })
+}

@@ -1,5 +1,6 @@
 // Correcting a pay run's date.
 import keys
+import tasks
 import server/scenarios { Reply }
 import ./scene { Company, Office, ann, bo, figures, is_conflict, test_keys, with_server }
 
@@ -296,5 +297,57 @@ test "a run can't take a year past 5,000 people, and one that leaves frees their
     } else {
       expect acme.correct(coming, "2026-06-01").status() == 200
     }
+  })
+}
+
+// ## At the same time
+
+test "a correction that's sent three times at once is made once" {
+  with_server(() => {
+    acme = open_year().acme
+    statuses = tasks.map_index(3, _ => acme.correct(march, "2025-03-30").status())
+    expect statuses.sorted() == [200, 409, 409]
+  })
+}
+
+test "corrections that cross between two years, a void and a filing can all come at once" {
+  set_time_limit(5m)
+  with_server(() => {
+    office = open_year([(bo, "1000")])
+    (acme, earlier) = (office.acme, office.year_before())
+    late = acme.pay("late", "2025-02-01", [(bo, "500")]).int_at("id")
+    office.close()
+    statuses = simulate(only: [], () => tasks.map_index(5, i => match i {
+      0 => acme.correct(march, "2025-03-30").status()
+      1 => acme.correct(march, "2025-01-15").status()
+      2 => acme.correct(late, "2026-02-01").status()
+      3 => acme.void(2).status()
+      else => earlier.file(1).status()
+    }))
+
+    expect statuses == [200, 200, 200, 200, 201]
+    expect acme.get("pay-runs").text_at("items.0.first_paid_on") == "2026-03-30"
+    expect office.drafted()
+      == ["Q1 ann 0/0/0", "Q1 bo 500/500/3", "Q3 ann 3000/3000/18", "Q4 ann 3000/1000/6"]
+
+    // What was filed for 2025 depends on the order, but the list has all that's left to amend.
+    expect earlier.get("quarters").json_at("taxes.0.year.due") == figures(3000, 3000, 18)
+    expect office.listed() == ["acme 3 {earlier.drafted().size} 0 0", "acme 0 4 2 0"]
+  })
+}
+
+test "whatever fails, a run moves with its people and the list is told, or nothing changes" {
+  set_time_limit(10m)
+  with_server(() => {
+    office = closed_year()
+    earlier = office.turn_to(office.acme, 2025)
+    _ = simulate(() => office.acme.correct(march, "2025-03-30"))
+
+    has_moved = has_new_fields(office.acme.get("pay-runs").body)
+    expect earlier.people().size == if has_moved { 1 } else { 0 }
+    expect office.drafted().size == if has_moved { 3 } else { 0 }
+    expect scenarios.becomes_true(5m, () => {
+      office.listed() == if has_moved { ["acme 4 0 0 0", "acme 0 3 1 0"] } else { [] }
+    })
   })
 }

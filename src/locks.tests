@@ -156,6 +156,28 @@ test "a void waits for a correction that's under way, and is listed in the run's
   })
 }
 
+test "a correction waits for a filing that's under way, and is then listed as a difference" {
+  paid_on = each("2025-12-01", "2026-12-01", "2027-01-01")
+  with_server(() => {
+    office = scene.new_office("acme")
+    office.bonus(paid_on, office.acme.hire("ann").int_at("id"), "1")
+    office.bonus("2026-12-31", ann, "1")
+    expect during(:file_empty_quarter, () => office.acme.correct(1, "2026-01-01")).status() == 200
+    expect office.listed() == ["acme 3 1 0 0"]
+  })
+}
+
+test "a correction waits for a pay run that's under way, and finds the year's last place taken" {
+  with_server(() => {
+    acme = scene.add_company("acme")
+    scene.insert_employees(5001)
+    expect acme.pay_all("a", "2026-01-01", 1, 4999).status() == 201
+    expect acme.pay_all("b", "2025-01-01", 5001, 5001).status() == 201
+    late = during(:pay_5000th_person, () => acme.correct(2, "2026-12-01"))
+    expect is_conflict(late, "too_many_paid")
+  })
+}
+
 test "a tax isn't removed from under a filing that's under way" {
   with_server(() => {
     office = open_office(filed_quarters: 0)
@@ -236,7 +258,7 @@ test "an employer's voids that wait for its year don't hold up another employer"
   })
 }
 
-type Flood = pay_runs | many_accounts | filings | releases | taxes | rates
+type Flood = pay_runs | dates | many_accounts | filings | releases | taxes | rates
 
 test "nobody's requests hold up another employer, whatever they are and however many accounts" {
   flood = each(Flood.all)
@@ -249,6 +271,7 @@ test "nobody's requests hold up another employer, whatever they are and however 
 
     expect_unhindered(scene.add_company("bolt"), i => match flood {
       :pay_runs => office.acme.pay("r{i}", "2026-01-01", [(ann, "1")])
+      :dates => office.acme.correct(1, "2026-01-01")
       :many_accounts => clerks[i % clerks.size].void(2)
       :filings => office.file(1)
       :releases => office.release()

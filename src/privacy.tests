@@ -36,11 +36,13 @@ test "an employer can't tell whom another has hired, or what it has paid, voided
     for quarter in 1..=4 { expect office.file(quarter).status() == 201 }
     expect office.release().status() == 200
 
-    // Bolt tries Acme's references, its employee and its check.
+    // Bolt tries Acme's references, its employee, its check and its run.
     own = bolt.hire("ann").int_at("id")
     _ = bolt.pay("a", "2026-01-01", [(own, "1")])
     _ = bolt.pay("b", "2026-01-01", [(ann, "1")])
     _ = bolt.void(1)
+    _ = bolt.correct(1, "2026-01-01")
+    _ = bolt.correct(2, "2026-01-01")
   })
 }
 

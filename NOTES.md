@@ -60,7 +60,8 @@
   that year's limits as a new run would. Otherwise it gets 409 `too_many_checks`, `wages_too_high` or
   `too_many_paid`.
 - A year's people are those who have a check in it, even a voided one, and those in its filings or
-  statements, even if they've been amended to zero. Its reconciliation lists just those.
+  statements, even if they've been amended to zero. Its reconciliation lists just those, and with
+  none it shows no totals.
 - A pay run has at most one check for each employee, and a check is more than zero.
 - Tax is rounded for each employee, tax and quarter, with half a cent going up. So a statement's
   tax can be up to two cents from the rate times the year's taxable wages.

@@ -54,6 +54,7 @@ table Rule | per_mille: Int | ceiling: Int? {
 type Code = futa | state | city
 type Who = first | second
 type Whom = everybody | assigned
+type WhichYear = same_year | other_year
 
 // One quarter's entry in an employer's rates.
 table Entry | json: Str {
@@ -68,6 +69,7 @@ type Action =
   | turn_to(Place)
   | pay(Who, Day, Amount)
   | void(u8)
+  | correct(u8, Day, WhichYear)
   | set_tax(Code, Rule, Whom?)
   | remove_tax(Code)
   | set_rates(Code, [Entry; 4])
@@ -80,8 +82,10 @@ type Action =
 
 data Amounts { wages: Int = 0, taxable: Int = 0, tax: Int = 0 }
 data Tax { id: Int, code: Code, rule: Rule, whom: Whom, rates: [Entry; 4]? = none }
-data Check { id: Int, employee: Int, day: Day, cents: Int, is_void: Bool = false }
 data Statement { number: Int, entries: List<(Int, Amounts)> }  // Each entry has its tax's id.
+
+// Each is the only one in its run, which has the same id.
+data Check { id: Int, employee: Int, day: Day, cents: Int, first_date: Text, is_void: Bool = false }
 
 // Where one set of figures goes in a year's filings.
 data Cell { quarter: Int, employee: Int, tax_id: Int }
@@ -178,8 +182,12 @@ fn Payroll.totals(self, cells: [Cell], amounts: fn(Cell) -> Amounts) -> List<(In
     .map(each => (each.id, total(cells.filter(cell => cell.tax_id == each.id).map(amounts))))
 }
 
-fn Payroll.with_checks(self) -> List<Int> {
-  @place.employees.filter(employee => @checks.any(check => check.employee == employee))
+fn Payroll.people(self) -> List<Int> {
+  @place.employees.filter(employee => {
+    @checks.any(check => check.employee == employee)
+      or @filed.any((cell, _) => cell.employee == employee)
+      or @statements.has(employee)
+  })
 }
 
 fn without_zeros(entries: [(Int, Amounts)]) -> List<(Int, Amounts)> {
@@ -217,12 +225,13 @@ fn Payroll.needs_tax(self, code: Code) -> Bool {
 // ## Doing the same to both
 
 fn Payroll.pay(edit self, office: Office, check: Check) {
-  (day, gross) = ("{@place.year}-{check.day.date}", Usd.units(check.cents).text())
+  (day, gross) = (check.first_date, Usd.units(check.cents).text())
   expect office.acme.pay("r{check.id}", day, [(check.employee, gross)]).status() == 201
   @checks.push(check)
 }
 
 fn Payroll.void(edit self, office: Office, n: Int) {
+  if @checks.is_empty() { return }
   edit check = @checks[n % @checks.size]
   expect office.acme.void(check.id).status() == if check.is_void { 409 } else { 200 }
   check.is_void = true
@@ -305,6 +314,7 @@ fn World.act(edit self, action: Action) {
     :turn_to(other) => @at = other
     :pay(who, day, amount) => @pay(place.employees[Int(who)], day, amount.cents)
     :void(n) => @payrolls[Int(place)].void(office, n)
+    :correct(n, day, year) => @correct(n, day, year)
     :set_tax(code, rule, whom) => @set_tax(code, rule, whom)
     :remove_tax(code) => @remove_tax(code)
     :set_rates(code, rates) => @payrolls[Int(place)].change_rates(office, code, rates)
@@ -317,7 +327,29 @@ fn World.act(edit self, action: Action) {
 
 fn World.pay(edit self, employee: Int, day: Day, cents: Int) {
   id = @payrolls.sum(payroll => payroll.checks.size) + 1
-  @payrolls[Int(@at)].pay(@offices[Int(@at)], Check { id, employee, day, cents })
+  check = Check { id, employee, day, cents, first_date: "{@at.year}-{day.date}" }
+  @payrolls[Int(@at)].pay(@offices[Int(@at)], check)
+}
+
+fn World.correct(edit self, n: Int, day: Day, year: WhichYear) {
+  from = @at
+  if @payrolls[Int(from)].checks.is_empty() { return }
+  to = Place.all.first_where(place => {
+    place.employer_id == from.employer_id and (place == from) == (year == :same_year)
+  }) else panic("each employer has two years")
+
+  i = n % @payrolls[Int(from)].checks.size
+  check = copy @payrolls[Int(from)].checks[i]
+  reply = @offices[Int(from)].acme.correct(check.id, "{to.year}-{day.date}")
+  if to == from and day == check.day {
+    expect is_conflict(reply, "same_date")
+    return
+  }
+
+  expect reply.status() == 200 and reply.text_at("first_paid_on") == check.first_date
+  _ = @payrolls[Int(from)].checks.remove(i)
+  @payrolls[Int(to)].checks.push(Check { ..check, day })
+  @payrolls[Int(to)].compare(@offices[Int(to)])
 }
 
 fn World.set_tax(edit self, code: Code, rule: Rule, whom: Whom? = none) {
@@ -418,7 +450,7 @@ fn Payroll.comparison(self, tax_id: Int, in_quarters: [Int], employees: [Int]) -
 }
 
 fn Payroll.compare_reconciliation(self, shown: Reply) {
-  listed = @with_checks()
+  listed = @people()
   expect shown.int_at("items.size") == listed.size
   for i, employee in listed {
     expect shown.int_at("items.{i}.employee.id") == employee
@@ -451,14 +483,15 @@ fn Payroll.compare(self, office: Office) {
   @compare_reconciliation(office.reviewer.get("{office.year}/reconciliation"))
   totals = office.reviewer.get("{office.year}/quarters")
   expect totals.int_at("filed_quarters") == @filings.size
-  expect totals.json_at("taxes") == @comparisons(@place.employees)
+  expect totals.json_at("taxes")
+    == if @people().is_empty() { array([]) } else { @comparisons(@place.employees) }
 }
 
 // Its unfiled quarters, its draft's lines, and its outdated and unreleased statements.
 fn Payroll.counts(self) -> [Int; 4] {
   if @filings.is_empty() and @checks.all(check => check.is_void) { return [0, 0, 0, 0] }
   outdated = @place.employees.count(employee => @standing(employee) == "outdated")
-  unreleased = @with_checks().count(employee => @standing(employee) == "not_released")
+  unreleased = @people().count(employee => @standing(employee) == "not_released")
   [
     4 - @filings.size,
     @differences().size,
@@ -612,6 +645,32 @@ test "the server agrees with a plain model through a season of changes to who ow
   }
 
   run([0, 4, 4, 1], actions)
+}
+
+test "the server agrees with a plain model through a season of corrected dates" {
+  set_time_limit(5m)
+  var rng = random.new(2028), actions = List<Action>()
+  for _ in 0..150 {
+    actions.push(match rng.below(20) {
+      0..=1 => :turn_to(pick(edit rng, Place.all))
+      2 => :pay(pick(edit rng, Who.all), pick(edit rng, Day.all), pick(edit rng, Amount.all))
+      3 => :void(u8(rng.below(256)))
+      4..=6 => :correct(u8(rng.below(256)), pick(edit rng, Day.all), :same_year)
+      7..=12 => :correct(u8(rng.below(256)), pick(edit rng, Day.all), :other_year)
+      13 => :set_rates(pick(edit rng, Code.all), pick_rates(edit rng))
+      14 => :file
+      15..=17 => :amend
+      else => :release
+    })
+  }
+
+  run([4, 2, 0, 4], actions)
+}
+
+test "the server agrees with a plain model when every run leaves a year" {
+  set_time_limit(5m)
+  leave = List.filled(4, Action.correct(0, :may, :other_year))
+  run([0, 0, 0, each(0, 1, 4)], [Action.release] + leave + [:amend, :release, :turn_to(:bolt_2025)])
 }
 
 test "the server agrees with a plain model when a tax is added after the statements" {

@@ -64,7 +64,28 @@ claim before differences.note_pay(_, viewer, year, _) inside db.change {
   locks.employers_year(_, viewer, year) returned _
 }
 
-// The same goes for a tax, and the lock on its year's taxes.
+// Only a new run or a void can write to a check, so correcting a date never changes who was paid,
+// or how much. The locks on a run only read it.
+claim never uses access.editable_checks except [pay_runs.add_pay_run, pay_runs.void_check]
+
+claim never uses access.editable_pay_runs except [
+  pay_runs.add_pay_run,
+  pay_runs.save_date,
+  locks.change_date,
+  locks.keep_date,
+]
+
+// No date is changed unless its transaction has locked the run, and told the list of both the
+// quarter that it was then in and the new date's.
+claim before pay_runs.save_date(_, submitter, id, new, to) inside db.change {
+  last locks.change_date(_, submitter, id) returned from
+    and differences.note_pay(_, submitter.viewer, from.year, from.quarter) returned _
+    and differences.note_pay(_, submitter.viewer, to.year, to.quarter) returned _
+    and to.year == new.paid_on.year
+    and 3 * to.quarter - 2 <= new.paid_on.month <= 3 * to.quarter
+}
+
+// No tax changes unless the list has been told, with its year's taxes locked.
 claim before access.editable_taxes(_, year) inside db.change {
   differences.note_tax_change(_, _, year) returned _
 }

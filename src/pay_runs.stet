@@ -80,6 +80,10 @@ data NewPayRun is Json { reference: Reference, kind: Kind, paid_on: Date, checks
 data CheckRow is Row { employer_id: Int, pay_run_id: Int, employee_id: Int, gross: Usd }
 
 fn period_of(paid_on: Date) -> Period {
+  claim if succeeds {
+    result.year == paid_on.year and 3 * result.quarter - 2 <= paid_on.month <= 3 * result.quarter
+  }
+
   year = Year.of(paid_on.year) else fail error.bad_request("paid_on must be from 2000 to today")
   error.check(paid_on <= time.date(Clock.now()), "paid_on must be from 2000 to today")
   Period { year, quarter: book.quarter_of(paid_on) }
@@ -170,6 +174,12 @@ data Void is Json { reason: Reason }
 
 // The check's wages leave the quarter in which it was paid, whenever it's voided.
 fn void_check(submitter: Submitter, edit tx: Tx, id: Int, void: Void) -> Check {
+  // The list is told of the quarter that the run is in once its date can't change.
+  claim before access.editable_checks(_) {
+    last locks.keep_date(_, submitter, _) returned held
+      and differences.note_pay(_, submitter.viewer, held.year, held.quarter) returned _
+  }
+
   found = error.found(tx.find<Check>(access.checks(submitter.viewer), id))
   paid = locks.keep_date(edit tx, submitter, found.pay_run_id)
   locks.employers_year(edit tx, submitter.viewer, paid.year)
@@ -187,6 +197,13 @@ data NewDate is Json { paid_on: Date, reason: Reason }
 
 // A check has no date of its own, so the run's checks move with it and aren't written to.
 fn correct_date(submitter: Submitter, edit tx: Tx, id: Int, new: NewDate) -> PayRun {
+  // A run only moves to another year if that year's limits have been checked.
+  claim if succeeds {
+    last locks.change_date(_, submitter, id) returned before_change
+      and (before_change.year == new.paid_on.year
+        or any check_yearly_limits(_, _, year, _) returned _ { year == new.paid_on.year })
+  }
+
   viewer = submitter.viewer
   to = period_of(new.paid_on)
   from = locks.change_date(edit tx, submitter, id)

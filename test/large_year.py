@@ -81,7 +81,7 @@ def run_year():
     for n in range(PAY_RUNS):
         day = f"2025-{n % 4 * 3 + 1:02}-15"
         run = {"reference": f"r{n}", "kind": "regular", "paid_on": day, "checks": checks}
-        call(owner, "POST", f"{acme}/pay-runs", run)
+        run_id = call(owner, "POST", f"{acme}/pay-runs", run)["id"]
 
     for quarter in range(1, 5):
         filed = call(specialist, "POST", f"{year}/filings", {"quarter": quarter})
@@ -103,6 +103,12 @@ def run_year():
         assert len(call(specialist, "POST", f"{year}/amendments", approval)["items"]) == 4
         assert len(call(reviewer, "POST", f"{year}/statements")["released"]) == EMPLOYEES
     wait_until(lambda: not differences())
+
+    # The last run is corrected to another year, and back.
+    for paid_on, years in [("2024-10-15", [2024, 2025]), (day, [])]:
+        call(owner, "POST", f"{acme}/pay-runs/{run_id}/date", {"paid_on": paid_on, "reason": "typo"})
+        wait_until(lambda: all(each["draft_lines"] is not None for each in differences()))
+        assert [each["year"] for each in differences()] == years
 
     totals = call(reviewer, "GET", f"{year}/quarters")["taxes"]
     assert len(totals) == TAXES and all(tax["year"]["due"] == tax["year"]["filed"] for tax in totals)

@@ -1,9 +1,9 @@
 # Payroll filing corrections
 
 An HTTP service on Postgres that matches pay runs to quarterly filings and annual statements. After
-a late bonus, a voided check, or a correction to a tax or to an employer's own rates, it recalculates
-the year and drafts an amendment for every filed quarter that changes, including later ones where a
-wage ceiling now comes sooner.
+a late bonus, a voided check, or a correction to a pay run's date, a tax or an employer's own rates,
+it recalculates the year and drafts an amendment for every filed quarter that changes, including
+later ones where a wage ceiling now comes sooner.
 
 ## Running it
 Postgres 14 or later has to be installed.
@@ -13,9 +13,10 @@ Postgres 14 or later has to be installed.
     stet release    # builds it into out/, to run on the Postgres that DATABASE_URL names
 
 `HOST` and `PORT` say where it listens, and `HOSTS` which names it answers to. Several copies can
-share a database. When upgrading from a build that has no `applies_to`, stop its copies first. One
-that kept running would charge every tax to every employer, at the tax's own rate. They won't start
-again once the new build has. Its first start reads every filed line once.
+share a database. When upgrading from a build that can't correct dates, stop its copies first. One
+that kept running could fail on a year that a run has left, or miss a void in a run that's moving.
+If it has no `applies_to`, it would also charge every tax to every employer, and the new build's
+first start reads every filed line once. Old copies won't start again once the new build has.
 
 Each copy has 16 connections to the database, and lets a caller have six requests open at once. So
 three busy callers together can still take all of the connections, and make everyone else wait.
@@ -79,7 +80,7 @@ and reviewers) can read everything under `E`, and an employer can read its own.
 | `GET Y/taxes` | | The employer's taxes, and any other for which it has rates. Each has its `id`, `code`, `name`, `ceiling` and `rates` |
 | `POST E/employees` | employer, specialist | `reference` and `name`. An employer can have 50,000 |
 | `POST E/pay-runs` | employer, specialist | `reference`, `kind` (`regular` or `bonus`), `paid_on` and `checks`. Up to 5,000 people can be paid in a year |
-| `POST E/pay-runs/:id/date` | employer, specialist | `paid_on` and `reason`. Corrects the run's date, even to another year. The run then also shows `first_paid_on`, `date_changed_by`, `date_changed_at` and `date_change_reason` |
+| `POST E/pay-runs/:id/date` | employer, specialist | `paid_on` and `reason`. Corrects the run's date, even to another year if it fits that year's limits. The run then also shows `first_paid_on`, `date_changed_by`, `date_changed_at` and `date_change_reason` |
 | `POST E/checks/:id/void` | employer, specialist | `reason` |
 | `GET E/employees`, `E/pay-runs`, `E/checks` | | Checks can be filtered by `employee_id` or `pay_run_id` |
 | `GET Y/quarters` | | The totals for each of the employer's taxes, as `due` from the pay runs and as `filed` |
@@ -130,13 +131,18 @@ The numbers in brackets are the rules in NOTES.md.
 - No check is added or voided, and no tax or rates changed, unless its transaction has taken a lock
   and told the reviewers' list. For a tax, both are for its own year, and for rates they're for that
   employer's year. Only setting or removing a tax sends every employer to be recalculated. (6)
+- Only submitting a run or voiding a check can write to a check, so correcting a date can't. (13)
+- No date is corrected unless its transaction has locked the run and both years, and told the
+  reviewers' list of the quarter that the run leaves and the one that it enters, if they're filed. (6)
 - A route that asks whether a quarter is cleared for filing gives the clock's own date, in UTC.
 
 Filing a draft is also proved to leave out no changed quarter, filing a quarter to have found a tax
-that's owed in it, and filing a fourth to tell the reviewers' list. The job is proved to save a year
-as having no draft, no outdated statement, or after four quarters nothing left to do, only if that's
-so of what it read. In the table of roles, an employer can only submit pay, and no role can both
-file and release. That each route asks for the proper right is only tested.
+that's owed in it, and filing a fourth to tell the reviewers' list. A void is proved to lock a run
+before it says which quarter has changed, and a correction to another year to have asked whether
+it's within that year's limits. The job is proved to save a year as having no draft, no outdated
+statement, or after four quarters nothing left to do, only if that's so of what it read. In the
+table of roles, an employer can only submit pay, and no role can both file and release. That each
+route asks for the proper right is only tested.
 
 **The proofs stop at the SQL.** They know which functions are called, and not what a statement reads,
 writes or locks. They also trust a route to give the right year and quarter for the check that it
@@ -145,6 +151,7 @@ a draft, or change pay between reading a year and filing it.
 
 **Checked at run time.** The database refuses any write, from any program, that would break these:
 - Filings and statements are never changed or deleted, and a check can only be voided. (1, 5)
+- Only a pay run's date can change, and the one that it was submitted with is kept. (13, 14)
 - Quarters are filed in order. Amendments and statements are numbered without gaps, and no amendment
   is empty. Each line starts from what was on file. (1)
 - No filing leaves anyone over a ceiling, or with more tax than taxable wages, or more of those than
@@ -154,9 +161,10 @@ a draft, or change pay between reading a year and filing it.
   `year_has_filings`, even if it races a filing or another change, is only tested. (12)
 - A tax that's in an employer's filing or statement is recorded as on file for it, for good.
 - An employer uses a pay run's reference once, and a run has at most one check for an employee. (5)
-- Whoever gets a check is recorded as a payee of its year, for good. The reconciliation lists those.
-- An employer has at most 5,000 payees in a year. That a pay run which would pass that gets
-  `too_many_paid`, even if it races another, is only tested. (9)
+- Whoever has a check in a year is recorded as its payee, for as long as they have one there or are
+  in its filings or statements. The reconciliation lists those.
+- An employer has at most 5,000 payees in a year. That a pay run or a correction which would pass
+  that gets `too_many_paid`, even if it races another, is only tested. (9)
 
 The server also answers 500 for a year that has figures on file for a tax or an employee that the
 year doesn't have.
@@ -166,6 +174,9 @@ year doesn't have.
   the totals, and that everyone who is cleared gets their statement. So are finding an employer's
   rates and leaving out none of its taxes (10, 11). src/model.tests compares these with a plain model
   of two employers, two years and three taxes, and src/states.tests has worked examples.
+- That a corrected run's wages count on its new date, in its own year or another, what it then shows,
+  and that a refused correction saves nothing (15). Those are in src/dates.tests, and the model moves
+  runs too.
 - The limits on taxes, even for changes that race (src/owed.tests).
 - That years which an older build filed come to have their unreleased and outdated statements counted
   afresh (src/differences.tests), and that its taxes apply to all (src/taxes.tests).
@@ -182,13 +193,14 @@ year doesn't have.
   give those numbers away (see NOTES.md).
 
 **At its largest,** a year pays 5,000 of 50,000 employees, and has 20 of 200 taxes and a million
-checks. On four cores, a pay run took under 1 s, the draft 2 to 3 s, filing a quarter 7 to 11 s, and
-amending all 400,000 lines 25 to 45 s. slow/largest_year.sh runs that. It slows as amendments pile
-up: after three or four such, the draft and the next one took about twice as long. test/new_year.py
-and cached_plans.py time a large year when Postgres has little to plan by, and scattered_year.py
-compares it with one whose employer has only 5,000 employees. Adding or removing a tax, or changing
-whom it applies to, is checked against every employer, which took about 1 s for 20,000 that had
-filed (many_employers.py). Those four need `psql`.
+checks. On four cores, a pay run took under 1 s, correcting its date up to 2 s, the draft 2 to 3 s,
+filing a quarter 7 to 11 s, and amending all 400,000 lines 25 to 60 s. slow/largest_year.sh runs
+that. It slows as amendments pile up: after three or four such, the draft and the next one took
+about twice as long. test/new_year.py and cached_plans.py time a large year when Postgres has little
+to plan by, and scattered_year.py compares it with one whose employer has only 5,000 employees.
+moved_runs.py corrects a run from year to year. Adding or removing a tax, or changing whom it
+applies to, is checked against every employer, which took about 1 s for 20,000 that had filed
+(many_employers.py). Those five need `psql`.
 
 ## The code
 src/tax.stet, rate.stet, book.stet and statement.stet have the rules, and use no database.

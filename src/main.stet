@@ -64,8 +64,8 @@ claim before differences.note_pay(_, viewer, year, _) inside db.change {
   locks.employers_year(_, viewer, year) returned _
 }
 
-// Only a new run or a void can write to a check, so correcting a date never changes who was paid,
-// or how much. The locks on a run only read it.
+// Only a new run or a void can write to a check, and only a new run or a correction to a run. The
+// two locks just read it.
 claim never uses access.editable_checks except [pay_runs.add_pay_run, pay_runs.void_check]
 
 claim never uses access.editable_pay_runs except [

@@ -197,6 +197,8 @@ data NewDate is Json { paid_on: Date, reason: Reason }
 
 // A check has no date of its own, so the run's checks move with it and aren't written to.
 fn correct_date(submitter: Submitter, edit tx: Tx, id: Int, new: NewDate) -> PayRun {
+  claim never uses access.editable_checks
+
   // A run only moves to another year if that year's limits have been checked.
   claim if succeeds {
     last locks.change_date(_, submitter, id) returned before_change

@@ -102,8 +102,8 @@ The numbers in brackets are the rules in NOTES.md.
 
 **Proved of the calculation, for any pay, rates and ceilings.**
 - A quarter's rate is the employer's own, the tax's, or exempt, as its rates say. With none set, it's
-  the tax's for an `all` tax, and an `assigned` one comes to nothing. Each tax that a year is worked
-  out with is one that the employer owes or has on file, at the rates that were read for it. (10)
+  the tax's for an `all` tax, and an `assigned` one comes to nothing. A year is only worked out with
+  taxes that the employer owes or has on file. (10)
 - An exempt quarter's figures are zero, and its pay changes no other's. Any other quarter reports all
   of its pay, and its tax is right to the nearest cent at that quarter's rate. (10)
 - By the end of each quarter, the wages reported so far have been taxed up to the ceiling and never
@@ -118,36 +118,42 @@ The numbers in brackets are the rules in NOTES.md.
   employee `agrees` just when four quarters are filed, none of theirs differs, and their latest
   statement is the total, or they have neither pay nor a statement. Nobody is cleared for the same
   figures twice in a row.
-- The reviewers' count of draft lines has every difference, even one that changes no tax. Their
-  count of outdated statements is zero only if there are none. (6)
-- Their count of unreleased statements is 0 until four quarters are filed, and then it's everyone who
-  has pay and no statement. From then on, those three counts are all zero just when everyone who
-  was read with the year `agrees`. (8)
+- A recalculated year's `draft_lines` is zero just when no filed figure differs, even one that changes
+  no tax. Its `outdated_statements` is zero just when there are none. Above zero, those two numbers
+  are only tested. (6)
+- Its `unreleased_statements` is 0 until four quarters are filed, and then it's everyone who has pay
+  and no statement. From then on, those three counts are all zero just when everyone `agrees`. (8)
+
+These take the year as it was read. That it was read rightly, with everyone in it and all of each
+person's taxes together, is only tested.
 
 **Proved of every route, including any that's added later.**
-- Nothing is filed or released unless its transaction has locked that year's taxes and that
-  employer's year, and then read the year. A filing is exactly its quarter's differences in what was
-  read, and a statement is that employee's four amended quarters. (3, 4)
-- No check is added or voided, and no tax or rates changed, unless its transaction has taken a lock
-  and told the reviewers' list. For a tax, both are for its own year, and for rates they're for that
-  employer's year. Only setting or removing a tax sends every employer to be recalculated. (6)
+- Nothing is filed or released without first locking that year's taxes and that employer's year, and
+  then reading the year. A filing is exactly its quarter's differences, and a statement is that
+  employee's four amended quarters. (3, 4)
+- No check is added or voided without locking an employer's year and, if the quarter is filed,
+  telling the reviewers' list. That it's the check's own year and quarter is only tested. (6)
+- No date is corrected without locking the run and both years. The list is told of the quarter that
+  the run leaves and the one that it enters, if they're filed. (6)
+- No tax changes without locking that year's taxes and telling the list, and no rates are set or
+  deleted without doing so for that employer's year. Only setting or removing a tax sends every
+  employer to be recalculated. (6)
 - Only submitting a run or voiding a check can write to a check, so correcting a date can't. (13)
-- No date is corrected unless its transaction has locked the run and both years, and told the
-  reviewers' list of the quarter that the run leaves and the one that it enters, if they're filed. (6)
-- A route that asks whether a quarter is cleared for filing gives the clock's own date, in UTC.
+- When a route asks whether a quarter is cleared for filing, it goes by today's date in UTC.
 
-Filing a draft is also proved to leave out no changed quarter, filing a quarter to have found a tax
-that's owed in it, and filing a fourth to tell the reviewers' list. A void is proved to lock a run
-before it says which quarter has changed, and a correction to another year to have asked whether
-it's within that year's limits. The job is proved to save a year as having no draft, no outdated
-statement, or after four quarters nothing left to do, only if that's so of what it read. In the
-table of roles, an employer can only submit pay, and no role can both file and release. That each
-route asks for the proper right is only tested.
+**Proved of today's routes.**
+- Filing a draft leaves out no changed quarter. (3)
+- A quarter is only filed if the employer owes a tax in it, and filing the fourth tells the reviewers'
+  list. (8, 12)
+- A void locks a run's date before it tells the list which quarter has changed. (6)
+- Correcting a date to another year calls the check of that year's limits. That a run which doesn't
+  fit is refused is only tested.
+- In the table of roles, an employer can only submit pay, and no role can both file and release.
 
 **The proofs stop at the SQL.** They know which functions are called, and not what a statement reads,
-writes or locks. They also trust a route to give the right year and quarter for the check that it
-changes. A later route could still file a quarter without asking whether it's cleared, file part of
-a draft, or change pay between reading a year and filing it.
+writes or locks. Nor do they show that a route, even one of today's, asks whether a quarter is cleared
+before filing it, or leaves pay alone between reading a year and filing it. A later route could also
+file part of a draft.
 
 **Checked at run time.** The database refuses any write, from any program, that would break these:
 - Filings and statements are never changed or deleted, and a check can only be voided. (1, 5)
@@ -171,17 +177,18 @@ year doesn't have.
 
 **Only tested.**
 - Reading and saving a year, with voided checks left out (5), the reviewers' list itself (6, 8),
-  the totals, and that everyone who is cleared gets their statement. So are finding an employer's
-  rates and leaving out none of its taxes (10, 11). src/model.tests compares these with a plain model
-  of two employers, two years and three taxes, and src/states.tests has worked examples.
+  and the totals. So are finding an employer's rates and leaving out none of its taxes (10, 11), and
+  that a release gives statements to just those who are cleared. src/model.tests compares these with
+  a plain model of two employers, two years and three taxes, and src/states.tests has worked examples.
 - That a corrected run's wages count on its new date, in its own year or another, what it then shows,
   and that a refused correction saves nothing (15). Those are in src/dates.tests, and the model moves
   runs too.
-- The limits on taxes, even for changes that race (src/owed.tests).
+- The limits on taxes, even for changes that race (src/owed.tests), and on a year's checks and wages
+  (src/pay_runs.tests and dates.tests).
 - That years which an older build filed come to have their unreleased and outdated statements counted
   afresh (src/differences.tests), and that its taxes apply to all (src/taxes.tests).
-- That the reviewers' list counts a quarter as unfiled from the second that it ends, and no sooner
-  (src/filings.tests).
+- That a quarter which isn't cleared is refused, and that the reviewers' list counts one as unfiled
+  from the second that it ends, and no sooner (src/filings.tests).
 - That a draft which has changed since it was read is refused.
 - That a mistake which is taken back before it's filed leaves nothing to do (src/mistakes.tests).
 - That one year never shows in another (src/years.tests).

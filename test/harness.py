@@ -13,20 +13,26 @@ ADMIN = "an-admin-token-for-this-script"
 slowest = {}
 
 
-def call(token, method, path, body=None):
-    began = time.monotonic()
+def send(token, method, path, body=None):
+    """Returns the reply's status and its JSON, even if it's a refusal."""
     connection = http.client.HTTPConnection("127.0.0.1", int(os.environ["PORT"]), timeout=300)
     headers = {"authorization": f"Bearer {token}", "content-type": "application/json"}
     connection.request(method, path, json.dumps(body) if body else None, headers)
     reply = connection.getresponse()
     text = reply.read()
     connection.close()
-    assert reply.status in ((204,) if method == "DELETE" else (200, 201)), (method, path, reply.status, text)
+    return reply.status, json.loads(text, parse_float=Decimal) if text else None
+
+
+def call(token, method, path, body=None):
+    began = time.monotonic()
+    status, reply = send(token, method, path, body)
+    assert status in ((204,) if method == "DELETE" else (200, 201)), (method, path, status, reply)
     route = method + " " + re.sub(r"\d+", "N", path.split("?")[0])
     if threading.current_thread() is not threading.main_thread():
         route += " (in the background)"
     slowest[route] = max(slowest.get(route, 0), time.monotonic() - began)
-    return json.loads(text, parse_float=Decimal) if text else None
+    return reply
 
 
 def sql(statements):

@@ -24,6 +24,8 @@
 13. Correcting a date never changes who was paid, or how much.
 14. The date that a run was submitted with is never lost.
 15. A refused correction saves nothing.
+16. Nothing that an account does can keep the admin from revoking or replacing its token.
+17. Once a token is revoked or replaced, no new request is accepted with it.
 
 ## Other rules
 - A tax applies to `all` employers or to those `assigned` it, and that can change at any time. If
@@ -47,6 +49,8 @@
   else can be filed for that year, or released for that employee, in the meantime.
 - Specialists file quarters and amendments, and reviewers release statements. The admin is trusted
   with everyone's tokens, and so could do both.
+- Revoking or replacing a token takes under two seconds, whatever that account is doing. A request
+  that's already under way with it may finish or be refused, and is saved whole or not at all.
 - Employees, pay runs, checks and filings take their ids from counters that all employers share. The
   gaps in an employer's ids show how many the others have added, but not whose, or any amount.
 - Wages belong to the quarter of their pay date, which runs from 2000 to today. Dates go by UTC.

@@ -73,7 +73,7 @@ and reviewers) can read everything under `E`, and an employer can read its own.
 |-|-|-|
 | `POST /employers` | admin | `name`. Staff can `GET` the list |
 | `GET, POST /accounts` | admin | `name`, `role`, and for an employer `employer_id` |
-| `POST, DELETE /accounts/:id/token` | admin | Replaces or revokes its token |
+| `POST, DELETE /accounts/:id/token` | admin | Replaces or revokes its token, without waiting for requests that are under way |
 | `GET /years/:year/taxes` | any account | Each tax, with its `applies_to` and the `id` that figures refer to |
 | `PUT, DELETE /years/:year/taxes/:code` | specialist | `name`, `rate` (6.2% is `0.062`) and `ceiling`, which may be null. `applies_to` is `all` or `assigned`, and may be left out |
 | `PUT, DELETE Y/taxes/:code` | specialist | `rates`, with one for each quarter: a rate, `"standard"` or `"exempt"`. With none, an `all` tax is standard and an `assigned` one exempt |
@@ -193,6 +193,8 @@ year doesn't have.
 - That a mistake which is taken back before it's filed leaves nothing to do (src/mistakes.tests).
 - That one year never shows in another (src/years.tests).
 - That the locks make a request wait (src/locks.tests), and requests that race or crash.
+- That a token can be revoked or replaced in the middle of any of its writes, and is refused from then
+  on (16, 17). That's in src/revoking.tests, and test/busy_token.py times it among large pay runs.
 - That one caller's requests can't take all of the database's connections (src/locks.tests).
 - Which role may use each route, and keeping employers apart (7, 11). src/privacy.tests compares all
   that an employer is sent under two different payrolls for another, and with and without another's

@@ -548,5 +548,17 @@ pub Migrations is db.Schema {
     ),
     db_rules.drop("payee_is_kept"),
     db_rules.drop("pay_run_is_final"),
+
+    // Postgres takes a column with a plain unique index for a key, and changing a key waits for
+    // every transaction that has saved a row which names that account. A partial index keeps tokens
+    // just as unique, and lets one be revoked while it's in use.
+    db.step(
+      "token_is_not_a_key",
+      """
+        alter table account drop constraint account_token_hash_key;
+        create unique index account_token_hash_key on account (token_hash)
+          where token_hash is not null
+        """,
+    ),
   ]
 }

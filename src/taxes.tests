@@ -1,7 +1,7 @@
 import keys
 import tasks
 import server/scenarios
-import ./scene { test_keys, with_server }
+import ./scene { figures, is_conflict, test_keys, with_server }
 
 with scenarios
 with keys.Keys, keys.KeyChecks = test_keys()
@@ -97,6 +97,43 @@ test "a tax stays once it's in any employer's filing, or only in a statement" {
     for code in ["futa", "city"] {
       expect office.specialist.delete("/years/2026/taxes/{code}").contains("is on file")
     }
+  })
+}
+
+test "the refusal to remove a filed tax says how to take it to zero" {
+  with_server(() => {
+    (office, beta) = (scene.new_office("acme"), scene.add_company("beta"))
+    (acme, other) = (office.turn_to(office.acme, 2023), office.turn_to(beta, 2023))
+    expect acme.set_tax("futa", "0.006", "7000").status() == 200
+    expect acme.set_tax("oops", "0.01", "7000").status() == 200
+    expect other.set_rates("oops", "0.02,0.02,0.02,0.02").status() == 200
+    acme.bonus("2023-03-30", acme.acme.hire("ann").int_at("id"), "3000")
+    other.bonus("2023-03-30", beta.hire("bob").int_at("id"), "1000")
+    for quarter in 1..=4 {
+      expect acme.file(quarter).status() == 201 and other.file(quarter).status() == 201
+    }
+
+    refusal = office.specialist.delete("/years/2023/taxes/oops")
+    expect is_conflict(refusal, "year_has_filings")
+    expect refusal.text_at("error")
+      == "that tax is on file, so make it assigned, delete its rates and amend"
+
+    expect acme.set_tax("oops", "0.01", "7000", "assigned").status() == 200
+    expect other.remove_rates("oops").status() == 204
+    for (year, filed) in [(copy acme, figures(3000, 3000, 30)), (other, figures(1000, 1000, 20))] {
+      draft = year.draft()
+      expect draft.int_at("amendments.size") == 1 and draft.int_at("amendments.0.quarter") == 1
+      expect draft.int_at("amendments.0.line_count") == 1
+      expect draft.json_at("amendments.0.lines.0.before") == filed
+      expect draft.json_at("amendments.0.lines.0.after") == figures(0, 0, 0)
+      expect year.amend().status() == 201 and year.release().int_at("released.size") == 1
+      expect year.reviewer.get("{year.year}/reconciliation").json_at("items.0.agrees") == "true"
+    }
+
+    statement = acme.reviewer.get("{acme.year}/statements")
+    expect statement.int_at("items.0.number") == 1
+    expect statement.json_at("items.0.entries.0.figures") == figures(3000, 3000, 18)
+    expect statement.json_at("items.0.entries.1.figures") == figures(0, 0, 0)
   })
 }
 

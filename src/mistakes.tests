@@ -1,5 +1,6 @@
 // People mistype. Until it has been filed, a mistake can be taken back, and then leaves nobody with
-// anything more to amend, file or release, however far the year had got.
+// anything more to amend, file or release, however far the year had got. After that it has to be
+// amended away.
 import keys
 import server/scenarios { wait }
 import ./scene { Office, ann, test_keys, with_server }
@@ -74,5 +75,47 @@ test "a wrong correction to a date leaves no trace, whatever its quarter or year
     expect office.acme.correct(1, paid_on).status() == 200
     wait(2s)
     expect office.acme.correct(1, "2026-03-31").status() == 200
+  })
+}
+
+// Does what a refusal says to, a step at a time, to the tax `oops`. If the advice is reworded, say
+// here what its new words mean.
+fn Office.follow(self, advice: Str) {
+  steps = advice.cut_text(", so ").1 else panic("the refusal gives no advice")
+  for step in steps.replace(" and amend", ", amend").split_text(", ") {
+    match step {
+      "make it assigned" => expect @set_tax("oops", "0.01", "7000", "assigned").status() == 200
+      "set its rate and ceiling to 0" => expect @set_tax("oops", "0", "0").status() == 200
+      "delete its rates" => expect @remove_rates("oops").status() is 204 | 404
+      "amend" => expect @amend().status() == 201
+      else => panic("this test doesn't know how to {step}")
+    }
+  }
+}
+
+test "a mistaken tax that's on file reports only zeros once the refusal's advice is followed" {
+  stage = each(Stage.begun, :filed, :released)
+  (applies_to, rates): (Str, Str?) =
+    each(("all", none), ("all", `0.02,"exempt",0,"standard"`), ("assigned", scene.standard))
+
+  with_server(() => {
+    office = scene.open_office(filed_quarters: 0)
+    expect office.set_tax("oops", "0.01", "7000", applies_to).status() == 200
+    if rates is some(entries) { expect office.set_rates("oops", entries).status() == 200 }
+    for quarter in 1..=stage.filed_quarters { expect office.file(quarter).status() == 201 }
+    if stage == :released { expect office.release().status() == 200 }
+
+    office.follow(office.specialist.delete("/years/2026/taxes/oops").text_at("error"))
+    for quarter in stage.filed_quarters + 1..5 { expect office.file(quarter).status() == 201 }
+    expect office.release().json_at("released") == "[1,2]"
+
+    (shown, zero) = (office.reviewer.get("{office.year}/reconciliation"), scene.figures(0, 0, 0))
+    for i in 0..2 {
+      expect shown.json_at("items.{i}.agrees") == "true"
+      expect shown.json_at("items.{i}.statement.entries.1.figures") == zero
+      for q in 0..4 {
+        expect shown.json_at("items.{i}.taxes.1.quarters.{q}.filed") == zero
+      }
+    }
   })
 }

@@ -190,7 +190,8 @@ year doesn't have.
 - That a quarter which isn't cleared is refused, and that the reviewers' list counts one as unfiled
   from the second that it ends, and no sooner (src/filings.tests).
 - That a draft which has changed since it was read is refused.
-- That a mistake which is taken back before it's filed leaves nothing to do (src/mistakes.tests).
+- That a mistake which is taken back before it's filed leaves nothing to do, and that a filed tax
+  comes to zero if the refusal to remove it is followed (src/mistakes.tests).
 - That one year never shows in another (src/years.tests).
 - That the locks make a request wait (src/locks.tests), and requests that race or crash.
 - That a token can be revoked or replaced in the middle of any of its writes, and is refused from then

@@ -85,7 +85,6 @@ fn Office.follow(self, advice: Str) {
   for step in steps.replace(" and amend", ", amend").split_text(", ") {
     match step {
       "make it assigned" => expect @set_tax("oops", "0.01", "7000", "assigned").status() == 200
-      "set its rate and ceiling to 0" => expect @set_tax("oops", "0", "0").status() == 200
       "delete its rates" => expect @remove_rates("oops").status() is 204 | 404
       "amend" => expect @amend().status() == 201
       else => panic("this test doesn't know how to {step}")

@@ -77,7 +77,7 @@ fn remove_tax(specialist: Specialist, edit tx: Tx, year: Year, code: Code) {
   on_file = access.all_taxes_on_file(specialist.staff(), year)
   if tx.one<Int>("select tax_id from {on_file} where tax_id = {id} limit 1") is not none {
     fail error.conflict(
-      "that tax is on file, so set its rate and ceiling to 0 and amend",
+      "that tax is on file, so make it assigned, delete its rates and amend",
       code: "year_has_filings",
     )
   }

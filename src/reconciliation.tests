@@ -96,6 +96,50 @@ test "an employer's totals show what a quarter will come to before it's filed" {
   })
 }
 
+// The JSON of a year's totals, for taxes that have nothing due or filed.
+fn zero_totals(tax_ids: [Int]) -> Text {
+  zero = "\{\"due\":{figures(0, 0, 0)},\"filed\":{figures(0, 0, 0)}}"
+  quarters = List.filled(4, zero).join(",")
+  taxes = tax_ids.map(id => "\{\"tax_id\":{id},\"quarters\":[{quarters}],\"year\":{zero}}")
+  "[{taxes.join(",")}]"
+}
+
+fn Office.totals(self) -> Reply { @acme.owner.get("{@year}/quarters") }
+
+test "a year in which nobody was paid shows each of the employer's taxes, with zeros" {
+  with_server(() => {
+    opened = scene.new_office("acme")
+    office = opened.turn_to(opened.acme, 2023)
+    expect office.totals().json_at("taxes") == "[]"
+
+    futa = office.set_tax("futa", "0.006", "7000").int_at("id")
+    expect office.set_tax("ca", "0.01", "7000", "assigned").status() == 200
+    ny = office.set_tax("ny", "0.01", "7000", "assigned").int_at("id")
+    expect office.set_rates("ny", `"exempt","exempt",0.03,0.03`).status() == 200
+    expect office.totals().json_at("taxes") == zero_totals([futa, ny])
+
+    for quarter in 1..=4 { expect office.file(quarter).int_at("line_count") == 0 }
+    totals = office.totals()
+    expect totals.json_at("taxes") == zero_totals([futa, ny])
+    expect totals.int_at("filed_quarters") == 4
+    expect office.reconcile().int_at("items.size") == 0 and office.listed() == []
+  })
+}
+
+test "a year whose only run has left it still shows its taxes" {
+  with_server(() => {
+    opened = scene.new_office("acme")
+    (left, entered) = (opened.turn_to(opened.acme, 2023), opened.turn_to(opened.acme, 2022))
+    futa = left.set_tax("futa", "0.006", "7000").int_at("id")
+    expect entered.set_tax("futa", "0.006", "7000").status() == 200
+    left.bonus("2023-01-02", opened.acme.hire("ann").int_at("id"), "3000")
+
+    expect opened.acme.correct(1, "2022-12-30").status() == 200
+    expect left.totals().json_at("taxes") == zero_totals([futa])
+    expect entered.totals().json_at("taxes.0.quarters.3.due") == figures(3000, 3000, 18)
+  })
+}
+
 test "someone who was paid still needs a statement while the year has no tax" {
   with_server(() => {
     office = open_office(filed_quarters: 0)

@@ -483,8 +483,7 @@ fn Payroll.compare(self, office: Office) {
   @compare_reconciliation(office.reviewer.get("{office.year}/reconciliation"))
   totals = office.reviewer.get("{office.year}/quarters")
   expect totals.int_at("filed_quarters") == @filings.size
-  expect totals.json_at("taxes")
-    == if @people().is_empty() { array([]) } else { @comparisons(@place.employees) }
+  expect totals.json_at("taxes") == @comparisons(@place.employees)
 }
 
 // Its unfiled quarters, its draft's lines, and its outdated and unreleased statements.

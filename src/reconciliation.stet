@@ -59,6 +59,13 @@ fn by_tax(ledgers: [Ledger]) -> List<TaxYear> {
 data EmployerYear is Json { filed_quarters: Int, taxes: List<TaxYear> }
 
 fn show_quarters(viewer: Viewer, edit tx: Tx, year: Year) -> EmployerYear {
+  // The totals have each of the employer's taxes and no other, whether or not anyone was paid.
+  claim if succeeds {
+    last books.years_taxes(_, viewer, year) returned found
+      and result.taxes.map(shown => shown.tax_id)
+        == found.filter(each => each.is_reported()).map(each => each.id)
+  }
+
   current = books.load(edit tx, viewer, year)
   EmployerYear { filed_quarters: current.filed_quarters, taxes: by_tax(current.ledgers) }
 }

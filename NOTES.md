@@ -26,6 +26,7 @@
 15. A refused correction saves nothing.
 16. Nothing that an account does can keep the admin from revoking or replacing its token.
 17. Once a token is revoked or replaced, no new request is accepted with it.
+18. A year's totals show each of the employer's taxes, whether or not anyone was paid.
 
 ## Other rules
 - A tax applies to `all` employers or to those `assigned` it, and that can change at any time. If
@@ -64,8 +65,7 @@
   that year's limits as a new run would. Otherwise it gets 409 `too_many_checks`, `wages_too_high` or
   `too_many_paid`.
 - A year's people are those who have a check in it, even a voided one, and those in its filings or
-  statements, even if they've been amended to zero. Its reconciliation lists just those, and with
-  none it shows no totals.
+  statements, even if they've been amended to zero. Its reconciliation lists just those.
 - A pay run has at most one check for each employee, and a check is more than zero.
 - Tax is rounded for each employee, tax and quarter, with half a cent going up. So a statement's
   tax can be up to two cents from the rate times the year's taxable wages.

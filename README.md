@@ -83,7 +83,7 @@ and reviewers) can read everything under `E`, and an employer can read its own.
 | `POST E/pay-runs/:id/date` | employer, specialist | `paid_on` and `reason`. Corrects the run's date, even to another year if it fits that year's limits. The run then also shows `first_paid_on`, `date_changed_by`, `date_changed_at` and `date_change_reason` |
 | `POST E/checks/:id/void` | employer, specialist | `reason` |
 | `GET E/employees`, `E/pay-runs`, `E/checks` | | Checks can be filtered by `employee_id` or `pay_run_id` |
-| `GET Y/quarters` | | The totals for each of the employer's taxes, as `due` from the pay runs and as `filed` |
+| `GET Y/quarters` | | The totals for each of the employer's taxes, as `due` from the pay runs and as `filed`, even if nobody was paid |
 | `POST Y/filings` | specialist | `quarter`. Files it as number 0 |
 | `GET Y/draft` | | The amendments that are needed, and their `fingerprint` |
 | `POST Y/amendments` | specialist | `fingerprint` and `reason`. Files the whole draft |
@@ -148,6 +148,8 @@ person's taxes together, is only tested.
 - A void locks a run's date before it tells the list which quarter has changed. (6)
 - Correcting a date to another year calls the check of that year's limits. That a run which doesn't
   fit is refused is only tested.
+- A year's totals list just the taxes that were found to be the employer's, even if nobody was paid.
+  Their figures are only tested. (18)
 - In the table of roles, an employer can only submit pay, and no role can both file and release.
 
 **The proofs stop at the SQL.** They know which functions are called, and not what a statement reads,

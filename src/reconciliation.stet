@@ -43,17 +43,20 @@ data TaxYear is Json {
   year: Comparison = Comparison {},
 }
 
-fn by_tax(ledgers: [Ledger]) -> List<TaxYear> {
-  var taxes = Map<Int, TaxYear>()
+// It's all zeros if there's no ledger for that tax.
+fn tax_year(tax_id: Int, ledgers: [Ledger]) -> TaxYear {
+  claim result.tax_id == tax_id
+
+  var totals = TaxYear { tax_id }
   for ledger in ledgers {
-    edit each = taxes.get_or_insert(ledger.tax_id, TaxYear { tax_id: ledger.tax_id })
+    if ledger.tax_id != tax_id { continue }
     for quarter in all_quarters {
-      each.quarters[quarter - 1].add(ledger, quarter)
-      each.year.add(ledger, quarter)
+      totals.quarters[quarter - 1].add(ledger, quarter)
+      totals.year.add(ledger, quarter)
     }
   }
 
-  taxes.values()
+  totals
 }
 
 data EmployerYear is Json { filed_quarters: Int, taxes: List<TaxYear> }
@@ -67,7 +70,11 @@ fn show_quarters(viewer: Viewer, edit tx: Tx, year: Year) -> EmployerYear {
   }
 
   current = books.load(edit tx, viewer, year)
-  EmployerYear { filed_quarters: current.filed_quarters, taxes: by_tax(current.ledgers) }
+  taxes = books.years_taxes(edit tx, viewer, year).filter(each => each.is_reported())
+  EmployerYear {
+    filed_quarters: current.filed_quarters,
+    taxes: taxes.map(each => tax_year(each.id, current.ledgers)),
+  }
 }
 
 data Employee is Json, Row { id: Int, reference: Text, name: Text }
@@ -130,7 +137,7 @@ fn reconcile_employees(
     EmployeeYear {
       employee,
       agrees: agrees(current.filed_quarters, ledgers, latest),
-      taxes: by_tax(ledgers),
+      taxes: ledgers.map(ledger => tax_year(ledger.tax_id, ledgers)),
       statement_is: statement.standing(ledgers, latest?.entries),
       statement: latest,
     }

@@ -1,8 +1,8 @@
 #!/usr/bin/env python3
 """Times small employers while a change to a tax waits for a large one's amendment.
 
-A trigger makes Acme's amendment take 25 s. These are waits in Postgres, which a scene's clock doesn't
-govern, so they need the built program.
+A trigger makes that amendment slow. The limits on these waits are Postgres's, which a scene's clock
+doesn't govern, so they need the built program.
 """
 import itertools
 import threading
@@ -23,12 +23,16 @@ class Payroll:
         self.id = call(ADMIN, "POST", "/employers", {"name": "An employer"})["id"]
         self.specialist = add_account("specialist")
         self.tax_year, self.year = year, f"years/{year}"
+        self.longest_wait = 0
         self.employee_id = self.call("POST", "employees", {"reference": "ann", "name": "Ann"})["id"]
         for quarter in range(1, 5):
             self.call("POST", f"{self.year}/filings", {"quarter": quarter})
 
-    def call(self, method, path, body=None):
-        return call(self.specialist, method, f"/employers/{self.id}/{path}", body)
+    def call(self, method, path, body=None, token=None):
+        began = time.monotonic()
+        reply = call(token or self.specialist, method, f"/employers/{self.id}/{path}", body)
+        self.longest_wait = max(self.longest_wait, time.monotonic() - began)
+        return reply
 
     def pay(self, year):
         run = {"reference": str(next(serial)), "kind": "bonus", "paid_on": f"{year}-01-15"}
@@ -43,12 +47,18 @@ class Payroll:
     def set_rates(self):
         self.call("PUT", f"{self.year}/taxes/futa", {"rates": [next(serial) % 100 / 1000] * 4})
 
+    def remove_rates(self):
+        self.call("DELETE", f"{self.year}/taxes/futa")
 
-def slow_down_filings(payroll):
+    def release(self):
+        self.call("POST", f"{self.year}/statements", token=reviewer)
+
+
+def slow_down_filings(payroll, seconds):
     sql(f"""
-      create function take_long() returns trigger language plpgsql
-        as 'begin perform pg_sleep(25); return null; end';
-      create trigger take_long after insert on filing
+      create or replace function take_long() returns trigger language plpgsql
+        as 'begin perform pg_sleep({seconds}); return null; end';
+      create or replace trigger take_long after insert on filing
         for each row when (new.employer_id = {payroll.id}) execute function take_long()
     """)
 
@@ -62,7 +72,7 @@ def resend(token, method, path, body=None):
 
 def behind_a_large_amendment():
     acme, beta, gamma = Payroll(2026), Payroll(2026), Payroll(2026)
-    slow_down_filings(acme)
+    slow_down_filings(acme, seconds=25)
     with ThreadPoolExecutor(20) as pool:
         amendment = pool.submit(acme.amend)
         time.sleep(1)
@@ -73,6 +83,51 @@ def behind_a_large_amendment():
         assert not amendment.done() and not tax.done()
         amendment.result()
         assert tax.result() == 200
+
+
+def whatever_is_waiting():
+    """Each kind of change to a tax waits at once, while small employers do each kind of work.
+
+    In 2023 they wait for Acme's amendment. In 2022 they wait for a correction to a date, which has
+    taken its turn in that year, and is waiting for the amendment.
+    """
+    acme, years = Payroll(2023), [2022, 2023]
+    correction = f"/employers/{acme.id}/pay-runs/{acme.pay(2022)}/date"
+    for year in years:
+        call(specialist, "PUT", f"/years/{year}/taxes/typo", ASSIGNED)
+    small = [(Payroll(year), add_account("specialist")) for year in years]
+    slow_down_filings(acme, seconds=12)
+
+    def keep_working(payroll):
+        while not amendment.done():
+            payroll.set_rates()
+            payroll.remove_rates()
+            payroll.amend()
+            payroll.release()
+        return payroll.longest_wait
+
+    def keep_filing(year):
+        waits = []
+        while not amendment.done():
+            waits.append(Payroll(year).longest_wait)
+        return max(waits)
+
+    with ThreadPoolExecutor(20) as pool:
+        amendment = pool.submit(acme.amend)
+        time.sleep(1)
+        new_date = {"paid_on": "2023-01-15", "reason": "typo"}
+        moved = pool.submit(resend, specialist, "POST", correction, new_date)
+        workers, changes = [], []
+        for payroll, token in small:
+            workers += [pool.submit(keep_working, payroll), pool.submit(keep_filing, payroll.tax_year)]
+            for method, code, body in [("PUT", "ny", ASSIGNED), ("PUT", "futa", FUTA), ("DELETE", "typo", None)]:
+                time.sleep(0.3)
+                changes.append(pool.submit(resend, token, method, f"/{payroll.year}/taxes/{code}", body))
+
+    amendment.result()
+    waits = [worker.result() for worker in workers]
+    assert max(waits) < 6, waits
+    assert moved.result() == 200 and [change.result() for change in changes] == [200, 200, 204] * 2
 
 
 def among_small_changes():
@@ -99,8 +154,9 @@ def among_small_changes():
 
 
 with server():
-    specialist = add_account("specialist")
-    for year in range(2024, 2027):
+    specialist, reviewer = add_account("specialist"), add_account("reviewer")
+    for year in range(2022, 2027):
         call(specialist, "PUT", f"/years/{year}/taxes/futa", FUTA)
     among_small_changes()
+    whatever_is_waiting()
     behind_a_large_amendment()

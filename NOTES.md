@@ -106,7 +106,8 @@
   filings under way. A correction to a run's date takes its turn in both years, and with voids in
   that run. One that has waited 10 s for a turn gets 503, and can be sent again.
 - A very large employer may delay the others by a few seconds. Their filings and changes to rates
-  wait up to 6 s behind the largest amendment, and a change to a tax can hold up that year's pay runs
-  for 3 s while it waits for the largest recalculation.
+  wait up to 6 s behind the largest amendment, even while changes to taxes are waiting.
+- A change to a tax that's waiting holds up that year's other writes, so every 1.5 s it lets them go
+  ahead. It gets through among small filings, and may get 503 behind a large one.
 - An employer, over all of its accounts, can have six requests open at once on each copy of the
   server. So can each member of staff. Another gets 429, and can be sent again.

@@ -196,6 +196,8 @@ year doesn't have.
   comes to zero if the refusal to remove it is followed (src/mistakes.tests).
 - That one year never shows in another (src/years.tests).
 - That the locks make a request wait (src/locks.tests), and requests that race or crash.
+- That a change to a tax which is waiting doesn't hold up small employers for 6 s, and gets through
+  among them (test/waiting_tax.py).
 - That a token can be revoked or replaced in the middle of any of its writes, and is refused from then
   on (16, 17). That's in src/revoking.tests, and test/busy_token.py times it among large pay runs.
 - That one caller's requests can't take all of the database's connections (src/locks.tests).

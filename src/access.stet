@@ -431,6 +431,11 @@ pub fn summaries_for_tax_change(_: Specialist) -> sql.Writable<Summaries, sql.Ev
   Summaries.rows()
 }
 
+// Takes every employer's turn in that year.
+pub fn lock_summaries(edit tx: Tx, _: Specialist, year: Year) {
+  _ = tx.all<Int>("select id from {Summaries.rows()} where year = {year} for update")
+}
+
 pub fn summaries_due() -> jobs_sql.Times<Summaries, tables.Nobody> {
   jobs_sql.times(Summaries.whole(), "recalculate_at", key: "id")
 }

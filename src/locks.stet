@@ -8,15 +8,54 @@ import error
 import sql { Row }
 import server/db { Tx }
 import server/row
-import ./access { Submitter, Viewer }
+import ./access { Specialist, Submitter, Viewer }
 import ./book { Quarter, Year }
 
 // The first half of an advisory lock's key. The second is the year.
 const taxes_key = 941
 
-// Waits for that year's filings, releases and changes to rates to end, and keeps new ones from
-// starting.
-pub fn change_taxes(edit tx: Tx, year: Year) {
+// A change to a tax holds up the year's other writers while it waits. So it waits only this long at
+// a time, and then lets them go ahead and queues again. Small filings end well within that. Those
+// who waited may then spend 3 s behind the largest amendment's commit, and are promised 6 s in all.
+const patience = 1500ms
+
+// Together these come to about the 10 s that any other writer waits.
+const max_tries = 7
+
+// Postgres's code for a wait that has reached its lock_timeout.
+const lock_not_available: Str = "55P03"
+
+// Waits for everything that's under way in that year to end, for all employers, and keeps anything
+// new from starting.
+pub fn change_taxes(edit tx: Tx, specialist: Specialist, year: Year) {
+  // However many tries it takes, the last one got both locks.
+  claim if succeeds {
+    last lock_taxes(_, year) returned _ and last access.lock_summaries(_, _, year) returned _
+  }
+
+  usual = row.required(tx.one<Text>("select current_setting('lock_timeout')"))
+  set_lock_timeout(edit tx, "{patience.ms()}ms")
+  for tries in 1..=max_tries {
+    // A savepoint that fails gives up the locks that it took.
+    tx.savepoint(attempt => {
+      lock_taxes(edit attempt, year)
+      access.lock_summaries(edit attempt, specialist, year)
+    }) catch e {
+      if e.code == lock_not_available and tries < max_tries { continue }
+      fail e
+    }
+
+    break
+  }
+
+  set_lock_timeout(edit tx, usual)
+}
+
+fn set_lock_timeout(edit tx: Tx, limit: Str) {
+  tx.execute("select set_config('lock_timeout', {limit}, true)")
+}
+
+fn lock_taxes(edit tx: Tx, year: Year) {
   tx.execute("select pg_advisory_xact_lock({taxes_key}::int, {year}::int)")
 }
 

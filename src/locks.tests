@@ -34,11 +34,11 @@ fn Work.begin(self, edit tx: Tx) {
         """))
     }
     :raise_rate => {
-      change_taxes(edit tx, 2026)
+      lock_taxes(edit tx, 2026)
       tx.execute(db.unchecked("update tax set rate = 0.01"))
     }
     :assign_taxes => {
-      change_taxes(edit tx, 2026)
+      lock_taxes(edit tx, 2026)
       tx.execute(db.unchecked("update tax set applies_to = 'assigned'"))
     }
     :exempt_from_first_tax => {

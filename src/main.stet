@@ -91,7 +91,7 @@ claim before access.editable_taxes(_, year) inside db.change {
 }
 
 claim before differences.note_tax_change(_, _, year) inside db.change {
-  locks.change_taxes(_, year) returned _
+  locks.change_taxes(_, _, year) returned _
 }
 
 // And for an employer's rates, with the year's taxes held still.

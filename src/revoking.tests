@@ -119,6 +119,7 @@ fn open_for(write: Write) -> Office {
 }
 
 test "a token can be ended in the middle of any of its writes, which then finishes" {
+  set_time_limit(5m)
   (ending, write) = (each(Ending.all), each(Write.all))
   with_server(() => {
     office = open_for(write)

@@ -135,6 +135,8 @@ person's taxes together, is only tested.
   telling the reviewers' list. That it's the check's own year and quarter is only tested. (6)
 - No date is corrected without locking the run and both years. The list is told of the quarter that
   the run leaves and the one that it enters, if they're filed. (6)
+- No request locks an employer's year after a later year, so corrections that cross take their turns
+  in the same order. That they're then prompt is only tested (test/crossing_dates.py).
 - No tax changes without locking that year's taxes and telling the list, and no rates are set or
   deleted without doing so for that employer's year. Only setting or removing a tax sends every
   employer to be recalculated. (6)

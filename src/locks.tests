@@ -18,6 +18,7 @@ type Work =
   | file_empty_quarter
   | pay_5000th_person
   | move_first_run_to_2025
+  | hold_2025
 
 // The lock that `employers_year` takes. Only a request has the Viewer that it needs.
 fn lock_year(edit tx: Tx) {
@@ -66,6 +67,7 @@ fn Work.begin(self, edit tx: Tx) {
         where id = 1
         """))
     }
+    :hold_2025 => tx.execute(db.unchecked("select id from summary where year = 2025 for update"))
   }
 }
 
@@ -175,6 +177,31 @@ test "a correction waits for a pay run that's under way, and finds the year's la
     expect acme.pay_all("b", "2025-01-01", 5001, 5001).status() == 201
     late = during(:pay_5000th_person, () => acme.correct(2, "2026-12-01"))
     expect is_conflict(late, "too_many_paid")
+  })
+}
+
+// If it held the later year while it waited, it could deadlock with one that's going the other way.
+test "a correction that's waiting for the earlier of its years leaves the later one free" {
+  (run_id, paid_on) = each((1, "2026-06-01"), (2, "2025-06-01"))
+  with_server(() => {
+    office = scene.new_office("acme")
+    office.bonus("2025-01-01", office.acme.hire("ann").int_at("id"), "1")
+    office.bonus("2026-01-01", ann, "1")
+    corrected = during(:hold_2025, () => {
+      (reply, _) = tasks.all(
+        () => office.acme.correct(run_id, paid_on),
+        () => {
+          wait(100ms)
+          began = Clock.monotonic()
+          office.bonus("2026-12-01", ann, "1")
+          expect Clock.monotonic() - began < 500ms
+        },
+      )
+
+      reply
+    })
+
+    expect corrected.status() == 200
   })
 }
 

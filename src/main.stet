@@ -85,6 +85,12 @@ claim before pay_runs.save_date(_, submitter, id, new, to) inside db.change {
     and 3 * to.quarter - 2 <= new.paid_on.month <= 3 * to.quarter
 }
 
+// No request locks a year after a later one, so corrections that cross can't each wait for the
+// other. A transaction that's run again starts with no locks, by reading its caller's account.
+claim before locks.employers_year(_, _, year) inside db.change {
+  after locks.employers_year(_, _, held) returned _ { held <= year or access.account_of called }
+}
+
 // No tax changes unless the list has been told, with its year's taxes locked.
 claim before access.editable_taxes(_, year) inside db.change {
   differences.note_tax_change(_, _, year) returned _

@@ -1,9 +1,7 @@
 # Notes
 
 ## Open questions about the spec
-- If a run is corrected to another year, should someone who was already filed in the old year, and
-  now has no check there, still count toward its 5,000 people? Today they do, as with a voided check,
-  since the year still has to be amended and reconciled for them. Anyone else gives up their place.
+None.
 
 ## Rules that must always hold
 1. What was filed changes only through a numbered amendment.
@@ -99,9 +97,9 @@
 - Limits: 50,000 employees for an employer, counting those who have left; a million checks for an
   employer in a year; 200 taxes in a year, of which 20 can be `all`; 20 taxes for an employer in a
   year; and 1,000,000,000.00 in wages for an employee in a year.
-- All of a year's people count toward its 5,000, even if their checks are voided. A pay run that would
-  pass that gets 409 `too_many_paid`, and nothing of it is saved. Any other refusal comes first, so
-  one with over 5,000 checks gets 400.
+- All of a year's people count toward its 5,000, even if their checks are voided, or they were filed
+  there and their checks have since left. A pay run that would pass that gets 409 `too_many_paid`, and
+  nothing of it is saved. Any other refusal comes first, so one with over 5,000 checks gets 400.
 - Writes to one employer's year, including its rates, take turns, and a change to a tax waits for
   filings under way. A correction to a run's date takes its turn in both years, and with voids in
   that run. One that has waited 10 s for a turn gets 503, and can be sent again.

@@ -13,13 +13,13 @@ Postgres 14 or later has to be installed.
     stet release    # builds it into out/, to run on the Postgres that DATABASE_URL names
 
 `HOST` and `PORT` say where it listens, and `HOSTS` which names it answers to. Several copies can
-share a database. When upgrading from a build that can't correct dates, stop its copies first. One
-that kept running could fail on a year that a run has left, or miss a void in a run that's moving.
-If it has no `applies_to`, it would also charge every tax to every employer, and the new build's
-first start reads every filed line once. Old copies won't start again once the new build has.
+share a database. Stop the old copies before an upgrade, since one that kept running could file
+figures by the old rules. If the old build has no `applies_to`, the new one's first start reads every
+filed line once. A build that can't correct dates won't start again once a later one has.
 
 Each copy has 16 connections to the database, and lets a caller have six requests open at once. So
-three busy callers together can still take all of the connections, and make everyone else wait.
+three busy callers together can still take all of the connections, and make everyone else wait,
+even the admin.
 
 ## A year, from start to finish
 Run this on an empty database, in a shell that has the same `ADMIN_TOKEN`.

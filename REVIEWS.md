@@ -1,4 +1,6 @@
 # Reviews
+Nothing below is still open. The three bugs are fixed, and on each of the questions the owner chose to
+keep the rule as it was.
 
 ## 2027-01-07, second review, at a050f47
 I found one bug that matters, in revoking a token, and one minor one. I found no miscalculated figure,

@@ -106,6 +106,7 @@ None.
 - A very large employer may delay the others by a few seconds. Their filings and changes to rates
   wait up to 6 s behind the largest amendment, even while changes to taxes are waiting.
 - A change to a tax that's waiting holds up that year's other writes, so every 1.5 s it lets them go
-  ahead. It gets through among small filings, and may get 503 behind a large one.
+  ahead. It gets through among small filings, and may get 503 behind a large one, or behind several
+  of the largest pay runs that are queued for one employer's year.
 - An employer, over all of its accounts, can have six requests open at once on each copy of the
   server. So can each member of staff. Another gets 429, and can be sent again.

@@ -3,7 +3,8 @@
 An HTTP service on Postgres that matches pay runs to quarterly filings and annual statements. After
 a late bonus, a voided check, or a correction to a pay run's date, a tax or an employer's own rates,
 it recalculates the year and drafts an amendment for every filed quarter that changes, including
-later ones where a wage ceiling now comes sooner.
+later ones where a wage ceiling now comes sooner. Filed figures are worked out here, from the pay
+runs. The service sends nothing to an agency, and can't import a filing that was made elsewhere.
 
 ## Running it
 Postgres 14 or later has to be installed.
@@ -103,11 +104,11 @@ The numbers in brackets are the rules in NOTES.md.
 **Proved of the calculation, for any pay, rates and ceilings.**
 - A quarter's rate is the employer's own, the tax's, or exempt, as its rates say. With none set, it's
   the tax's for an `all` tax, and an `assigned` one comes to nothing. A year is only worked out with
-  taxes that the employer owes or has on file. (10)
+  taxes that the employer owes or has on file. (2)
 - An exempt quarter's figures are zero, and its pay changes no other's. Any other quarter reports all
-  of its pay, and its tax is right to the nearest cent at that quarter's rate. (10)
+  of its pay, and its tax is right to the nearest cent at that quarter's rate. (2)
 - By the end of each quarter, the wages reported so far have been taxed up to the ceiling and never
-  past it. Pay never changes an earlier quarter. (2, 10)
+  past it. Pay never changes an earlier quarter. (2)
 - A draft has one line for each employee and tax whose figures in a filed quarter have changed, and
   no other. An unchanged quarter gets no amendment. (3)
 - A quarter is cleared for filing just when it's next, it has ended, and the earlier ones need no
@@ -122,7 +123,7 @@ The numbers in brackets are the rules in NOTES.md.
   no tax. Its `outdated_statements` is zero just when there are none. Above zero, those two numbers
   are only tested. (6)
 - Its `unreleased_statements` is 0 until four quarters are filed, and then it's everyone who has pay
-  and no statement. From then on, those three counts are all zero just when everyone `agrees`. (8)
+  and no statement. From then on, those three counts are all zero just when everyone `agrees`. (6)
 
 These take the year as it was read. That it was read rightly, with everyone in it and all of each
 person's taxes together, is only tested.
@@ -140,18 +141,18 @@ person's taxes together, is only tested.
 - No tax changes without locking that year's taxes and telling the list, and no rates are set or
   deleted without doing so for that employer's year. Only setting or removing a tax sends every
   employer to be recalculated. (6)
-- Only submitting a run or voiding a check can write to a check, so correcting a date can't. (13)
+- Only submitting a run or voiding a check can write to a check, so correcting a date can't. (10)
 - When a route asks whether a quarter is cleared for filing, it goes by today's date in UTC.
 
 **Proved of today's routes.**
 - Filing a draft leaves out no changed quarter. (3)
 - A quarter is only filed if the employer owes a tax in it, and filing the fourth tells the reviewers'
-  list. (8, 12)
+  list. (6, 9)
 - A void locks a run's date before it tells the list which quarter has changed. (6)
 - Correcting a date to another year calls the check of that year's limits. That a run which doesn't
   fit is refused is only tested.
 - A year's totals list just the taxes that were found to be the employer's, even if nobody was paid.
-  Their figures are only tested. (18)
+  Their figures are only tested. (12)
 - In the table of roles, an employer can only submit pay, and no role can both file and release.
 
 **The proofs stop at the SQL.** They know which functions are called, and not what a statement reads,
@@ -161,31 +162,31 @@ file part of a draft.
 
 **Checked at run time.** The database refuses any write, from any program, that would break these:
 - Filings and statements are never changed or deleted, and a check can only be voided. (1, 5)
-- Only a pay run's date can change, and the one that it was submitted with is kept. (13, 14)
+- Only a pay run's date can change, and the one that it was submitted with is kept. (10)
 - Quarters are filed in order. Amendments and statements are numbered without gaps, and no amendment
   is empty. Each line starts from what was on file. (1)
 - No filing leaves anyone over a ceiling, or with more tax than taxable wages, or more of those than
   wages. A tax stays in its year. (2)
 - A new statement equals the amended quarters. (4)
 - An employer owes a tax in every filed quarter. That a change which would break that gets
-  `year_has_filings`, even if it races a filing or another change, is only tested. (12)
+  `year_has_filings`, even if it races a filing or another change, is only tested. (9)
 - A tax that's in an employer's filing or statement is recorded as on file for it, for good.
 - An employer uses a pay run's reference once, and a run has at most one check for an employee. (5)
 - Whoever has a check in a year is recorded as its payee, for as long as they have one there or are
   in its filings or statements. The reconciliation lists those.
 - An employer has at most 5,000 payees in a year. That a pay run or a correction which would pass
-  that gets `too_many_paid`, even if it races another, is only tested. (9)
+  that gets `too_many_paid`, even if it races another, is only tested. (8)
 
 The server also answers 500 for a year that has figures on file for a tax or an employee that the
 year doesn't have.
 
 **Only tested.**
-- Reading and saving a year, with voided checks left out (5), the reviewers' list itself (6, 8),
-  and the totals. So are finding an employer's rates and leaving out none of its taxes (10, 11), and
+- Reading and saving a year, with voided checks left out (5), the reviewers' list itself (6),
+  and the totals. So are finding an employer's rates and leaving out none of its taxes (2, 7), and
   that a release gives statements to just those who are cleared. src/model.tests compares these with
   a plain model of two employers, two years and three taxes, and src/states.tests has worked examples.
 - That a corrected run's wages count on its new date, in its own year or another, what it then shows,
-  and that a refused correction saves nothing (15). Those are in src/dates.tests, and the model moves
+  and that a refused correction saves nothing (10). Those are in src/dates.tests, and the model moves
   runs too.
 - The limits on taxes, even for changes that race (src/owed.tests), and on a year's checks and wages
   (src/pay_runs.tests and dates.tests).
@@ -201,9 +202,9 @@ year doesn't have.
 - That a change to a tax which is waiting doesn't hold up small employers for 6 s, and gets through
   among them (test/waiting_tax.py).
 - That a token can be revoked or replaced in the middle of any of its writes, and is refused from then
-  on (16, 17). That's in src/revoking.tests, and test/busy_token.py times it among large pay runs.
+  on (11). That's in src/revoking.tests, and test/busy_token.py times it among large pay runs.
 - That one caller's requests can't take all of the database's connections (src/locks.tests).
-- Which role may use each route, and keeping employers apart (7, 11). src/privacy.tests compares all
+- Which role may use each route, and keeping employers apart (7). src/privacy.tests compares all
   that an employer is sent under two different payrolls for another, and with and without another's
   rates. It doesn't compare timing, and both payrolls have as many employees and checks, since ids
   give those numbers away (see NOTES.md).

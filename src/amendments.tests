@@ -138,3 +138,24 @@ test "an approval that has been used doesn't file a later amendment with the sam
     expect numbers(office.amend(), "items") == [(1, 3)]
   })
 }
+
+test "an amendment's changes and a year's totals can pass one employee's limit on wages" {
+  with_server(() => {
+    office = scene.new_office("acme")
+    acme = office.acme
+    expect acme.hire("ann").int_at("id") == ann and acme.hire("bo").int_at("id") == bo
+    expect office.file(1).int_at("line_count") == 0
+    expect acme.pay("a", "2026-03-30", [(ann, "1000000000"), (bo, "1000000000")]).status() == 201
+
+    draft = office.draft()
+    expect numbers(draft) == [(1, 1)] and draft.int_at("amendments.0.lines.size") == 2
+    expect draft.json_at("amendments.0.changes")
+      == `[{"tax_id":1,"wages":2000000000.00,"taxable":14000.00,"tax":84.00}]`
+
+    expect office.file_draft(draft).status() == 201
+    totals = office.reviewer.get("{office.year}/quarters")
+    for side in ["due", "filed"] {
+      expect totals.json_at("taxes.0.year.{side}") == figures(2_000_000_000, 14_000, 84)
+    }
+  })
+}

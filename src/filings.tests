@@ -90,3 +90,15 @@ test "a client that joins in July files two empty quarters, and still has its wh
     expect lines.json_at("items.0.after") == figures(8000, 7000, 42)
   })
 }
+
+test "each quarter gets its own refusal, and owing no tax comes before the others" {
+  with_server(() => {
+    office = scene.new_office("acme")
+    expect office.set_rates("futa", `"standard","standard","exempt","standard"`).status() == 200
+    expect office.file(1).int_at("line_count") == 0
+    office.bonus("2026-02-14", office.acme.hire("ann").int_at("id"), "500")
+    for i, code in ["already_filed", "unfiled_differences", "no_taxes", "earlier_quarter_unfiled"] {
+      expect scene.is_conflict(office.file(i + 1), code)
+    }
+  })
+}

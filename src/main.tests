@@ -200,3 +200,7 @@ test "whatever fails, a year's amendments are filed once, and all or none" {
     )
   })
 }
+
+test "the health check needs no token" {
+  with_server(() => expect scenarios.anonymous().get("/healthz").status() == 200)
+}

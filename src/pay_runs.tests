@@ -180,3 +180,17 @@ test "the limit on wages holds in a run for people whose ids are far apart" {
     expect acme.pay("c", "2025-02-01", [(last, "0.01"), (rich, "0.01")]).status() == 201
   })
 }
+
+test "a pay run that's repeated under its idempotency key gets the first reply, and is saved once" {
+  with_server(() => {
+    acme = scene.add_company("acme")
+    ann = acme.hire("ann").int_at("id")
+    keyed = Company { ..acme, owner: acme.owner.with_header("idempotency-key", "k") }
+    first = keyed.pay("jan", "2026-01-31", [(ann, "100")])
+    again = keyed.pay("jan", "2026-01-31", [(ann, "100")])
+    expect first.status() == 201 and again.status() == 201 and again.body == first.body
+    expect scene.is_conflict(keyed.pay("jan", "2026-01-31", [(ann, "200")]), "key_reused")
+    expect scene.is_conflict(acme.pay("jan", "2026-01-31", [(ann, "100")]), "reference_taken")
+    expect acme.check_count() == 1
+  })
+}

@@ -12,7 +12,7 @@ import server/row
 import server/row_ids
 import server/tables
 import server/verbs
-import ./book { Year }
+import ./calendar { Year }
 
 // ## Roles
 

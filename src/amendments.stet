@@ -8,8 +8,9 @@ import server/db { Tx }
 import server/http { Created }
 import server/verbs { Verbs }
 import ./access { Filer, Viewer }
-import ./book { Filing, Line, Year }
+import ./book { Filing, Line }
 import ./books
+import ./calendar { Year }
 import ./differences
 import ./fields { Reason }
 import ./filings { Filed }

@@ -6,7 +6,8 @@ import server/db { Tx }
 import server/http
 import server/row
 import ./access { Viewer }
-import ./book { Book, Ledger, Quarter, QuarterCount, Year }
+import ./book { Book, Ledger }
+import ./calendar { Quarter, QuarterCount, Year }
 import ./locks
 import ./rate { EmployerTax }
 import ./statement { Entry }

@@ -12,8 +12,9 @@ import server/http
 import server/row
 import server/verbs { Verbs }
 import ./access { Specialist, Staff, Viewer }
-import ./book { Book, Ledger, Quarter, Year }
+import ./book { Book, Ledger }
 import ./books { Released }
+import ./calendar { Quarter, Year }
 import ./fields { Paging }
 import ./reconciliation
 import ./statement
@@ -45,7 +46,7 @@ fn list_differences(
   paging: Paging,
 ) -> Page<Difference> {
   today = time.date(Clock.now())
-  ended_this_year = book.quarter_of(today) - 1
+  ended_this_year = calendar.quarter_of(today) - 1
 
   // A year whose checks were all voided before anything was filed has nothing to file.
   years: sql.Rows<Difference> = """

@@ -10,8 +10,9 @@ import server/row
 import server/row_ids { Id }
 import server/verbs { Verbs }
 import ./access { Filer, Filings, Viewer }
-import ./book { Filing, Line, Quarter, Refusal, Year }
+import ./book { Filing, Line, Refusal }
 import ./books
+import ./calendar { Quarter, Year }
 import ./differences
 import ./fields { Paging }
 import ./tax { Figures, Wages }

@@ -9,7 +9,7 @@ import sql { Row }
 import server/db { Tx }
 import server/row
 import ./access { Specialist, Submitter, Viewer }
-import ./book { Quarter, Year }
+import ./calendar { Quarter, Year }
 
 // The first half of an advisory lock's key. The second is the year.
 const taxes_key = 941

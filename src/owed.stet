@@ -8,7 +8,7 @@ import sql
 import server/db { Tx }
 import server/row
 import ./access { EmployerRates, Filings, Staff, TaxesOnFile, Viewer }
-import ./book { Year }
+import ./calendar { Year }
 
 const max_per_year = 200
 const max_for_all = 20

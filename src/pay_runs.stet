@@ -9,7 +9,7 @@ import server/row
 import server/row_ids { Id }
 import server/verbs { Verbs }
 import ./access { Checks, PayRuns, Submitter, Viewer }
-import ./book { Quarter, Year }
+import ./calendar { Quarter, Year }
 import ./differences
 import ./fields { Paging, Reason, Reference }
 import ./locks { Period }
@@ -86,7 +86,7 @@ fn period_of(paid_on: Date) -> Period {
 
   year = Year.of(paid_on.year) else fail error.bad_request("paid_on must be from 2000 to today")
   error.check(paid_on <= time.date(Clock.now()), "paid_on must be from 2000 to today")
-  Period { year, quarter: book.quarter_of(paid_on) }
+  Period { year, quarter: calendar.quarter_of(paid_on) }
 }
 
 fn add_pay_run(submitter: Submitter, edit tx: Tx, new: NewPayRun) -> Created<PayRun> {

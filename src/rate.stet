@@ -1,7 +1,7 @@
 // Which of a year's taxes an employer owes, and at what rates. This module uses no database.
 import json { Json }
 import sql { Row }
-import ./book { Quarter, all_quarters }
+import ./calendar { Quarter, all_quarters }
 import ./tax { Figures, Pay, Rate, Terms, Wages }
 
 // Who owes a tax when no rates are set for them.

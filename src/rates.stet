@@ -6,8 +6,8 @@ import server/http
 import server/row_ids { Id }
 import server/verbs { Verbs }
 import ./access { RateSetter, Taxes, Viewer }
-import ./book { Year }
 import ./books
+import ./calendar { Year }
 import ./differences
 import ./fields { Code }
 import ./locks

@@ -6,8 +6,9 @@ import server/http
 import server/owned
 import server/verbs { Verbs }
 import ./access { Viewer }
-import ./book { Ledger, Quarter, QuarterCount, Year, all_quarters }
+import ./book { Ledger }
 import ./books { Released }
+import ./calendar { Quarter, QuarterCount, Year, all_quarters }
 import ./statement { Standing }
 import ./tax { Figures, Usd }
 

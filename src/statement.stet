@@ -2,7 +2,8 @@
 // employee's ledgers, in order of tax.
 import json { Json }
 import sql { Row }
-import ./book { Ledger, QuarterCount, all_quarters }
+import ./book { Ledger }
+import ./calendar { QuarterCount, all_quarters }
 import ./tax { Figures }
 
 // One tax's figures for the whole year.

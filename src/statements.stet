@@ -7,8 +7,9 @@ import server/db { Page, Tx }
 import server/http
 import server/verbs { Verbs }
 import ./access { Releaser, Viewer }
-import ./book { Book, Year }
+import ./book { Book }
 import ./books { Released }
+import ./calendar { Year }
 import ./differences
 import ./fields { Paging }
 import ./statement { Entry }

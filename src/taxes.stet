@@ -8,7 +8,7 @@ import server/row
 import server/row_ids { Id }
 import server/verbs { Verbs }
 import ./access { Specialist, Taxes }
-import ./book { Year }
+import ./calendar { Year }
 import ./differences
 import ./fields { Code, Name }
 import ./locks

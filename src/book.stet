@@ -3,6 +3,7 @@
 import json { Json }
 import time { Date }
 import ./calendar { Quarter, QuarterCount, Year, quarters_ended }
+import ./rate { EmployerTax }
 import ./tax { Figures, Pay, Terms }
 
 // One employee's year, for one tax. `filed` has each quarter's original filing with all of its
@@ -25,8 +26,12 @@ fn Ledger.line(self, quarter: Quarter) -> Line {
   }
 }
 
-// Quarters are filed in order, so a count says which have been.
-pub data Book { year: Year, filed_quarters: QuarterCount, ledgers: List<Ledger> }
+pub data Book {
+  year: Year,
+  filed_quarters: QuarterCount,  // They're filed in order, so a count says which have been.
+  taxes: List<EmployerTax>,      // those that the employer owes or has on file, in order of id
+  ledgers: List<Ledger>,
+}
 
 // A quarter's original filing, or an amendment to it.
 pub data Filing { quarter: Quarter, lines: List<Line> }
@@ -114,13 +119,19 @@ pub fn Book.draft_line_count(self) -> Int {
   @draft_amendments().sum(amendment => amendment.lines.size)
 }
 
-pub type Refusal = already_filed | earlier_quarter_unfiled | quarter_not_over | unfiled_differences
+pub type Refusal =
+  | no_taxes
+  | already_filed
+  | earlier_quarter_unfiled
+  | quarter_not_over
+  | unfiled_differences
 
 // A quarter's taxable wages depend on the earlier ones, so those have to be right first. Otherwise
 // wages could count toward the ceiling both there and here.
 pub fn Book.original_filing(self, quarter: Quarter, today: Date) -> Filing {
   claim succeeds
-    == (quarter == @filed_quarters + 1
+    == ((any each in @taxes { each.is_owed(quarter) })
+      and quarter == @filed_quarters + 1
       and quarter <= quarters_ended(@year, today)
       and every earlier in 1..quarter {
         every ledger in @ledgers { is_unchanged(ledger, earlier) }
@@ -136,6 +147,7 @@ pub fn Book.original_filing(self, quarter: Quarter, today: Date) -> Filing {
     }
   }
 
+  if not @taxes.any(each => each.is_owed(quarter)) { fail Refusal.no_taxes }
   if quarter <= @filed_quarters { fail Refusal.already_filed }
   if quarter > @filed_quarters + 1 { fail Refusal.earlier_quarter_unfiled }
   if quarter > quarters_ended(@year, today) { fail Refusal.quarter_not_over }

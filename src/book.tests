@@ -1,16 +1,25 @@
 import ./tax { Wages }
 
-const unemployment = Terms { rates: [0.006; 4], ceiling: 7000 }
+const futa = EmployerTax {
+  id: 1,
+  code: "futa",
+  name: "FUTA",
+  rate: 0.006,
+  ceiling: 7000,
+  applies_to: :everyone,
+  chosen: none,
+  is_on_file: false,
+}
 
 fn day(text: Str) -> Date { Date.read(text) else panic("that's a date") }
 
 // One employee, whose first quarters were filed when their pay was `was`.
 fn corrected(filed_quarters: QuarterCount, was: [Wages; 4], now: [Wages; 4]) -> Book {
-  var filed = tax.calculate(unemployment, Pay { quarters: was })
+  var filed = tax.calculate(futa.terms(), Pay { quarters: was })
   for q in filed_quarters..4 { filed[q] = Figures {} }
   pay = Pay { quarters: now }
-  ledger = Ledger { employee_id: 1, tax_id: 1, terms: unemployment, pay, filed }
-  Book { year: 2026, filed_quarters, ledgers: [ledger] }
+  ledger = Ledger { employee_id: 1, tax_id: 1, terms: futa.terms(), pay, filed }
+  Book { year: 2026, filed_quarters, taxes: [futa], ledgers: [ledger] }
 }
 
 fn Book.amended_quarters(self) -> List<Quarter> { @draft_amendments().map(each => each.quarter) }
@@ -54,4 +63,13 @@ test "a quarter is filed once, in order, after its last day" {
 test "a quarter waits for the amendments to earlier ones" {
   book = corrected(1, [7000, 7000, 0, 0], [0, 7000, 0, 0])
   expect book.original_filing(2, day("2027-01-01")) fails :unfiled_differences
+}
+
+test "a quarter in which no tax is owed is refused for that, before any other reason" {
+  book = Book {
+    ..corrected(1, steady, steady),
+    taxes: [EmployerTax { ..futa, applies_to: :assigned }],
+  }
+
+  expect book.original_filing(each(1..=4), day("2026-07-01")) fails :no_taxes
 }

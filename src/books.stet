@@ -44,12 +44,16 @@ pub fn years_taxes(edit tx: Tx, viewer: Viewer, year: Year) -> List<EmployerTax>
 
 // The ledgers are in order of employee and then tax. `only` limits them to some employees.
 pub fn load(edit tx: Tx, viewer: Viewer, year: Year, only: [Int]? = none) -> Book {
-  // Each ledger is for one of this employer's taxes, on this employer's terms.
+  // The book has all of this employer's taxes, and no other.
   claim if succeeds {
-    last years_taxes(_, viewer, year) returned found and every ledger in result.ledgers {
-      any each in found {
-        each.id == ledger.tax_id and each.is_reported() and ledger.terms == each.terms()
-      }
+    last years_taxes(_, viewer, year) returned found
+      and result.taxes == found.filter(each => each.is_reported())
+  }
+
+  // Each ledger is for one of those, on this employer's terms.
+  claim if succeeds {
+    every ledger in result.ledgers {
+      any each in result.taxes { each.id == ledger.tax_id and ledger.terms == each.terms() }
     }
   }
 
@@ -75,7 +79,7 @@ pub fn load(edit tx: Tx, viewer: Viewer, year: Year, only: [Int]? = none) -> Boo
     panic("all that's on file is for that year's payees and taxes")
   }
 
-  Book { year, filed_quarters: filed_quarters(edit tx, viewer, year), ledgers }
+  Book { year, filed_quarters: filed_quarters(edit tx, viewer, year), taxes, ledgers }
 }
 
 // Nobody else can change what this returns until the transaction ends.

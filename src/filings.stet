@@ -93,15 +93,11 @@ fn file_quarter(filer: Filer, edit tx: Tx, year: Year, new: NewFiling) -> Create
   }
 
   claim before save(_, _, _, filing, _) {
-    last books.years_taxes(_, filer.viewer, year) returned found
-      and any each in found { each.is_owed(filing.quarter) }
+    last books.lock_and_load(_, filer.viewer, year) returned current
+      and any each in current.taxes { each.is_owed(filing.quarter) }
   }
 
   current = books.lock_and_load(edit tx, filer.viewer, year)
-  if not books.years_taxes(edit tx, filer.viewer, year).any(each => each.is_owed(new.quarter)) {
-    fail error.conflict("the employer owes no tax in that quarter", code: "no_taxes")
-  }
-
   filing = current.original_filing(new.quarter, time.date(Clock.now())) catch refusal {
     fail conflict(refusal)
   }
@@ -113,6 +109,7 @@ fn file_quarter(filer: Filer, edit tx: Tx, year: Year, new: NewFiling) -> Create
 
 fn conflict(refusal: Refusal) -> error.Error {
   match refusal {
+    :no_taxes => error.conflict("the employer owes no tax in that quarter", code: "no_taxes")
     :already_filed => error.conflict("that quarter has been filed", code: "already_filed")
     :earlier_quarter_unfiled =>
       error.conflict("file the earlier quarters first", code: "earlier_quarter_unfiled")

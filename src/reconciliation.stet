@@ -65,16 +65,14 @@ data EmployerYear is Json { filed_quarters: Int, taxes: List<TaxYear> }
 fn show_quarters(viewer: Viewer, edit tx: Tx, year: Year) -> EmployerYear {
   // The totals have each of the employer's taxes and no other, whether or not anyone was paid.
   claim if succeeds {
-    last books.years_taxes(_, viewer, year) returned found
-      and result.taxes.map(shown => shown.tax_id)
-        == found.filter(each => each.is_reported()).map(each => each.id)
+    last books.load(_, viewer, year, none) returned current
+      and result.taxes.map(shown => shown.tax_id) == current.taxes.map(each => each.id)
   }
 
   current = books.load(edit tx, viewer, year)
-  taxes = books.years_taxes(edit tx, viewer, year).filter(each => each.is_reported())
   EmployerYear {
     filed_quarters: current.filed_quarters,
-    taxes: taxes.map(each => tax_year(each.id, current.ledgers)),
+    taxes: current.taxes.map(each => tax_year(each.id, current.ledgers)),
   }
 }
 

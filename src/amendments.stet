@@ -101,7 +101,7 @@ fn file_amendments(filer: Filer, edit tx: Tx, year: Year, approval: Approval) ->
   claim if succeeds {
     last books.lock_and_load(_, filer.viewer, year) returned current
       and every quarter in 1..=current.filed_quarters {
-        (every ledger in current.ledgers { book.is_unchanged(ledger, quarter) })
+        book.is_up_to_date(current, quarter)
           or any filings.save(_, _, _, filing, _) returned _ { filing.quarter == quarter }
       }
   }

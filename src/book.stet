@@ -8,7 +8,7 @@ import ./tax { Figures, Pay, Terms }
 
 // One employee's year, for one tax. `filed` has each quarter's original filing with all of its
 // amendments, and is zero for a quarter that hasn't been filed.
-pub data Ledger { employee_id: Int, tax_id: Int, terms: Terms, pay: Pay, filed: [Figures; 4] }
+pub data Ledger { tax_id: Int, terms: Terms, pay: Pay, filed: [Figures; 4] }
 
 // A line of a filing. In an original filing, `before` is zero.
 pub data Line is Json { employee_id: Int, tax_id: Int, before: Figures, after: Figures }
@@ -17,28 +17,38 @@ pub fn Ledger.due(self, quarter: Quarter) -> Figures { tax.calculate(@terms, @pa
 
 pub fn Ledger.differs(self, quarter: Quarter) -> Bool { @due(quarter) != @filed[quarter - 1] }
 
-fn Ledger.line(self, quarter: Quarter) -> Line {
-  Line {
-    employee_id: @employee_id,
-    tax_id: @tax_id,
-    before: @filed[quarter - 1],
-    after: @due(quarter),
+// One employee's year. It has a ledger for each of the book's taxes, in the same order.
+pub data Payee { employee_id: Int, ledgers: List<Ledger> }
+
+// The lines that would put this employee's quarter right.
+fn Payee.lines(self, quarter: Quarter) -> List<Line> {
+  // The proof that a filing is exact needs these two as steps.
+  claim result.size == @ledgers.count(ledger => not is_unchanged(ledger, quarter))
+  claim every line in result {
+    any ledger in @ledgers { corrects(line, self, ledger, quarter) }
   }
+
+  @ledgers.filter(ledger => ledger.differs(quarter)).map(ledger => Line {
+    employee_id: @employee_id,
+    tax_id: ledger.tax_id,
+    before: ledger.filed[quarter - 1],
+    after: ledger.due(quarter),
+  })
 }
 
 pub data Book {
   year: Year,
   filed_quarters: QuarterCount,  // They're filed in order, so a count says which have been.
   taxes: List<EmployerTax>,      // those that the employer owes or has on file, in order of id
-  ledgers: List<Ledger>,
+  payees: List<Payee>,           // the year's people, in order of id
 }
 
 // A quarter's original filing, or an amendment to it.
 pub data Filing { quarter: Quarter, lines: List<Line> }
 
 // The line takes this ledger's quarter from what's filed to what's due, and those aren't the same.
-spec fn corrects(line: Line, ledger: Ledger, quarter: Quarter) -> Bool {
-  line.employee_id == ledger.employee_id
+spec fn corrects(line: Line, payee: Payee, ledger: Ledger, quarter: Quarter) -> Bool {
+  line.employee_id == payee.employee_id
     and line.tax_id == ledger.tax_id
     and line.before == ledger.filed[quarter - 1]
     and line.after == tax.calculate(ledger.terms, ledger.pay)[quarter - 1]
@@ -49,44 +59,52 @@ pub spec fn is_unchanged(ledger: Ledger, quarter: Quarter) -> Bool {
   ledger.filed[quarter - 1] == tax.calculate(ledger.terms, ledger.pay)[quarter - 1]
 }
 
+pub spec fn is_up_to_date(book: Book, quarter: Quarter) -> Bool {
+  every payee in book.payees {
+    every ledger in payee.ledgers { is_unchanged(ledger, quarter) }
+  }
+}
+
+spec fn change_count(book: Book, quarter: Quarter) -> Int {
+  book.payees.sum(payee => payee.ledgers.count(ledger => not is_unchanged(ledger, quarter)))
+}
+
 // The filing has one line for each ledger that has changed in its quarter, and no other.
-pub spec fn is_exact(filing: Filing, ledgers: [Ledger]) -> Bool {
-  filing.lines.size == ledgers.count(ledger => not is_unchanged(ledger, filing.quarter))
+pub spec fn is_exact(filing: Filing, book: Book) -> Bool {
+  filing.lines.size == change_count(book, filing.quarter)
     and (every line in filing.lines {
-      any ledger in ledgers { corrects(line, ledger, filing.quarter) }
+      any payee in book.payees {
+        any ledger in payee.ledgers { corrects(line, payee, ledger, filing.quarter) }
+      }
     })
-    and (every ledger in ledgers {
-      is_unchanged(ledger, filing.quarter)
-        or any line in filing.lines { corrects(line, ledger, filing.quarter) }
+    and (every payee in book.payees {
+      every ledger in payee.ledgers {
+        is_unchanged(ledger, filing.quarter)
+          or any line in filing.lines { corrects(line, payee, ledger, filing.quarter) }
+      }
     })
 }
 
 fn Book.filing_for(self, quarter: Quarter) -> Filing {
-  claim result.quarter == quarter and is_exact(result, @ledgers)
+  claim result.quarter == quarter and is_exact(result, self)
 
-  changed = @ledgers.filter(ledger => ledger.differs(quarter))
-  Filing { quarter, lines: changed.map(ledger => ledger.line(quarter)) }
+  Filing { quarter, lines: @payees.flat_map(payee => payee.lines(quarter)) }
 }
 
 // These have to be filed together. One may add taxable wages that another takes away, so filing
 // just the first could take an employee over the ceiling.
 pub fn Book.draft_amendments(self) -> List<Filing> {
-  claim every filing in result {
-    filing.quarter <= @filed_quarters and is_exact(filing, @ledgers)
-  }
+  claim every filing in result { filing.quarter <= @filed_quarters and is_exact(filing, self) }
 
   claim every i in 1..result.size { result[i - 1].quarter < result[i].quarter }
 
   // No change to a filed quarter is missed.
   claim every quarter in 1..=@filed_quarters {
-    (every ledger in @ledgers { is_unchanged(ledger, quarter) })
-      or any filing in result { filing.quarter == quarter }
+    is_up_to_date(self, quarter) or any filing in result { filing.quarter == quarter }
   }
 
   // A quarter whose figures are unchanged gets no amendment.
-  claim every filing in result {
-    any ledger in @ledgers { not is_unchanged(ledger, filing.quarter) }
-  }
+  claim every filing in result { not is_up_to_date(self, filing.quarter) }
 
   var amendments = List<Filing>()
   for quarter in 1..@filed_quarters + 1 {
@@ -99,14 +117,11 @@ pub fn Book.draft_amendments(self) -> List<Filing> {
 
 // How many of a quarter's figures, for an employee and a tax, are wrong on file.
 spec fn wrong_in(book: Book, quarter: Quarter) -> Int {
-  if quarter > book.filed_quarters { return 0 }
-  book.ledgers.count(ledger => not is_unchanged(ledger, quarter))
+  if quarter > book.filed_quarters { 0 } else { change_count(book, quarter) }
 }
 
 pub spec fn needs_no_amendment(book: Book) -> Bool {
-  every quarter in 1..=book.filed_quarters {
-    every ledger in book.ledgers { is_unchanged(ledger, quarter) }
-  }
+  every quarter in 1..=book.filed_quarters { is_up_to_date(book, quarter) }
 }
 
 // The size of the draft, for the reviewers' list.
@@ -133,17 +148,17 @@ pub fn Book.original_filing(self, quarter: Quarter, today: Date) -> Filing {
     == ((any each in @taxes { each.is_owed(quarter) })
       and quarter == @filed_quarters + 1
       and quarter <= quarters_ended(@year, today)
-      and every earlier in 1..quarter {
-        every ledger in @ledgers { is_unchanged(ledger, earlier) }
-      })
+      and every earlier in 1..quarter { is_up_to_date(self, earlier) })
 
-  claim if succeeds { result.quarter == quarter and is_exact(result, @ledgers) }
+  claim if succeeds { result.quarter == quarter and is_exact(result, self) }
 
   // With this quarter, what's filed for an employee is still within the ceiling.
-  claim every ledger in @ledgers {
-    if succeeds and ledger.terms.ceiling is some(ceiling) {
-      tax.taxable_through(ledger.filed, quarter - 1) + ledger.due(quarter).taxable.units
-        <= ceiling.units
+  claim every payee in @payees {
+    every ledger in payee.ledgers {
+      if succeeds and ledger.terms.ceiling is some(ceiling) {
+        tax.taxable_through(ledger.filed, quarter - 1) + ledger.due(quarter).taxable.units
+          <= ceiling.units
+      }
     }
   }
 

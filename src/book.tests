@@ -18,8 +18,9 @@ fn corrected(filed_quarters: QuarterCount, was: [Wages; 4], now: [Wages; 4]) -> 
   var filed = tax.calculate(futa.terms(), Pay { quarters: was })
   for q in filed_quarters..4 { filed[q] = Figures {} }
   pay = Pay { quarters: now }
-  ledger = Ledger { employee_id: 1, tax_id: 1, terms: futa.terms(), pay, filed }
-  Book { year: 2026, filed_quarters, taxes: [futa], ledgers: [ledger] }
+  ledger = Ledger { tax_id: 1, terms: futa.terms(), pay, filed }
+  payee = Payee { employee_id: 1, ledgers: [ledger] }
+  Book { year: 2026, filed_quarters, taxes: [futa], payees: [payee] }
 }
 
 fn Book.amended_quarters(self) -> List<Quarter> { @draft_amendments().map(each => each.quarter) }

@@ -6,7 +6,7 @@ import server/db { Tx }
 import server/http
 import server/row
 import ./access { Viewer }
-import ./book { Book, Ledger }
+import ./book { Book, Ledger, Payee }
 import ./calendar { Quarter, QuarterCount, Year }
 import ./locks
 import ./rate { EmployerTax }
@@ -42,7 +42,7 @@ pub fn years_taxes(edit tx: Tx, viewer: Viewer, year: Year) -> List<EmployerTax>
     """)
 }
 
-// The ledgers are in order of employee and then tax. `only` limits them to some employees.
+// `only` limits the payees to some employees.
 pub fn load(edit tx: Tx, viewer: Viewer, year: Year, only: [Int]? = none) -> Book {
   // The book has all of this employer's taxes, and no other.
   claim if succeeds {
@@ -50,36 +50,38 @@ pub fn load(edit tx: Tx, viewer: Viewer, year: Year, only: [Int]? = none) -> Boo
       and result.taxes == found.filter(each => each.is_reported())
   }
 
-  // Each ledger is for one of those, on this employer's terms.
+  // Everyone has a ledger for each of those, on this employer's terms.
   claim if succeeds {
-    every ledger in result.ledgers {
-      any each in result.taxes { each.id == ledger.tax_id and ledger.terms == each.terms() }
+    every payee in result.payees {
+      payee.ledgers.size == result.taxes.size and every i, each in result.taxes {
+        payee.ledgers[i].tax_id == each.id and payee.ledgers[i].terms == each.terms()
+      }
     }
   }
 
   taxes = years_taxes(edit tx, viewer, year).filter(each => each.is_reported())
   filed = filed_by_ledger(edit tx, viewer, year, only)
 
-  var ledgers = List<Ledger>()
-  for employee_id, quarters in pay_by_employee(edit tx, viewer, year, only) {
-    for each in taxes {
-      ledgers.push(Ledger {
-        employee_id,
-        tax_id: each.id,
-        terms: each.terms(),
-        pay: Pay { quarters },
-        filed: filed.get((employee_id, each.id)) else [Figures {}; 4],
-      })
-    }
-  }
+  payees = pay_by_employee(edit tx, viewer, year, only).map((employee_id, quarters) => Payee {
+    employee_id,
+    ledgers: taxes.map(each => Ledger {
+      tax_id: each.id,
+      terms: each.terms(),
+      pay: Pay { quarters },
+      filed: filed.get((employee_id, each.id)) else [Figures {}; 4],
+    }),
+  })
 
   // Figures that are in no ledger would never be compared with the pay runs, or amended.
-  found = ledgers.count(ledger => filed.has((ledger.employee_id, ledger.tax_id)))
+  found = payees.sum(payee => {
+    payee.ledgers.count(ledger => filed.has((payee.employee_id, ledger.tax_id)))
+  })
+
   if found != filed.size {
     panic("all that's on file is for that year's payees and taxes")
   }
 
-  Book { year, filed_quarters: filed_quarters(edit tx, viewer, year), taxes, ledgers }
+  Book { year, filed_quarters: filed_quarters(edit tx, viewer, year), taxes, payees }
 }
 
 // Nobody else can change what this returns until the transaction ends.

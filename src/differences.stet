@@ -12,7 +12,7 @@ import server/http
 import server/row
 import server/verbs { Verbs }
 import ./access { Specialist, Staff, Viewer }
-import ./book { Book, Ledger }
+import ./book { Book }
 import ./books { Released }
 import ./calendar { Quarter, Year }
 import ./fields { Paging }
@@ -101,24 +101,24 @@ pub fn note_tax_change(edit tx: Tx, specialist: Specialist, year: Year) {
 
 // Somebody's latest statement differs from their pay.
 spec fn has_outdated(current: Book, latest: Map<Int, Released>) -> Bool {
-  any ledgers in current.ledgers.chunks_by(ledger => ledger.employee_id) {
-    latest.get(ledgers[0].employee_id) is some(released)
-      and not statement.equals_pay(released.entries, ledgers)
+  any payee in current.payees {
+    latest.get(payee.employee_id) is some(released)
+      and not statement.equals_pay(released.entries, payee)
   }
 }
 
 fn count_outdated(current: Book, latest: Map<Int, Released>) -> Int {
   claim (result > 0) == has_outdated(current, latest)
 
-  current.ledgers.chunks_by(ledger => ledger.employee_id).count(ledgers => {
-    statement.standing(ledgers, latest.get(ledgers[0].employee_id)?.entries) is :outdated
+  current.payees.count(payee => {
+    statement.standing(payee, latest.get(payee.employee_id)?.entries) is :outdated
   })
 }
 
 // How many employees were paid, and have never had a statement.
 spec fn without_statement(current: Book, latest: Map<Int, Released>) -> Int {
-  current.ledgers.chunks_by(ledger => ledger.employee_id).count(ledgers => {
-    not latest.has(ledgers[0].employee_id) and not statement.is_unpaid(ledgers)
+  current.payees.count(payee => {
+    not latest.has(payee.employee_id) and not statement.is_unpaid(payee)
   })
 }
 
@@ -126,26 +126,14 @@ fn count_unreleased(current: Book, latest: Map<Int, Released>) -> Int {
   claim result == if current.filed_quarters == 4 { without_statement(current, latest) } else { 0 }
 
   if current.filed_quarters < 4 { return 0 }
-  current.ledgers.chunks_by(ledger => ledger.employee_id).count(ledgers => {
-    statement.standing(ledgers, latest.get(ledgers[0].employee_id)?.entries) is :not_released
+  current.payees.count(payee => {
+    statement.standing(payee, latest.get(payee.employee_id)?.entries) is :not_released
   })
 }
 
 spec fn everyone_agrees(current: Book, latest: Map<Int, Released>) -> Bool {
-  every ledgers in current.ledgers.chunks_by(ledger => ledger.employee_id) {
-    reconciliation.agrees(current.filed_quarters, ledgers, latest.get(ledgers[0].employee_id))
-  }
-}
-
-// A draft's line is some employee's, so that employee doesn't agree.
-proof fn every_ledger_has_an_employee(all: [Ledger]) {
-  decreases all.size
-  claim every ledger in all {
-    any ledgers in all.chunks_by(each => each.employee_id) { ledgers.has(ledger) }
-  }
-
-  if all.size > 0 {
-    every_ledger_has_an_employee(all[all.chunks_by(each => each.employee_id)[0].size..])
+  every payee in current.payees {
+    reconciliation.agrees(current.filed_quarters, payee, latest.get(payee.employee_id))
   }
 }
 
@@ -157,7 +145,6 @@ fn counts_of(current: Book, latest: Map<Int, Released>) -> Counts {
       == not everyone_agrees(current, latest)
   }
 
-  proof every_ledger_has_an_employee(current.ledgers)
   prove if everyone_agrees(current, latest) { book.needs_no_amendment(current) }
   prove if everyone_agrees(current, latest) { not has_outdated(current, latest) }
   prove if everyone_agrees(current, latest) { without_statement(current, latest) == 0 }

@@ -36,7 +36,7 @@ claim never uses access.editable_filing_lines except [filings.save]
 
 claim before filings.save(_, filer, year, filing, _) inside db.change {
   last books.lock_and_load(_, filer.viewer, year) returned current
-    and book.is_exact(filing, current.ledgers)
+    and book.is_exact(filing, current)
 }
 
 // Whether a quarter has ended is judged by the clock's own date, in UTC.

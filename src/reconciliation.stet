@@ -6,9 +6,10 @@ import server/http
 import server/owned
 import server/verbs { Verbs }
 import ./access { Viewer }
-import ./book { Ledger }
+import ./book { Ledger, Payee }
 import ./books { Released }
 import ./calendar { Quarter, QuarterCount, Year, all_quarters }
+import ./rate { EmployerTax }
 import ./statement { Standing }
 import ./tax { Figures, Usd }
 
@@ -44,17 +45,20 @@ data TaxYear is Json {
   year: Comparison = Comparison {},
 }
 
-// It's all zeros if there's no ledger for that tax.
-fn tax_year(tax_id: Int, ledgers: [Ledger]) -> TaxYear {
-  claim result.tax_id == tax_id
+fn TaxYear.add(edit self, ledger: Ledger) {
+  for quarter in all_quarters {
+    @quarters[quarter - 1].add(ledger, quarter)
+    @year.add(ledger, quarter)
+  }
+}
 
-  var totals = TaxYear { tax_id }
-  for ledger in ledgers {
-    if ledger.tax_id != tax_id { continue }
-    for quarter in all_quarters {
-      totals.quarters[quarter - 1].add(ledger, quarter)
-      totals.year.add(ledger, quarter)
-    }
+// A book's taxes, added up over some of its payees. With none, they're all zeros.
+fn tax_years(taxes: [EmployerTax], payees: [Payee]) -> List<TaxYear> {
+  claim result.map(shown => shown.tax_id) == taxes.map(each => each.id)
+
+  var totals = taxes.map(each => TaxYear { tax_id: each.id })
+  for payee in payees {
+    for i, ledger in payee.ledgers { totals[i].add(ledger) }
   }
 
   totals
@@ -72,7 +76,7 @@ fn show_quarters(viewer: Viewer, edit tx: Tx, year: Year) -> EmployerYear {
   current = books.load(edit tx, viewer, year)
   EmployerYear {
     filed_quarters: current.filed_quarters,
-    taxes: current.taxes.map(each => tax_year(each.id, current.ledgers)),
+    taxes: tax_years(current.taxes, current.payees),
   }
 }
 
@@ -86,30 +90,30 @@ data EmployeeYear is Json {
   statement: Released?,
 }
 
-pub fn agrees(filed_quarters: QuarterCount, ledgers: [Ledger], latest: Released?) -> Bool {
+pub fn agrees(filed_quarters: QuarterCount, payee: Payee, latest: Released?) -> Bool {
   // An employee agrees just when all four quarters are on file as the pay runs have them, and their
   // latest statement is those quarters' total. Only someone who wasn't paid can do without one.
   claim result
     == (filed_quarters == 4
-      and (every ledger in ledgers {
+      and (every ledger in payee.ledgers {
         every quarter in 1..=4 { book.is_unchanged(ledger, quarter) }
       })
       and match latest {
-        some(released) => statement.equals_filed(released.entries, ledgers)
-        none => statement.is_unpaid(ledgers)
+        some(released) => statement.equals_filed(released.entries, payee)
+        none => statement.is_unpaid(payee)
       })
 
   // Nobody is shown to agree while holding a statement that isn't what was filed.
   claim if result and latest is some(released) {
-    every ledger in ledgers {
+    every ledger in payee.ledgers {
       statement.is_total(Figures {}, ledger.filed) or any entry in released.entries {
         entry.tax_id == ledger.tax_id and statement.is_total(entry.figures, ledger.filed)
       }
     }
   }
 
-  statement.is_fully_filed(filed_quarters, ledgers)
-    and statement.standing(ledgers, latest?.entries) is :current | :not_needed
+  statement.is_fully_filed(filed_quarters, payee)
+    and statement.standing(payee, latest?.entries) is :current | :not_needed
 }
 
 data EmployeeFilter is http.Query { employee_id: Int? }
@@ -131,13 +135,14 @@ fn reconcile_employees(
   current = books.load(edit tx, viewer, year, only: ids)
   statements = books.latest_statements(edit tx, viewer, year, only: ids)
   items = page.items.map(employee => {
-    ledgers = current.ledgers.filter(ledger => ledger.employee_id == employee.id)
+    payee = current.payees.first_where(each => each.employee_id == employee.id)
+      else panic("the page and the book have the same payees")
     latest = copy statements.get(employee.id)
     EmployeeYear {
       employee,
-      agrees: agrees(current.filed_quarters, ledgers, latest),
-      taxes: ledgers.map(ledger => tax_year(ledger.tax_id, ledgers)),
-      statement_is: statement.standing(ledgers, latest?.entries),
+      agrees: agrees(current.filed_quarters, payee, latest),
+      taxes: tax_years(current.taxes, [payee]),
+      statement_is: statement.standing(payee, latest?.entries),
       statement: latest,
     }
   })

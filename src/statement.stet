@@ -1,8 +1,7 @@
-// An employee's annual statement, and when it may be released. Each function here takes all of one
-// employee's ledgers, in order of tax.
+// An employee's annual statement, and when it may be released.
 import json { Json }
 import sql { Row }
-import ./book { Ledger }
+import ./book { Ledger, Payee }
 import ./calendar { QuarterCount, all_quarters }
 import ./tax { Figures }
 
@@ -36,14 +35,14 @@ pub fn entry_of(ledger: Ledger) -> Entry {
 }
 
 // Two differences can cancel out over the year, so this compares each quarter.
-pub fn is_fully_filed(filed_quarters: QuarterCount, ledgers: [Ledger]) -> Bool {
+pub fn is_fully_filed(filed_quarters: QuarterCount, payee: Payee) -> Bool {
   claim result
-    == (filed_quarters == 4 and every ledger in ledgers {
+    == (filed_quarters == 4 and every ledger in payee.ledgers {
       every quarter in 1..=4 { book.is_unchanged(ledger, quarter) }
     })
 
   filed_quarters == 4
-    and ledgers.all(ledger => all_quarters.all(quarter => not ledger.differs(quarter)))
+    and payee.ledgers.all(ledger => all_quarters.all(quarter => not ledger.differs(quarter)))
 }
 
 spec fn shows(entry: Entry, tax_id: Int, quarters: [Figures; 4]) -> Bool {
@@ -52,35 +51,36 @@ spec fn shows(entry: Entry, tax_id: Int, quarters: [Figures; 4]) -> Bool {
 
 // The statement has what the pay runs come to for each tax, and nothing else. A missing entry
 // equals one of zeros.
-pub spec fn equals_pay(entries: [Entry], ledgers: [Ledger]) -> Bool {
-  (every ledger in ledgers {
+pub spec fn equals_pay(entries: [Entry], payee: Payee) -> Bool {
+  (every ledger in payee.ledgers {
     is_total(Figures {}, tax.calculate(ledger.terms, ledger.pay)) or any entry in entries {
       shows(entry, ledger.tax_id, tax.calculate(ledger.terms, ledger.pay))
     }
   })
     and (every entry in entries {
-      entry.figures == Figures {} or any ledger in ledgers {
+      entry.figures == Figures {} or any ledger in payee.ledgers {
         shows(entry, ledger.tax_id, tax.calculate(ledger.terms, ledger.pay))
       }
     })
 }
 
 // The same, with what the amended quarters come to.
-pub spec fn equals_filed(entries: [Entry], ledgers: [Ledger]) -> Bool {
-  (every ledger in ledgers {
+pub spec fn equals_filed(entries: [Entry], payee: Payee) -> Bool {
+  (every ledger in payee.ledgers {
     is_total(Figures {}, ledger.filed)
       or any entry in entries { shows(entry, ledger.tax_id, ledger.filed) }
   })
     and (every entry in entries {
       entry.figures == Figures {}
-        or any ledger in ledgers { shows(entry, ledger.tax_id, ledger.filed) }
+        or any ledger in payee.ledgers { shows(entry, ledger.tax_id, ledger.filed) }
     })
 }
 
 // A new statement also has just one entry for each of the employer's taxes, even if it's all zeros.
-pub spec fn lists_filed(entries: [Entry], ledgers: [Ledger]) -> Bool {
-  entries.size == ledgers.size and every i in 0..ledgers.size {
-    entries[i].tax_id == ledgers[i].tax_id and is_total(entries[i].figures, ledgers[i].filed)
+pub spec fn lists_filed(entries: [Entry], payee: Payee) -> Bool {
+  entries.size == payee.ledgers.size and every i in 0..payee.ledgers.size {
+    entries[i].tax_id == payee.ledgers[i].tax_id
+      and is_total(entries[i].figures, payee.ledgers[i].filed)
   }
 }
 
@@ -91,8 +91,8 @@ fn has_same_figures(these: [Entry], those: [Entry]) -> Bool {
 
 // While an employer has no taxes there are no ledgers, and so nothing to show that someone wasn't
 // paid.
-pub spec fn is_unpaid(ledgers: [Ledger]) -> Bool {
-  ledgers.size > 0 and every ledger in ledgers {
+pub spec fn is_unpaid(payee: Payee) -> Bool {
+  payee.ledgers.size > 0 and every ledger in payee.ledgers {
     every q in 0..4 { ledger.pay.quarters[q] == 0 }
   }
 }
@@ -102,37 +102,45 @@ pub spec fn is_unpaid(ledgers: [Ledger]) -> Bool {
 pub type Standing = not_needed | not_released | current | outdated
 pub Standing is Json
 
-pub fn standing(ledgers: [Ledger], latest: [Entry]?) -> Standing {
+pub fn standing(payee: Payee, latest: [Entry]?) -> Standing {
   claim match latest {
-    some(released) => result == if equals_pay(released, ledgers) { :current } else { :outdated }
-    none => result == if is_unpaid(ledgers) { :not_needed } else { :not_released }
+    some(released) => result == if equals_pay(released, payee) { :current } else { :outdated }
+    none => result == if is_unpaid(payee) { :not_needed } else { :not_released }
   }
 
   if latest is some(released) {
-    return if has_same_figures(released, ledgers.map(entry_of)) { :current } else { :outdated }
+    return if has_same_figures(released, payee.ledgers.map(entry_of)) {
+      :current
+    } else {
+      :outdated
+    }
   }
 
-  has_no_pay = not ledgers.is_empty() and ledgers.all(ledger => ledger.pay.quarters == [0; 4])
+  has_no_pay =
+    not payee.ledgers.is_empty() and payee.ledgers.all(ledger => ledger.pay.quarters == [0; 4])
   if has_no_pay { :not_needed } else { :not_released }
 }
 
 pub type Decision = release(List<Entry>) | hold | leave
 
-pub fn decide(filed_quarters: QuarterCount, ledgers: [Ledger], latest: [Entry]?) -> Decision {
+pub fn decide(filed_quarters: QuarterCount, payee: Payee, latest: [Entry]?) -> Decision {
   // What's released equals the four amended quarters, to the cent, for every tax.
   claim if result is :release(entries) {
-    filed_quarters == 4 and entries.size == ledgers.size and every i in 0..ledgers.size {
-      entries[i].tax_id == ledgers[i].tax_id and is_total(entries[i].figures, ledgers[i].filed)
-    }
+    filed_quarters == 4
+      and entries.size == payee.ledgers.size
+      and every i in 0..payee.ledgers.size {
+        entries[i].tax_id == payee.ledgers[i].tax_id
+          and is_total(entries[i].figures, payee.ledgers[i].filed)
+      }
   }
 
   // It isn't enough that the year's totals agree. Each quarter has to.
-  claim if result is :release(_) { is_fully_filed(filed_quarters, ledgers) }
+  claim if result is :release(_) { is_fully_filed(filed_quarters, payee) }
 
   // Just those who have the right statement, or need none, are left alone.
   claim (result is :leave) == match latest {
-    some(released) => equals_pay(released, ledgers)
-    none => is_unpaid(ledgers)
+    some(released) => equals_pay(released, payee)
+    none => is_unpaid(payee)
   }
 
   // Nobody gets the same figures twice in a row, and nobody waits without a reason.
@@ -141,17 +149,17 @@ pub fn decide(filed_quarters: QuarterCount, ledgers: [Ledger], latest: [Entry]?)
       != entries.filter(entry => entry.figures != Figures {})
   }
 
-  claim if result is :hold { not is_fully_filed(filed_quarters, ledgers) }
+  claim if result is :hold { not is_fully_filed(filed_quarters, payee) }
   claim if result is :leave {
     match latest {
-      some(released) => has_same_figures(released, ledgers.map(entry_of))
-      none => every ledger in ledgers {
+      some(released) => has_same_figures(released, payee.ledgers.map(entry_of))
+      none => every ledger in payee.ledgers {
         every q in 0..4 { ledger.pay.quarters[q] == 0 }
       }
     }
   }
 
-  if standing(ledgers, latest) is :not_needed | :current { return :leave }
-  if not is_fully_filed(filed_quarters, ledgers) { return :hold }
-  :release(ledgers.map(entry_of))
+  if standing(payee, latest) is :not_needed | :current { return :leave }
+  if not is_fully_filed(filed_quarters, payee) { return :hold }
+  :release(payee.ledgers.map(entry_of))
 }

@@ -68,11 +68,10 @@ pub data Release { employee_id: Int, number: Int, entries: List<Entry> }
 
 // That employee has no unfiled difference, and the entries are their amended quarters' totals.
 pub spec fn is_cleared(release: Release, current: Book) -> Bool {
-  any ledgers in current.ledgers.chunks_by(ledger => ledger.employee_id) {
-    ledgers.size > 0
-      and ledgers[0].employee_id == release.employee_id
-      and statement.is_fully_filed(current.filed_quarters, ledgers)
-      and statement.lists_filed(release.entries, ledgers)
+  any payee in current.payees {
+    payee.employee_id == release.employee_id
+      and statement.is_fully_filed(current.filed_quarters, payee)
+      and statement.lists_filed(release.entries, payee)
   }
 }
 
@@ -83,11 +82,11 @@ fn plan_releases(current: Book, latest: Map<Int, Released>) -> Plan {
   claim every release in result.releases { is_cleared(release, current) }
 
   var plan = Plan {}
-  for ledgers in current.ledgers.chunks_by(ledger => ledger.employee_id) {
-    employee_id = ledgers[0].employee_id
+  for payee in current.payees {
+    employee_id = payee.employee_id
     last = latest.get(employee_id)
     number = (last?.number else 0) + 1
-    match statement.decide(current.filed_quarters, ledgers, last?.entries) {
+    match statement.decide(current.filed_quarters, payee, last?.entries) {
       :leave => {}
       :hold => plan.held.push(employee_id)
       :release(entries) => plan.releases.push(Release { employee_id, number, entries })

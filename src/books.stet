@@ -1,6 +1,5 @@
 // Reads an employer's year from the database. It's worked out afresh from the checks, the taxes and
 // the filings each time, so it's never out of date.
-import json { Json }
 import sql { Row }
 import server/db { Tx }
 import server/http
@@ -10,7 +9,7 @@ import ./book { Book, Ledger, Payee }
 import ./calendar { Quarter, QuarterCount, Year }
 import ./locks
 import ./rate { EmployerTax }
-import ./statement { Entry }
+import ./statement { Entry, Released }
 import ./tax { Figures, Pay, Wages }
 
 // For a route that works on a whole year. The largest has 400,000 lines, which take about half a
@@ -152,7 +151,6 @@ fn filed_by_ledger(
   filed
 }
 
-pub data Released is Json { number: Int, entries: List<Entry> }
 data ReleasedEntry is Row { employee_id: Int, number: Int, entry: Entry }
 
 // Each employee's latest statement, by their id.

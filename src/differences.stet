@@ -13,11 +13,10 @@ import server/row
 import server/verbs { Verbs }
 import ./access { Specialist, Staff, Viewer }
 import ./book { Book }
-import ./books { Released }
+import ./books
 import ./calendar { Quarter, Year }
 import ./fields { Paging }
-import ./reconciliation
-import ./statement
+import ./statement { Released }
 
 pub fn add_routes(edit router: http.Router<Text>) {
   router.query("GET /differences", list_differences)
@@ -133,7 +132,7 @@ fn count_unreleased(current: Book, latest: Map<Int, Released>) -> Int {
 
 spec fn everyone_agrees(current: Book, latest: Map<Int, Released>) -> Bool {
   every payee in current.payees {
-    reconciliation.agrees(current.filed_quarters, payee, latest.get(payee.employee_id))
+    statement.agrees(current.filed_quarters, payee, latest.get(payee.employee_id))
   }
 }
 

@@ -7,10 +7,10 @@ import server/owned
 import server/verbs { Verbs }
 import ./access { Viewer }
 import ./book { Ledger, Payee }
-import ./books { Released }
-import ./calendar { Quarter, QuarterCount, Year, all_quarters }
+import ./books
+import ./calendar { Quarter, Year, all_quarters }
 import ./rate { EmployerTax }
-import ./statement { Standing }
+import ./statement { Released, Standing }
 import ./tax { Figures, Usd }
 
 pub fn add_routes(edit router: http.Router<Text>) {
@@ -90,32 +90,6 @@ data EmployeeYear is Json {
   statement: Released?,
 }
 
-pub fn agrees(filed_quarters: QuarterCount, payee: Payee, latest: Released?) -> Bool {
-  // An employee agrees just when all four quarters are on file as the pay runs have them, and their
-  // latest statement is those quarters' total. Only someone who wasn't paid can do without one.
-  claim result
-    == (filed_quarters == 4
-      and (every ledger in payee.ledgers {
-        every quarter in 1..=4 { book.is_unchanged(ledger, quarter) }
-      })
-      and match latest {
-        some(released) => statement.equals_filed(released.entries, payee)
-        none => statement.is_unpaid(payee)
-      })
-
-  // Nobody is shown to agree while holding a statement that isn't what was filed.
-  claim if result and latest is some(released) {
-    every ledger in payee.ledgers {
-      statement.is_total(Figures {}, ledger.filed) or any entry in released.entries {
-        entry.tax_id == ledger.tax_id and statement.is_total(entry.figures, ledger.filed)
-      }
-    }
-  }
-
-  statement.is_fully_filed(filed_quarters, payee)
-    and statement.standing(payee, latest?.entries) is :current | :not_needed
-}
-
 data EmployeeFilter is http.Query { employee_id: Int? }
 
 // Lists the employees who have a check in the year, even a voided one, or anything on file for it.
@@ -140,7 +114,7 @@ fn reconcile_employees(
     latest = copy statements.get(employee.id)
     EmployeeYear {
       employee,
-      agrees: agrees(current.filed_quarters, payee, latest),
+      agrees: statement.agrees(current.filed_quarters, payee, latest),
       taxes: tax_years(current.taxes, [payee]),
       statement_is: statement.standing(payee, latest?.entries),
       statement: latest,

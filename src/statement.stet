@@ -1,4 +1,5 @@
-// An employee's annual statement, and when it may be released.
+// An employee's annual statement: whether it agrees with their year, and when it may be released.
+// This module uses no database.
 import json { Json }
 import sql { Row }
 import ./book { Ledger, Payee }
@@ -8,7 +9,9 @@ import ./tax { Figures }
 // One tax's figures for the whole year.
 pub data Entry is Json, Row { tax_id: Int, figures: Figures }
 
-pub spec fn is_total(year: Figures, quarters: [Figures; 4]) -> Bool {
+pub data Released is Json { number: Int, entries: List<Entry> }
+
+spec fn is_total(year: Figures, quarters: [Figures; 4]) -> Bool {
   year.wages.units == tax.wages_through(quarters, 4)
     and year.taxable.units == tax.taxable_through(quarters, 4)
     and year.tax.units
@@ -65,7 +68,7 @@ pub spec fn equals_pay(entries: [Entry], payee: Payee) -> Bool {
 }
 
 // The same, with what the amended quarters come to.
-pub spec fn equals_filed(entries: [Entry], payee: Payee) -> Bool {
+spec fn equals_filed(entries: [Entry], payee: Payee) -> Bool {
   (every ledger in payee.ledgers {
     is_total(Figures {}, ledger.filed)
       or any entry in entries { shows(entry, ledger.tax_id, ledger.filed) }
@@ -121,18 +124,28 @@ pub fn standing(payee: Payee, latest: [Entry]?) -> Standing {
   if has_no_pay { :not_needed } else { :not_released }
 }
 
+pub fn agrees(filed_quarters: QuarterCount, payee: Payee, latest: Released?) -> Bool {
+  // An employee agrees just when all four quarters are on file as the pay runs have them, and their
+  // latest statement is those quarters' total. Only someone who wasn't paid can do without one.
+  claim result
+    == (filed_quarters == 4
+      and (every ledger in payee.ledgers {
+        every quarter in 1..=4 { book.is_unchanged(ledger, quarter) }
+      })
+      and match latest {
+        some(released) => equals_filed(released.entries, payee)
+        none => is_unpaid(payee)
+      })
+
+  is_fully_filed(filed_quarters, payee)
+    and standing(payee, latest?.entries) is :current | :not_needed
+}
+
 pub type Decision = release(List<Entry>) | hold | leave
 
 pub fn decide(filed_quarters: QuarterCount, payee: Payee, latest: [Entry]?) -> Decision {
   // What's released equals the four amended quarters, to the cent, for every tax.
-  claim if result is :release(entries) {
-    filed_quarters == 4
-      and entries.size == payee.ledgers.size
-      and every i in 0..payee.ledgers.size {
-        entries[i].tax_id == payee.ledgers[i].tax_id
-          and is_total(entries[i].figures, payee.ledgers[i].filed)
-      }
-  }
+  claim if result is :release(entries) { filed_quarters == 4 and lists_filed(entries, payee) }
 
   // It isn't enough that the year's totals agree. Each quarter has to.
   claim if result is :release(_) { is_fully_filed(filed_quarters, payee) }
@@ -150,14 +163,6 @@ pub fn decide(filed_quarters: QuarterCount, payee: Payee, latest: [Entry]?) -> D
   }
 
   claim if result is :hold { not is_fully_filed(filed_quarters, payee) }
-  claim if result is :leave {
-    match latest {
-      some(released) => has_same_figures(released, payee.ledgers.map(entry_of))
-      none => every ledger in payee.ledgers {
-        every q in 0..4 { ledger.pay.quarters[q] == 0 }
-      }
-    }
-  }
 
   if standing(payee, latest) is :not_needed | :current { return :leave }
   if not is_fully_filed(filed_quarters, payee) { return :hold }

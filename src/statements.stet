@@ -8,11 +8,11 @@ import server/http
 import server/verbs { Verbs }
 import ./access { Releaser, Viewer }
 import ./book { Book }
-import ./books { Released }
+import ./books
 import ./calendar { Year }
 import ./differences
 import ./fields { Paging }
-import ./statement { Entry }
+import ./statement { Entry, Released }
 
 pub fn add_routes(edit router: http.Router<Text>) {
   router.query("GET /employers/:employer_id/years/:year/statements", list_statements)

@@ -7,5 +7,5 @@ limits src/main.stet
 
   // One file says which rows a statement can reach. Plain SQL can reach any.
   only src/access may use server/tables
-  only src/differences may use src/access.viewer_for_job
+  only src/summary_job may use src/access.viewer_for_job
   nobody may use db.unchecked

@@ -440,7 +440,7 @@ pub fn summaries_due() -> jobs_sql.Times<Summaries, tables.Nobody> {
   jobs_sql.times(Summaries.whole(), "recalculate_at", key: "id")
 }
 
-// The job has no caller. package.stet lets only differences.stet use this.
+// The job has no caller. package.stet lets only summary_job.stet use this.
 pub fn viewer_for_job(edit tx: Tx, summary_id: Int) -> Viewer {
   found = tx.one<Int>("select employer_id from {Summaries.rows()} where id = {summary_id}")
   Viewer { employer_id: row.required(found) }

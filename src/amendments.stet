@@ -11,9 +11,9 @@ import ./access { Filer, Viewer }
 import ./book { Filing, Line }
 import ./books
 import ./calendar { Year }
-import ./differences
 import ./fields { Reason }
 import ./filings { Filed }
+import ./summary
 import ./tax { Usd }
 
 pub fn add_routes(edit router: http.Router<Text>) {
@@ -120,6 +120,6 @@ fn file_amendments(filer: Filer, edit tx: Tx, year: Year, approval: Approval) ->
     items.push(filings.save(edit tx, filer, year, amendment, approval.reason))
   }
 
-  differences.note_change(edit tx, filer.viewer, year)
+  summary.note_change(edit tx, filer.viewer, year)
   Created(Amended { items })
 }

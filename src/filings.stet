@@ -13,8 +13,8 @@ import ./access { Filer, Filings, Viewer }
 import ./book { Filing, Line, Refusal }
 import ./books
 import ./calendar { Quarter, Year }
-import ./differences
 import ./fields { Paging }
+import ./summary
 import ./tax { Figures, Wages }
 
 pub fn add_routes(edit router: http.Router<Text>) {
@@ -88,9 +88,7 @@ fn list_lines(viewer: Viewer, edit tx: Tx, id: Int, paging: owned.Wanted<1000>) 
 data NewFiling is Json { quarter: Quarter }
 
 fn file_quarter(filer: Filer, edit tx: Tx, year: Year, new: NewFiling) -> Created<Filed> {
-  claim if succeeds and new.quarter == 4 {
-    differences.note_change(_, filer.viewer, year) returned _
-  }
+  claim if succeeds and new.quarter == 4 { summary.note_change(_, filer.viewer, year) returned _ }
 
   claim before save(_, _, _, filing, _) {
     last books.lock_and_load(_, filer.viewer, year) returned current
@@ -103,7 +101,7 @@ fn file_quarter(filer: Filer, edit tx: Tx, year: Year, new: NewFiling) -> Create
   }
 
   // The year's statements are now due.
-  if filing.quarter == 4 { differences.note_change(edit tx, filer.viewer, year) }
+  if filing.quarter == 4 { summary.note_change(edit tx, filer.viewer, year) }
   Created(save(edit tx, filer, year, filing, reason: none))
 }
 

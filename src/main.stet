@@ -24,6 +24,8 @@ import ./pay_runs
 import ./rates
 import ./reconciliation
 import ./statements
+import ./summary
+import ./summary_job
 import ./taxes
 
 // The rules below cover every route, including any that's added later. SQL can only write to a
@@ -57,10 +59,10 @@ claim before statements.save(_, releaser, year, releases) inside db.change {
 // No check is added or voided unless its transaction has told the reviewers' list, with that
 // employer's year locked.
 claim before access.editable_checks(submitter) inside db.change {
-  differences.note_pay(_, submitter.viewer, _, _) returned _
+  summary.note_pay(_, submitter.viewer, _, _) returned _
 }
 
-claim before differences.note_pay(_, viewer, year, _) inside db.change {
+claim before summary.note_pay(_, viewer, year, _) inside db.change {
   locks.employers_year(_, viewer, year) returned _
 }
 
@@ -79,8 +81,8 @@ claim never uses access.editable_pay_runs except [
 // quarter that it was then in and the new date's.
 claim before pay_runs.save_date(_, submitter, id, new, to) inside db.change {
   last locks.change_date(_, submitter, id) returned from
-    and differences.note_pay(_, submitter.viewer, from.year, from.quarter) returned _
-    and differences.note_pay(_, submitter.viewer, to.year, to.quarter) returned _
+    and summary.note_pay(_, submitter.viewer, from.year, from.quarter) returned _
+    and summary.note_pay(_, submitter.viewer, to.year, to.quarter) returned _
     and to.year == new.paid_on.year
     and 3 * to.quarter - 2 <= new.paid_on.month <= 3 * to.quarter
 }
@@ -93,10 +95,10 @@ claim before locks.employers_year(_, _, year) inside db.change {
 
 // No tax changes unless the list has been told, with its year's taxes locked.
 claim before access.editable_taxes(_, year) inside db.change {
-  differences.note_tax_change(_, _, year) returned _
+  summary.note_tax_change(_, _, year) returned _
 }
 
-claim before differences.note_tax_change(_, _, year) inside db.change {
+claim before summary.note_tax_change(_, _, year) inside db.change {
   locks.change_taxes(_, _, year) returned _
 }
 
@@ -104,20 +106,20 @@ claim before differences.note_tax_change(_, _, year) inside db.change {
 claim before access.editable_rates(setter, year) inside db.change {
   locks.keep_taxes(_, year) returned _
     and locks.employers_year(_, setter.viewer, year) returned _
-    and differences.note_change(_, setter.viewer, year) returned _
+    and summary.note_change(_, setter.viewer, year) returned _
 }
 
 // Only a change to a tax puts other employers on the list.
-claim never uses differences.note_tax_change except [taxes.set_tax, taxes.remove_tax]
+claim never uses summary.note_tax_change except [taxes.set_tax, taxes.remove_tax]
 
 // Only the job fills in a year's counts, so no route can take an employer off the list.
 claim never uses access.summaries except [
   locks.employers_year,
-  differences.note_change,
-  differences.recalculate,
+  summary.note_change,
+  summary_job.recalculate,
 ]
 
-claim never uses access.summaries_for_tax_change except [differences.note_tax_change]
+claim never uses access.summaries_for_tax_change except [summary.note_tax_change]
 
 fn add_routes(edit router: http.Router<Text>) {
   employers.add_routes(edit router)
@@ -131,6 +133,7 @@ fn add_routes(edit router: http.Router<Text>) {
   statements.add_routes(edit router)
   differences.add_routes(edit router)
   reconciliation.add_routes(edit router)
+  summary_job.add_job(edit router)
   router.health("/healthz", () => true)
 }
 

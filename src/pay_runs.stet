@@ -10,9 +10,9 @@ import server/row_ids { Id }
 import server/verbs { Verbs }
 import ./access { Checks, PayRuns, Submitter, Viewer }
 import ./calendar { Quarter, Year }
-import ./differences
 import ./fields { Paging, Reason, Reference }
 import ./locks { Period }
+import ./summary
 import ./tax { Usd, Wages, max_wages }
 
 // A year is recalculated in memory, in one request.
@@ -94,7 +94,7 @@ fn add_pay_run(submitter: Submitter, edit tx: Tx, new: NewPayRun) -> Created<Pay
   Period { year, quarter } = period_of(new.paid_on)
   check_payees(edit tx, viewer, new.checks)
   locks.employers_year(edit tx, viewer, year)
-  differences.note_pay(edit tx, viewer, year, quarter)
+  summary.note_pay(edit tx, viewer, year, quarter)
 
   run = tx.execute_one<PayRun>("""
     insert into {access.editable_pay_runs(submitter)}
@@ -177,13 +177,13 @@ fn void_check(submitter: Submitter, edit tx: Tx, id: Int, void: Void) -> Check {
   // The list is told of the quarter that the run is in once its date can't change.
   claim before access.editable_checks(_) {
     last locks.keep_date(_, submitter, _) returned held
-      and differences.note_pay(_, submitter.viewer, held.year, held.quarter) returned _
+      and summary.note_pay(_, submitter.viewer, held.year, held.quarter) returned _
   }
 
   found = error.found(tx.find<Check>(access.checks(submitter.viewer), id))
   paid = locks.keep_date(edit tx, submitter, found.pay_run_id)
   locks.employers_year(edit tx, submitter.viewer, paid.year)
-  differences.note_pay(edit tx, submitter.viewer, paid.year, paid.quarter)
+  summary.note_pay(edit tx, submitter.viewer, paid.year, paid.quarter)
 
   tx.execute_one<Check>("""
     update {access.editable_checks(submitter)}
@@ -211,8 +211,8 @@ fn correct_date(submitter: Submitter, edit tx: Tx, id: Int, new: NewDate) -> Pay
   from = locks.change_date(edit tx, submitter, id)
   locks.employers_year(edit tx, viewer, min(from.year, to.year))
   locks.employers_year(edit tx, viewer, max(from.year, to.year))
-  differences.note_pay(edit tx, viewer, from.year, from.quarter)
-  differences.note_pay(edit tx, viewer, to.year, to.quarter)
+  summary.note_pay(edit tx, viewer, from.year, from.quarter)
+  summary.note_pay(edit tx, viewer, to.year, to.quarter)
 
   run = save_date(edit tx, submitter, id, new, to)
   if to.year != from.year {

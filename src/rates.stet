@@ -8,11 +8,11 @@ import server/verbs { Verbs }
 import ./access { RateSetter, Taxes, Viewer }
 import ./books
 import ./calendar { Year }
-import ./differences
 import ./fields { Code }
 import ./locks
 import ./owed
 import ./rate { Choices, EmployerTax }
+import ./summary
 import ./tax { Wages }
 
 pub fn add_routes(edit router: http.Router<Text>) {
@@ -40,7 +40,7 @@ fn list_rates(viewer: Viewer, edit tx: Tx, year: Year) -> RatedTaxList {
 fn begin_change(edit tx: Tx, viewer: Viewer, year: Year, code: Code) -> EmployerTax {
   locks.keep_taxes(edit tx, year)
   locks.employers_year(edit tx, viewer, year)
-  differences.note_change(edit tx, viewer, year)
+  summary.note_change(edit tx, viewer, year)
   taxes = books.years_taxes(edit tx, viewer, year)
   error.found(copy taxes.first_where(each => each.code == code))
 }

@@ -10,9 +10,9 @@ import ./access { Releaser, Viewer }
 import ./book { Book }
 import ./books
 import ./calendar { Year }
-import ./differences
 import ./fields { Paging }
 import ./statement { Entry, Released }
+import ./summary
 
 pub fn add_routes(edit router: http.Router<Text>) {
   router.query("GET /employers/:employer_id/years/:year/statements", list_statements)
@@ -105,7 +105,7 @@ fn release_statements(releaser: Releaser, edit tx: Tx, year: Year) -> Outcome {
 
   Plan { releases, held } = plan_releases(current, books.latest_statements(edit tx, viewer, year))
   save(edit tx, releaser, year, releases)
-  if not releases.is_empty() { differences.note_change(edit tx, viewer, year) }
+  if not releases.is_empty() { summary.note_change(edit tx, viewer, year) }
   Outcome { released: releases.map(release => release.employee_id), held }
 }
 

@@ -9,11 +9,11 @@ import server/row_ids { Id }
 import server/verbs { Verbs }
 import ./access { Specialist, Taxes }
 import ./calendar { Year }
-import ./differences
 import ./fields { Code, Name }
 import ./locks
 import ./owed
 import ./rate { AppliesTo }
+import ./summary
 import ./tax { Rate, Wages }
 
 pub fn add_routes(edit router: http.Router<Text>) {
@@ -52,7 +52,7 @@ fn set_tax(specialist: Specialist, edit tx: Tx, year: Year, code: Code, new: New
   )
   applies_to = new.applies_to else applied_to else :everyone
 
-  differences.note_tax_change(edit tx, specialist, year)
+  summary.note_tax_change(edit tx, specialist, year)
   saved = row.required(tx.execute_one<Tax>("""
     insert into {access.editable_taxes(specialist, year)}
       (year, code, name, rate, ceiling, applies_to)
@@ -82,7 +82,7 @@ fn remove_tax(specialist: Specialist, edit tx: Tx, year: Year, code: Code) {
     )
   }
 
-  differences.note_tax_change(edit tx, specialist, year)
+  summary.note_tax_change(edit tx, specialist, year)
   tx.must_change("delete from {access.editable_taxes(specialist, year)} where id = {id}")
   owed.check_all_employers(edit tx, specialist.staff(), year)
 }

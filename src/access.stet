@@ -221,6 +221,11 @@ pub fn all_employers(_: Staff) -> sql.Rows<Employers> { Employers.rows().read_on
 
 pub fn editable_employers(_: Admin) -> sql.Writable<Employers, sql.Everyone> { Employers.rows() }
 
+// A statement can only lock rows that it could write. main.stet keeps this to its one lock.
+pub fn employer_to_lock(submitter: Submitter) -> sql.Writable<Employers, sql.Everyone> {
+  Employers.rows().restrict_to("id = {submitter.viewer.employer_id}")
+}
+
 // ## Taxes
 
 pub type Taxes {}
@@ -298,14 +303,6 @@ pub fn employees(viewer: Viewer) -> sql.Rows<Employees> { viewer.own(Employees.r
 
 pub fn editable_employees(submitter: Submitter) -> sql.Writable<Employees, sql.Everyone> {
   submitter.viewer.own(Employees.rows())
-}
-
-// Has an employer's hires take turns, so that they can be counted.
-pub fn lock_employees(edit tx: Tx, submitter: Submitter) {
-  id = submitter.viewer.employer_id
-  _ = row.required(
-    tx.one<Int>("select id from {Employers.rows()} where id = {id} for no key update")
-  )
 }
 
 pub type PayRuns {}
@@ -431,9 +428,9 @@ pub fn summaries_for_tax_change(_: Specialist) -> sql.Writable<Summaries, sql.Ev
   Summaries.rows()
 }
 
-// Takes every employer's turn in that year.
-pub fn lock_summaries(edit tx: Tx, _: Specialist, year: Year) {
-  _ = tx.all<Int>("select id from {Summaries.rows()} where year = {year} for update")
+// Like employer_to_lock.
+pub fn summaries_to_lock(_: Specialist, year: Year) -> sql.Writable<Summaries, sql.Everyone> {
+  Summaries.rows().restrict_to("year = {year}")
 }
 
 pub fn summaries_due() -> jobs_sql.Times<Summaries, tables.Nobody> {

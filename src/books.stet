@@ -85,16 +85,16 @@ pub fn load(edit tx: Tx, viewer: Viewer, year: Year, only: [Int]? = none) -> Boo
 
 // Nobody else can change what this returns until the transaction ends.
 pub fn lock_and_load(edit tx: Tx, viewer: Viewer, year: Year) -> Book {
-  claim before locks.employers_year(_, _, _) { locks.keep_taxes(_, year) returned _ }
+  claim before locks.employers_year(_, _, _) { locks.taxes_shared(_, year) returned _ }
   claim before load(_, _, _, _) {
-    locks.keep_taxes(_, year) returned _ and locks.employers_year(_, viewer, year) returned _
+    locks.taxes_shared(_, year) returned _ and locks.employers_year(_, viewer, year) returned _
   }
 
   claim if succeeds {
     last load(_, viewer, year, none) returned loaded and result == loaded
   }
 
-  locks.keep_taxes(edit tx, year)
+  locks.taxes_shared(edit tx, year)
   locks.employers_year(edit tx, viewer, year)
   load(edit tx, viewer, year)
 }

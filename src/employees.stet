@@ -9,6 +9,7 @@ import server/row_ids { Id }
 import server/verbs { Verbs }
 import ./access { Employees, Submitter, Viewer }
 import ./fields { Name, Paging, Reference }
+import ./locks
 
 // This counts those who have left. pay_runs.stet limits how many are paid in one year.
 const max_employees = 50_000
@@ -28,7 +29,7 @@ data NewEmployee is Json { reference: Reference, name: Name }
 
 // Someone who was entered twice would get two ceilings, so a reference can only be used once.
 fn add_employee(submitter: Submitter, edit tx: Tx, new: NewEmployee) -> Created<Employee> {
-  access.lock_employees(edit tx, submitter)
+  locks.hiring(edit tx, submitter)
   employees = access.editable_employees(submitter)
   if row.required(tx.one<Int>("select count(*) from {employees}")) >= max_employees {
     fail error.conflict(

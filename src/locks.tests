@@ -43,14 +43,14 @@ fn Work.begin(self, edit tx: Tx) {
       tx.execute(db.unchecked("update tax set applies_to = 'assigned'"))
     }
     :exempt_from_first_tax => {
-      keep_taxes(edit tx, 2026)
+      taxes_shared(edit tx, 2026)
       lock_year(edit tx)
       tx.execute(db.unchecked("""
         insert into employer_rate values (1, 2026, 1, '["exempt", "exempt", "exempt", "exempt"]')
         """))
     }
     :file_empty_quarter => {
-      keep_taxes(edit tx, 2026)
+      taxes_shared(edit tx, 2026)
       lock_year(edit tx)
       tx.execute(db.unchecked("insert into filing values (9, 1, 2026, 1, 0, null, 0, 1)"))
     }

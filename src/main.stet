@@ -73,14 +73,14 @@ claim never uses access.editable_checks except [pay_runs.add_pay_run, pay_runs.v
 claim never uses access.editable_pay_runs except [
   pay_runs.add_pay_run,
   pay_runs.save_date,
-  locks.change_date,
-  locks.keep_date,
+  locks.date_exclusive,
+  locks.date_shared,
 ]
 
 // No date is changed unless its transaction has locked the run, and told the list of both the
 // quarter that it was then in and the new date's.
 claim before pay_runs.save_date(_, submitter, id, new, to) inside db.change {
-  last locks.change_date(_, submitter, id) returned from
+  last locks.date_exclusive(_, submitter, id) returned from
     and summary.note_pay(_, submitter.viewer, from.year, from.quarter) returned _
     and summary.note_pay(_, submitter.viewer, to.year, to.quarter) returned _
     and to.year == new.paid_on.year
@@ -99,12 +99,12 @@ claim before access.editable_taxes(_, year) inside db.change {
 }
 
 claim before summary.note_tax_change(_, _, year) inside db.change {
-  locks.change_taxes(_, _, year) returned _
+  locks.taxes_exclusive(_, _, year) returned _
 }
 
 // And for an employer's rates, with the year's taxes held still.
 claim before access.editable_rates(setter, year) inside db.change {
-  locks.keep_taxes(_, year) returned _
+  locks.taxes_shared(_, year) returned _
     and locks.employers_year(_, setter.viewer, year) returned _
     and summary.note_change(_, setter.viewer, year) returned _
 }
@@ -120,6 +120,10 @@ claim never uses access.summaries except [
 ]
 
 claim never uses access.summaries_for_tax_change except [summary.note_tax_change]
+
+// Rows that are handed out to be locked go to nothing but their lock.
+claim never uses access.summaries_to_lock except [locks.lock_summaries]
+claim never uses access.employer_to_lock except [locks.hiring]
 
 fn add_routes(edit router: http.Router<Text>) {
   employers.add_routes(edit router)
@@ -154,10 +158,9 @@ fn main() {
   // Check the settings first, since a migration can't be undone.
   http_config.validate(host)
 
-  // locks.stet says how writers take turns. One that's waiting holds a connection, so it gives up
-  // before long, with a 503.
+  // locks.stet says how writers take turns.
   var opened = db.open_from_settings(db.all_read_committed())
-  opened.lock_timeout = 10s
+  opened.lock_timeout = locks.max_wait
   opened.migrate<database.Migrations>()
 
   // Up to four cores serve requests. They share what's created above, and the database's

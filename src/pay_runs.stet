@@ -176,12 +176,12 @@ data Void is Json { reason: Reason }
 fn void_check(submitter: Submitter, edit tx: Tx, id: Int, void: Void) -> Check {
   // The list is told of the quarter that the run is in once its date can't change.
   claim before access.editable_checks(_) {
-    last locks.keep_date(_, submitter, _) returned held
+    last locks.date_shared(_, submitter, _) returned held
       and summary.note_pay(_, submitter.viewer, held.year, held.quarter) returned _
   }
 
   found = error.found(tx.find<Check>(access.checks(submitter.viewer), id))
-  paid = locks.keep_date(edit tx, submitter, found.pay_run_id)
+  paid = locks.date_shared(edit tx, submitter, found.pay_run_id)
   locks.employers_year(edit tx, submitter.viewer, paid.year)
   summary.note_pay(edit tx, submitter.viewer, paid.year, paid.quarter)
 
@@ -201,14 +201,14 @@ fn correct_date(submitter: Submitter, edit tx: Tx, id: Int, new: NewDate) -> Pay
 
   // A run only moves to another year if that year's limits have been checked.
   claim if succeeds {
-    last locks.change_date(_, submitter, id) returned before_change
+    last locks.date_exclusive(_, submitter, id) returned before_change
       and (before_change.year == new.paid_on.year
         or any check_yearly_limits(_, _, year, _) returned _ { year == new.paid_on.year })
   }
 
   viewer = submitter.viewer
   to = period_of(new.paid_on)
-  from = locks.change_date(edit tx, submitter, id)
+  from = locks.date_exclusive(edit tx, submitter, id)
   locks.employers_year(edit tx, viewer, min(from.year, to.year))
   locks.employers_year(edit tx, viewer, max(from.year, to.year))
   summary.note_pay(edit tx, viewer, from.year, from.quarter)

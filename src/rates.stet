@@ -38,7 +38,7 @@ fn list_rates(viewer: Viewer, edit tx: Tx, year: Year) -> RatedTaxList {
 
 // Call this before changing an employer's rates for a tax. It holds up no other employer.
 fn begin_change(edit tx: Tx, viewer: Viewer, year: Year, code: Code) -> EmployerTax {
-  locks.keep_taxes(edit tx, year)
+  locks.taxes_shared(edit tx, year)
   locks.employers_year(edit tx, viewer, year)
   summary.note_change(edit tx, viewer, year)
   taxes = books.years_taxes(edit tx, viewer, year)

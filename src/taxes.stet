@@ -46,7 +46,7 @@ NewTax is Json { null_is_none = false }
 
 fn set_tax(specialist: Specialist, edit tx: Tx, year: Year, code: Code, new: NewTax) -> Tax {
   ceiling = error.check_field("ceiling", new.ceiling, "is needed, and is null if there's none")
-  locks.change_taxes(edit tx, specialist, year)
+  locks.taxes_exclusive(edit tx, specialist, year)
   applied_to = tx.one<AppliesTo>(
     "select applies_to from {access.taxes()} where year = {year} and code = {code}"
   )
@@ -71,7 +71,7 @@ fn set_tax(specialist: Specialist, edit tx: Tx, year: Year, code: Code, new: New
 // This is for a tax that was entered by mistake. Once it's on file, only an amendment can take it
 // back, so it has to stay. Its employers' rates go with it.
 fn remove_tax(specialist: Specialist, edit tx: Tx, year: Year, code: Code) {
-  locks.change_taxes(edit tx, specialist, year)
+  locks.taxes_exclusive(edit tx, specialist, year)
   taxes = access.taxes()
   id = error.found(tx.one<Int>("select id from {taxes} where year = {year} and code = {code}"))
   on_file = access.all_taxes_on_file(specialist.staff(), year)

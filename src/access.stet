@@ -75,8 +75,10 @@ fn account_of(edit tx: Tx, caller: SignedIn<Text>) -> Account {
   row.required(tx.find<Account>(Accounts.rows(), id))
 }
 
-fn Account.needs(self, right: Right) {
-  if not may(@role, right) { fail error.forbidden("your role may not do that") }
+fn account_with(edit tx: Tx, caller: SignedIn<Text>, right: Right) -> Account {
+  account = account_of(edit tx, caller)
+  if not may(account.role, right) { fail error.forbidden("your role may not do that") }
+  account
 }
 
 // ## Callers
@@ -87,7 +89,7 @@ pub check Admin {}
 pub Admin is verbs.Caller<Text> {
   checks = roles_without(:manage_accounts)
   fn admit(take by: SignedIn<Text>, _: (), edit tx: Tx) -> Admin {
-    account_of(edit tx, by).needs(:manage_accounts)
+    _ = account_with(edit tx, by, :manage_accounts)
     Admin {}
   }
 }
@@ -98,7 +100,7 @@ pub check Staff {}
 pub Staff is verbs.Caller<Text> {
   checks = roles_without(:see_all_employers)
   fn admit(take by: SignedIn<Text>, _: (), edit tx: Tx) -> Staff {
-    account_of(edit tx, by).needs(:see_all_employers)
+    _ = account_with(edit tx, by, :see_all_employers)
     Staff {}
   }
 }
@@ -108,7 +110,7 @@ pub check Specialist {}
 pub Specialist is verbs.Caller<Text> {
   checks = roles_without(:set_taxes)
   fn admit(take by: SignedIn<Text>, _: (), edit tx: Tx) -> Specialist {
-    account_of(edit tx, by).needs(:set_taxes)
+    _ = account_with(edit tx, by, :set_taxes)
     Specialist {}
   }
 }
@@ -141,15 +143,27 @@ pub Viewer is verbs.Caller<Text> {
   }
 }
 
-// Someone who may also add to that employer's employees and pay.
+// The four callers below each need one right at that employer. They're separate types so that a
+// handler which was admitted for one can't reach another's tables. A missing right gets its 403
+// before an unknown employer gets its 404. The Int is the account's id.
+fn admit_to_employer(
+  edit tx: Tx,
+  caller: SignedIn<Text>,
+  given: InEmployer,
+  right: Right,
+) -> (Viewer, Int) {
+  account = account_with(edit tx, caller, right)
+  (account.view(edit tx, given.employer_id), account.id)
+}
+
+// Someone who may add to that employer's employees and pay.
 pub check Submitter { pub readonly viewer: Viewer, pub readonly account_id: Int }
 
 pub Submitter is verbs.Caller<Text> {
   checks = roles_without(:submit_pay)
   fn admit(take by: SignedIn<Text>, given: InEmployer, edit tx: Tx) -> Submitter {
-    account = account_of(edit tx, by)
-    account.needs(:submit_pay)
-    Submitter { viewer: account.view(edit tx, given.employer_id), account_id: account.id }
+    (viewer, account_id) = admit_to_employer(edit tx, by, given, :submit_pay)
+    Submitter { viewer, account_id }
   }
 }
 
@@ -159,9 +173,8 @@ pub check Filer { pub readonly viewer: Viewer, pub readonly account_id: Int }
 pub Filer is verbs.Caller<Text> {
   checks = roles_without(:file)
   fn admit(take by: SignedIn<Text>, given: InEmployer, edit tx: Tx) -> Filer {
-    account = account_of(edit tx, by)
-    account.needs(:file)
-    Filer { viewer: account.view(edit tx, given.employer_id), account_id: account.id }
+    (viewer, account_id) = admit_to_employer(edit tx, by, given, :file)
+    Filer { viewer, account_id }
   }
 }
 
@@ -171,9 +184,8 @@ pub check Releaser { pub readonly viewer: Viewer, pub readonly account_id: Int }
 pub Releaser is verbs.Caller<Text> {
   checks = roles_without(:release)
   fn admit(take by: SignedIn<Text>, given: InEmployer, edit tx: Tx) -> Releaser {
-    account = account_of(edit tx, by)
-    account.needs(:release)
-    Releaser { viewer: account.view(edit tx, given.employer_id), account_id: account.id }
+    (viewer, account_id) = admit_to_employer(edit tx, by, given, :release)
+    Releaser { viewer, account_id }
   }
 }
 
@@ -183,9 +195,8 @@ pub check RateSetter { pub readonly viewer: Viewer }
 pub RateSetter is verbs.Caller<Text> {
   checks = roles_without(:set_taxes)
   fn admit(take by: SignedIn<Text>, given: InEmployer, edit tx: Tx) -> RateSetter {
-    account = account_of(edit tx, by)
-    account.needs(:set_taxes)
-    RateSetter { viewer: account.view(edit tx, given.employer_id) }
+    (viewer, _) = admit_to_employer(edit tx, by, given, :set_taxes)
+    RateSetter { viewer }
   }
 }
 

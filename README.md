@@ -188,7 +188,7 @@ year doesn't have.
 - That a corrected run's wages count on its new date, in its own year or another, what it then shows,
   and that a refused correction saves nothing (10). Those are in src/dates.tests, and the model moves
   runs too.
-- The limits on taxes, even for changes that race (src/owed.tests), and on a year's checks and wages
+- The limits on taxes, even for changes that race (src/tax_limits.tests), and on a year's checks and wages
   (src/pay_runs.tests and dates.tests).
 - That years which an older build filed come to have their unreleased and outdated statements counted
   afresh (src/differences.tests), and that its taxes apply to all (src/taxes.tests).
@@ -220,8 +220,8 @@ applies to, is checked against every employer, which took about 1 s for 20,000 t
 (many_employers.py). Those five need `psql`.
 
 ## The code
-src/tax.stet, rate.stet, book.stet and statement.stet have the rules, and use no database.
-books.stet loads a year, access.stet says who may reach which rows, locks.stet how writers take
-turns, owed.stet when a change to a tax or to rates is refused, and database.stet has the tables.
-main.stet has the claims about every route. Most other modules have the routes that they're named
-for.
+src/calculation.stet, liability.stet, book.stet, statement_rules.stet and outstanding.stet have the
+rules, and use no database. loader.stet loads a year, access.stet says who may reach which rows,
+locks.stet how writers take turns, tax_limits.stet when a change to a tax or to rates is refused, and
+database.stet has the tables. summary.stet and summary_job.stet keep the reviewers' list up to date.
+main.stet has the claims about every route. Most other modules have the routes that they're named for.

@@ -9,15 +9,15 @@ import server/http { Created }
 import server/verbs { Verbs }
 import ./access { Filer, Viewer }
 import ./book { Filing, Line }
-import ./books
+import ./calculation { Usd }
 import ./calendar { Year }
 import ./fields { Reason }
 import ./filings { Filed }
+import ./loader
 import ./summary
-import ./tax { Usd }
 
 pub fn add_routes(edit router: http.Router<Text>) {
-  router.with(books.whole_year, group => {
+  router.with(loader.whole_year, group => {
     group.query("GET /employers/:employer_id/years/:year/draft", show_draft)
     group.change("POST /employers/:employer_id/years/:year/amendments", file_amendments)
   })
@@ -67,7 +67,7 @@ type PageSize = Int where 1 <= it <= 10_000
 data DraftPage is http.Query { after: Size = 0, limit: PageSize = 1000 }
 
 fn show_draft(viewer: Viewer, edit tx: Tx, year: Year, page: DraftPage) -> Draft {
-  amendments = books.load(edit tx, viewer, year).draft_amendments()
+  amendments = loader.load(edit tx, viewer, year).draft_amendments()
   end = page.after + page.limit
 
   var drafted = List<Drafted>(), earlier_lines = 0
@@ -99,14 +99,14 @@ data Amended is Json { items: List<Filed> }
 fn file_amendments(filer: Filer, edit tx: Tx, year: Year, approval: Approval) -> Created<Amended> {
   // No quarter that needs an amendment is left out.
   claim if succeeds {
-    last books.lock_and_load(_, filer.viewer, year) returned current
+    last loader.lock_and_load(_, filer.viewer, year) returned current
       and every quarter in 1..=current.filed_quarters {
         book.is_up_to_date(current, quarter)
           or any filings.save(_, _, _, filing, _) returned _ { filing.quarter == quarter }
       }
   }
 
-  amendments = books.lock_and_load(edit tx, filer.viewer, year).draft_amendments()
+  amendments = loader.lock_and_load(edit tx, filer.viewer, year).draft_amendments()
   if amendments.is_empty() {
     fail error.conflict("the filed quarters agree with the pay runs", code: "nothing_to_amend")
   }

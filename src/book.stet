@@ -2,9 +2,9 @@
 // what may be filed, and uses no database.
 import json { Json }
 import time { Date }
+import ./calculation { Figures, Pay, Terms }
 import ./calendar { Quarter, QuarterCount, Year, quarters_ended }
-import ./rate { EmployerTax }
-import ./tax { Figures, Pay, Terms }
+import ./liability { EmployerTax }
 
 // One employee's year, for one tax. `filed` has each quarter's original filing with all of its
 // amendments, and is zero for a quarter that hasn't been filed.
@@ -13,7 +13,9 @@ pub data Ledger { tax_id: Int, terms: Terms, pay: Pay, filed: [Figures; 4] }
 // A line of a filing. In an original filing, `before` is zero.
 pub data Line is Json { employee_id: Int, tax_id: Int, before: Figures, after: Figures }
 
-pub fn Ledger.due(self, quarter: Quarter) -> Figures { tax.calculate(@terms, @pay)[quarter - 1] }
+pub fn Ledger.due(self, quarter: Quarter) -> Figures {
+  calculation.calculate(@terms, @pay)[quarter - 1]
+}
 
 pub fn Ledger.differs(self, quarter: Quarter) -> Bool { @due(quarter) != @filed[quarter - 1] }
 
@@ -51,12 +53,12 @@ spec fn corrects(line: Line, payee: Payee, ledger: Ledger, quarter: Quarter) -> 
   line.employee_id == payee.employee_id
     and line.tax_id == ledger.tax_id
     and line.before == ledger.filed[quarter - 1]
-    and line.after == tax.calculate(ledger.terms, ledger.pay)[quarter - 1]
+    and line.after == calculation.calculate(ledger.terms, ledger.pay)[quarter - 1]
     and line.before != line.after
 }
 
 pub spec fn is_unchanged(ledger: Ledger, quarter: Quarter) -> Bool {
-  ledger.filed[quarter - 1] == tax.calculate(ledger.terms, ledger.pay)[quarter - 1]
+  ledger.filed[quarter - 1] == calculation.calculate(ledger.terms, ledger.pay)[quarter - 1]
 }
 
 pub spec fn is_up_to_date(book: Book, quarter: Quarter) -> Bool {
@@ -156,7 +158,7 @@ pub fn Book.original_filing(self, quarter: Quarter, today: Date) -> Filing {
   claim every payee in @payees {
     every ledger in payee.ledgers {
       if succeeds and ledger.terms.ceiling is some(ceiling) {
-        tax.taxable_through(ledger.filed, quarter - 1) + ledger.due(quarter).taxable.units
+        calculation.taxable_through(ledger.filed, quarter - 1) + ledger.due(quarter).taxable.units
           <= ceiling.units
       }
     }

@@ -1,4 +1,4 @@
-import ./tax { Wages }
+import ./calculation { Wages }
 
 const futa = EmployerTax {
   id: 1,
@@ -15,7 +15,7 @@ fn day(text: Str) -> Date { Date.read(text) else panic("that's a date") }
 
 // One employee, whose first quarters were filed when their pay was `was`.
 fn corrected(filed_quarters: QuarterCount, was: [Wages; 4], now: [Wages; 4]) -> Book {
-  var filed = tax.calculate(futa.terms(), Pay { quarters: was })
+  var filed = calculation.calculate(futa.terms(), Pay { quarters: was })
   for q in filed_quarters..4 { filed[q] = Figures {} }
   pay = Pay { quarters: now }
   ledger = Ledger { tax_id: 1, terms: futa.terms(), pay, filed }

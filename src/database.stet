@@ -264,7 +264,7 @@ pub Migrations is db.Schema {
         """,
     ),
 
-    // books.stet takes a count of the originals to say which quarters are filed.
+    // loader.stet takes a count of the originals to say which quarters are filed.
     db_rules.on_insert(
       "quarters_are_filed_in_order",
       "filing",

@@ -11,16 +11,16 @@ import server/row_ids { Id }
 import server/verbs { Verbs }
 import ./access { Filer, Filings, Viewer }
 import ./book { Filing, Line, Refusal }
-import ./books
+import ./calculation { Figures, Wages }
 import ./calendar { Quarter, Year }
 import ./fields { Paging }
+import ./loader
 import ./summary
-import ./tax { Figures, Wages }
 
 pub fn add_routes(edit router: http.Router<Text>) {
   router.query("GET /employers/:employer_id/years/:year/filings", list_filings)
   router.query("GET /employers/:employer_id/filings/:id/lines", list_lines)
-  router.with(books.whole_year, group => {
+  router.with(loader.whole_year, group => {
     group.change("POST /employers/:employer_id/years/:year/filings", file_quarter)
   })
 }
@@ -91,11 +91,11 @@ fn file_quarter(filer: Filer, edit tx: Tx, year: Year, new: NewFiling) -> Create
   claim if succeeds and new.quarter == 4 { summary.note_change(_, filer.viewer, year) returned _ }
 
   claim before save(_, _, _, filing, _) {
-    last books.lock_and_load(_, filer.viewer, year) returned current
+    last loader.lock_and_load(_, filer.viewer, year) returned current
       and any each in current.taxes { each.is_owed(filing.quarter) }
   }
 
-  current = books.lock_and_load(edit tx, filer.viewer, year)
+  current = loader.lock_and_load(edit tx, filer.viewer, year)
   filing = current.original_filing(new.quarter, time.date(Clock.now())) catch refusal {
     fail conflict(refusal)
   }

@@ -13,12 +13,12 @@ import ./access
 import ./accounts
 import ./amendments
 import ./book
-import ./books
 import ./database
 import ./differences
 import ./employees
 import ./employers
 import ./filings
+import ./loader
 import ./locks
 import ./pay_runs
 import ./rates
@@ -37,7 +37,7 @@ claim never uses access.editable_filings except [filings.save]
 claim never uses access.editable_filing_lines except [filings.save]
 
 claim before filings.save(_, filer, year, filing, _) inside db.change {
-  last books.lock_and_load(_, filer.viewer, year) returned current
+  last loader.lock_and_load(_, filer.viewer, year) returned current
     and book.is_exact(filing, current)
 }
 
@@ -52,7 +52,7 @@ claim never uses access.editable_statements except [statements.save]
 claim never uses access.editable_statement_entries except [statements.save]
 
 claim before statements.save(_, releaser, year, releases) inside db.change {
-  last books.lock_and_load(_, releaser.viewer, year) returned current
+  last loader.lock_and_load(_, releaser.viewer, year) returned current
     and every release in releases { statements.is_cleared(release, current) }
 }
 

@@ -5,8 +5,8 @@ import json
 import keys
 import random
 import server/scenarios { Reply, wait }
+import ./calculation { Usd }
 import ./scene { Office, is_conflict, test_keys, with_server }
-import ./tax { Usd }
 
 with scenarios
 with keys.Keys, keys.KeyChecks = test_keys()

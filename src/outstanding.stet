@@ -1,6 +1,6 @@
 // Counts what's left to amend or release in an employer's year. This module uses no database.
 import ./book { Book }
-import ./statement { Released, Standing }
+import ./statement_rules { Released, Standing }
 
 pub data Counts { draft_lines: Int, outdated: Int, unreleased: Int }
 
@@ -8,26 +8,26 @@ pub data Counts { draft_lines: Int, outdated: Int, unreleased: Int }
 spec fn with_wrong_statement(current: Book, latest: Map<Int, Released>) -> Int {
   current.payees.count(payee => {
     latest.get(payee.employee_id) is some(released)
-      and not statement.equals_pay(released.entries, payee)
+      and not statement_rules.equals_pay(released.entries, payee)
   })
 }
 
 // How many employees were paid, and have never had a statement.
 spec fn without_statement(current: Book, latest: Map<Int, Released>) -> Int {
   current.payees.count(
-    payee => not latest.has(payee.employee_id) and not statement.is_unpaid(payee)
+    payee => not latest.has(payee.employee_id) and not statement_rules.is_unpaid(payee)
   )
 }
 
 spec fn everyone_agrees(current: Book, latest: Map<Int, Released>) -> Bool {
   every payee in current.payees {
-    statement.agrees(current.filed_quarters, payee, latest.get(payee.employee_id))
+    statement_rules.agrees(current.filed_quarters, payee, latest.get(payee.employee_id))
   }
 }
 
 fn count_with(standing: Standing, current: Book, latest: Map<Int, Released>) -> Int {
   current.payees.count(payee => {
-    statement.standing(payee, latest.get(payee.employee_id)?.entries) == standing
+    statement_rules.standing(payee, latest.get(payee.employee_id)?.entries) == standing
   })
 }
 

@@ -9,11 +9,11 @@ import server/row
 import server/row_ids { Id }
 import server/verbs { Verbs }
 import ./access { Checks, PayRuns, Submitter, Viewer }
+import ./calculation { Usd, Wages, max_wages }
 import ./calendar { Quarter, Year }
 import ./fields { Paging, Reason, Reference }
 import ./locks { Period }
 import ./summary
-import ./tax { Usd, Wages, max_wages }
 
 // A year is recalculated in memory, in one request.
 const max_paid_per_year = 5000

@@ -6,14 +6,14 @@ import server/http
 import server/row_ids { Id }
 import server/verbs { Verbs }
 import ./access { RateSetter, Taxes, Viewer }
-import ./books
+import ./calculation { Wages }
 import ./calendar { Year }
 import ./fields { Code }
+import ./liability { Choices, EmployerTax }
+import ./loader
 import ./locks
-import ./owed
-import ./rate { Choices, EmployerTax }
 import ./summary
-import ./tax { Wages }
+import ./tax_limits
 
 pub fn add_routes(edit router: http.Router<Text>) {
   router.query("GET /employers/:employer_id/years/:year/taxes", list_rates)
@@ -31,7 +31,7 @@ fn rated(each: EmployerTax, rates: Choices) -> RatedTax {
 data RatedTaxList is Json { items: List<RatedTax> }
 
 fn list_rates(viewer: Viewer, edit tx: Tx, year: Year) -> RatedTaxList {
-  shown = books.years_taxes(edit tx, viewer, year)
+  shown = loader.years_taxes(edit tx, viewer, year)
     .filter(each => each.is_reported() or each.chosen is not none)
   RatedTaxList { items: shown.map(each => rated(each, each.choices())) }
 }
@@ -41,7 +41,7 @@ fn begin_change(edit tx: Tx, viewer: Viewer, year: Year, code: Code) -> Employer
   locks.taxes_shared(edit tx, year)
   locks.employers_year(edit tx, viewer, year)
   summary.note_change(edit tx, viewer, year)
-  taxes = books.years_taxes(edit tx, viewer, year)
+  taxes = loader.years_taxes(edit tx, viewer, year)
   error.found(copy taxes.first_where(each => each.code == code))
 }
 
@@ -55,7 +55,7 @@ fn set_rates(setter: RateSetter, edit tx: Tx, year: Year, code: Code, new: NewRa
     on conflict (year, employer_id, tax_id) do update set rates = excluded.rates
     """)
 
-  owed.check_employer(edit tx, setter.viewer, year)
+  tax_limits.check_employer(edit tx, setter.viewer, year)
   rated(changed, new.rates)
 }
 
@@ -63,5 +63,5 @@ fn remove_rates(setter: RateSetter, edit tx: Tx, year: Year, code: Code) {
   changed = begin_change(edit tx, setter.viewer, year, code)
   if changed.chosen is none { fail error.not_found() }
   tx.must_change("delete from {access.editable_rates(setter, year)} where tax_id = {changed.id}")
-  owed.check_employer(edit tx, setter.viewer, year)
+  tax_limits.check_employer(edit tx, setter.viewer, year)
 }

@@ -7,14 +7,14 @@ import server/owned
 import server/verbs { Verbs }
 import ./access { Viewer }
 import ./book { Ledger, Payee }
-import ./books
+import ./calculation { Figures, Usd }
 import ./calendar { Quarter, Year, all_quarters }
-import ./rate { EmployerTax }
-import ./statement { Released, Standing }
-import ./tax { Figures, Usd }
+import ./liability { EmployerTax }
+import ./loader
+import ./statement_rules { Released, Standing }
 
 pub fn add_routes(edit router: http.Router<Text>) {
-  router.with(books.whole_year, group => {
+  router.with(loader.whole_year, group => {
     group.query("GET /employers/:employer_id/years/:year/quarters", show_quarters)
   })
 
@@ -69,11 +69,11 @@ data EmployerYear is Json { filed_quarters: Int, taxes: List<TaxYear> }
 fn show_quarters(viewer: Viewer, edit tx: Tx, year: Year) -> EmployerYear {
   // The totals have each of the employer's taxes and no other, whether or not anyone was paid.
   claim if succeeds {
-    last books.load(_, viewer, year, none) returned current
+    last loader.load(_, viewer, year, none) returned current
       and result.taxes.map(shown => shown.tax_id) == current.taxes.map(each => each.id)
   }
 
-  current = books.load(edit tx, viewer, year)
+  current = loader.load(edit tx, viewer, year)
   EmployerYear {
     filed_quarters: current.filed_quarters,
     taxes: tax_years(current.taxes, current.payees),
@@ -106,17 +106,17 @@ fn reconcile_employees(
   page = tx.page<Employee>(paid, "id", paging.page())
 
   ids = page.items.map(employee => employee.id)
-  current = books.load(edit tx, viewer, year, only: ids)
-  statements = books.latest_statements(edit tx, viewer, year, only: ids)
+  current = loader.load(edit tx, viewer, year, only: ids)
+  statements = loader.latest_statements(edit tx, viewer, year, only: ids)
   items = page.items.map(employee => {
     payee = current.payees.first_where(each => each.employee_id == employee.id)
       else panic("the page and the book have the same payees")
     latest = copy statements.get(employee.id)
     EmployeeYear {
       employee,
-      agrees: statement.agrees(current.filed_quarters, payee, latest),
+      agrees: statement_rules.agrees(current.filed_quarters, payee, latest),
       taxes: tax_years(current.taxes, [payee]),
-      statement_is: statement.standing(payee, latest?.entries),
+      statement_is: statement_rules.standing(payee, latest?.entries),
       statement: latest,
     }
   })

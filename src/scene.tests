@@ -7,9 +7,9 @@ import time
 import server/db { Schema }
 import server/scenarios { Reply, TestClient, as_user }
 import server/test_db
+import ./calculation { Usd }
 import ./database
 import ./main
-import ./tax { Usd }
 
 const admin_token: Str = "the admin's token for tests"
 

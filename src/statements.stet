@@ -8,15 +8,15 @@ import server/http
 import server/verbs { Verbs }
 import ./access { Releaser, Viewer }
 import ./book { Book }
-import ./books
 import ./calendar { Year }
 import ./fields { Paging }
-import ./statement { Entry, Released }
+import ./loader
+import ./statement_rules { Entry, Released }
 import ./summary
 
 pub fn add_routes(edit router: http.Router<Text>) {
   router.query("GET /employers/:employer_id/years/:year/statements", list_statements)
-  router.with(books.whole_year, group => {
+  router.with(loader.whole_year, group => {
     group.change("POST /employers/:employer_id/years/:year/statements", release_statements)
   })
 }
@@ -70,8 +70,8 @@ pub data Release { employee_id: Int, number: Int, entries: List<Entry> }
 pub spec fn is_cleared(release: Release, current: Book) -> Bool {
   any payee in current.payees {
     payee.employee_id == release.employee_id
-      and statement.is_fully_filed(current.filed_quarters, payee)
-      and statement.lists_filed(release.entries, payee)
+      and statement_rules.is_fully_filed(current.filed_quarters, payee)
+      and statement_rules.lists_filed(release.entries, payee)
   }
 }
 
@@ -86,7 +86,7 @@ fn plan_releases(current: Book, latest: Map<Int, Released>) -> Plan {
     employee_id = payee.employee_id
     last = latest.get(employee_id)
     number = (last?.number else 0) + 1
-    match statement.decide(current.filed_quarters, payee, last?.entries) {
+    match statement_rules.decide(current.filed_quarters, payee, last?.entries) {
       :leave => {}
       :hold => plan.held.push(employee_id)
       :release(entries) => plan.releases.push(Release { employee_id, number, entries })
@@ -98,12 +98,12 @@ fn plan_releases(current: Book, latest: Map<Int, Released>) -> Plan {
 
 fn release_statements(releaser: Releaser, edit tx: Tx, year: Year) -> Outcome {
   viewer = releaser.viewer
-  current = books.lock_and_load(edit tx, viewer, year)
+  current = loader.lock_and_load(edit tx, viewer, year)
   if current.filed_quarters < 4 {
     fail error.conflict("all four quarters have to be filed first", code: "year_not_filed")
   }
 
-  Plan { releases, held } = plan_releases(current, books.latest_statements(edit tx, viewer, year))
+  Plan { releases, held } = plan_releases(current, loader.latest_statements(edit tx, viewer, year))
   save(edit tx, releaser, year, releases)
   if not releases.is_empty() { summary.note_change(edit tx, viewer, year) }
   Outcome { released: releases.map(release => release.employee_id), held }

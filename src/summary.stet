@@ -7,8 +7,8 @@
 import sql
 import server/db { Tx }
 import ./access { Specialist, Viewer }
-import ./books
 import ./calendar { Quarter, Year }
+import ./loader
 
 const wipe_counts: sql.Sql = """
   draft_lines = null, outdated_statements = null, unreleased_statements = null,
@@ -20,10 +20,10 @@ const wipe_counts: sql.Sql = """
 pub fn note_pay(edit tx: Tx, viewer: Viewer, year: Year, quarter: Quarter) {
   claim if succeeds {
     note_change(_, viewer, year) returned _
-      or (last books.filed_quarters(_, viewer, year) returned filed and quarter > filed)
+      or (last loader.filed_quarters(_, viewer, year) returned filed and quarter > filed)
   }
 
-  if quarter <= books.filed_quarters(edit tx, viewer, year) { note_change(edit tx, viewer, year) }
+  if quarter <= loader.filed_quarters(edit tx, viewer, year) { note_change(edit tx, viewer, year) }
 }
 
 // Call this with anything else that changes an employer's draft or statements.

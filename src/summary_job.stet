@@ -3,8 +3,8 @@ import server/db { Tx }
 import server/http
 import server/row
 import ./access { Viewer }
-import ./books
 import ./calendar { Year }
+import ./loader
 import ./outstanding { Counts }
 
 pub fn add_job(edit router: http.Router<Text>) {
@@ -14,8 +14,8 @@ pub fn add_job(edit router: http.Router<Text>) {
 fn recalculate(_: Text, edit tx: Tx, key: Str) {
   // What's saved is the count of the whole year, as it has just been read.
   claim before save_counts(_, viewer, year, counts) {
-    last books.load(_, viewer, year, none) returned current
-      and last books.latest_statements(_, viewer, year, none) returned latest
+    last loader.load(_, viewer, year, none) returned current
+      and last loader.latest_statements(_, viewer, year, none) returned latest
       and counts == outstanding.counts_of(current, latest)
   }
 
@@ -23,8 +23,8 @@ fn recalculate(_: Text, edit tx: Tx, key: Str) {
   viewer = access.viewer_for_job(edit tx, id)
   year = row.required(tx.one<Year>("select year from {access.summaries(viewer)} where id = {id}"))
 
-  current = books.load(edit tx, viewer, year)
-  latest = books.latest_statements(edit tx, viewer, year)
+  current = loader.load(edit tx, viewer, year)
+  latest = loader.latest_statements(edit tx, viewer, year)
   save_counts(edit tx, viewer, year, outstanding.counts_of(current, latest))
 }
 

@@ -1,4 +1,4 @@
-// Specialists enter each year's taxes. rate.stet says which of them an employer owes.
+// Specialists enter each year's taxes. liability.stet says which of them an employer owes.
 import error
 import json { Json }
 import sql { Row }
@@ -8,13 +8,13 @@ import server/row
 import server/row_ids { Id }
 import server/verbs { Verbs }
 import ./access { Specialist, Taxes }
+import ./calculation { Rate, Wages }
 import ./calendar { Year }
 import ./fields { Code, Name }
+import ./liability { AppliesTo }
 import ./locks
-import ./owed
-import ./rate { AppliesTo }
 import ./summary
-import ./tax { Rate, Wages }
+import ./tax_limits
 
 pub fn add_routes(edit router: http.Router<Text>) {
   router.query("GET /years/:year/taxes", list_taxes)
@@ -64,7 +64,10 @@ fn set_tax(specialist: Specialist, edit tx: Tx, year: Year, code: Code, new: New
     """))
 
   // A new name, rate or ceiling doesn't change who owes the tax.
-  if applied_to != some(applies_to) { owed.check_all_employers(edit tx, specialist.staff(), year) }
+  if applied_to != some(applies_to) {
+    tax_limits.check_all_employers(edit tx, specialist.staff(), year)
+  }
+
   saved
 }
 
@@ -84,5 +87,5 @@ fn remove_tax(specialist: Specialist, edit tx: Tx, year: Year, code: Code) {
 
   summary.note_tax_change(edit tx, specialist, year)
   tx.must_change("delete from {access.editable_taxes(specialist, year)} where id = {id}")
-  owed.check_all_employers(edit tx, specialist.staff(), year)
+  tax_limits.check_all_employers(edit tx, specialist.staff(), year)
 }

@@ -6,11 +6,11 @@ import server/http
 import server/row
 import ./access { Viewer }
 import ./book { Book, Ledger, Payee }
+import ./calculation { Figures, Pay, Wages }
 import ./calendar { Quarter, QuarterCount, Year }
+import ./liability { EmployerTax }
 import ./locks
-import ./rate { EmployerTax }
-import ./statement { Entry, Released }
-import ./tax { Figures, Pay, Wages }
+import ./statement_rules { Entry, Released }
 
 // For a route that works on a whole year. The largest has 400,000 lines, which take about half a
 // minute to file.

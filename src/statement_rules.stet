@@ -3,8 +3,8 @@
 import json { Json }
 import sql { Row }
 import ./book { Ledger, Payee }
+import ./calculation { Figures }
 import ./calendar { QuarterCount, all_quarters }
-import ./tax { Figures }
 
 // One tax's figures for the whole year.
 pub data Entry is Json, Row { tax_id: Int, figures: Figures }
@@ -12,8 +12,8 @@ pub data Entry is Json, Row { tax_id: Int, figures: Figures }
 pub data Released is Json { number: Int, entries: List<Entry> }
 
 spec fn is_total(year: Figures, quarters: [Figures; 4]) -> Bool {
-  year.wages.units == tax.wages_through(quarters, 4)
-    and year.taxable.units == tax.taxable_through(quarters, 4)
+  year.wages.units == calculation.wages_through(quarters, 4)
+    and year.taxable.units == calculation.taxable_through(quarters, 4)
     and year.tax.units
       == quarters[0].tax.units
         + quarters[1].tax.units
@@ -24,10 +24,10 @@ spec fn is_total(year: Figures, quarters: [Figures; 4]) -> Bool {
 // A statement is worked out from the pay runs, and not from the filings that it has to equal.
 pub fn entry_of(ledger: Ledger) -> Entry {
   claim result.tax_id == ledger.tax_id
-  claim is_total(result.figures, tax.calculate(ledger.terms, ledger.pay))
+  claim is_total(result.figures, calculation.calculate(ledger.terms, ledger.pay))
   claim if ledger.terms.ceiling is some(ceiling) { result.figures.taxable <= ceiling }
 
-  [first, second, third, fourth] = tax.calculate(ledger.terms, ledger.pay)
+  [first, second, third, fourth] = calculation.calculate(ledger.terms, ledger.pay)
   figures = Figures {
     wages: first.wages + second.wages + third.wages + fourth.wages,
     taxable: first.taxable + second.taxable + third.taxable + fourth.taxable,
@@ -56,13 +56,13 @@ spec fn shows(entry: Entry, tax_id: Int, quarters: [Figures; 4]) -> Bool {
 // equals one of zeros.
 pub spec fn equals_pay(entries: [Entry], payee: Payee) -> Bool {
   (every ledger in payee.ledgers {
-    is_total(Figures {}, tax.calculate(ledger.terms, ledger.pay)) or any entry in entries {
-      shows(entry, ledger.tax_id, tax.calculate(ledger.terms, ledger.pay))
+    is_total(Figures {}, calculation.calculate(ledger.terms, ledger.pay)) or any entry in entries {
+      shows(entry, ledger.tax_id, calculation.calculate(ledger.terms, ledger.pay))
     }
   })
     and (every entry in entries {
       entry.figures == Figures {} or any ledger in payee.ledgers {
-        shows(entry, ledger.tax_id, tax.calculate(ledger.terms, ledger.pay))
+        shows(entry, ledger.tax_id, calculation.calculate(ledger.terms, ledger.pay))
       }
     })
 }

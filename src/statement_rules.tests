@@ -1,10 +1,10 @@
-import ./tax { Pay, Terms, Wages }
+import ./calculation { Pay, Terms, Wages }
 
 const terms = Terms { rates: [0.006; 4], ceiling: 7000 }
 const steady: [Wages; 4] = [3000, 3000, 3000, 3000]
 
 fn payee_of(filed: [Wages; 4], paid: [Wages; 4]) -> Payee {
-  figures = tax.calculate(terms, Pay { quarters: filed })
+  figures = calculation.calculate(terms, Pay { quarters: filed })
   ledger = Ledger { tax_id: 1, terms, pay: Pay { quarters: paid }, filed: figures }
   Payee { employee_id: 1, ledgers: [ledger] }
 }

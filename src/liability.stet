@@ -1,8 +1,8 @@
 // Which of a year's taxes an employer owes, and at what rates. This module uses no database.
 import json { Json }
 import sql { Row }
+import ./calculation { Figures, Pay, Rate, Terms, Wages }
 import ./calendar { Quarter, all_quarters }
-import ./tax { Figures, Pay, Rate, Terms, Wages }
 
 // Who owes a tax when no rates are set for them.
 pub type AppliesTo = everyone | assigned
@@ -79,5 +79,5 @@ pub fn EmployerTax.is_reported(self) -> Bool {
 // that it owes.
 pub proof fn charges_nothing(unowed: EmployerTax, pay: Pay) {
   require (unowed.applies_to == :assigned and unowed.chosen is none) or not unowed.is_reported()
-  claim every q in 0..4 { tax.calculate(unowed.terms(), pay)[q] == Figures {} }
+  claim every q in 0..4 { calculation.calculate(unowed.terms(), pay)[q] == Figures {} }
 }

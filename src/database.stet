@@ -86,6 +86,8 @@ pub Migrations is db.Schema {
         create index pay_check_by_employee on pay_check (employer_id, employee_id)
         """,
     ),
+
+    // This is dropped below, where only_a_runs_date_changes takes its place.
     db_rules.on_update("pay_run_is_final", "pay_run", "false"),
     db.step(
       "create_filing",
@@ -276,8 +278,8 @@ pub Migrations is db.Schema {
         """,
     ),
 
-    // It also adds up each line's change. That only comes to the latest line's `after` if each
-    // `before` is what the earlier lines add up to, which is zero for an original.
+    // loader.stet also adds up each line's change. That only comes to the latest line's `after` if
+    // each `before` is what the earlier lines add up to, which is zero for an original.
     db_rules.on_insert(
       "lines_start_from_what_was_filed",
       "filing",
@@ -300,8 +302,8 @@ pub Migrations is db.Schema {
         """,
     ),
 
-    // And it only reads the lines for that year's taxes, so a tax that moved would strand its
-    // lines.
+    // A year only has ledgers for its own taxes. If one moved, its filed lines would be in none,
+    // and loader.stet would refuse to load that year.
     db_rules.on_update("tax_keeps_its_year", "tax", "new.year = old.year"),
 
     // Otherwise one quarter's negative wages could make room under the ceiling for another's.
@@ -368,6 +370,8 @@ pub Migrations is db.Schema {
         """,
     ),
     db_rules.on_update("payee_is_final", "payee", "false"),
+
+    // This is dropped below, where move_payees puts payee_is_kept_while_needed in its place.
     db_rules.on_delete("payee_is_kept", "payee", "false"),
     db_rules.always(
       "payees_within_yearly_limit",
@@ -546,6 +550,8 @@ pub Migrations is db.Schema {
           for each statement execute function keep_payees()
         """,
     ),
+
+    // These two would keep a run from moving. Their replacements are in the three steps above.
     db_rules.drop("payee_is_kept"),
     db_rules.drop("pay_run_is_final"),
 

@@ -8,13 +8,16 @@ import ./scene { open_office, test_keys, with_server }
 with scenarios
 with keys.Keys, keys.KeyChecks = test_keys()
 
-// Runs the statements in one transaction, which has to be refused by the rule with this name.
+const between_names = ascii_set_where(c => c is not 'a'..='z' | '_')
+
+// Runs the statements in one transaction, which has to be refused by the rule with just this name.
 fn expect_broken(rule: Str, statements: [Sql]) {
   with db.Pool = db.new_pool(), db.Db = test_db.of_scene() {
     db.transaction(
       tx => for statement in statements { tx.execute(db.unchecked(statement)) }
     ) catch e {
-      expect "{e.detail()}".contains(rule)
+      words = "{e.detail()}".split_in(between_names)
+      expect words.has(rule)
       return
     }
   }
@@ -29,8 +32,8 @@ test "the database refuses to change what was filed" {
       .put("/years/2026/taxes/b", `{"name":"B","rate":0,"ceiling":null}`)
     expect_broken("filing_is_final", ["update filing set quarter = 2"])
     expect_broken("filing_line_is_final", ["update filing_line set tax_after = 0"])
-    expect_broken("filing_", ["delete from filing_line"])
-    expect_broken("_is_kept", ["delete from filing_line", "delete from filing"])
+    expect_broken("filing_has_its_lines", ["delete from filing_line"])
+    expect_broken("filing_is_kept", ["delete from filing_line", "delete from filing"])
     expect_broken("filing_has_its_lines", [
       "insert into filing_line values (1, 1, 1, 2, 0, 0, 0, 1, 1, 0)",
     ])
@@ -75,7 +78,7 @@ test "the database records who has a check in each year, and refuses to forget a
     expect shown.int_at("items.size") == 1 and shown.int_at("items.0.employee.id") == scene.bo
 
     expect_broken("payee_is_final", ["update payee set year = 2024 where year = 2025"])
-    expect_broken("payee_is_kept", ["delete from payee where year = 2025"])
+    expect_broken("payee_is_kept_while_needed", ["delete from payee where year = 2025"])
   })
 }
 

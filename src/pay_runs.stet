@@ -92,7 +92,7 @@ fn period_of(paid_on: Date) -> Period {
 fn add_pay_run(submitter: Submitter, edit tx: Tx, new: NewPayRun) -> Created<PayRun> {
   viewer = submitter.viewer
   Period { year, quarter } = period_of(new.paid_on)
-  check_payees(edit tx, viewer, new.checks)
+  check_employees(edit tx, viewer, new.checks)
   locks.employers_year(edit tx, viewer, year)
   summary.note_pay(edit tx, viewer, year, quarter)
 
@@ -127,7 +127,8 @@ fn id_range(employee_ids: [Int]) -> (Int, Int) {
   (first, last)
 }
 
-fn check_payees(edit tx: Tx, viewer: Viewer, checks: [NewCheck]) {
+// Each check has to be for a different one of this employer's employees.
+fn check_employees(edit tx: Tx, viewer: Viewer, checks: [NewCheck]) {
   ids = checks.map(each => each.employee_id)
   error.check(Set.of(ids).size == ids.size, "a pay run has at most one check for each employee")
 
@@ -138,6 +139,10 @@ fn check_payees(edit tx: Tx, viewer: Viewer, checks: [NewCheck]) {
     fail error.bad_request("checks[{at}] isn't for one of your employees", code: "unknown_employee")
   }
 }
+
+// A run's people are only picked out by their ids if those span fewer than this. It changes how
+// long the check on wages takes, and never its answer.
+const narrow_id_range = 1000
 
 // Call this once the checks are in that year. If it fails, the change is rolled back.
 fn check_yearly_limits(edit tx: Tx, viewer: Viewer, year: Year, employee_ids: [Int]) {
@@ -152,7 +157,7 @@ fn check_yearly_limits(edit tx: Tx, viewer: Viewer, year: Year, employee_ids: [I
   // all who have left. Adding up other people does no harm, as they were within the limit already.
   var checks = access.checks(viewer)
   (first, last) = id_range(employee_ids)
-  if last - first < 1000 {
+  if last - first < narrow_id_range {
     checks = checks.where("employee_id between {first} and {last}")
   }
 

@@ -56,7 +56,7 @@ test "each run, filing, void and statement names the account that made it" {
     office = scene.new_office("acme")
     sue = scene.add_account("sue", "specialist")
     (owner_id, sam_id, rita_id, sue_id) = (2, 3, 4, 5)
-    (acme, ann) = (office.acme, office.acme.hire("ann").int_at("id"))
+    (acme, ann) = (office.company, office.company.hire("ann").int_at("id"))
     expect acme.pay("march", "2026-03-30", [(ann, "3000")]).int_at("submitted_by") == owner_id
     june = Company { ..acme, owner: office.specialist }.pay("june", "2026-06-30", [(ann, "3000")])
     expect june.int_at("submitted_by") == sam_id
@@ -68,7 +68,7 @@ test "each run, filing, void and statement names the account that made it" {
     expect amended.int_at("items.0.quarter") == 1 and amended.int_at("items.0.number") == 1
 
     expect office.release().json_at("released") == "[{ann}]"
-    statements = office.reviewer.get("{office.year}/statements")
+    statements = office.reviewer.get("{office.year_path}/statements")
     expect statements.json_at("items.0.entries.0.figures") == scene.figures(3000, 3000, 18)
     expect statements.int_at("items.0.released_by") == rita_id
   })

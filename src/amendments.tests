@@ -37,7 +37,7 @@ test "each quarter numbers its own amendments, and each starts from the last" {
   with_server(() => {
     office = open_office(filed_quarters: 4)
     office.bonus("2026-02-01", ann, "500")
-    expect office.amend().status() == 201 and office.acme.void(3).status() == 200
+    expect office.amend().status() == 201 and office.company.void(3).status() == 200
     draft = office.draft()
     expect numbers(draft) == [(2, 1), (3, 2), (4, 1)]
     expect draft.json_at("amendments.1.lines.0.before") == figures(3000, 500, 3)
@@ -48,7 +48,7 @@ test "each quarter numbers its own amendments, and each starts from the last" {
 test "corrections that cancel out need no amendment" {
   with_server(() => {
     office = open_office(filed_quarters: 4)
-    expect office.acme.void(1).status() == 200
+    expect office.company.void(1).status() == 200
     office.bonus("2026-01-01", ann, "3000")
     expect numbers(office.draft()) == []
   })
@@ -86,7 +86,7 @@ test "a draft that's filed twice at once is filed once" {
     office.bonus("2026-02-01", ann, "500")
     draft = office.draft()
     expect tasks.map_index(3, _ => office.file_draft(draft).status()).sorted() == [201, 409, 409]
-    expect office.reviewer.get("{office.year}/filings").int_at("items.size") == 6
+    expect office.reviewer.get("{office.year_path}/filings").int_at("items.size") == 6
   })
 }
 
@@ -117,7 +117,7 @@ test "a draft has changed even if only its wages have, or only its quarter" {
     // Bo has the same figures in each quarter. The first of these bonuses is the eleventh check.
     office.bonus("2026-02-01", bo, "5")
     first_quarter = office.draft()
-    expect office.acme.void(11).status() == 200
+    expect office.company.void(11).status() == 200
     office.bonus("2026-05-01", bo, "5")
     lines = "amendments.0.lines"
     expect office.draft().json_at(lines) == first_quarter.json_at(lines)
@@ -131,7 +131,7 @@ test "an approval that has been used doesn't file a later amendment with the sam
     office.bonus("2026-02-01", bo, "5")
     first = office.draft()
     expect office.file_draft(first).status() == 201
-    expect office.acme.void(9).status() == 200 and office.amend().status() == 201
+    expect office.company.void(9).status() == 200 and office.amend().status() == 201
 
     office.bonus("2026-02-02", bo, "5")
     expect office.file_draft(first).contains("draft_changed")
@@ -142,7 +142,7 @@ test "an approval that has been used doesn't file a later amendment with the sam
 test "an amendment's changes and a year's totals can pass one employee's limit on wages" {
   with_server(() => {
     office = scene.new_office("acme")
-    acme = office.acme
+    acme = office.company
     expect acme.hire("ann").int_at("id") == ann and acme.hire("bo").int_at("id") == bo
     expect office.file(1).int_at("line_count") == 0
     expect acme.pay("a", "2026-03-30", [(ann, "1000000000"), (bo, "1000000000")]).status() == 201
@@ -153,7 +153,7 @@ test "an amendment's changes and a year's totals can pass one employee's limit o
       == `[{"tax_id":1,"wages":2000000000.00,"taxable":14000.00,"tax":84.00}]`
 
     expect office.file_draft(draft).status() == 201
-    totals = office.reviewer.get("{office.year}/quarters")
+    totals = office.reviewer.get("{office.year_path}/quarters")
     for side in ["due", "filed"] {
       expect totals.json_at("taxes.0.year.{side}") == figures(2_000_000_000, 14_000, 84)
     }

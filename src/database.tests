@@ -59,7 +59,7 @@ test "the database refuses an amendment that's empty, misnumbered or over the ce
 
 test "the database refuses to change a check, except to void it" {
   with_server(() => {
-    expect open_office(filed_quarters: 0).acme.void(1).status() == 200
+    expect open_office(filed_quarters: 0).company.void(1).status() == 200
     expect_broken("only_a_runs_date_changes", ["update pay_run set kind = 'bonus'"])
     expect_broken("check_is_kept", ["delete from pay_check"])
     expect_broken("check_can_only_be_voided", ["update pay_check set gross = 1 where id = 2"])
@@ -72,9 +72,9 @@ test "the database refuses to change a check, except to void it" {
 test "the database records who has a check in each year, and refuses to forget anyone" {
   with_server(() => {
     office = open_office(filed_quarters: 0)
-    scene.insert("insert into pay_run values (9, 1, 'x', 'bonus', '2025-05-01', 2025, 2, 1, 1)")
-    scene.insert("insert into pay_check values (99, 1, 9, 2, 5)")
-    shown = office.reviewer.get("{office.acme.path}/years/2025/reconciliation")
+    scene.run_sql("insert into pay_run values (9, 1, 'x', 'bonus', '2025-05-01', 2025, 2, 1, 1)")
+    scene.run_sql("insert into pay_check values (99, 1, 9, 2, 5)")
+    shown = office.reviewer.get("{office.company.path}/years/2025/reconciliation")
     expect shown.int_at("items.size") == 1 and shown.int_at("items.0.employee.id") == scene.bo
 
     expect_broken("payee_is_final", ["update payee set year = 2024 where year = 2025"])
@@ -86,7 +86,7 @@ test "the database records the taxes that are on file, and refuses to forget one
   with_server(() => {
     office = open_office(filed_quarters: 0)
     expect office.set_tax("city", "0.01", "null").int_at("id") == 2
-    scene.insert("""
+    scene.run_sql("""
       with added as (insert into filing values (9, 1, 2026, 1, 0, null, 1, 1))
       insert into filing_line values (1, 9, 1, 2, 0, 0, 0, 3000, 3000, 30)
       """)
@@ -150,7 +150,7 @@ test "the database refuses a line that doesn't start from what was on file" {
   with_server(() => {
     office = open_office(filed_quarters: 1)
     office.bonus("2026-01-01", scene.ann, "500")
-    expect office.amend().status() == 201 and office.acme.hire("cy").status() == 201
+    expect office.amend().status() == 201 and office.company.hire("cy").status() == 201
 
     // Ann has 3500, 3500 and 21 on file. The fourth is her original, and Cy has nothing.
     lines: List<Sql> = [
@@ -194,7 +194,7 @@ test "the database refuses to leave a filed quarter with no tax" {
     office = open_office(filed_quarters: 0)
     expect office.set_rates("futa", `0,"exempt",0,0`).status() == 200
     rule = "filed_quarter_has_tax"
-    scene.insert("insert into filing values (8, 1, 2026, 1, 0, null, 0, 1)")
+    scene.run_sql("insert into filing values (8, 1, 2026, 1, 0, null, 0, 1)")
     expect_broken(rule, ["insert into filing values (9, 1, 2026, 2, 0, null, 0, 1)"])
     expect_broken(rule, [`update employer_rate set rates = '["exempt", 0, 0, 0]'`])
     expect_broken(rule, ["delete from tax"])
@@ -212,7 +212,7 @@ test "the database refuses to leave a filed quarter with no tax" {
 test "the database refuses a gap in an employee's statements" {
   with_server(() => {
     office = open_office(filed_quarters: 4)
-    expect office.release().status() == 200 and office.acme.hire("cy").status() == 201
+    expect office.release().status() == 200 and office.company.hire("cy").status() == 201
     expect_broken("statement_takes_next_number", [
       "insert into statement values (1, 2026, 1, 3, 1, 1)",
       "insert into statement_entry values (1, 2026, 1, 3, 1, 12000, 7000, 42)",
@@ -222,7 +222,7 @@ test "the database refuses a gap in an employee's statements" {
     expect_broken("statement_takes_next_number", [
       "insert into statement values (1, 2026, 3, 2, 0, 1)",
     ])
-    scene.insert("insert into statement values (1, 2026, 3, 1, 0, 1)")
+    scene.run_sql("insert into statement values (1, 2026, 3, 1, 0, 1)")
     expect_broken("statement_is_kept", ["delete from statement where employee_id = 3"])
   })
 }
@@ -236,7 +236,7 @@ const correction: Sql = """
 test "the database refuses to change anything of a run but its date, or to lose its first one" {
   with_server(() => {
     office = scene.new_office("acme")
-    office.bonus("2026-03-30", office.acme.hire("ann").int_at("id"), "1")
+    office.bonus("2026-03-30", office.company.hire("ann").int_at("id"), "1")
     others: List<Sql> = [
       "reference = 'x'",
       "kind = 'regular'",
@@ -254,7 +254,7 @@ test "the database refuses to change anything of a run but its date, or to lose 
       "update pay_run set paid_on = paid_on - 1, first_paid_on = paid_on",
     ])
 
-    scene.insert("{correction}, first_paid_on = paid_on")
+    scene.run_sql("{correction}, first_paid_on = paid_on")
     expect_broken("first_date_is_kept", ["{correction}, first_paid_on = paid_on"])
     expect_broken("only_a_runs_date_changes", ["update pay_run set date_change_reason = 'x'"])
     expect_broken("pay_check_employer_id_pay_run_id_fkey", ["delete from pay_run"])
@@ -267,12 +267,12 @@ test "the database moves a run's payees to its new year, and keeps those that th
     scene.insert_employees(4)
 
     // The first is filed, the second has another check, and the third's check is voided unfiled.
-    expect office.acme.pay_all("filed", "2026-03-30", 1, 1).status() == 201
+    expect office.company.pay_all("filed", "2026-03-30", 1, 1).status() == 201
     expect office.file(1).status() == 201
-    expect office.acme.pay_all("stays", "2026-06-30", 2, 2).status() == 201
-    expect office.acme.pay_all("unfiled", "2026-09-30", 2, 4).status() == 201
-    expect office.acme.void(4).status() == 200
-    scene.insert("""
+    expect office.company.pay_all("stays", "2026-06-30", 2, 2).status() == 201
+    expect office.company.pay_all("unfiled", "2026-09-30", 2, 4).status() == 201
+    expect office.company.void(4).status() == 200
+    scene.run_sql("""
       update pay_run set paid_on = '2025-12-30', year = 2025, quarter = 4, first_paid_on = paid_on,
         date_changed_by = 1, date_changed_at = now(), date_change_reason = 'typo'
       where reference <> 'stays'

@@ -19,7 +19,7 @@ const specialist_id = 3
 // Acme pays Ann 3,000 on the 30th of each quarter's last month. `more` is added to the March run.
 fn open_year(more: [(Int, Str)] = []) -> Office {
   office = scene.new_office("acme")
-  acme = office.acme
+  acme = office.company
   expect acme.hire("ann").int_at("id") == ann and acme.hire("bo").int_at("id") == bo
   checks: List<(Int, Str)> = [(ann, "3000")]
   expect acme.pay("03", "2026-03-30", checks + more).int_at("id") == march
@@ -41,7 +41,7 @@ fn closed_year() -> Office {
   office
 }
 
-fn Office.get(self, page: Str) -> Reply { @reviewer.get("{@year}/{page}") }
+fn Office.get(self, page: Str) -> Reply { @reviewer.get("{@year_path}/{page}") }
 
 fn Company.get(self, page: Str) -> Reply { @owner.get("{@path}/{page}") }
 
@@ -69,9 +69,9 @@ fn has_new_fields(run: Str) -> Bool { run.contains("first_paid_on") or run.conta
 test "a date that's corrected within its quarter is recorded, and leaves nothing to do" {
   with_server(() => {
     office = closed_year()
-    submitted = office.acme.get("pay-runs")
+    submitted = office.company.get("pay-runs")
     scene.set_clock("2027-03-05T12:00:00Z")
-    run = office.acme.correct(march, "2026-03-27", "Typo")
+    run = office.company.correct(march, "2026-03-27", "Typo")
     expect run.status() == 200
     for field in ["id", "reference", "kind", "check_count", "submitted_by", "submitted_at"] {
       expect run.json_at(field) == submitted.json_at("items.0.{field}")
@@ -81,7 +81,7 @@ test "a date that's corrected within its quarter is recorded, and leaves nothing
     expect run.int_at("date_changed_by") == owner_id and run.text_at("date_change_reason") == "Typo"
     expect run.text_at("date_changed_at").starts_with("2027-03-05T12:00:00")
 
-    runs = office.acme.get("pay-runs")
+    runs = office.company.get("pay-runs")
     expect runs.json_at("items.0") == run.body
     for i in 1..4 { expect not has_new_fields(runs.json_at("items.{i}")) }
     expect office.drafted() == [] and office.ann_agrees() and office.listed() == []
@@ -91,7 +91,7 @@ test "a date that's corrected within its quarter is recorded, and leaves nothing
 test "a run that moves to the next quarter amends both, and needs no second statement" {
   with_server(() => {
     office = closed_year()
-    run = Company { ..office.acme, owner: office.specialist }.correct(march, "2026-04-02")
+    run = Company { ..office.company, owner: office.specialist }.correct(march, "2026-04-02")
     expect run.int_at("date_changed_by") == specialist_id and run.int_at("submitted_by") == owner_id
     expect office.drafted() == ["Q1 ann 0/0/0", "Q2 ann 6000/6000/36"]
     expect office.listed() == ["acme 0 2 0 0"]
@@ -104,11 +104,11 @@ test "a run that moves to the next quarter amends both, and needs no second stat
 test "a run that's corrected back keeps its first date, and shows the latest reason" {
   with_server(() => {
     office = closed_year()
-    expect office.acme.correct(december, "2026-01-15").status() == 200
+    expect office.company.correct(december, "2026-01-15").status() == 200
     expect office.drafted()
       == ["Q1 ann 6000/6000/36", "Q2 ann 3000/1000/6", "Q3 ann 3000/0/0", "Q4 ann 0/0/0"]
 
-    run = office.acme.correct(december, "2026-12-30", "Wrong run")
+    run = office.company.correct(december, "2026-12-30", "Wrong run")
     expect office.drafted() == []
     expect run.text_at("paid_on") == "2026-12-30" and run.text_at("first_paid_on") == "2026-12-30"
     expect run.text_at("date_change_reason") == "Wrong run"
@@ -120,7 +120,7 @@ test "a run that moves is taxed at its new quarter's rate" {
     office = open_year()
     expect office.set_rates("futa", `"standard","standard",0.01,0.01`).status() == 200
     office.close()
-    expect office.acme.correct(june, "2026-07-01").status() == 200
+    expect office.company.correct(june, "2026-07-01").status() == 200
     expect office.drafted() == ["Q2 ann 0/0/0", "Q3 ann 6000/4000/40"]
     expect office.listed() == ["acme 0 2 1 0"]
 
@@ -134,14 +134,14 @@ test "a run that moves is taxed at its new quarter's rate" {
 test "a voided check stays voided when its run moves, and a later void leaves the new quarter" {
   with_server(() => {
     office = open_year([(bo, "1000")])
-    expect office.acme.void(2).int_at("employee_id") == bo
+    expect office.company.void(2).int_at("employee_id") == bo
     office.close()
-    checks = office.acme.get("checks").body
-    expect office.acme.correct(march, "2026-04-02").status() == 200
-    expect office.acme.get("checks").body == checks
+    checks = office.company.get("checks").body
+    expect office.company.correct(march, "2026-04-02").status() == 200
+    expect office.company.get("checks").body == checks
     expect office.drafted() == ["Q1 ann 0/0/0", "Q2 ann 6000/6000/36"]
 
-    expect office.acme.void(1).status() == 200
+    expect office.company.void(1).status() == 200
     expect office.drafted() == ["Q1 ann 0/0/0", "Q3 ann 3000/3000/18", "Q4 ann 3000/1000/6"]
   })
 }
@@ -149,7 +149,7 @@ test "a voided check stays voided when its run moves, and a later void leaves th
 test "a correction that's refused saves nothing" {
   with_server(() => {
     (office, bolt) = (closed_year(), scene.add_company("bolt"))
-    (acme, runs) = (office.acme, office.acme.get("pay-runs").body)
+    (acme, runs) = (office.company, office.company.get("pay-runs").body)
     expect office.listed() == []
 
     expect is_conflict(acme.correct(march, "2026-03-30"), "same_date")
@@ -187,7 +187,7 @@ fn Office.people(self) -> List<Text> {
 
 // The same employer's 2025, which has the same tax.
 fn Office.year_before(self) -> Office {
-  earlier = @turn_to(@acme, 2025)
+  earlier = @turn_to(@company, 2025)
   expect earlier.set_tax("futa", "0.006", "7000").status() == 200
   earlier
 }
@@ -196,7 +196,7 @@ test "a run can be corrected to any day from the first of 2000 to today" {
   with_server(() => {
     office = closed_year()
     for paid_on in ["2000-01-01", "2027-03-01"] {
-      expect office.acme.correct(march, paid_on).text_at("paid_on") == paid_on
+      expect office.company.correct(march, paid_on).text_at("paid_on") == paid_on
     }
   })
 }
@@ -209,7 +209,7 @@ test "someone whose only check moves to another year is amended to zero, and is 
     earlier.close()
     expect office.listed() == []
 
-    expect office.acme.correct(march, "2025-12-30").status() == 200
+    expect office.company.correct(march, "2025-12-30").status() == 200
     expect office.reviewer.get("/differences").int_at("items.size") == 2
     expect office.listed() == ["acme 0 2 0 2", "acme 0 4 2 0"]
     expect earlier.drafted() == ["Q4 ann 3000/3000/18", "Q4 bo 1000/1000/6"]
@@ -231,12 +231,12 @@ test "someone whose only check moves to another year is amended to zero, and is 
 test "a run that was entered in the wrong year leaves nothing there once it's corrected" {
   with_server(() => {
     office = closed_year()
-    typo = office.turn_to(office.acme, 2006)
-    run = office.acme.pay("late", "2006-12-01", [(ann, "1"), (bo, "1")]).int_at("id")
-    expect office.acme.void(6).int_at("employee_id") == bo
+    typo = office.turn_to(office.company, 2006)
+    run = office.company.pay("late", "2006-12-01", [(ann, "1"), (bo, "1")]).int_at("id")
+    expect office.company.void(6).int_at("employee_id") == bo
     expect typo.people() == ["ann", "bo"] and office.listed() == ["acme 4 0 0 0"]
 
-    expect office.acme.correct(run, "2026-12-01").status() == 200
+    expect office.company.correct(run, "2026-12-01").status() == 200
     expect typo.people() == [] and office.people() == ["ann", "bo"]
     expect office.listed() == ["acme 0 1 1 0"]
   })
@@ -244,35 +244,35 @@ test "a run that was entered in the wrong year leaves nothing there once it's co
 
 // Tries to correct a run in 2025 to 2026.
 fn Office.expect_refused(self, run_id: Int, code: Str) {
-  earlier = @turn_to(@acme, 2025)
-  before = (@acme.get("pay-runs").body, earlier.people(), @people())
-  expect is_conflict(@acme.correct(run_id, "2026-06-01"), code)
-  expect (@acme.get("pay-runs").body, earlier.people(), @people()) == before
+  earlier = @turn_to(@company, 2025)
+  before = (@company.get("pay-runs").body, earlier.people(), @people())
+  expect is_conflict(@company.correct(run_id, "2026-06-01"), code)
+  expect (@company.get("pay-runs").body, earlier.people(), @people()) == before
 }
 
 test "a run can't move to a year in which someone would be paid over the limit" {
   with_server(() => {
     office = open_year()
-    run = office.acme.pay("a", "2025-01-01", [(bo, "1"), (ann, "999988000.01")]).int_at("id")
+    run = office.company.pay("a", "2025-01-01", [(bo, "1"), (ann, "999988000.01")]).int_at("id")
     office.expect_refused(run, "wages_too_high")
 
     // A voided check doesn't count, and nor is a run counted twice in its own year.
-    expect office.acme.correct(run, "2025-12-31").status() == 200
-    expect office.acme.void(6).status() == 200
-    expect office.acme.correct(run, "2026-06-01").status() == 200
+    expect office.company.correct(run, "2025-12-31").status() == 200
+    expect office.company.void(6).status() == 200
+    expect office.company.correct(run, "2026-06-01").status() == 200
   })
 }
 
 test "a run can't move to a year that has no room for its checks" {
   with_server(() => {
     office = open_year()
-    scene.insert(
+    scene.run_sql(
       "insert into pay_run values (99, 1, 'many', 'regular', '2026-01-01', 2026, 1, 999995, 1)"
     )
-    run = office.acme.pay_all("a", "2025-01-01", ann, bo).int_at("id")
+    run = office.company.pay_all("a", "2025-01-01", ann, bo).int_at("id")
     office.expect_refused(run, "too_many_checks")
-    expect office.acme.correct(march, "2024-03-30").status() == 200
-    expect office.acme.correct(run, "2026-06-01").status() == 200
+    expect office.company.correct(march, "2024-03-30").status() == 200
+    expect office.company.correct(run, "2026-06-01").status() == 200
   })
 }
 
@@ -280,7 +280,7 @@ test "a run can't take a year past 5,000 people, and one that leaves frees their
   is_filed = each(false, true)
   with_server(() => {
     office = scene.new_office("acme")
-    acme = office.acme
+    acme = office.company
     scene.insert_employees(5001)
     leaving = acme.pay_all("leaving", "2026-01-01", 5000, 5000).int_at("id")
     coming = acme.pay_all("coming", "2025-01-01", 5001, 5001).int_at("id")
@@ -304,7 +304,7 @@ test "a run can't take a year past 5,000 people, and one that leaves frees their
 
 test "a correction that's sent three times at once is made once" {
   with_server(() => {
-    acme = open_year().acme
+    acme = open_year().company
     statuses = tasks.map_index(3, _ => acme.correct(march, "2025-03-30").status())
     expect statuses.sorted() == [200, 409, 409]
   })
@@ -314,7 +314,7 @@ test "corrections that cross between two years, a void and a filing can all come
   set_time_limit(5m)
   with_server(() => {
     office = open_year([(bo, "1000")])
-    (acme, earlier) = (office.acme, office.year_before())
+    (acme, earlier) = (office.company, office.year_before())
     late = acme.pay("late", "2025-02-01", [(bo, "500")]).int_at("id")
     office.close()
     statuses = simulate(only: [], () => tasks.map_index(5, i => match i {
@@ -340,10 +340,10 @@ test "whatever fails, a run moves with its people and the list is told, or nothi
   set_time_limit(10m)
   with_server(() => {
     office = closed_year()
-    earlier = office.turn_to(office.acme, 2025)
-    _ = simulate(() => office.acme.correct(march, "2025-03-30"))
+    earlier = office.turn_to(office.company, 2025)
+    _ = simulate(() => office.company.correct(march, "2025-03-30"))
 
-    has_moved = has_new_fields(office.acme.get("pay-runs").body)
+    has_moved = has_new_fields(office.company.get("pay-runs").body)
     expect earlier.people().size == if has_moved { 1 } else { 0 }
     expect office.drafted().size == if has_moved { 3 } else { 0 }
     expect scenarios.becomes_true(5m, () => {

@@ -16,10 +16,10 @@ test "an employer is listed from a correction until it's amended and its stateme
     office.bonus("2026-02-01", ann, "500")
     expect office.reviewer.get("/differences").int_at("items.size") == 1
     expect office.listed() == ["acme 0 2 1 0"]
-    expect office.acme.void(2).status() == 200 and office.listed() == ["acme 0 3 2 0"]
+    expect office.company.void(2).status() == 200 and office.listed() == ["acme 0 3 2 0"]
     expect office.amend().status() == 201 and office.listed() == ["acme 0 0 2 0"]
     expect office.release().status() == 200 and office.listed() == []
-    expect office.acme.owner.get("/differences").status() == 403
+    expect office.company.owner.get("/differences").status() == 403
   })
 }
 
@@ -82,12 +82,12 @@ test "a change that the job hadn't counted when the server died is still listed"
 test "an ordinary pay run, or one that's refused, doesn't put its employer on the list" {
   with_server(() => {
     office = open_office(filed_quarters: 4)
-    expect office.acme.void(2).status() == 200 and office.amend().status() == 201
+    expect office.company.void(2).status() == 200 and office.amend().status() == 201
     expect office.release().status() == 200 and office.listed() == []
 
     office.bonus("2027-01-15", ann, "5")
-    expect office.acme.pay("2026-03-31", "2026-03-31", [(ann, "5")]).contains("reference_taken")
-    expect office.acme.void(2).contains("already_voided")
+    expect office.company.pay("2026-03-31", "2026-03-31", [(ann, "5")]).contains("reference_taken")
+    expect office.company.void(2).contains("already_voided")
     expect office.reviewer.get("/differences").int_at("items.size") == 0
   })
 }
@@ -98,7 +98,7 @@ test "a check that was dated in the wrong year, and voided, takes that year off 
     expect office.release().status() == 200
     office.bonus("2006-02-01", ann, "500")
     expect office.listed() == ["acme 4 0 0 0"]
-    expect office.acme.void(9).status() == 200
+    expect office.company.void(9).status() == 200
     expect office.listed() == []
   })
 }
@@ -106,7 +106,7 @@ test "a check that was dated in the wrong year, and voided, takes that year off 
 test "a year that has a filing stays listed when all of its checks are voided" {
   with_server(() => {
     office = open_office(filed_quarters: 1)
-    for check_id in 1..=8 { expect office.acme.void(check_id).status() == 200 }
+    for check_id in 1..=8 { expect office.company.void(check_id).status() == 200 }
     expect office.listed() == ["acme 3 2 0 0"]
 
     // Acme's filing and wages don't keep Bolt's year on the list.
@@ -121,8 +121,9 @@ test "a year that has a filing stays listed when all of its checks are voided" {
 // Acme employs Ann and Bo, has paid only Ann, and has filed three quarters.
 fn before_last_quarter() -> Office {
   office = scene.new_office("acme")
-  expect office.acme.hire("ann").int_at("id") == ann and office.acme.hire("bo").int_at("id") == bo
-  expect office.acme.pay("march", "2026-03-30", [(ann, "3000")]).status() == 201
+  expect office.company.hire("ann").int_at("id") == ann
+    and office.company.hire("bo").int_at("id") == bo
+  expect office.company.pay("march", "2026-03-30", [(ann, "3000")]).status() == 201
   for quarter in 1..=3 { expect office.file(quarter).status() == 201 }
   office
 }
@@ -160,9 +161,9 @@ test "no statement is missing for someone whose only check was filed and then vo
     office = after_statements()
     office.bonus("2026-02-14", bo, "500")
     expect office.release().json_at("held") == "[{bo}]" and office.amend().status() == 201
-    expect office.acme.void(2).status() == 200 and office.listed() == ["acme 0 1 0 0"]
+    expect office.company.void(2).status() == 200 and office.listed() == ["acme 0 1 0 0"]
     expect office.amend().status() == 201 and office.listed() == []
-    statements = office.reviewer.get("{office.year}/statements?employee_id={bo}")
+    statements = office.reviewer.get("{office.year_path}/statements?employee_id={bo}")
     expect statements.int_at("items.size") == 0
   })
 }
@@ -217,7 +218,7 @@ const rows_before_upgrade: List<Sql> = [
 ]
 
 test "a year that was filed before unreleased statements were counted is listed by itself" {
-  scene.with_upgraded_server(old_steps: 33, rows_before_upgrade, () => {
+  scene.with_upgraded_server(built_before: :unreleased_counts, rows_before_upgrade, () => {
     admin = scene.admin()
     expect admin.get("/differences?year=2026").int_at("items.size") == 1
     expect listed_for(admin) == ["acme 1 0 0 0", "acme 1 0 0 0", "acme 0 0 0 1"]
@@ -241,7 +242,7 @@ const rows_with_a_missing_entry: List<Sql> = [
 ]
 
 test "a year that was listed for a missing entry of zeros leaves the list by itself" {
-  scene.with_upgraded_server(old_steps: 38, rows_with_a_missing_entry, () => {
+  scene.with_upgraded_server(built_before: :employers_rates, rows_with_a_missing_entry, () => {
     expect listed_for(scene.admin()) == []
     expect scene.admin().get("/employers/1/years/2026/reconciliation").contains(`"agrees":true`)
   })

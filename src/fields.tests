@@ -32,7 +32,7 @@ test "a name has up to 200 characters, however many bytes they take" {
 test "a tax's code has up to 40 characters, and no capitals" {
   with_server(() => {
     opened = scene.new_office("acme")
-    office = opened.turn_to(opened.acme, 2020)
+    office = opened.turn_to(opened.company, 2020)
     expect office.set_tax("a".repeat(40), "0.006", "7000").status() == 200
     expect office.set_tax("a".repeat(41), "0.006", "7000").status() == 404
     expect office.set_tax("FUTA", "0.006", "7000").status() == 404

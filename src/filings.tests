@@ -15,20 +15,20 @@ test "a filing has each employee's wages and tax, up to the ceiling" {
     expect lines.json_at("items.0.before") == figures(0, 0, 0)
     expect lines.json_at("items.0.after") == figures(3000, 1000, 6)
     expect lines.json_at("items.1.after") == figures(100, 100, 0.60)
-    expect office.reviewer.get("{office.year}/filings").int_at("items.size") == 3
+    expect office.reviewer.get("{office.year_path}/filings").int_at("items.size") == 3
   })
 }
 
 test "only a specialist files, in order, once the year has taxes and the quarter has ended" {
   with_server(() => {
     office = open_office(filed_quarters: 0)
-    for other in [office.reviewer, office.acme.owner, scene.admin()] {
-      expect other.post("{office.year}/filings", `{"quarter":1}`).status() == 403
+    for other in [office.reviewer, office.company.owner, scene.admin()] {
+      expect other.post("{office.year_path}/filings", `{"quarter":1}`).status() == 403
     }
 
     expect office.file(5).status() == 400
     expect office.file(2).contains("earlier_quarter_unfiled")
-    this_year = "{office.acme.path}/years/2027/filings"
+    this_year = "{office.company.path}/years/2027/filings"
     expect office.specialist.post(this_year, `{"quarter":1}`).contains("no_taxes")
     _ = office.specialist.put("/years/2027/taxes/a", `{"name":"A","rate":0.1,"ceiling":null}`)
     expect office.specialist.post(this_year, `{"quarter":1}`).contains("quarter_not_over")
@@ -38,9 +38,9 @@ test "only a specialist files, in order, once the year has taxes and the quarter
 test "a quarter can't be filed, and isn't listed as unfiled, until its last day is over" {
   with_server(() => {
     opened = scene.new_office("acme")
-    office = opened.turn_to(opened.acme, 2027)
+    office = opened.turn_to(opened.company, 2027)
     expect office.set_tax("futa", "0.006", "7000").status() == 200
-    office.bonus("2027-01-15", office.acme.hire("ann").int_at("id"), "500")
+    office.bonus("2027-01-15", office.company.hire("ann").int_at("id"), "500")
 
     for i, (last_day, next_day) in [
       ("2027-03-31", "2027-04-01"),
@@ -67,7 +67,7 @@ test "a quarter that's filed twice at once is filed once" {
   with_server(() => {
     office = open_office(filed_quarters: 0)
     expect tasks.map_index(3, _ => office.file(1).status()).sorted() == [201, 409, 409]
-    expect office.reviewer.get("{office.year}/filings").int_at("items.size") == 1
+    expect office.reviewer.get("{office.year_path}/filings").int_at("items.size") == 1
   })
 }
 
@@ -75,7 +75,7 @@ test "a late bonus leaves the filing as it was, and holds up the next quarter" {
   with_server(() => {
     office = open_office(filed_quarters: 1)
     before = office.lines_of(1).body
-    expect office.acme.pay("late", "2026-02-01", [(scene.ann, "500")], "bonus").status() == 201
+    expect office.company.pay("late", "2026-02-01", [(scene.ann, "500")], "bonus").status() == 201
     expect office.lines_of(1).body == before
     expect office.file(2).contains("unfiled_differences")
   })
@@ -84,7 +84,7 @@ test "a late bonus leaves the filing as it was, and holds up the next quarter" {
 test "a client that joins in July files two empty quarters, and still has its whole ceiling" {
   with_server(() => {
     office = scene.new_office("acme")
-    office.bonus("2026-07-15", office.acme.hire("ann").int_at("id"), "8000")
+    office.bonus("2026-07-15", office.company.hire("ann").int_at("id"), "8000")
     for quarter in 1..=2 { expect office.file(quarter).int_at("line_count") == 0 }
     lines = office.lines_of(office.file(3).int_at("id"))
     expect lines.json_at("items.0.after") == figures(8000, 7000, 42)
@@ -96,7 +96,7 @@ test "each quarter gets its own refusal, and owing no tax comes before the other
     office = scene.new_office("acme")
     expect office.set_rates("futa", `"standard","standard","exempt","standard"`).status() == 200
     expect office.file(1).int_at("line_count") == 0
-    office.bonus("2026-02-14", office.acme.hire("ann").int_at("id"), "500")
+    office.bonus("2026-02-14", office.company.hire("ann").int_at("id"), "500")
     for i, code in ["already_filed", "unfiled_differences", "no_taxes", "earlier_quarter_unfiled"] {
       expect scene.is_conflict(office.file(i + 1), code)
     }

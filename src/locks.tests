@@ -124,9 +124,9 @@ test "an amendment waits for a void that's under way, and finds that its draft h
 test "pay waits for a filing that's under way, and is then listed as a difference" {
   with_server(() => {
     office = scene.new_office("acme")
-    expect office.acme.hire("ann").status() == 201
+    expect office.company.hire("ann").status() == 201
     office.bonus("2026-12-01", ann, "1")
-    late = during(:file_empty_quarter, () => office.acme.pay("late", "2026-01-01", [(ann, "1")]))
+    late = during(:file_empty_quarter, () => office.company.pay("late", "2026-01-01", [(ann, "1")]))
     expect late.status() == 201
     wait(2s)
     expect office.reviewer.get("/differences").int_at("items.0.draft_lines") == 1
@@ -146,14 +146,14 @@ test "a pay run waits for one that's under way, and finds the year's last place 
 test "a void waits for a correction that's under way, and is listed in the run's new year" {
   with_server(() => {
     office = scene.new_office("acme")
-    office.bonus("2026-12-30", office.acme.hire("ann").int_at("id"), "100")
-    earlier = office.turn_to(office.acme, 2025)
+    office.bonus("2026-12-30", office.company.hire("ann").int_at("id"), "100")
+    earlier = office.turn_to(office.company, 2025)
     expect earlier.set_tax("futa", "0.006", "7000").status() == 200
     expect earlier.file(1).status() == 201
 
     // This stands for what the job would count once the run has moved. The void makes it wrong.
-    scene.insert("update summary set draft_lines = 1 where year = 2025")
-    expect during(:move_first_run_to_2025, () => office.acme.void(1)).status() == 200
+    scene.run_sql("update summary set draft_lines = 1 where year = 2025")
+    expect during(:move_first_run_to_2025, () => office.company.void(1)).status() == 200
     expect earlier.listed() == ["acme 3 0 0 0"]
   })
 }
@@ -162,9 +162,10 @@ test "a correction waits for a filing that's under way, and is then listed as a 
   paid_on = each("2025-12-01", "2026-12-01", "2027-01-01")
   with_server(() => {
     office = scene.new_office("acme")
-    office.bonus(paid_on, office.acme.hire("ann").int_at("id"), "1")
+    office.bonus(paid_on, office.company.hire("ann").int_at("id"), "1")
     office.bonus("2026-12-31", ann, "1")
-    expect during(:file_empty_quarter, () => office.acme.correct(1, "2026-01-01")).status() == 200
+    expect during(:file_empty_quarter, () => office.company.correct(1, "2026-01-01")).status()
+      == 200
     expect office.listed() == ["acme 3 1 0 0"]
   })
 }
@@ -185,11 +186,11 @@ test "a correction that's waiting for the earlier of its years leaves the later 
   (run_id, paid_on) = each((1, "2026-06-01"), (2, "2025-06-01"))
   with_server(() => {
     office = scene.new_office("acme")
-    office.bonus("2025-01-01", office.acme.hire("ann").int_at("id"), "1")
+    office.bonus("2025-01-01", office.company.hire("ann").int_at("id"), "1")
     office.bonus("2026-01-01", ann, "1")
     corrected = during(:hold_2025, () => {
       (reply, _) = tasks.all(
-        () => office.acme.correct(run_id, paid_on),
+        () => office.company.correct(run_id, paid_on),
         () => {
           wait(100ms)
           began = Clock.monotonic()
@@ -281,7 +282,7 @@ fn expect_unhindered(other: Company, request: concurrent fn(Int) -> Reply) {
 test "an employer's voids that wait for its year don't hold up another employer" {
   with_server(() => {
     office = open_office(filed_quarters: 0)
-    expect_unhindered(scene.add_company("bolt"), _ => office.acme.void(2))
+    expect_unhindered(scene.add_company("bolt"), _ => office.company.void(2))
   })
 }
 
@@ -292,13 +293,13 @@ test "nobody's requests hold up another employer, whatever they are and however 
   with_server(() => {
     office = open_office(filed_quarters: 0)
     clerks = List.filled_by(10, i => Company {
-      ..office.acme,
+      ..office.company,
       owner: scene.add_account("clerk{i}", "employer", 1),
     })
 
     expect_unhindered(scene.add_company("bolt"), i => match flood {
-      :pay_runs => office.acme.pay("r{i}", "2026-01-01", [(ann, "1")])
-      :dates => office.acme.correct(1, "2026-01-01")
+      :pay_runs => office.company.pay("r{i}", "2026-01-01", [(ann, "1")])
+      :dates => office.company.correct(1, "2026-01-01")
       :many_accounts => clerks[i % clerks.size].void(2)
       :filings => office.file(1)
       :releases => office.release()
@@ -311,7 +312,7 @@ test "nobody's requests hold up another employer, whatever they are and however 
 test "an employer and a specialist can each have six requests waiting, and a seventh is sent back" {
   with_server(() => {
     office = open_office(filed_quarters: 0)
-    senders = [copy office.acme, Company { ..office.acme, owner: office.specialist }]
+    senders = [copy office.company, Company { ..office.company, owner: office.specialist }]
     seventh = during(:void_first_check, () => {
       (statuses, reply) = tasks.all(
         () => tasks.map_index(
@@ -321,7 +322,7 @@ test "an employer and a specialist can each have six requests waiting, and a sev
         () => {
           wait(100ms)
           expect office.reviewer.get("/employers").status() == 200
-          office.acme.void(2)
+          office.company.void(2)
         },
       )
 
@@ -330,6 +331,6 @@ test "an employer and a specialist can each have six requests waiting, and a sev
     })
 
     expect seventh.status() == 429 and seventh.contains("retry-after")
-    expect office.acme.void(2).status() == 200
+    expect office.company.void(2).status() == 200
   })
 }

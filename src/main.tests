@@ -10,7 +10,7 @@ with keys.Keys, keys.KeyChecks = test_keys()
 // An employer with a whole year behind it, and a draft that's waiting.
 fn set_up_employer(name: Str) -> Customer {
   office = scene.new_office(name)
-  (acme, owner) = (office.acme, office.acme.owner)
+  (acme, owner) = (office.company, office.company.owner)
   employee = acme.hire("{name}-worker").int_at("id")
   _ = acme.hire("{name}-helper")
   _ = acme.pay("{name}-1", "2026-01-31", [(employee, "1234.56")])
@@ -26,7 +26,7 @@ fn set_up_employer(name: Str) -> Customer {
   expect office.specialist.delete("/years/2027/taxes/typo").status() == 204
   expect office.set_rates("futa", `0.01,0.02,"standard",0`).status() == 200
   for page in ["taxes", "draft", "quarters", "reconciliation", "statements", "filings"] {
-    expect owner.get("{office.year}/{page}").status() == 200
+    expect owner.get("{office.year_path}/{page}").status() == 200
   }
 
   Customer {
@@ -53,7 +53,7 @@ test "an employer can't read another's filed lines" {
   with_server(() => {
     (office, bolt) = (open_office(filed_quarters: 1), scene.add_company("bolt"))
     expect office.lines_of(1).status() == 200
-    expect bolt.owner.get("{office.acme.path}/filings/1/lines").status() == 404
+    expect bolt.owner.get("{office.company.path}/filings/1/lines").status() == 404
     expect bolt.owner.get("{bolt.path}/filings/1/lines").status() == 404
   })
 }
@@ -61,12 +61,12 @@ test "an employer can't read another's filed lines" {
 test "each role makes only its own kinds of change" {
   with_server(() => {
     office = open_office(filed_quarters: 0)
-    (acme, year) = (office.acme.path, office.year)
+    (acme, year) = (office.company.path, office.year_path)
     roles: List<(Str, TestClient)> = [
       ("admin", scene.admin()),
       ("specialist", office.specialist),
       ("reviewer", office.reviewer),
-      ("employer", office.acme.owner),
+      ("employer", office.company.owner),
     ]
 
     for (path, allowed) in [
@@ -106,9 +106,9 @@ test "a bonus that races its quarter's filing is either in it, or listed as a di
       })
     })
 
-    is_filed = office.lines_of(office.reviewer.get("{office.year}/filings").int_at("items.0.id"))
-        .json_at("items.1.after")
-      == figures(101, 101, 0.61)
+    is_filed = office.lines_of(
+      office.reviewer.get("{office.year_path}/filings").int_at("items.0.id")
+    ).json_at("items.1.after") == figures(101, 101, 0.61)
     expect office.is_listed() == not is_filed
   })
 }
@@ -163,7 +163,7 @@ test "corrections, a new ceiling, an amendment and a release can all come at onc
     draft = office.draft()
     simulate(only: [], () => {
       _ = tasks.map_index(5, i => match i {
-        0 => expect office.acme.void(3).status() == 200
+        0 => expect office.company.void(3).status() == 200
         1 => office.bonus("2026-07-01", bo, "1")
         2 => expect office.set_tax("futa", "0.006", "5000").status() == 200
         3 => expect office.file_draft(draft).status() is 201 | 409
@@ -172,7 +172,7 @@ test "corrections, a new ceiling, an amendment and a release can all come at onc
     })
 
     expect office.amend().status() == 201 and office.release().int_at("held.size") == 0
-    shown = office.reviewer.get("{office.year}/reconciliation")
+    shown = office.reviewer.get("{office.year_path}/reconciliation")
     expect shown.json_at("items.0.agrees") == "true" and shown.json_at("items.1.agrees") == "true"
     expect shown.json_at("items.0.statement.entries.0.figures") == figures(9500, 5000, 30)
     expect shown.json_at("items.1.statement.entries.0.figures") == figures(401, 401, 2.41)
@@ -189,10 +189,10 @@ test "whatever fails, a year's amendments are filed once, and all or none" {
     office = Office { ..opened, specialist: opened.specialist.with_header("idempotency-key", "k") }
     draft = office.draft()
     _ = simulate(() => office.file_draft(draft))
-    expect office.reviewer.get("{office.year}/filings").int_at("items.size") is 4 | 6
+    expect office.reviewer.get("{office.year_path}/filings").int_at("items.size") is 4 | 6
 
     expect office.file_draft(draft).int_at("items.size") == 2
-    expect office.reviewer.get("{office.year}/filings").int_at("items.size") == 6
+    expect office.reviewer.get("{office.year_path}/filings").int_at("items.size") == 6
     expect office.release().int_at("released.size") == 2
     expect scenarios.becomes_true(
       5m,

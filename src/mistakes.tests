@@ -18,7 +18,7 @@ table Stage | filed_quarters: Int {
 // All that tells the staff what's left to do, once the job has caught up.
 fn Office.work_left(self) -> List<Text> {
   wait(2s)
-  paths: List<Text> = ["/differences", "{@year}/draft", "{@year}/reconciliation"]
+  paths: List<Text> = ["/differences", "{@year_path}/draft", "{@year_path}/reconciliation"]
   paths.map(path => @reviewer.get(path).body)
 }
 
@@ -35,7 +35,7 @@ fn expect_no_trace(stage: Stage, make_and_take_back: fn(Office)) {
 test "a tax with the wrong code or year leaves no trace" {
   (code, year) = each(("fuat", 2026), ("futa", 2025))
   expect_no_trace(each(Stage.all), office => {
-    expect office.turn_to(office.acme, year).set_tax(code, "0.008", "7000").status() == 200
+    expect office.turn_to(office.company, year).set_tax(code, "0.008", "7000").status() == 200
     wait(2s)
     expect office.specialist.delete("/years/{year}/taxes/{code}").status() == 204
   })
@@ -55,7 +55,7 @@ test "a check that's voided leaves no trace, whatever its date" {
   expect_no_trace(each(Stage.all), office => {
     office.bonus(paid_on, ann, "500")
     wait(2s)
-    expect office.acme.void(9).status() == 200
+    expect office.company.void(9).status() == 200
   })
 }
 
@@ -72,9 +72,9 @@ test "wrong rates leave no trace, and nor does assigning the wrong tax" {
 test "a wrong correction to a date leaves no trace, whatever its quarter or year" {
   paid_on = each("2026-01-01", "2026-12-31", "2027-01-01", "2006-03-31")
   expect_no_trace(each(Stage.all), office => {
-    expect office.acme.correct(1, paid_on).status() == 200
+    expect office.company.correct(1, paid_on).status() == 200
     wait(2s)
-    expect office.acme.correct(1, "2026-03-31").status() == 200
+    expect office.company.correct(1, "2026-03-31").status() == 200
   })
 }
 
@@ -108,7 +108,8 @@ test "a mistaken tax that's on file reports only zeros once the refusal's advice
     for quarter in stage.filed_quarters + 1..5 { expect office.file(quarter).status() == 201 }
     expect office.release().json_at("released") == "[1,2]"
 
-    (shown, zero) = (office.reviewer.get("{office.year}/reconciliation"), scene.figures(0, 0, 0))
+    (shown, zero) =
+      (office.reviewer.get("{office.year_path}/reconciliation"), scene.figures(0, 0, 0))
     for i in 0..2 {
       expect shown.json_at("items.{i}.agrees") == "true"
       expect shown.json_at("items.{i}.statement.entries.1.figures") == zero

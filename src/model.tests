@@ -226,14 +226,14 @@ fn Payroll.needs_tax(self, code: Code) -> Bool {
 
 fn Payroll.pay(edit self, office: Office, check: Check) {
   (day, gross) = (check.first_date, Usd.units(check.cents).text())
-  expect office.acme.pay("r{check.id}", day, [(check.employee, gross)]).status() == 201
+  expect office.company.pay("r{check.id}", day, [(check.employee, gross)]).status() == 201
   @checks.push(check)
 }
 
 fn Payroll.void(edit self, office: Office, n: Int) {
   if @checks.is_empty() { return }
   edit check = @checks[n % @checks.size]
-  expect office.acme.void(check.id).status() == if check.is_void { 409 } else { 200 }
+  expect office.company.void(check.id).status() == if check.is_void { 409 } else { 200 }
   check.is_void = true
 }
 
@@ -340,7 +340,7 @@ fn World.correct(edit self, n: Int, day: Day, year: WhichYear) {
 
   i = n % @payrolls[Int(from)].checks.size
   check = copy @payrolls[Int(from)].checks[i]
-  reply = @offices[Int(from)].acme.correct(check.id, "{to.year}-{day.date}")
+  reply = @offices[Int(from)].company.correct(check.id, "{to.year}-{day.date}")
   if to == from and day == check.day {
     expect is_conflict(reply, "same_date")
     return
@@ -478,10 +478,10 @@ fn Payroll.compare_rates(self, shown: Reply) {
 }
 
 fn Payroll.compare(self, office: Office) {
-  @compare_rates(office.acme.owner.get("{office.year}/taxes"))
+  @compare_rates(office.company.owner.get("{office.year_path}/taxes"))
   @compare_draft(office.draft())
-  @compare_reconciliation(office.reviewer.get("{office.year}/reconciliation"))
-  totals = office.reviewer.get("{office.year}/quarters")
+  @compare_reconciliation(office.reviewer.get("{office.year_path}/reconciliation"))
+  totals = office.reviewer.get("{office.year_path}/quarters")
   expect totals.int_at("filed_quarters") == @filings.size
   expect totals.json_at("taxes") == @comparisons(@place.employees)
 }
@@ -525,7 +525,7 @@ fn World.compare_list(self) {
   // Whatever the counts are, a filed year is listed just when the server says someone disagrees.
   for i, payroll in @payrolls {
     if payroll.filings.size < 4 { continue }
-    disagrees = reviewer.get("{@offices[i].year}/reconciliation").contains(`"agrees":false`)
+    disagrees = reviewer.get("{@offices[i].year_path}/reconciliation").contains(`"agrees":false`)
     expect places_in(list).has((payroll.place.employer_id, payroll.place.year)) == disagrees
   }
 }
@@ -539,7 +539,7 @@ type Filed = Int where 0 <= it <= 4
 fn new_world(filed_quarters: [Filed; 4]) -> World {
   office = scene.new_office("acme")
   expect office.specialist.delete("/years/2026/taxes/futa").status() == 204
-  companies = [copy office.acme, scene.add_company("bolt")]
+  companies = [copy office.company, scene.add_company("bolt")]
   for company in companies {
     expect company.hire("a").status() == 201 and company.hire("b").status() == 201
   }

@@ -67,8 +67,8 @@ test "a check is voided once, and not by another employer" {
   with_server(() => {
     (office, bolt) = (scene.open_office(filed_quarters: 0), scene.add_company("bolt"))
     expect bolt.void(1).status() == 404
-    expect tasks.map_index(2, _ => office.acme.void(1).status()).sorted() == [200, 409]
-    checks = office.acme.owner.get("{office.acme.path}/checks")
+    expect tasks.map_index(2, _ => office.company.void(1).status()).sorted() == [200, 409]
+    checks = office.company.owner.get("{office.company.path}/checks")
     expect checks.text_at("items.0.void_reason") == "never cashed"
 
     // Only Bo is left in the first quarter.
@@ -92,7 +92,7 @@ test "an employer's checks for a year have a limit" {
   with_server(() => {
     acme = scene.add_company("acme")
     ann = acme.hire("ann").int_at("id")
-    scene.insert(
+    scene.run_sql(
       "insert into pay_run values (99, 1, 'many', 'regular', '2026-01-01', 2026, 1, 999999, 1)"
     )
     expect acme.pay("a", "2026-02-01", [(ann, "1")]).status() == 201
@@ -161,7 +161,7 @@ test "a pay run for too many people keeps any other refusal that it would get" {
     expect refusal(acme.pay("first", day, [extra])) == "409 reference_taken"
     expect refusal(acme.pay("a", day, [extra, (2, "1000000000")])) == "409 wages_too_high"
 
-    scene.insert(
+    scene.run_sql(
       "insert into pay_run values (99, 1, 'many', 'regular', '2026-01-01', 2026, 1, 995000, 1)"
     )
     expect refusal(acme.pay("a", day, [extra])) == "409 too_many_checks"

@@ -15,7 +15,7 @@ test "an employer can't tell whom another has hired, or what it has paid, voided
   set_time_limit(5m)
   two_worlds.run(with_server, worlds => {
     office = scene.new_office("acme")
-    (acme, bolt) = (office.acme, scene.add_company("bolt"))
+    (acme, bolt) = (office.company, scene.add_company("bolt"))
 
     // All employers' ids come from the same counters (see NOTES.md), so both add as many rows.
     _ = worlds.secretly_either(
@@ -56,12 +56,12 @@ test "an employer can't tell another's rates, even from its own figures" {
       (office, bolt) = (scene.new_office("acme"), scene.add_company("bolt"))
       _ = bolt.pay("a", "2026-01-01", [(bolt.hire("bo").int_at("id"), "100")])
       _ = worlds.secretly(
-        owner: office.acme.owner,
+        owner: office.company.owner,
         outsiders: [bolt.owner],
         () => office.set_rates("futa", `0.054,"exempt",0,0`),
       )
 
-      _ = bolt.owner.put("{office.year}/taxes/futa", `{"rates":[0,0,0,0]}`)
+      _ = bolt.owner.put("{office.year_path}/taxes/futa", `{"rates":[0,0,0,0]}`)
     },
     except: ["PUT /employers/:employer_id/years/:year/taxes/:code"],
   )

@@ -8,8 +8,8 @@ with keys.Keys, keys.KeyChecks = test_keys()
 test "a specialist sets an employer's rates for one year, and can take them back" {
   with_server(() => {
     office = open_office(filed_quarters: 0)
-    listed = "{office.year}/taxes"
-    standard = office.acme.owner.get(listed).body
+    listed = "{office.year_path}/taxes"
+    standard = office.company.owner.get(listed).body
     expect standard
       == `{"items":[{"id":1,"code":"futa","name":"futa","ceiling":7000.00,"rates":["standard","standard","standard","standard"]}]}`
     expect office.remove_rates("futa").status() == 404
@@ -19,11 +19,11 @@ test "a specialist sets an employer's rates for one year, and can take them back
     expect set
       == `{"id":1,"code":"futa","name":"futa","ceiling":7000.00,"rates":["standard",0.050000,0.000000,"exempt"]}`
     expect office.reviewer.get(listed).json_at("items") == "[{set}]"
-    expect office.reviewer.get("{office.acme.path}/years/2025/taxes").int_at("items.size") == 0
+    expect office.reviewer.get("{office.company.path}/years/2025/taxes").int_at("items.size") == 0
 
     expect office.remove_rates("futa").status() == 204
     expect office.remove_rates("futa").status() == 404
-    expect office.acme.owner.get(listed).body == standard
+    expect office.company.owner.get(listed).body == standard
   })
 }
 
@@ -46,12 +46,12 @@ test "rates that can't be right, or for a tax that the year doesn't have, are re
     }
 
     for body in [`{}`, `{"rates":null}`, `{"rates":"exempt"}`] {
-      expect office.specialist.put("{office.year}/taxes/futa", body).status() == 400
+      expect office.specialist.put("{office.year_path}/taxes/futa", body).status() == 400
     }
 
     expect office.set_rates("ny", scene.standard).status() == 404
     expect office.remove_rates("ny").status() == 404
-    expect office.turn_to(office.acme, 2025).set_rates("futa", scene.standard).status() == 404
+    expect office.turn_to(office.company, 2025).set_rates("futa", scene.standard).status() == 404
   })
 }
 
@@ -59,13 +59,13 @@ test "only a specialist changes an employer's rates, and no other employer reads
   with_server(() => {
     (office, bolt) = (scene.new_office("acme"), scene.add_company("bolt"))
     expect office.set_rates("futa", scene.standard).status() == 200
-    for other in [office.acme.owner, office.reviewer, scene.admin()] {
-      expect other.get("{office.year}/taxes").status() == 200
-      expect other.put("{office.year}/taxes/futa", `{"rates":[0,0,0,0]}`).status() == 403
-      expect other.delete("{office.year}/taxes/futa").status() == 403
+    for other in [office.company.owner, office.reviewer, scene.admin()] {
+      expect other.get("{office.year_path}/taxes").status() == 200
+      expect other.put("{office.year_path}/taxes/futa", `{"rates":[0,0,0,0]}`).status() == 403
+      expect other.delete("{office.year_path}/taxes/futa").status() == 403
     }
 
-    expect bolt.owner.get("{office.year}/taxes").status() == 404
+    expect bolt.owner.get("{office.year_path}/taxes").status() == 404
   })
 }
 
@@ -73,9 +73,9 @@ test "a tax that an employer never owed is listed with its rates, and is in none
   with_server(() => {
     office = open_office(filed_quarters: 0)
     expect office.set_rates("futa", scene.exempt).status() == 200
-    expect office.reviewer.get("{office.year}/taxes").int_at("items.size") == 1
-    expect office.reviewer.get("{office.year}/quarters").json_at("taxes") == "[]"
-    shown = office.reviewer.get("{office.year}/reconciliation")
+    expect office.reviewer.get("{office.year_path}/taxes").int_at("items.size") == 1
+    expect office.reviewer.get("{office.year_path}/quarters").json_at("taxes") == "[]"
+    shown = office.reviewer.get("{office.year_path}/reconciliation")
     expect shown.json_at("items.0.taxes") == "[]"
     expect shown.text_at("items.0.statement_is") == "not_released"
   })
@@ -84,9 +84,9 @@ test "a tax that an employer never owed is listed with its rates, and is in none
 test "a filed quarter keeps a tax, though its rate may be 0, and a later quarter needs none" {
   with_server(() => {
     office = open_office(filed_quarters: 2)
-    before = office.reviewer.get("{office.year}/taxes").body
+    before = office.reviewer.get("{office.year_path}/taxes").body
     expect is_conflict(office.set_rates("futa", `0,"exempt",0,0`), "year_has_filings")
-    expect office.reviewer.get("{office.year}/taxes").body == before
+    expect office.reviewer.get("{office.year_path}/taxes").body == before
 
     expect office.set_rates("futa", `"standard",0,"exempt",0`).status() == 200
     expect office.draft().json_at("amendments.0.lines.0.after") == figures(3000, 3000, 0)

@@ -6,7 +6,7 @@ with scenarios
 with keys.Keys, keys.KeyChecks = test_keys()
 
 fn Office.reconcile(self, query: Str = "") -> Reply {
-  @reviewer.get("{@year}/reconciliation{query}")
+  @reviewer.get("{@year_path}/reconciliation{query}")
 }
 
 fn Office.verdict(self, employee_id: Int) -> Text {
@@ -36,7 +36,7 @@ test "an employee agrees only when the pay runs, the quarters and the statement 
 test "pay that moves between quarters disagrees, though the statement is still right" {
   with_server(() => {
     office = open_office(filed_quarters: 4)
-    expect office.release().status() == 200 and office.acme.void(2).status() == 200
+    expect office.release().status() == 200 and office.company.void(2).status() == 200
     office.bonus("2026-05-01", bo, "100")
     expect office.verdict(bo) == "false current"
     expect office.amend().status() == 201 and office.verdict(bo) == "true current"
@@ -46,7 +46,7 @@ test "pay that moves between quarters disagrees, though the statement is still r
 test "the reconciliation pages through the employees who were paid that year" {
   with_server(() => {
     office = open_office(filed_quarters: 0)
-    office.bonus("2025-05-01", office.acme.hire("cy").int_at("id"), "1")
+    office.bonus("2025-05-01", office.company.hire("cy").int_at("id"), "1")
     last = office.reconcile("?after={office.reconcile("?limit=1").text_at("next")}")
     expect last.int_at("items.size") == 1 and last.text_at("items.0.employee.name") == "bo"
   })
@@ -71,7 +71,7 @@ const rows_before_payees: List<Sql> = [
 ]
 
 test "the reconciliation has those who were paid before payees were recorded" {
-  scene.with_upgraded_server(old_steps: 33, rows_before_payees, () => {
+  scene.with_upgraded_server(built_before: :unreleased_counts, rows_before_payees, () => {
     for (year, names) in [
       ("1/years/2026", "ann cy"),
       ("1/years/2025", "bo"),
@@ -88,7 +88,7 @@ test "the reconciliation has those who were paid before payees were recorded" {
 test "an employer's totals show what a quarter will come to before it's filed" {
   with_server(() => {
     office = open_office(filed_quarters: 2)
-    totals = office.acme.owner.get("{office.year}/quarters")
+    totals = office.company.owner.get("{office.year_path}/quarters")
     expect totals.int_at("filed_quarters") == 2
     expect totals.json_at("taxes.0.quarters.2.due") == figures(3100, 1100, 6.60)
     expect totals.json_at("taxes.0.quarters.2.filed") == figures(0, 0, 0)
@@ -104,12 +104,12 @@ fn zero_totals(tax_ids: [Int]) -> Text {
   "[{taxes.join(",")}]"
 }
 
-fn Office.totals(self) -> Reply { @acme.owner.get("{@year}/quarters") }
+fn Office.totals(self) -> Reply { @company.owner.get("{@year_path}/quarters") }
 
 test "a year in which nobody was paid shows each of the employer's taxes, with zeros" {
   with_server(() => {
     opened = scene.new_office("acme")
-    office = opened.turn_to(opened.acme, 2023)
+    office = opened.turn_to(opened.company, 2023)
     expect office.totals().json_at("taxes") == "[]"
 
     futa = office.set_tax("futa", "0.006", "7000").int_at("id")
@@ -129,12 +129,12 @@ test "a year in which nobody was paid shows each of the employer's taxes, with z
 test "a year whose only run has left it still shows its taxes" {
   with_server(() => {
     opened = scene.new_office("acme")
-    (left, entered) = (opened.turn_to(opened.acme, 2023), opened.turn_to(opened.acme, 2022))
+    (left, entered) = (opened.turn_to(opened.company, 2023), opened.turn_to(opened.company, 2022))
     futa = left.set_tax("futa", "0.006", "7000").int_at("id")
     expect entered.set_tax("futa", "0.006", "7000").status() == 200
-    left.bonus("2023-01-02", opened.acme.hire("ann").int_at("id"), "3000")
+    left.bonus("2023-01-02", opened.company.hire("ann").int_at("id"), "3000")
 
-    expect opened.acme.correct(1, "2022-12-30").status() == 200
+    expect opened.company.correct(1, "2022-12-30").status() == 200
     expect left.totals().json_at("taxes") == zero_totals([futa])
     expect entered.totals().json_at("taxes.0.quarters.3.due") == figures(3000, 3000, 18)
   })
@@ -151,7 +151,7 @@ test "someone who was paid still needs a statement while the year has no tax" {
 test "someone whose checks were all voided agrees without a statement, once the year is filed" {
   with_server(() => {
     office = open_office(filed_quarters: 3)
-    for check_id in [2, 4, 6, 8] { expect office.acme.void(check_id).status() == 200 }
+    for check_id in [2, 4, 6, 8] { expect office.company.void(check_id).status() == 200 }
     expect office.amend().status() == 201 and office.verdict(bo) == "false not_needed"
     expect office.file(4).status() == 201 and office.verdict(bo) == "true not_needed"
   })

@@ -56,7 +56,7 @@ test "a token can be ended while rows that name its account are being saved" {
   with_server(() => {
     office = scene.new_office("acme")
     while_holding("select id from account for key share", () => {
-      ending.expect_prompt(owner_id, office.acme.owner)
+      ending.expect_prompt(owner_id, office.company.owner)
     })
   })
 }
@@ -93,10 +93,10 @@ table Write   | account_id: Int | status: Int {
 
 fn Write.send(self, office: Office) -> Reply {
   match self {
-    :hire => office.acme.hire("cy")
-    :pay => office.acme.pay("more", "2026-02-01", [(ann, "1")])
-    :void => office.acme.void(1)
-    :correct => office.acme.correct(1, "2025-03-31")
+    :hire => office.company.hire("cy")
+    :pay => office.company.pay("more", "2026-02-01", [(ann, "1")])
+    :void => office.company.void(1)
+    :correct => office.company.correct(1, "2025-03-31")
     :set_tax => office.set_tax("futa", "0.01", "7000")
     :remove_tax => office.specialist.delete("/years/2026/taxes/ny")
     :set_rates => office.set_rates("ny", scene.standard)
@@ -123,8 +123,8 @@ test "a token can be ended in the middle of any of its writes, which then finish
   (ending, write) = (each(Ending.all), each(Write.all))
   with_server(() => {
     office = open_for(write)
-    sender = [office.acme.owner, office.specialist, office.reviewer][write.account_id - owner_id]
-    scene.insert(stop_at_commit)
+    sender = [office.company.owner, office.specialist, office.reviewer][write.account_id - owner_id]
+    scene.run_sql(stop_at_commit)
     while_holding("select pg_advisory_xact_lock(1)", () => {
       _ = tasks.all(
         () => {
@@ -140,7 +140,7 @@ test "a token can be ended in the middle of any of its writes, which then finish
     })
 
     if write == :amend {
-      expect admin().get("{office.year}/draft").int_at("amendments.size") == 0
+      expect admin().get("{office.year_path}/draft").int_at("amendments.size") == 0
     }
   })
 }

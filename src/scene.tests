@@ -20,9 +20,15 @@ pub fn test_keys() -> FakeKeys {
 
 pub fn with_server(scene: fn()) { test_db.run(main.main, database.Migrations.steps, scene) }
 
-// Starts the server on rows that were written when there were only this many migrations.
-pub fn with_upgraded_server(old_steps: Int, inserts: [Sql], scene: fn()) {
-  test_db.run(main.main, database.Migrations.steps[..old_steps], inserts: inserts, scene)
+// What later builds added. `steps` is how many migrations the last build without it had.
+pub table Feature   | steps: Size {
+  unreleased_counts | 33  // The next is count_unreleased_statements.
+  employers_rates   | 38  // The next is recount_outdated_statements.
+}
+
+// Starts the server on rows that an earlier build wrote.
+pub fn with_upgraded_server(built_before: Feature, inserts: [Sql], scene: fn()) {
+  test_db.run(main.main, database.Migrations.steps[..built_before.steps], inserts: inserts, scene)
 }
 
 // Sets the server's clock, which then runs on from there.
@@ -31,8 +37,8 @@ pub fn set_clock(utc: Str) {
   scenarios.move_clock(moment - Clock.now())
 }
 
-// Adds rows that would take too many requests.
-pub fn insert(statement: sql.Sql) {
+// Goes around the routes, for what they can't do or would take too many requests to.
+pub fn run_sql(statement: sql.Sql) {
   with db.Pool = db.new_pool(), db.Db = test_db.of_scene() {
     _ = db.execute(db.unchecked(statement))
   }
@@ -40,7 +46,7 @@ pub fn insert(statement: sql.Sql) {
 
 // Gives the first employer this many employees. If they're the first, their ids count from 1.
 pub fn insert_employees(count: Int) {
-  insert("""
+  run_sql("""
     insert into employee (employer_id, reference, name)
     select 1, n::text, 'Ann' from generate_series(1, {count}::int) n
     """)
@@ -103,18 +109,18 @@ pub fn Company.correct(self, run_id: Int, paid_on: Str, reason: Str = "Typo") ->
   @owner.post("{@path}/pay-runs/{run_id}/date", body.finish())
 }
 
-// The provider's staff, and one year of one employer, which is at the path `year`.
+// The provider's staff, and the year of one employer that they're working on.
 pub data Office {
   specialist: TestClient,
   reviewer: TestClient,
-  acme: Company,
-  tax_year: Int,
-  year: Text,
+  company: Company,
+  year: Int,
+  year_path: Text,
 }
 
 // The same staff, working on another employer or year.
-pub fn Office.turn_to(self, company: Company, tax_year: Int) -> Office {
-  Office { ..self, acme: company, tax_year, year: "{company.path}/years/{tax_year}" }
+pub fn Office.turn_to(self, company: Company, year: Int) -> Office {
+  Office { ..self, company, year, year_path: "{company.path}/years/{year}" }
 }
 
 pub const ann = 1
@@ -122,13 +128,13 @@ pub const bo = 2
 
 // The year is 2026, and it has one tax, of 0.6% up to 7,000.
 pub fn new_office(employer: Str) -> Office {
-  acme = add_company(employer)
+  company = add_company(employer)
   office = Office {
     specialist: add_account("sam", "specialist"),
     reviewer: add_account("rita", "reviewer"),
-    acme,
-    tax_year: 2026,
-    year: "{acme.path}/years/2026",
+    company,
+    year: 2026,
+    year_path: "{company.path}/years/2026",
   }
 
   expect office.set_tax("futa", "0.006", "7000").status() == 200
@@ -138,7 +144,7 @@ pub fn new_office(employer: Str) -> Office {
 // Each quarter Ann gets 3,000 and then Bo gets 100, so Ann's checks have the ids 1, 3, 5 and 7.
 pub fn open_office(filed_quarters: Int) -> Office {
   office = new_office("acme")
-  acme = office.acme
+  acme = office.company
   expect acme.hire("ann").int_at("id") == ann and acme.hire("bo").int_at("id") == bo
   office.pay_and_file(filed_quarters)
   office
@@ -146,8 +152,8 @@ pub fn open_office(filed_quarters: Int) -> Office {
 
 pub fn Office.pay_and_file(self, filed_quarters: Int) {
   for month_and_day in ["03-31", "04-01", "09-30", "12-31"] {
-    day = "{@tax_year}-{month_and_day}"
-    expect @acme.pay(day, day, [(ann, "3000"), (bo, "100")]).status() == 201
+    day = "{@year}-{month_and_day}"
+    expect @company.pay(day, day, [(ann, "3000"), (bo, "100")]).status() == 201
   }
 
   for quarter in 1..filed_quarters + 1 { expect @file(quarter).status() == 201 }
@@ -156,7 +162,7 @@ pub fn Office.pay_and_file(self, filed_quarters: Int) {
 pub fn Office.set_tax(self, code: Str, rate: Str, ceiling: Str, applies_to: Str? = none) -> Reply {
   more = if applies_to is some(whom) { ",\"applies_to\":\"{whom}\"" } else { "" }
   @specialist.put(
-    "/years/{@tax_year}/taxes/{code}",
+    "/years/{@year}/taxes/{code}",
     """
       \{"name":"{code}","rate":{rate},"ceiling":{ceiling}{more}}
       """,
@@ -168,37 +174,39 @@ pub const standard: Str = `"standard","standard","standard","standard"`
 pub const exempt: Str = `"exempt","exempt","exempt","exempt"`
 
 pub fn Office.set_rates(self, code: Str, entries: Str) -> Reply {
-  @specialist.put("{@year}/taxes/{code}", "\{\"rates\":[{entries}]}")
+  @specialist.put("{@year_path}/taxes/{code}", "\{\"rates\":[{entries}]}")
 }
 
-pub fn Office.remove_rates(self, code: Str) -> Reply { @specialist.delete("{@year}/taxes/{code}") }
+pub fn Office.remove_rates(self, code: Str) -> Reply {
+  @specialist.delete("{@year_path}/taxes/{code}")
+}
 
 pub fn is_conflict(reply: Reply, code: Str) -> Bool {
   reply.status() == 409 and reply.text_at("code") == code
 }
 
 pub fn Office.file(self, quarter: Int) -> Reply {
-  @specialist.post("{@year}/filings", json.object().put("quarter", quarter).finish())
+  @specialist.post("{@year_path}/filings", json.object().put("quarter", quarter).finish())
 }
 
 pub fn Office.bonus(self, paid_on: Str, employee_id: Int, gross: Str) {
-  reply = @acme.pay("bonus-{paid_on}", paid_on, [(employee_id, gross)], "bonus")
+  reply = @company.pay("bonus-{paid_on}", paid_on, [(employee_id, gross)], "bonus")
   expect reply.status() == 201
 }
 
-pub fn Office.draft(self, query: Str = "") -> Reply { @specialist.get("{@year}/draft{query}") }
+pub fn Office.draft(self, query: Str = "") -> Reply { @specialist.get("{@year_path}/draft{query}") }
 
 pub fn Office.file_draft(self, draft: Reply) -> Reply {
   body = json.object().put("fingerprint", draft.text_at("fingerprint")).put("reason", "late pay")
-  @specialist.post("{@year}/amendments", body.finish())
+  @specialist.post("{@year_path}/amendments", body.finish())
 }
 
 pub fn Office.amend(self) -> Reply { @file_draft(@draft()) }
 
-pub fn Office.release(self) -> Reply { @reviewer.post("{@year}/statements", "") }
+pub fn Office.release(self) -> Reply { @reviewer.post("{@year_path}/statements", "") }
 
 pub fn Office.lines_of(self, filing_id: Int) -> Reply {
-  @acme.owner.get("{@acme.path}/filings/{filing_id}/lines")
+  @company.owner.get("{@company.path}/filings/{filing_id}/lines")
 }
 
 // The list once the job has caught up. Each item is an employer's name, then its unfiled quarters,

@@ -6,15 +6,17 @@ import ./scene { Office, ann, figures, open_office, test_keys, with_server }
 with scenarios
 with keys.Keys, keys.KeyChecks = test_keys()
 
-fn Office.anns_statements(self) -> Reply { @acme.owner.get("{@year}/statements?employee_id={ann}") }
+fn Office.anns_statements(self) -> Reply {
+  @company.owner.get("{@year_path}/statements?employee_id={ann}")
+}
 
 test "a reviewer releases the statements once all four quarters are filed" {
   with_server(() => {
     office = open_office(filed_quarters: 3)
     expect office.release().contains("year_not_filed")
     expect office.file(4).status() == 201
-    for other in [office.specialist, office.acme.owner, scene.admin()] {
-      expect other.post("{office.year}/statements", "").status() == 403
+    for other in [office.specialist, office.company.owner, scene.admin()] {
+      expect other.post("{office.year_path}/statements", "").status() == 403
     }
 
     expect office.release().body == `{"released":[1,2],"held":[]}`
@@ -39,7 +41,7 @@ test "a correction after the release leads to a second statement, and the first 
   with_server(() => {
     office = open_office(filed_quarters: 4)
     _ = office.release()
-    for check_id in [1, 3, 5, 7] { expect office.acme.void(check_id).status() == 200 }
+    for check_id in [1, 3, 5, 7] { expect office.company.void(check_id).status() == 200 }
     expect office.release().body == `{"released":[],"held":[1]}`
     expect office.amend().status() == 201
     expect office.release().body == `{"released":[1],"held":[]}`
@@ -63,7 +65,7 @@ test "a new tax doesn't outdate a statement of zeros" {
   with_server(() => {
     office = open_office(filed_quarters: 4)
     _ = office.release()
-    for check_id in [1, 3, 5, 7] { expect office.acme.void(check_id).status() == 200 }
+    for check_id in [1, 3, 5, 7] { expect office.company.void(check_id).status() == 200 }
     expect office.amend().status() == 201 and office.release().json_at("released") == "[{ann}]"
 
     expect office.set_tax("city", "0.01", "null").status() == 200 and office.amend().status() == 201

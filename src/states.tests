@@ -14,9 +14,9 @@ fn open_year() -> (Office, Office) {
   expect acme.set_tax("wa", "0.012", "78200", "assigned").status() == 200
   for (office, state, name) in [(copy acme, "ca", "ann"), (copy bolt, "wa", "bo")] {
     expect office.set_rates(state, standard).status() == 200
-    id = office.acme.hire(name).int_at("id")
+    id = office.company.hire(name).int_at("id")
     for day in ["2026-03-30", "2026-06-30", "2026-09-30", "2026-12-30"] {
-      expect office.acme.pay(day, day, [(id, "3000")]).status() == 201
+      expect office.company.pay(day, day, [(id, "3000")]).status() == 201
     }
   }
 
@@ -36,7 +36,7 @@ fn closed_year() -> (Office, Office) {
   (acme, bolt)
 }
 
-fn Office.get(self, page: Str) -> Reply { @reviewer.get("{@year}/{page}") }
+fn Office.get(self, page: Str) -> Reply { @reviewer.get("{@year_path}/{page}") }
 
 // The paths of a list's items.
 fn items(reply: Reply, list: Str) -> List<Text> {
@@ -181,7 +181,7 @@ test "an employer can be exempt from any tax, as long as each filed quarter has 
 test "a new tax for the last quarter leaves alone the statement of someone who had left" {
   with_server(() => {
     (acme, bolt) = open_year()
-    acme.bonus("2026-01-15", acme.acme.hire("cy").int_at("id"), "1000")
+    acme.bonus("2026-01-15", acme.company.hire("cy").int_at("id"), "1000")
     acme.close()
     bolt.close()
 

@@ -8,9 +8,9 @@ with keys.Keys, keys.KeyChecks = test_keys()
 
 // Adds taxes whose codes are all1, all2 and so on, or else assigned1.
 fn Office.insert_taxes(self, count: Int, applies_to: Str) {
-  scene.insert("""
+  scene.run_sql("""
     insert into tax (year, code, name, rate, applies_to)
-    select {@tax_year}, {applies_to}::text || n, 'A tax', 0.01, {applies_to}::text
+    select {@year}, {applies_to}::text || n, 'A tax', 0.01, {applies_to}::text
     from generate_series(1, {count}::int) n
     """)
 }
@@ -18,18 +18,21 @@ fn Office.insert_taxes(self, count: Int, applies_to: Str) {
 test "a year has 200 taxes, and an employer's year 20" {
   with_server(() => {
     opened = scene.new_office("acme")
-    office = opened.turn_to(opened.acme, 2025)
+    office = opened.turn_to(opened.company, 2025)
     office.insert_taxes(19, "all")
     office.insert_taxes(180, "assigned")
     expect office.set_tax("last", "0.01", "null", "assigned").status() == 200
     expect is_conflict(office.set_tax("more", "0.01", "null", "assigned"), "too_many_taxes")
 
     expect office.set_rates("assigned1", standard).status() == 200
-    before = [office.reviewer.get("/years/2025/taxes"), office.reviewer.get("{office.year}/taxes")]
+    before = [
+      office.reviewer.get("/years/2025/taxes"),
+      office.reviewer.get("{office.year_path}/taxes"),
+    ]
     expect is_conflict(office.set_rates("assigned2", standard), "too_many_taxes")
     expect is_conflict(office.set_tax("assigned3", "0.02", "null", "all"), "too_many_taxes")
     expect office.reviewer.get("/years/2025/taxes").body == before[0].body
-    expect office.reviewer.get("{office.year}/taxes").body == before[1].body
+    expect office.reviewer.get("{office.year_path}/taxes").body == before[1].body
 
     // A tax counts until it's exempt all year.
     expect office.set_rates("all1", `"exempt","exempt","exempt",0`).status() == 200
@@ -84,6 +87,6 @@ test "an employer's last place goes to one of the changes that race for it" {
     }))
 
     expect statuses.sorted() == [200, 409, 409]
-    expect office.reviewer.get("{office.year}/taxes").int_at("items.size") == 20
+    expect office.reviewer.get("{office.year_path}/taxes").int_at("items.size") == 20
   })
 }

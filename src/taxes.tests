@@ -88,7 +88,7 @@ test "a tax stays once it's in any employer's filing, or only in a statement" {
   with_server(() => {
     office = scene.open_office(filed_quarters: 4)
     expect office.release().status() == 200
-    for check_id in [2, 4, 6, 8] { expect office.acme.void(check_id).status() == 200 }
+    for check_id in [2, 4, 6, 8] { expect office.company.void(check_id).status() == 200 }
     expect office.amend().status() == 201
 
     // Bo's corrected statement has a zero for the new tax, and needs no amendment first.
@@ -103,11 +103,11 @@ test "a tax stays once it's in any employer's filing, or only in a statement" {
 test "the refusal to remove a filed tax says how to take it to zero" {
   with_server(() => {
     (office, beta) = (scene.new_office("acme"), scene.add_company("beta"))
-    (acme, other) = (office.turn_to(office.acme, 2023), office.turn_to(beta, 2023))
+    (acme, other) = (office.turn_to(office.company, 2023), office.turn_to(beta, 2023))
     expect acme.set_tax("futa", "0.006", "7000").status() == 200
     expect acme.set_tax("oops", "0.01", "7000").status() == 200
     expect other.set_rates("oops", "0.02,0.02,0.02,0.02").status() == 200
-    acme.bonus("2023-03-30", acme.acme.hire("ann").int_at("id"), "3000")
+    acme.bonus("2023-03-30", acme.company.hire("ann").int_at("id"), "3000")
     other.bonus("2023-03-30", beta.hire("bob").int_at("id"), "1000")
     for quarter in 1..=4 {
       expect acme.file(quarter).status() == 201 and other.file(quarter).status() == 201
@@ -127,10 +127,11 @@ test "the refusal to remove a filed tax says how to take it to zero" {
       expect draft.json_at("amendments.0.lines.0.before") == filed
       expect draft.json_at("amendments.0.lines.0.after") == figures(0, 0, 0)
       expect year.amend().status() == 201 and year.release().int_at("released.size") == 1
-      expect year.reviewer.get("{year.year}/reconciliation").json_at("items.0.agrees") == "true"
+      expect year.reviewer.get("{year.year_path}/reconciliation").json_at("items.0.agrees")
+        == "true"
     }
 
-    statement = acme.reviewer.get("{acme.year}/statements")
+    statement = acme.reviewer.get("{acme.year_path}/statements")
     expect statement.int_at("items.0.number") == 1
     expect statement.json_at("items.0.entries.0.figures") == figures(3000, 3000, 18)
     expect statement.json_at("items.0.entries.1.figures") == figures(0, 0, 0)
@@ -169,7 +170,7 @@ const rows_before_upgrade: List<Sql> = [
 ]
 
 test "a tax that an older build put on file still can't be removed" {
-  scene.with_upgraded_server(old_steps: 38, rows_before_upgrade, () => {
+  scene.with_upgraded_server(built_before: :employers_rates, rows_before_upgrade, () => {
     sam = scene.add_account("sam", "specialist")
     for code in ["futa", "city"] {
       expect sam.delete("/years/2026/taxes/{code}").contains("is on file")
@@ -180,7 +181,7 @@ test "a tax that an older build put on file still can't be removed" {
 }
 
 test "an older build's taxes apply to all, and its figures stand" {
-  scene.with_upgraded_server(old_steps: 38, rows_before_upgrade, () => {
+  scene.with_upgraded_server(built_before: :employers_rates, rows_before_upgrade, () => {
     admin = scene.admin()
     taxes = admin.get("/years/2026/taxes")
     for i in 0..3 { expect taxes.text_at("items.{i}.applies_to") == "all" }

@@ -7,8 +7,8 @@ import ./scene { Office, ann, bo, figures, test_keys, with_server }
 with scenarios
 with keys.Keys, keys.KeyChecks = test_keys()
 
-fn Office.open_year(self, tax_year: Int, filed_quarters: Int) -> Office {
-  office = @turn_to(@acme, tax_year)
+fn Office.open_year(self, year: Int, filed_quarters: Int) -> Office {
+  office = @turn_to(@company, year)
   expect office.set_tax("futa", "0.006", "7000").status() == 200
   office.pay_and_file(filed_quarters)
   office
@@ -19,14 +19,14 @@ fn between_closed_years() -> Office {
   office = scene.open_office(filed_quarters: 4)
   for closed in [office.open_year(2024, filed_quarters: 4), office] {
     expect closed.release().status() == 200
-    closed.bonus("{closed.tax_year}-01-01", ann, "500")
+    closed.bonus("{closed.year}-01-01", ann, "500")
     expect closed.amend().status() == 201 and closed.release().status() == 200
   }
 
-  office.turn_to(office.acme, 2025)
+  office.turn_to(office.company, 2025)
 }
 
-fn Office.get(self, page: Str) -> Reply { @reviewer.get("{@year}/{page}") }
+fn Office.get(self, page: Str) -> Reply { @reviewer.get("{@year_path}/{page}") }
 
 // All that can be read about the year.
 fn Office.pages(self) -> List<Text> {
@@ -78,7 +78,7 @@ test "the ceiling and the numbers start afresh in January" {
 test "a year's work leaves the years around it as they were" {
   with_server(() => {
     empty = between_closed_years()
-    others = [empty.turn_to(empty.acme, 2024), empty.turn_to(empty.acme, 2026)]
+    others = [empty.turn_to(empty.company, 2024), empty.turn_to(empty.company, 2026)]
     before = others.map(other => other.pages())
 
     office = empty.open_year(2025, filed_quarters: 4)
@@ -111,13 +111,13 @@ test "the reviewers' list counts each year by itself" {
 test "the limits on wages and taxes are for one year" {
   with_server(() => {
     office = scene.new_office("acme")
-    expect office.acme.hire("ann").status() == 201
-    for tax_year in [2025, 2024, 2026] { office.bonus("{tax_year}-06-01", ann, "1000000000") }
+    expect office.company.hire("ann").status() == 201
+    for year in [2025, 2024, 2026] { office.bonus("{year}-06-01", ann, "1000000000") }
 
-    full = office.turn_to(office.acme, 2025)
+    full = office.turn_to(office.company, 2025)
     for n in 0..20 { expect full.set_tax("t{n}", "0", "0").status() == 200 }
-    for tax_year in [2024, 2026] {
-      expect office.turn_to(office.acme, tax_year).set_tax("more", "0", "0").status() == 200
+    for year in [2024, 2026] {
+      expect office.turn_to(office.company, year).set_tax("more", "0", "0").status() == 200
     }
   })
 }
@@ -125,8 +125,8 @@ test "the limits on wages and taxes are for one year" {
 test "a year isn't worked out if it has another year's tax on file" {
   with_server(() => {
     office = scene.open_office(filed_quarters: 0)
-    expect office.turn_to(office.acme, 2025).set_tax("futa", "0.006", "7000").int_at("id") == 2
-    scene.insert("""
+    expect office.turn_to(office.company, 2025).set_tax("futa", "0.006", "7000").int_at("id") == 2
+    scene.run_sql("""
       with added as (insert into filing values (9, 1, 2026, 1, 0, null, 1, 1))
       insert into filing_line values (1, 9, 1, 2, 0, 0, 0, 3000, 3000, 18)
       """)

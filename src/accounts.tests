@@ -68,7 +68,7 @@ test "each run, filing, void and statement names the account that made it" {
     expect amended.int_at("items.0.quarter") == 1 and amended.int_at("items.0.number") == 1
 
     expect office.release().json_at("released") == "[{ann}]"
-    statements = office.reviewer.get("{office.year_path}/statements")
+    statements = office.get("statements")
     expect statements.json_at("items.0.entries.0.figures") == scene.figures(3000, 3000, 18)
     expect statements.int_at("items.0.released_by") == rita_id
   })

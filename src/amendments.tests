@@ -86,7 +86,7 @@ test "a draft that's filed twice at once is filed once" {
     office.bonus("2026-02-01", ann, "500")
     draft = office.draft()
     expect tasks.map_index(3, _ => office.file_draft(draft).status()).sorted() == [201, 409, 409]
-    expect office.reviewer.get("{office.year_path}/filings").int_at("items.size") == 6
+    expect office.get("filings").int_at("items.size") == 6
   })
 }
 
@@ -153,7 +153,7 @@ test "an amendment's changes and a year's totals can pass one employee's limit o
       == `[{"tax_id":1,"wages":2000000000.00,"taxable":14000.00,"tax":84.00}]`
 
     expect office.file_draft(draft).status() == 201
-    totals = office.reviewer.get("{office.year_path}/quarters")
+    totals = office.get("quarters")
     for side in ["due", "filed"] {
       expect totals.json_at("taxes.0.year.{side}") == figures(2_000_000_000, 14_000, 84)
     }

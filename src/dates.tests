@@ -16,59 +16,30 @@ const december = 4
 const owner_id = 2
 const specialist_id = 3
 
-// Acme pays Ann 3,000 on the 30th of each quarter's last month. `more` is added to the March run.
-fn open_year(more: [(Int, Str)] = []) -> Office {
+// Acme employs Ann and Bo, and pays Ann each quarter. `more` is added to the March run.
+fn acme_unfiled(more: [(Int, Str)] = []) -> Office {
   office = scene.new_office("acme")
-  acme = office.company
-  expect acme.hire("ann").int_at("id") == ann and acme.hire("bo").int_at("id") == bo
-  checks: List<(Int, Str)> = [(ann, "3000")]
-  expect acme.pay("03", "2026-03-30", checks + more).int_at("id") == march
-  for month in ["06", "09", "12"] {
-    expect acme.pay(month, "2026-{month}-30", checks).status() == 201
-  }
-
+  expect office.company.hire("ann").int_at("id") == ann
+    and office.company.hire("bo").int_at("id") == bo
+  office.pay_each_quarter(ann, more)
   office
 }
 
-fn Office.close(self) {
-  for quarter in 1..=4 { expect @file(quarter).status() == 201 }
-  expect @release().json_at("held") == "[]"
-}
-
-fn closed_year() -> Office {
-  office = open_year()
+fn acme_closed() -> Office {
+  office = acme_unfiled()
   office.close()
   office
 }
-
-fn Office.get(self, page: Str) -> Reply { @reviewer.get("{@year_path}/{page}") }
 
 fn Company.get(self, page: Str) -> Reply { @owner.get("{@path}/{page}") }
 
 fn Office.ann_agrees(self) -> Bool { @get("reconciliation").json_at("items.0.agrees") == "true" }
 
-// Each line's quarter, its employee and its new figures.
-fn Office.drafted(self) -> List<Text> {
-  draft = @draft()
-  var lines = List<Text>()
-  for i in 0..draft.int_at("amendments.size") {
-    for j in 0..draft.int_at("amendments.{i}.lines.size") {
-      line = "amendments.{i}.lines.{j}"
-      name = ["ann", "bo"][draft.int_at("{line}.employee_id") - 1]
-      after = ["wages", "taxable", "tax"].map(field => draft.json_at("{line}.after.{field}"))
-      quarter = draft.int_at("amendments.{i}.quarter")
-      lines.push("Q{quarter} {name} {after.join("/").replace(".00", "")}")
-    }
-  }
-
-  lines
-}
-
 fn has_new_fields(run: Str) -> Bool { run.contains("first_paid_on") or run.contains("date_change") }
 
 test "a date that's corrected within its quarter is recorded, and leaves nothing to do" {
   with_server(() => {
-    office = closed_year()
+    office = acme_closed()
     submitted = office.company.get("pay-runs")
     scene.set_clock("2027-03-05T12:00:00Z")
     run = office.company.correct(march, "2026-03-27", "Typo")
@@ -90,10 +61,11 @@ test "a date that's corrected within its quarter is recorded, and leaves nothing
 
 test "a run that moves to the next quarter amends both, and needs no second statement" {
   with_server(() => {
-    office = closed_year()
+    office = acme_closed()
     run = Company { ..office.company, owner: office.specialist }.correct(march, "2026-04-02")
     expect run.int_at("date_changed_by") == specialist_id and run.int_at("submitted_by") == owner_id
-    expect office.drafted() == ["Q1 ann 0/0/0", "Q2 ann 6000/6000/36"]
+    expect office.drafted()
+      == ["Q1 ann futa 3000/3000/18 to 0/0/0", "Q2 ann futa 3000/3000/18 to 6000/6000/36"]
     expect office.listed() == ["acme 0 2 0 0"]
     expect office.amend().status() == 201 and office.ann_agrees()
     expect office.release().body == `{"released":[],"held":[]}`
@@ -103,10 +75,14 @@ test "a run that moves to the next quarter amends both, and needs no second stat
 
 test "a run that's corrected back keeps its first date, and shows the latest reason" {
   with_server(() => {
-    office = closed_year()
+    office = acme_closed()
     expect office.company.correct(december, "2026-01-15").status() == 200
-    expect office.drafted()
-      == ["Q1 ann 6000/6000/36", "Q2 ann 3000/1000/6", "Q3 ann 3000/0/0", "Q4 ann 0/0/0"]
+    expect office.drafted() == [
+      "Q1 ann futa 3000/3000/18 to 6000/6000/36",
+      "Q2 ann futa 3000/3000/18 to 3000/1000/6",
+      "Q3 ann futa 3000/1000/6 to 3000/0/0",
+      "Q4 ann futa 3000/0/0 to 0/0/0",
+    ]
 
     run = office.company.correct(december, "2026-12-30", "Wrong run")
     expect office.drafted() == []
@@ -117,11 +93,12 @@ test "a run that's corrected back keeps its first date, and shows the latest rea
 
 test "a run that moves is taxed at its new quarter's rate" {
   with_server(() => {
-    office = open_year()
+    office = acme_unfiled()
     expect office.set_rates("futa", `"standard","standard",0.01,0.01`).status() == 200
     office.close()
     expect office.company.correct(june, "2026-07-01").status() == 200
-    expect office.drafted() == ["Q2 ann 0/0/0", "Q3 ann 6000/4000/40"]
+    expect office.drafted()
+      == ["Q2 ann futa 3000/3000/18 to 0/0/0", "Q3 ann futa 3000/1000/10 to 6000/4000/40"]
     expect office.listed() == ["acme 0 2 1 0"]
 
     expect office.amend().status() == 201 and office.release().status() == 200
@@ -133,22 +110,27 @@ test "a run that moves is taxed at its new quarter's rate" {
 
 test "a voided check stays voided when its run moves, and a later void leaves the new quarter" {
   with_server(() => {
-    office = open_year([(bo, "1000")])
+    office = acme_unfiled([(bo, "1000")])
     expect office.company.void(2).int_at("employee_id") == bo
     office.close()
     checks = office.company.get("checks").body
     expect office.company.correct(march, "2026-04-02").status() == 200
     expect office.company.get("checks").body == checks
-    expect office.drafted() == ["Q1 ann 0/0/0", "Q2 ann 6000/6000/36"]
+    expect office.drafted()
+      == ["Q1 ann futa 3000/3000/18 to 0/0/0", "Q2 ann futa 3000/3000/18 to 6000/6000/36"]
 
     expect office.company.void(1).status() == 200
-    expect office.drafted() == ["Q1 ann 0/0/0", "Q3 ann 3000/3000/18", "Q4 ann 3000/1000/6"]
+    expect office.drafted() == [
+      "Q1 ann futa 3000/3000/18 to 0/0/0",
+      "Q3 ann futa 3000/1000/6 to 3000/3000/18",
+      "Q4 ann futa 3000/0/0 to 3000/1000/6",
+    ]
   })
 }
 
 test "a correction that's refused saves nothing" {
   with_server(() => {
-    (office, bolt) = (closed_year(), scene.add_company("bolt"))
+    (office, bolt) = (acme_closed(), scene.add_company("bolt"))
     (acme, runs) = (office.company, office.company.get("pay-runs").body)
     expect office.listed() == []
 
@@ -194,7 +176,7 @@ fn Office.year_before(self) -> Office {
 
 test "a run can be corrected to any day from the first of 2000 to today" {
   with_server(() => {
-    office = closed_year()
+    office = acme_closed()
     for paid_on in ["2000-01-01", "2027-03-01"] {
       expect office.company.correct(march, paid_on).text_at("paid_on") == paid_on
     }
@@ -203,7 +185,7 @@ test "a run can be corrected to any day from the first of 2000 to today" {
 
 test "someone whose only check moves to another year is amended to zero, and is paid in that one" {
   with_server(() => {
-    office = open_year([(bo, "1000")])
+    office = acme_unfiled([(bo, "1000")])
     earlier = office.year_before()
     office.close()
     earlier.close()
@@ -212,9 +194,14 @@ test "someone whose only check moves to another year is amended to zero, and is 
     expect office.company.correct(march, "2025-12-30").status() == 200
     expect office.reviewer.get("/differences").int_at("items.size") == 2
     expect office.listed() == ["acme 0 2 0 2", "acme 0 4 2 0"]
-    expect earlier.drafted() == ["Q4 ann 3000/3000/18", "Q4 bo 1000/1000/6"]
-    expect office.drafted()
-      == ["Q1 ann 0/0/0", "Q1 bo 0/0/0", "Q3 ann 3000/3000/18", "Q4 ann 3000/1000/6"]
+    expect earlier.drafted()
+      == ["Q4 ann futa 0/0/0 to 3000/3000/18", "Q4 bo futa 0/0/0 to 1000/1000/6"]
+    expect office.drafted() == [
+      "Q1 ann futa 3000/3000/18 to 0/0/0",
+      "Q1 bo futa 1000/1000/6 to 0/0/0",
+      "Q3 ann futa 3000/1000/6 to 3000/3000/18",
+      "Q4 ann futa 3000/0/0 to 3000/1000/6",
+    ]
     expect office.get("reconciliation?employee_id={bo}").json_at("items.0.agrees") == "false"
     expect office.release().body == `{"released":[],"held":[1,2]}`
 
@@ -230,7 +217,7 @@ test "someone whose only check moves to another year is amended to zero, and is 
 
 test "a run that was entered in the wrong year leaves nothing there once it's corrected" {
   with_server(() => {
-    office = closed_year()
+    office = acme_closed()
     typo = office.turn_to(office.company, 2006)
     run = office.company.pay("late", "2006-12-01", [(ann, "1"), (bo, "1")]).int_at("id")
     expect office.company.void(6).int_at("employee_id") == bo
@@ -252,7 +239,7 @@ fn Office.expect_refused(self, run_id: Int, code: Str) {
 
 test "a run can't move to a year in which someone would be paid over the limit" {
   with_server(() => {
-    office = open_year()
+    office = acme_unfiled()
     run = office.company.pay("a", "2025-01-01", [(bo, "1"), (ann, "999988000.01")]).int_at("id")
     office.expect_refused(run, "wages_too_high")
 
@@ -265,7 +252,7 @@ test "a run can't move to a year in which someone would be paid over the limit" 
 
 test "a run can't move to a year that has no room for its checks" {
   with_server(() => {
-    office = open_year()
+    office = acme_unfiled()
     scene.run_sql(
       "insert into pay_run values (99, 1, 'many', 'regular', '2026-01-01', 2026, 1, 999995, 1)"
     )
@@ -304,7 +291,7 @@ test "a run can't take a year past 5,000 people, and one that leaves frees their
 
 test "a correction that's sent three times at once is made once" {
   with_server(() => {
-    acme = open_year().company
+    acme = acme_unfiled().company
     statuses = tasks.map_index(3, _ => acme.correct(march, "2025-03-30").status())
     expect statuses.sorted() == [200, 409, 409]
   })
@@ -313,7 +300,7 @@ test "a correction that's sent three times at once is made once" {
 test "corrections that cross between two years, a void and a filing can all come at once" {
   set_time_limit(5m)
   with_server(() => {
-    office = open_year([(bo, "1000")])
+    office = acme_unfiled([(bo, "1000")])
     (acme, earlier) = (office.company, office.year_before())
     late = acme.pay("late", "2025-02-01", [(bo, "500")]).int_at("id")
     office.close()
@@ -327,8 +314,12 @@ test "corrections that cross between two years, a void and a filing can all come
 
     expect statuses == [200, 200, 200, 200, 201]
     expect acme.get("pay-runs").text_at("items.0.first_paid_on") == "2026-03-30"
-    expect office.drafted()
-      == ["Q1 ann 0/0/0", "Q1 bo 500/500/3", "Q3 ann 3000/3000/18", "Q4 ann 3000/1000/6"]
+    expect office.drafted() == [
+      "Q1 ann futa 3000/3000/18 to 0/0/0",
+      "Q1 bo futa 1000/1000/6 to 500/500/3",
+      "Q3 ann futa 3000/1000/6 to 3000/3000/18",
+      "Q4 ann futa 3000/0/0 to 3000/1000/6",
+    ]
 
     // What was filed for 2025 depends on the order, but the list has all that's left to amend.
     expect earlier.get("quarters").json_at("taxes.0.year.due") == figures(3000, 3000, 18)
@@ -339,7 +330,7 @@ test "corrections that cross between two years, a void and a filing can all come
 test "whatever fails, a run moves with its people and the list is told, or nothing changes" {
   set_time_limit(10m)
   with_server(() => {
-    office = closed_year()
+    office = acme_closed()
     earlier = office.turn_to(office.company, 2025)
     _ = simulate(() => office.company.correct(march, "2025-03-30"))
 

@@ -163,7 +163,7 @@ test "no statement is missing for someone whose only check was filed and then vo
     expect office.release().json_at("held") == "[{bo}]" and office.amend().status() == 201
     expect office.company.void(2).status() == 200 and office.listed() == ["acme 0 1 0 0"]
     expect office.amend().status() == 201 and office.listed() == []
-    statements = office.reviewer.get("{office.year_path}/statements?employee_id={bo}")
+    statements = office.get("statements?employee_id={bo}")
     expect statements.int_at("items.size") == 0
   })
 }

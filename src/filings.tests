@@ -15,7 +15,7 @@ test "a filing has each employee's wages and tax, up to the ceiling" {
     expect lines.json_at("items.0.before") == figures(0, 0, 0)
     expect lines.json_at("items.0.after") == figures(3000, 1000, 6)
     expect lines.json_at("items.1.after") == figures(100, 100, 0.60)
-    expect office.reviewer.get("{office.year_path}/filings").int_at("items.size") == 3
+    expect office.get("filings").int_at("items.size") == 3
   })
 }
 
@@ -67,7 +67,7 @@ test "a quarter that's filed twice at once is filed once" {
   with_server(() => {
     office = open_office(filed_quarters: 0)
     expect tasks.map_index(3, _ => office.file(1).status()).sorted() == [201, 409, 409]
-    expect office.reviewer.get("{office.year_path}/filings").int_at("items.size") == 1
+    expect office.get("filings").int_at("items.size") == 1
   })
 }
 

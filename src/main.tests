@@ -106,9 +106,8 @@ test "a bonus that races its quarter's filing is either in it, or listed as a di
       })
     })
 
-    is_filed = office.lines_of(
-      office.reviewer.get("{office.year_path}/filings").int_at("items.0.id")
-    ).json_at("items.1.after") == figures(101, 101, 0.61)
+    is_filed = office.lines_of(office.get("filings").int_at("items.0.id")).json_at("items.1.after")
+      == figures(101, 101, 0.61)
     expect office.is_listed() == not is_filed
   })
 }
@@ -172,7 +171,7 @@ test "corrections, a new ceiling, an amendment and a release can all come at onc
     })
 
     expect office.amend().status() == 201 and office.release().int_at("held.size") == 0
-    shown = office.reviewer.get("{office.year_path}/reconciliation")
+    shown = office.get("reconciliation")
     expect shown.json_at("items.0.agrees") == "true" and shown.json_at("items.1.agrees") == "true"
     expect shown.json_at("items.0.statement.entries.0.figures") == figures(9500, 5000, 30)
     expect shown.json_at("items.1.statement.entries.0.figures") == figures(401, 401, 2.41)
@@ -189,10 +188,10 @@ test "whatever fails, a year's amendments are filed once, and all or none" {
     office = Office { ..opened, specialist: opened.specialist.with_header("idempotency-key", "k") }
     draft = office.draft()
     _ = simulate(() => office.file_draft(draft))
-    expect office.reviewer.get("{office.year_path}/filings").int_at("items.size") is 4 | 6
+    expect office.get("filings").int_at("items.size") is 4 | 6
 
     expect office.file_draft(draft).int_at("items.size") == 2
-    expect office.reviewer.get("{office.year_path}/filings").int_at("items.size") == 6
+    expect office.get("filings").int_at("items.size") == 6
     expect office.release().int_at("released.size") == 2
     expect scenarios.becomes_true(
       5m,

@@ -108,8 +108,7 @@ test "a mistaken tax that's on file reports only zeros once the refusal's advice
     for quarter in stage.filed_quarters + 1..5 { expect office.file(quarter).status() == 201 }
     expect office.release().json_at("released") == "[1,2]"
 
-    (shown, zero) =
-      (office.reviewer.get("{office.year_path}/reconciliation"), scene.figures(0, 0, 0))
+    (shown, zero) = (office.get("reconciliation"), scene.figures(0, 0, 0))
     for i in 0..2 {
       expect shown.json_at("items.{i}.agrees") == "true"
       expect shown.json_at("items.{i}.statement.entries.1.figures") == zero

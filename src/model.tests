@@ -480,8 +480,8 @@ fn Payroll.compare_rates(self, shown: Reply) {
 fn Payroll.compare(self, office: Office) {
   @compare_rates(office.company.owner.get("{office.year_path}/taxes"))
   @compare_draft(office.draft())
-  @compare_reconciliation(office.reviewer.get("{office.year_path}/reconciliation"))
-  totals = office.reviewer.get("{office.year_path}/quarters")
+  @compare_reconciliation(office.get("reconciliation"))
+  totals = office.get("quarters")
   expect totals.int_at("filed_quarters") == @filings.size
   expect totals.json_at("taxes") == @comparisons(@place.employees)
 }

@@ -73,9 +73,9 @@ test "a tax that an employer never owed is listed with its rates, and is in none
   with_server(() => {
     office = open_office(filed_quarters: 0)
     expect office.set_rates("futa", scene.exempt).status() == 200
-    expect office.reviewer.get("{office.year_path}/taxes").int_at("items.size") == 1
-    expect office.reviewer.get("{office.year_path}/quarters").json_at("taxes") == "[]"
-    shown = office.reviewer.get("{office.year_path}/reconciliation")
+    expect office.get("taxes").int_at("items.size") == 1
+    expect office.get("quarters").json_at("taxes") == "[]"
+    shown = office.get("reconciliation")
     expect shown.json_at("items.0.taxes") == "[]"
     expect shown.text_at("items.0.statement_is") == "not_released"
   })
@@ -84,9 +84,9 @@ test "a tax that an employer never owed is listed with its rates, and is in none
 test "a filed quarter keeps a tax, though its rate may be 0, and a later quarter needs none" {
   with_server(() => {
     office = open_office(filed_quarters: 2)
-    before = office.reviewer.get("{office.year_path}/taxes").body
+    before = office.get("taxes").body
     expect is_conflict(office.set_rates("futa", `0,"exempt",0,0`), "year_has_filings")
-    expect office.reviewer.get("{office.year_path}/taxes").body == before
+    expect office.get("taxes").body == before
 
     expect office.set_rates("futa", `"standard",0,"exempt",0`).status() == 200
     expect office.draft().json_at("amendments.0.lines.0.after") == figures(3000, 3000, 0)

@@ -5,9 +5,7 @@ import ./scene { Office, ann, bo, figures, open_office, test_keys, with_server }
 with scenarios
 with keys.Keys, keys.KeyChecks = test_keys()
 
-fn Office.reconcile(self, query: Str = "") -> Reply {
-  @reviewer.get("{@year_path}/reconciliation{query}")
-}
+fn Office.reconcile(self, query: Str = "") -> Reply { @get("reconciliation{query}") }
 
 fn Office.verdict(self, employee_id: Int) -> Text {
   reply = @reconcile("?employee_id={employee_id}")

@@ -159,6 +159,18 @@ pub fn Office.pay_and_file(self, filed_quarters: Int) {
   for quarter in 1..filed_quarters + 1 { expect @file(quarter).status() == 201 }
 }
 
+// Pays 3,000 on the 30th of each quarter's last month. `more` is added to the March run.
+pub fn Office.pay_each_quarter(self, employee_id: Int, more: [(Int, Str)] = []) {
+  checks: List<(Int, Str)> = [(employee_id, "3000")]
+  for month in ["03", "06", "09", "12"] {
+    run = if month == "03" { checks + more } else { copy checks }
+    expect @company.pay(month, "{@year}-{month}-30", run).status() == 201
+  }
+}
+
+// Reads one of the year's pages as the reviewer.
+pub fn Office.get(self, page: Str) -> Reply { @reviewer.get("{@year_path}/{page}") }
+
 pub fn Office.set_tax(self, code: Str, rate: Str, ceiling: Str, applies_to: Str? = none) -> Reply {
   more = if applies_to is some(whom) { ",\"applies_to\":\"{whom}\"" } else { "" }
   @specialist.put(
@@ -205,6 +217,12 @@ pub fn Office.amend(self) -> Reply { @file_draft(@draft()) }
 
 pub fn Office.release(self) -> Reply { @reviewer.post("{@year_path}/statements", "") }
 
+// Files the four quarters, and releases everyone's statement.
+pub fn Office.close(self) {
+  for quarter in 1..=4 { expect @file(quarter).status() == 201 }
+  expect @release().json_at("held") == "[]" and @release().json_at("released") == "[]"
+}
+
 pub fn Office.lines_of(self, filing_id: Int) -> Reply {
   @company.owner.get("{@company.path}/filings/{filing_id}/lines")
 }
@@ -226,4 +244,37 @@ pub fn Office.listed(self, query: Str = "") -> List<Text> { listed_for(@reviewer
 // The JSON of a `Figures`.
 pub fn figures(wages: Usd, taxable: Usd, tax: Usd) -> Text {
   json.object().put("wages", wages).put("taxable", taxable).put("tax", tax).finish()
+}
+
+// The figures at this path, as in "3000/1000/6".
+pub fn figures_at(reply: Reply, path: Str) -> Text {
+  ["wages", "taxable", "tax"]
+    .map(field => reply.json_at("{path}.{field}").replace(".00", ""))
+    .join("/")
+}
+
+// The paths of a list's items.
+pub fn items(reply: Reply, list: Str = "items") -> List<Text> {
+  List.filled_by(Size(reply.int_at("{list}.size")), i => "{list}.{i}")
+}
+
+// One field of each item in a list, by the item's id.
+fn by_id(reply: Reply, field: Str) -> Map<Int, Text> {
+  Map.of(items(reply), item => (reply.int_at("{item}.id"), reply.text_at("{item}.{field}")))
+}
+
+// The draft's lines, as in "Q3 ann futa 3000/1000/6 to 3000/500/3".
+pub fn Office.drafted(self) -> List<Text> {
+  draft = @draft()
+  names = by_id(@reviewer.get("{@company.path}/employees"), "name")
+  codes = by_id(@reviewer.get("/years/{@year}/taxes"), "code")
+  items(draft, "amendments").flat_map(amendment => {
+    quarter = draft.int_at("{amendment}.quarter")
+    items(draft, "{amendment}.lines").map(line => {
+      name = names.get(draft.int_at("{line}.employee_id")) else panic("it's this employer's")
+      code = codes.get(draft.int_at("{line}.tax_id")) else panic("it's this year's")
+      (before, after) = (figures_at(draft, "{line}.before"), figures_at(draft, "{line}.after"))
+      "Q{quarter} {name} {code} {before} to {after}"
+    })
+  })
 }

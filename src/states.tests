@@ -1,68 +1,36 @@
 // Two employers in different states, and the corrections that come to their closed year.
 import keys
 import server/scenarios { Reply }
-import ./scene { Office, exempt, is_conflict, standard, test_keys, with_server }
+import ./scene { Office, exempt, figures_at, is_conflict, items, standard, test_keys, with_server }
 
 with scenarios
 with keys.Keys, keys.KeyChecks = test_keys()
 
 // Acme has `ca` and pays Ann, and Bolt has `wa` and pays Bo. Each gets 3,000 a quarter.
-fn open_year() -> (Office, Office) {
+fn both_unfiled() -> (Office, Office) {
   acme = scene.new_office("acme")
   bolt = acme.turn_to(scene.add_company("bolt"), 2026)
   expect acme.set_tax("ca", "0.034", "7000", "assigned").status() == 200
   expect acme.set_tax("wa", "0.012", "78200", "assigned").status() == 200
   for (office, state, name) in [(copy acme, "ca", "ann"), (copy bolt, "wa", "bo")] {
     expect office.set_rates(state, standard).status() == 200
-    id = office.company.hire(name).int_at("id")
-    for day in ["2026-03-30", "2026-06-30", "2026-09-30", "2026-12-30"] {
-      expect office.company.pay(day, day, [(id, "3000")]).status() == 201
-    }
+    office.pay_each_quarter(office.company.hire(name).int_at("id"))
   }
 
   (acme, bolt)
 }
 
-fn Office.close(self) {
-  for quarter in 1..=4 { expect @file(quarter).status() == 201 }
-  expect @release().json_at("held") == "[]" and @release().json_at("released") == "[]"
-}
-
-fn closed_year() -> (Office, Office) {
-  (acme, bolt) = open_year()
+fn both_closed() -> (Office, Office) {
+  (acme, bolt) = both_unfiled()
   acme.close()
   bolt.close()
   expect acme.listed() == []
   (acme, bolt)
 }
 
-fn Office.get(self, page: Str) -> Reply { @reviewer.get("{@year_path}/{page}") }
-
-// The paths of a list's items.
-fn items(reply: Reply, list: Str) -> List<Text> {
-  List.filled_by(Size(reply.int_at("{list}.size")), i => "{list}.{i}")
-}
-
 fn code_at(reply: Reply, item: Str) -> Text {
   codes: List<Text> = ["futa", "ca", "wa"]
   codes[reply.int_at("{item}.tax_id") - 1]
-}
-
-fn figures_at(reply: Reply, path: Str) -> Text {
-  ["wages", "taxable", "tax"]
-    .map(field => reply.json_at("{path}.{field}").replace(".00", ""))
-    .join("/")
-}
-
-fn Office.drafted(self) -> List<Text> {
-  draft = @draft()
-  items(draft, "amendments").flat_map(amendment => {
-    quarter = draft.int_at("{amendment}.quarter")
-    items(draft, "{amendment}.lines").map(line => {
-      (before, after) = (figures_at(draft, "{line}.before"), figures_at(draft, "{line}.after"))
-      "Q{quarter} {code_at(draft, line)} {before} to {after}"
-    })
-  })
 }
 
 // The first employee's statement with this number.
@@ -83,7 +51,7 @@ fn Office.expect_taxes(self, codes: [Text]) {
 
 test "each employer is charged only its own state's tax" {
   with_server(() => {
-    (acme, bolt) = closed_year()
+    (acme, bolt) = both_closed()
     expect acme.statement(1) == ["futa 12000/7000/42", "ca 12000/7000/238"]
     expect bolt.statement(1) == ["futa 12000/7000/42", "wa 12000/12000/144"]
     acme.expect_taxes(["futa", "ca"])
@@ -95,19 +63,19 @@ test "each employer is charged only its own state's tax" {
 
 test "a late notice of an employer's own rate amends its quarters, and the rest follow the tax's" {
   with_server(() => {
-    (acme, _) = closed_year()
+    (acme, _) = both_closed()
     expect acme.set_rates("ca", `"standard","standard",0.05,0.05`).status() == 200
     at_once = acme.reviewer.get("/differences")
     expect at_once.int_at("items.size") == 1 and at_once.text_at("items.0.name") == "acme"
-    expect acme.drafted() == ["Q3 ca 3000/1000/34 to 3000/1000/50"]
+    expect acme.drafted() == ["Q3 ann ca 3000/1000/34 to 3000/1000/50"]
     expect acme.listed() == ["acme 0 1 1 0"]
 
     earlier = acme.draft()
     expect acme.set_tax("ca", "0.04", "7000").status() == 200
     expect acme.drafted() == [
-      "Q1 ca 3000/3000/102 to 3000/3000/120",
-      "Q2 ca 3000/3000/102 to 3000/3000/120",
-      "Q3 ca 3000/1000/34 to 3000/1000/50",
+      "Q1 ann ca 3000/3000/102 to 3000/3000/120",
+      "Q2 ann ca 3000/3000/102 to 3000/3000/120",
+      "Q3 ann ca 3000/1000/34 to 3000/1000/50",
     ]
     expect is_conflict(acme.file_draft(earlier), "draft_changed")
   })
@@ -115,26 +83,26 @@ test "a late notice of an employer's own rate amends its quarters, and the rest 
 
 test "exempt quarters leave the ceiling to later ones, and a bonus in one doesn't touch that tax" {
   with_server(() => {
-    (acme, _) = closed_year()
+    (acme, _) = both_closed()
     expect acme.set_rates("ca", `"exempt","exempt","standard","standard"`).status() == 200
     expect acme.drafted() == [
-      "Q1 ca 3000/3000/102 to 0/0/0",
-      "Q2 ca 3000/3000/102 to 0/0/0",
-      "Q3 ca 3000/1000/34 to 3000/3000/102",
-      "Q4 ca 3000/0/0 to 3000/3000/102",
+      "Q1 ann ca 3000/3000/102 to 0/0/0",
+      "Q2 ann ca 3000/3000/102 to 0/0/0",
+      "Q3 ann ca 3000/1000/34 to 3000/3000/102",
+      "Q4 ann ca 3000/0/0 to 3000/3000/102",
     ]
     expect acme.amend().status() == 201 and acme.release().status() == 200
     expect acme.statement(2) == ["futa 12000/7000/42", "ca 6000/6000/204"]
 
     acme.bonus("2026-02-14", scene.ann, "500")
     expect acme.drafted()
-      == ["Q1 futa 3000/3000/18 to 3500/3500/21", "Q3 futa 3000/1000/6 to 3000/500/3"]
+      == ["Q1 ann futa 3000/3000/18 to 3500/3500/21", "Q3 ann futa 3000/1000/6 to 3000/500/3"]
   })
 }
 
 test "an employer that was put in the wrong state amends that tax to zero, and it stays on file" {
   with_server(() => {
-    (acme, _) = closed_year()
+    (acme, _) = both_closed()
     expect acme.remove_rates("ca").status() == 204
       and acme.set_rates("wa", standard).status() == 200
     expect acme.listed() == ["acme 0 8 1 0"]
@@ -154,14 +122,14 @@ test "an employer that was put in the wrong state amends that tax to zero, and i
 
 test "an employer can be exempt from any tax, as long as each filed quarter has one" {
   with_server(() => {
-    (acme, bolt) = closed_year()
+    (acme, bolt) = both_closed()
     expect bolt.set_rates("futa", exempt).status() == 200
     expect acme.drafted() == []
       and bolt.drafted() == [
-        "Q1 futa 3000/3000/18 to 0/0/0",
-        "Q2 futa 3000/3000/18 to 0/0/0",
-        "Q3 futa 3000/1000/6 to 0/0/0",
-        "Q4 futa 3000/0/0 to 0/0/0",
+        "Q1 bo futa 3000/3000/18 to 0/0/0",
+        "Q2 bo futa 3000/3000/18 to 0/0/0",
+        "Q3 bo futa 3000/1000/6 to 0/0/0",
+        "Q4 bo futa 3000/0/0 to 0/0/0",
       ]
 
     gap = bolt.set_rates("wa", `"standard","exempt","standard","standard"`)
@@ -180,13 +148,13 @@ test "an employer can be exempt from any tax, as long as each filed quarter has 
 
 test "a new tax for the last quarter leaves alone the statement of someone who had left" {
   with_server(() => {
-    (acme, bolt) = open_year()
+    (acme, bolt) = both_unfiled()
     acme.bonus("2026-01-15", acme.company.hire("cy").int_at("id"), "1000")
     acme.close()
     bolt.close()
 
     expect acme.set_rates("wa", `"exempt","exempt","exempt","standard"`).status() == 200
-    expect acme.drafted() == ["Q4 wa 0/0/0 to 3000/3000/36"]
+    expect acme.drafted() == ["Q4 ann wa 0/0/0 to 3000/3000/36"]
     expect acme.listed() == ["acme 0 1 1 0"]
     shown = acme.get("reconciliation")
     expect shown.text_at("items.1.statement_is") == "current"
@@ -198,12 +166,13 @@ test "a new tax for the last quarter leaves alone the statement of someone who h
 
 test "changing whom a tax applies to corrects just the employers that have no rates for it" {
   with_server(() => {
-    (acme, bolt) = closed_year()
+    (acme, bolt) = both_closed()
     expect acme.set_tax("ca", "0.034", "7000", "all").status() == 200
     expect acme.listed() == ["bolt 0 4 1 0"]
     expect bolt.amend().status() == 201 and bolt.release().status() == 200
 
     expect acme.set_tax("ca", "0.034", "7000", "assigned").status() == 200
-    expect acme.listed() == ["bolt 0 4 1 0"] and bolt.drafted()[0] == "Q1 ca 3000/3000/102 to 0/0/0"
+    expect acme.listed() == ["bolt 0 4 1 0"]
+      and bolt.drafted()[0] == "Q1 bo ca 3000/3000/102 to 0/0/0"
   })
 }

@@ -25,14 +25,11 @@ test "a year has 200 taxes, and an employer's year 20" {
     expect is_conflict(office.set_tax("more", "0.01", "null", "assigned"), "too_many_taxes")
 
     expect office.set_rates("assigned1", standard).status() == 200
-    before = [
-      office.reviewer.get("/years/2025/taxes"),
-      office.reviewer.get("{office.year_path}/taxes"),
-    ]
+    before = [office.reviewer.get("/years/2025/taxes"), office.get("taxes")]
     expect is_conflict(office.set_rates("assigned2", standard), "too_many_taxes")
     expect is_conflict(office.set_tax("assigned3", "0.02", "null", "all"), "too_many_taxes")
     expect office.reviewer.get("/years/2025/taxes").body == before[0].body
-    expect office.reviewer.get("{office.year_path}/taxes").body == before[1].body
+    expect office.get("taxes").body == before[1].body
 
     // A tax counts until it's exempt all year.
     expect office.set_rates("all1", `"exempt","exempt","exempt",0`).status() == 200
@@ -87,6 +84,6 @@ test "an employer's last place goes to one of the changes that race for it" {
     }))
 
     expect statuses.sorted() == [200, 409, 409]
-    expect office.reviewer.get("{office.year_path}/taxes").int_at("items.size") == 20
+    expect office.get("taxes").int_at("items.size") == 20
   })
 }

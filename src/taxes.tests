@@ -127,11 +127,10 @@ test "the refusal to remove a filed tax says how to take it to zero" {
       expect draft.json_at("amendments.0.lines.0.before") == filed
       expect draft.json_at("amendments.0.lines.0.after") == figures(0, 0, 0)
       expect year.amend().status() == 201 and year.release().int_at("released.size") == 1
-      expect year.reviewer.get("{year.year_path}/reconciliation").json_at("items.0.agrees")
-        == "true"
+      expect year.get("reconciliation").json_at("items.0.agrees") == "true"
     }
 
-    statement = acme.reviewer.get("{acme.year_path}/statements")
+    statement = acme.get("statements")
     expect statement.int_at("items.0.number") == 1
     expect statement.json_at("items.0.entries.0.figures") == figures(3000, 3000, 18)
     expect statement.json_at("items.0.entries.1.figures") == figures(0, 0, 0)

@@ -7,7 +7,8 @@ import ./scene { Office, ann, bo, figures, test_keys, with_server }
 with scenarios
 with keys.Keys, keys.KeyChecks = test_keys()
 
-fn Office.open_year(self, year: Int, filed_quarters: Int) -> Office {
+// The same employer in another year, which has the same tax and the same pay.
+fn Office.add_year(self, year: Int, filed_quarters: Int) -> Office {
   office = @turn_to(@company, year)
   expect office.set_tax("futa", "0.006", "7000").status() == 200
   office.pay_and_file(filed_quarters)
@@ -17,7 +18,7 @@ fn Office.open_year(self, year: Int, filed_quarters: Int) -> Office {
 // An employer whose 2025 is still empty. Its 2024 and 2026 have been filed, amended and released.
 fn between_closed_years() -> Office {
   office = scene.open_office(filed_quarters: 4)
-  for closed in [office.open_year(2024, filed_quarters: 4), office] {
+  for closed in [office.add_year(2024, filed_quarters: 4), office] {
     expect closed.release().status() == 200
     closed.bonus("{closed.year}-01-01", ann, "500")
     expect closed.amend().status() == 201 and closed.release().status() == 200
@@ -25,8 +26,6 @@ fn between_closed_years() -> Office {
 
   office.turn_to(office.company, 2025)
 }
-
-fn Office.get(self, page: Str) -> Reply { @reviewer.get("{@year_path}/{page}") }
 
 // All that can be read about the year.
 fn Office.pages(self) -> List<Text> {
@@ -51,7 +50,7 @@ test "a year starts empty, whatever the years around it have" {
 
 test "the ceiling and the numbers start afresh in January" {
   with_server(() => {
-    office = between_closed_years().open_year(2025, filed_quarters: 0)
+    office = between_closed_years().add_year(2025, filed_quarters: 0)
     for i, due in [figures(3000, 3000, 18), figures(3000, 3000, 18), figures(3000, 1000, 6)] {
       filed = office.file(i + 1)
       expect filed.int_at("number") == 0 and filed.int_at("line_count") == 2
@@ -81,7 +80,7 @@ test "a year's work leaves the years around it as they were" {
     others = [empty.turn_to(empty.company, 2024), empty.turn_to(empty.company, 2026)]
     before = others.map(other => other.pages())
 
-    office = empty.open_year(2025, filed_quarters: 4)
+    office = empty.add_year(2025, filed_quarters: 4)
     expect office.release().status() == 200
     office.bonus("2025-12-31", ann, "1")
     expect office.set_tax("futa", "0.01", "5000").status() == 200
@@ -92,7 +91,7 @@ test "a year's work leaves the years around it as they were" {
 
 test "the reviewers' list counts each year by itself" {
   with_server(() => {
-    office = between_closed_years().open_year(2025, filed_quarters: 1)
+    office = between_closed_years().add_year(2025, filed_quarters: 1)
     wait(2s)
 
     // Only the year that changed waits for the job, and the job only counts that year.

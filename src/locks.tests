@@ -10,7 +10,7 @@ import ./scene { Company, ann, figures, is_conflict, open_office, test_keys, wit
 with scenarios
 with keys.Keys, keys.KeyChecks = test_keys()
 
-type Work =
+pub type Work =
   | void_first_check
   | raise_rate
   | assign_taxes
@@ -18,7 +18,7 @@ type Work =
   | file_empty_quarter
   | pay_5000th_person
   | move_first_run_to_2025
-  | hold_2025
+  | hold(Sql)
 
 // The lock that `employers_year` takes. Only a request has the Viewer that it needs.
 fn lock_year(edit tx: Tx) {
@@ -67,26 +67,29 @@ fn Work.begin(self, edit tx: Tx) {
         where id = 1
         """))
     }
-    :hold_2025 => tx.execute(db.unchecked("select id from summary where year = 2025 for update"))
+    :hold(lock) => tx.execute(db.unchecked(lock))
   }
 }
 
-// Sends the request a second after the work has begun, and commits that a second later.
-fn during(work: Work, request: concurrent fn() -> Reply) -> Reply {
-  (_, reply) = tasks.all(
+// Begins the work, and commits it after `seconds`. `meanwhile` starts one second in.
+pub fn during<T>(work: Work, seconds: Int = 2, meanwhile: concurrent fn() -> T) -> T {
+  (_, answer) = tasks.all(
     () => with db.Pool = db.new_pool(), db.Db = test_db.of_scene() {
       db.transaction_no_retry(tx => {
         work.begin(edit tx)
-        _ = tasks.sleep(2s)
+        for _ in 0..seconds {
+          _ = tasks.sleep(1s)
+          tx.execute("select 1")  // A transaction that's idle for 3 s is ended.
+        }
       })
     },
     () => {
       wait(1s)
-      request()
+      meanwhile()
     },
   )
 
-  reply
+  answer
 }
 
 test "a release waits for a void that's under way, and holds that statement" {
@@ -188,7 +191,7 @@ test "a correction that's waiting for the earlier of its years leaves the later 
     office = scene.new_office("acme")
     office.bonus("2025-01-01", office.company.hire("ann").int_at("id"), "1")
     office.bonus("2026-01-01", ann, "1")
-    corrected = during(:hold_2025, () => {
+    corrected = during(:hold("select id from summary where year = 2025 for update"), () => {
       (reply, _) = tasks.all(
         () => office.company.correct(run_id, paid_on),
         () => {

@@ -3,9 +3,8 @@
 import keys
 import sql
 import tasks
-import server/db
 import server/scenarios { Reply, TestClient, wait }
-import server/test_db
+import ./locks { during }
 import ./scene { Office, admin, ann, test_keys, with_server, with_token }
 
 with scenarios
@@ -32,30 +31,12 @@ fn Ending.expect_prompt(self, account_id: Int, old_token: TestClient) {
   }
 }
 
-// Keeps a transaction open for 12 s, and runs `meanwhile` once it has sent this statement.
-fn while_holding(statement: Sql, meanwhile: concurrent fn()) {
-  _ = tasks.all(
-    () => with db.Pool = db.new_pool(), db.Db = test_db.of_scene() {
-      db.transaction_no_retry(
-        tx => for _ in 0..6 {
-          tx.execute(db.unchecked(statement))
-          _ = tasks.sleep(2s)
-        }
-      )
-    },
-    () => {
-      wait(1s)
-      meanwhile()
-    },
-  )
-}
-
 // Postgres takes this lock on an account for any new row that names it, in whatever table.
 test "a token can be ended while rows that name its account are being saved" {
   ending = each(Ending.all)
   with_server(() => {
     office = scene.new_office("acme")
-    while_holding("select id from account for key share", () => {
+    during(:hold("select id from account for key share"), seconds: 12, () => {
       ending.expect_prompt(owner_id, office.company.owner)
     })
   })
@@ -125,7 +106,7 @@ test "a token can be ended in the middle of any of its writes, which then finish
     office = open_for(write)
     sender = [office.company.owner, office.specialist, office.reviewer][write.account_id - owner_id]
     scene.run_sql(stop_at_commit)
-    while_holding("select pg_advisory_xact_lock(1)", () => {
+    during(:hold("select pg_advisory_xact_lock(1)"), seconds: 12, () => {
       _ = tasks.all(
         () => {
           began = Clock.monotonic()

@@ -1,7 +1,7 @@
 import keys
 import tasks
 import server/scenarios { Reply }
-import ./scene { ann, bo, figures, open_office, test_keys, with_server }
+import ./scene { ann, bo, figures, is_conflict, open_office, test_keys, with_server }
 
 with scenarios
 with keys.Keys, keys.KeyChecks = test_keys()
@@ -16,7 +16,7 @@ fn numbers(reply: Reply, list: Str = "amendments") -> List<(Int, Int)> {
 test "a late bonus drafts amendments for its quarter and the one where the ceiling is reached" {
   with_server(() => {
     office = open_office(filed_quarters: 4)
-    expect numbers(office.draft()) == [] and office.amend().contains("nothing_to_amend")
+    expect numbers(office.draft()) == [] and is_conflict(office.amend(), "nothing_to_amend")
 
     office.bonus("2026-02-01", ann, "500")
     draft = office.draft()
@@ -71,7 +71,7 @@ test "a draft that changed after it was read isn't filed" {
     office.bonus("2026-02-01", bo, "5")
     stale = office.draft()
     office.bonus("2026-02-02", bo, "5")
-    expect office.file_draft(stale).contains("draft_changed")
+    expect is_conflict(office.file_draft(stale), "draft_changed")
 
     // Pay in a quarter that isn't filed yet leaves the draft alone.
     draft = office.draft()
@@ -111,7 +111,7 @@ test "a draft has changed even if only its wages have, or only its quarter" {
     office.bonus("2026-12-01", ann, "5")
     fewer_wages = office.draft()
     office.bonus("2026-12-02", ann, "5")
-    expect office.file_draft(fewer_wages).contains("draft_changed")
+    expect is_conflict(office.file_draft(fewer_wages), "draft_changed")
     expect office.amend().status() == 201
 
     // Bo has the same figures in each quarter. The first of these bonuses is the eleventh check.
@@ -121,7 +121,7 @@ test "a draft has changed even if only its wages have, or only its quarter" {
     office.bonus("2026-05-01", bo, "5")
     lines = "amendments.0.lines"
     expect office.draft().json_at(lines) == first_quarter.json_at(lines)
-    expect office.file_draft(first_quarter).contains("draft_changed")
+    expect is_conflict(office.file_draft(first_quarter), "draft_changed")
   })
 }
 
@@ -134,7 +134,7 @@ test "an approval that has been used doesn't file a later amendment with the sam
     expect office.company.void(9).status() == 200 and office.amend().status() == 201
 
     office.bonus("2026-02-02", bo, "5")
-    expect office.file_draft(first).contains("draft_changed")
+    expect is_conflict(office.file_draft(first), "draft_changed")
     expect numbers(office.amend(), "items") == [(1, 3)]
   })
 }

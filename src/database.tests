@@ -3,7 +3,7 @@ import keys
 import sql
 import server/scenarios
 import server/test_db
-import ./scene { open_office, test_keys, with_server }
+import ./scene { is_conflict, open_office, test_keys, with_server }
 
 with scenarios
 with keys.Keys, keys.KeyChecks = test_keys()
@@ -90,7 +90,11 @@ test "the database records the taxes that are on file, and refuses to forget one
       with added as (insert into filing values (9, 1, 2026, 1, 0, null, 1, 1))
       insert into filing_line values (1, 9, 1, 2, 0, 0, 0, 3000, 3000, 30)
       """)
-    expect office.specialist.delete("/years/2026/taxes/city").contains("is on file")
+    expect is_conflict(
+      office.specialist.delete("/years/2026/taxes/city"),
+      "year_has_filings",
+      saying: "is on file",
+    )
 
     expect_broken("tax_on_file_is_final", ["update tax_on_file set tax_id = 1"])
     expect_broken("tax_on_file_is_kept", ["delete from tax_on_file"])

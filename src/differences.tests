@@ -1,7 +1,7 @@
 import keys
 import tasks
 import server/scenarios { wait }
-import ./scene { Office, ann, bo, listed_for, open_office, test_keys, with_server }
+import ./scene { Office, ann, bo, is_conflict, listed_for, open_office, test_keys, with_server }
 
 with scenarios
 with keys.Keys, keys.KeyChecks = test_keys()
@@ -86,8 +86,11 @@ test "an ordinary pay run, or one that's refused, doesn't put its employer on th
     expect office.release().status() == 200 and office.listed() == []
 
     office.bonus("2027-01-15", ann, "5")
-    expect office.company.pay("2026-03-31", "2026-03-31", [(ann, "5")]).contains("reference_taken")
-    expect office.company.void(2).contains("already_voided")
+    expect is_conflict(
+      office.company.pay("2026-03-31", "2026-03-31", [(ann, "5")]),
+      "reference_taken",
+    )
+    expect is_conflict(office.company.void(2), "already_voided")
     expect office.reviewer.get("/differences").int_at("items.size") == 0
   })
 }

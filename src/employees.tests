@@ -1,7 +1,7 @@
 import keys
 import tasks
 import server/scenarios
-import ./scene { test_keys, with_server }
+import ./scene { is_conflict, test_keys, with_server }
 
 with scenarios
 with keys.Keys, keys.KeyChecks = test_keys()
@@ -10,7 +10,7 @@ test "an employee is entered once for each employer" {
   with_server(() => {
     (acme, bolt) = (scene.add_company("acme"), scene.add_company("bolt"))
     expect acme.hire("ann").status() == 201 and bolt.hire("ann").status() == 201
-    expect acme.hire("ann").status() == 409 and acme.hire("ann ").status() == 400
+    expect is_conflict(acme.hire("ann"), "reference_taken") and acme.hire("ann ").status() == 400
     expect acme.owner.get("{acme.path}/employees").json_at("items")
       == `[{"id":1,"reference":"ann","name":"ann"}]`
   })
@@ -33,7 +33,7 @@ test "two hires at once can't both take an employer's last place" {
     acme = scene.add_company("acme")
     scene.insert_employees(49_999)
     expect tasks.map_index(2, i => acme.hire("last{i}").status()).sorted() == [201, 409]
-    expect acme.hire("another").text_at("code") == "too_many_employees"
+    expect is_conflict(acme.hire("another"), "too_many_employees")
     expect scene.add_company("bolt").hire("another").status() == 201
   })
 }

@@ -1,7 +1,7 @@
 import keys
 import tasks
 import server/scenarios
-import ./scene { figures, open_office, test_keys, with_server }
+import ./scene { figures, is_conflict, open_office, test_keys, with_server }
 
 with scenarios
 with keys.Keys, keys.KeyChecks = test_keys()
@@ -27,11 +27,11 @@ test "only a specialist files, in order, once the year has taxes and the quarter
     }
 
     expect office.file(5).status() == 400
-    expect office.file(2).contains("earlier_quarter_unfiled")
+    expect is_conflict(office.file(2), "earlier_quarter_unfiled")
     this_year = "{office.company.path}/years/2027/filings"
-    expect office.specialist.post(this_year, `{"quarter":1}`).contains("no_taxes")
+    expect is_conflict(office.specialist.post(this_year, `{"quarter":1}`), "no_taxes")
     _ = office.specialist.put("/years/2027/taxes/a", `{"name":"A","rate":0.1,"ceiling":null}`)
-    expect office.specialist.post(this_year, `{"quarter":1}`).contains("quarter_not_over")
+    expect is_conflict(office.specialist.post(this_year, `{"quarter":1}`), "quarter_not_over")
   })
 }
 
@@ -51,7 +51,7 @@ test "a quarter can't be filed, and isn't listed as unfiled, until its last day 
       for time_of_day in ["00:00:00", "23:59:00", "23:59:59"] {
         scene.set_clock("{last_day}T{time_of_day}Z")
         early = office.file(i + 1)
-        expect early.status() == 409 and early.text_at("code") == "quarter_not_over"
+        expect is_conflict(early, "quarter_not_over")
         expect office.reviewer.get("/differences").int_at("items.size") == 0
       }
 
@@ -77,7 +77,7 @@ test "a late bonus leaves the filing as it was, and holds up the next quarter" {
     before = office.lines_of(1).body
     expect office.company.pay("late", "2026-02-01", [(scene.ann, "500")], "bonus").status() == 201
     expect office.lines_of(1).body == before
-    expect office.file(2).contains("unfiled_differences")
+    expect is_conflict(office.file(2), "unfiled_differences")
   })
 }
 
@@ -98,7 +98,7 @@ test "each quarter gets its own refusal, and owing no tax comes before the other
     expect office.file(1).int_at("line_count") == 0
     office.bonus("2026-02-14", office.company.hire("ann").int_at("id"), "500")
     for i, code in ["already_filed", "unfiled_differences", "no_taxes", "earlier_quarter_unfiled"] {
-      expect scene.is_conflict(office.file(i + 1), code)
+      expect is_conflict(office.file(i + 1), code)
     }
   })
 }

@@ -110,7 +110,7 @@ test "a filing waits for a void or a new rate that's under way, and has it" {
   with_server(() => {
     office = open_office(filed_quarters: 0)
     expect during(:void_first_check, () => office.file(1)).int_at("line_count") == 1
-    expect during(:raise_rate, () => office.file(2)).contains("unfiled_differences")
+    expect is_conflict(during(:raise_rate, () => office.file(2)), "unfiled_differences")
   })
 }
 
@@ -120,7 +120,7 @@ test "an amendment waits for a void that's under way, and finds that its draft h
     office.bonus("2026-02-01", ann, "500")
     draft = office.draft()
     wait(2s)
-    expect during(:void_first_check, () => office.file_draft(draft)).contains("draft_changed")
+    expect is_conflict(during(:void_first_check, () => office.file_draft(draft)), "draft_changed")
   })
 }
 
@@ -142,7 +142,7 @@ test "a pay run waits for one that's under way, and finds the year's last place 
     scene.insert_employees(5001)
     expect acme.pay_all("a", "2026-01-01", 1, 4999).status() == 201
     late = during(:pay_5000th_person, () => acme.pay("b", "2026-12-01", [(5001, "1")]))
-    expect late.status() == 409 and late.text_at("code") == "too_many_paid"
+    expect is_conflict(late, "too_many_paid")
   })
 }
 
@@ -213,7 +213,7 @@ test "a tax isn't removed from under a filing that's under way" {
   with_server(() => {
     office = open_office(filed_quarters: 0)
     removal = during(:file_empty_quarter, () => office.specialist.delete("/years/2026/taxes/futa"))
-    expect removal.contains("year_has_filings")
+    expect is_conflict(removal, "year_has_filings")
   })
 }
 

@@ -2,7 +2,7 @@
 import tasks
 import server/access_test { Customer }
 import server/scenarios { TestClient, wait }
-import ./scene { Office, ann, bo, figures, open_office, test_keys, with_server }
+import ./scene { Office, ann, bo, figures, is_conflict, open_office, test_keys, with_server }
 
 with scenarios
 with keys.Keys, keys.KeyChecks = test_keys()
@@ -145,8 +145,8 @@ test "whichever order a filing and the loss of its taxes come in, one of them is
     }))
 
     expect replies.count(reply => reply.status() is 200 | 201) == 2
-    expect scene.is_conflict(replies[0], "no_taxes")
-      or replies[1..].any(reply => scene.is_conflict(reply, "year_has_filings"))
+    expect is_conflict(replies[0], "no_taxes")
+      or replies[1..].any(reply => is_conflict(reply, "year_has_filings"))
 
     // If the filing came before a change, that's listed as a difference.
     has_draft = office.draft().int_at("amendments.size") > 0

@@ -1,7 +1,7 @@
 import keys
 import tasks
 import server/scenarios { Reply }
-import ./scene { Company, test_keys, with_server }
+import ./scene { Company, is_conflict, test_keys, with_server }
 
 with scenarios
 with keys.Keys, keys.KeyChecks = test_keys()
@@ -47,7 +47,7 @@ test "an employee's wages for a year have a limit" {
     acme = scene.add_company("acme")
     ann = acme.hire("ann").int_at("id")
     expect acme.pay("a", "2026-01-01", [(ann, "1000000000")]).status() == 201
-    expect acme.pay("b", "2026-12-31", [(ann, "0.01")]).status() == 409
+    expect is_conflict(acme.pay("b", "2026-12-31", [(ann, "0.01")]), "wages_too_high")
     expect acme.pay("b", "2027-03-01", [(ann, "0.01")]).status() == 201
     expect acme.void(1).status() == 200
     expect acme.pay("c", "2026-12-31", [(ann, "0.01")]).status() == 201
@@ -96,7 +96,7 @@ test "an employer's checks for a year have a limit" {
       "insert into pay_run values (99, 1, 'many', 'regular', '2026-01-01', 2026, 1, 999999, 1)"
     )
     expect acme.pay("a", "2026-02-01", [(ann, "1")]).status() == 201
-    expect acme.pay("b", "2026-02-01", [(ann, "1")]).contains("too_many_checks")
+    expect is_conflict(acme.pay("b", "2026-02-01", [(ann, "1")]), "too_many_checks")
     expect acme.pay("b", "2025-02-01", [(ann, "1")]).status() == 201
   })
 }
@@ -110,7 +110,11 @@ test "the limit on wages holds for each employee in a run, in any order" {
 
     cent: Str = "0.01"
     checks = order.map(id => (id, cent))
-    expect acme.pay("b", "2026-02-01", checks).contains("employee {rich} would be paid over")
+    expect is_conflict(
+      acme.pay("b", "2026-02-01", checks),
+      "wages_too_high",
+      saying: "employee {rich} would be paid over",
+    )
     expect acme.pay("b", "2026-02-01", checks.filter(check => check.0 != rich)).status() == 201
   })
 }
@@ -124,12 +128,10 @@ fn with_people_paid(count: Int) -> Company {
   acme
 }
 
-fn refusal(reply: Reply) -> Text { "{reply.status()} {reply.text_at("code")}" }
-
 test "5,000 people can be paid in a year, counting one whose only check is voided" {
   with_server(() => {
     acme = with_people_paid(4999)
-    expect refusal(acme.pay_all("two", "2026-12-31", 5000, 5001)) == "409 too_many_paid"
+    expect is_conflict(acme.pay_all("two", "2026-12-31", 5000, 5001), "too_many_paid")
     expect acme.owner.get("{acme.path}/pay-runs").int_at("items.size") == 1
     expect acme.check_count("?employee_id=5000") == 0
     shown = acme.owner.get("{acme.path}/years/2026/reconciliation?employee_id=5000")
@@ -137,7 +139,7 @@ test "5,000 people can be paid in a year, counting one whose only check is voide
 
     replies = tasks.map_index(2, i => acme.pay("r{i}", "2026-07-01", [(5000 + i, "1")]))
     winner = if replies[0].status() == 201 { 0 } else { 1 }
-    expect replies[winner].status() == 201 and refusal(replies[1 - winner]) == "409 too_many_paid"
+    expect replies[winner].status() == 201 and is_conflict(replies[1 - winner], "too_many_paid")
 
     // The refused run's reference is still free.
     gross: Str = "1"
@@ -154,17 +156,18 @@ test "a pay run for too many people keeps any other refusal that it would get" {
   with_server(() => {
     acme = with_people_paid(5000)
     (day, extra): (Str, (Int, Str)) = ("2026-02-01", (5001, "1"))
-    expect refusal(acme.pay("a", day, [extra])) == "409 too_many_paid"
+    expect is_conflict(acme.pay("a", day, [extra]), "too_many_paid")
     expect acme.pay_all("a", day, 1, 5001).status() == 400
     expect acme.pay("a", day, [extra, extra]).status() == 400
-    expect refusal(acme.pay("a", day, [extra, (9999, "1")])) == "400 unknown_employee"
-    expect refusal(acme.pay("first", day, [extra])) == "409 reference_taken"
-    expect refusal(acme.pay("a", day, [extra, (2, "1000000000")])) == "409 wages_too_high"
+    unknown = acme.pay("a", day, [extra, (9999, "1")])
+    expect unknown.status() == 400 and unknown.text_at("code") == "unknown_employee"
+    expect is_conflict(acme.pay("first", day, [extra]), "reference_taken")
+    expect is_conflict(acme.pay("a", day, [extra, (2, "1000000000")]), "wages_too_high")
 
     scene.run_sql(
       "insert into pay_run values (99, 1, 'many', 'regular', '2026-01-01', 2026, 1, 995000, 1)"
     )
-    expect refusal(acme.pay("a", day, [extra])) == "409 too_many_checks"
+    expect is_conflict(acme.pay("a", day, [extra]), "too_many_checks")
   })
 }
 
@@ -175,7 +178,7 @@ test "the limit on wages holds in a run for people whose ids are far apart" {
     scene.insert_employees(1002)
     expect acme.pay("a", "2026-01-01", [(rich, "1000000000")]).status() == 201
     over = acme.pay("b", "2026-02-01", [(last, "0.01"), (1, "0.01"), (500, "0.01")])
-    expect over.contains("employee {rich} would be paid over")
+    expect is_conflict(over, "wages_too_high", saying: "employee {rich} would be paid over")
     expect acme.pay("b", "2026-02-01", [(last, "0.01"), (2, "0.01")]).status() == 201
     expect acme.pay("c", "2025-02-01", [(last, "0.01"), (rich, "0.01")]).status() == 201
   })
@@ -189,8 +192,8 @@ test "a pay run that's repeated under its idempotency key gets the first reply, 
     first = keyed.pay("jan", "2026-01-31", [(ann, "100")])
     again = keyed.pay("jan", "2026-01-31", [(ann, "100")])
     expect first.status() == 201 and again.status() == 201 and again.body == first.body
-    expect scene.is_conflict(keyed.pay("jan", "2026-01-31", [(ann, "200")]), "key_reused")
-    expect scene.is_conflict(acme.pay("jan", "2026-01-31", [(ann, "100")]), "reference_taken")
+    expect is_conflict(keyed.pay("jan", "2026-01-31", [(ann, "200")]), "key_reused")
+    expect is_conflict(acme.pay("jan", "2026-01-31", [(ann, "100")]), "reference_taken")
     expect acme.check_count() == 1
   })
 }

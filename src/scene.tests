@@ -193,8 +193,11 @@ pub fn Office.remove_rates(self, code: Str) -> Reply {
   @specialist.delete("{@year_path}/taxes/{code}")
 }
 
-pub fn is_conflict(reply: Reply, code: Str) -> Bool {
-  reply.status() == 409 and reply.text_at("code") == code
+// `saying` is part of the message, for a code that has several.
+pub fn is_conflict(reply: Reply, code: Str, saying: Str = "") -> Bool {
+  reply.status() == 409
+    and reply.text_at("code") == code
+    and reply.text_at("error").contains(saying)
 }
 
 pub fn Office.file(self, quarter: Int) -> Reply {

@@ -1,7 +1,7 @@
 import keys
 import tasks
 import server/scenarios { Reply }
-import ./scene { Office, ann, figures, open_office, test_keys, with_server }
+import ./scene { Office, ann, figures, is_conflict, open_office, test_keys, with_server }
 
 with scenarios
 with keys.Keys, keys.KeyChecks = test_keys()
@@ -13,7 +13,7 @@ fn Office.anns_statements(self) -> Reply {
 test "a reviewer releases the statements once all four quarters are filed" {
   with_server(() => {
     office = open_office(filed_quarters: 3)
-    expect office.release().contains("year_not_filed")
+    expect is_conflict(office.release(), "year_not_filed")
     expect office.file(4).status() == 201
     for other in [office.specialist, office.company.owner, scene.admin()] {
       expect other.post("{office.year_path}/statements", "").status() == 403

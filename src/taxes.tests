@@ -45,7 +45,7 @@ test "a year that has all the taxes it can hold still takes corrections" {
       expect sam.put("/years/2026/taxes/t{n}", futa).status() == 200
     }
 
-    expect sam.put("/years/2026/taxes/t20", futa).status() == 409
+    expect is_conflict(sam.put("/years/2026/taxes/t20", futa), "too_many_taxes")
     expect sam.put("/years/2026/taxes/t0", futa).status() == 200
   })
 }
@@ -58,7 +58,7 @@ test "a tax that was entered by mistake can be removed until it's on file" {
     expect office.specialist.delete("/years/2026/taxes/fuat").status() == 204
     expect office.specialist.delete("/years/2026/taxes/fuat").status() == 404
     expect office.file(1).int_at("line_count") == 2
-    expect office.specialist.delete("/years/2026/taxes/futa").contains("year_has_filings")
+    expect is_conflict(office.specialist.delete("/years/2026/taxes/futa"), "year_has_filings")
   })
 }
 
@@ -95,7 +95,11 @@ test "a tax stays once it's in any employer's filing, or only in a statement" {
     expect office.set_tax("city", "0.01", "null").status() == 200
     expect office.release().body == `{"released":[2],"held":[1]}`
     for code in ["futa", "city"] {
-      expect office.specialist.delete("/years/2026/taxes/{code}").contains("is on file")
+      expect is_conflict(
+        office.specialist.delete("/years/2026/taxes/{code}"),
+        "year_has_filings",
+        saying: "is on file",
+      )
     }
   })
 }
@@ -141,7 +145,11 @@ test "a year that has filings keeps a tax, even if they're all empty" {
   with_server(() => {
     office = scene.new_office("acme")
     expect office.file(1).int_at("line_count") == 0
-    expect office.specialist.delete("/years/2026/taxes/futa").contains("needs a tax")
+    expect is_conflict(
+      office.specialist.delete("/years/2026/taxes/futa"),
+      "year_has_filings",
+      saying: "needs a tax",
+    )
     expect office.set_tax("state", "0.01", "null").status() == 200
     expect office.specialist.delete("/years/2026/taxes/futa").status() == 204
   })
@@ -172,7 +180,11 @@ test "a tax that an older build put on file still can't be removed" {
   scene.with_upgraded_server(built_before: :employers_rates, rows_before_upgrade, () => {
     sam = scene.add_account("sam", "specialist")
     for code in ["futa", "city"] {
-      expect sam.delete("/years/2026/taxes/{code}").contains("is on file")
+      expect is_conflict(
+        sam.delete("/years/2026/taxes/{code}"),
+        "year_has_filings",
+        saying: "is on file",
+      )
     }
 
     expect sam.delete("/years/2026/taxes/typo").status() == 204

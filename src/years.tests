@@ -2,7 +2,7 @@
 import keys
 import sim
 import server/scenarios { Reply, wait }
-import ./scene { Office, ann, bo, figures, test_keys, with_server }
+import ./scene { Office, ann, bo, figures, is_conflict, test_keys, with_server }
 
 with scenarios
 with keys.Keys, keys.KeyChecks = test_keys()
@@ -41,7 +41,8 @@ test "a year starts empty, whatever the years around it have" {
     }
 
     expect office.reviewer.get("/years/2025/taxes").int_at("items.size") == 0
-    expect office.file(1).contains("no_taxes") and office.release().contains("year_not_filed")
+    expect is_conflict(office.file(1), "no_taxes")
+      and is_conflict(office.release(), "year_not_filed")
     expect office.set_tax("typo", "0.1", "null").status() == 200
     expect office.specialist.delete("/years/2025/taxes/futa").status() == 404
     expect office.specialist.delete("/years/2025/taxes/typo").status() == 204

@@ -39,14 +39,6 @@ def sql(statements):
     subprocess.run(["psql", "-Xq", os.environ["DATABASE_URL"], "-c", statements], check=True)
 
 
-def force_plans(plans):
-    """From the server's next start, Postgres only makes "custom" plans, or only "generic" ones."""
-    sql(f"""do $$ begin
-      execute format('alter role current_user in database %I set plan_cache_mode = force_{plans}_plan',
-        current_database());
-    end $$""")
-
-
 def time_of(request, *arguments):
     began = time.monotonic()
     request(*arguments)

@@ -6,7 +6,8 @@ statistics know of the year, and with both kinds of plan. EMPLOYERS says how man
 """
 import os
 
-from harness import add_account, call, force_plans, server, slowest, sql
+from harness import add_account, call, server, slowest, sql
+from planning import before_and_after_analyzing, freeze_statistics
 
 EMPLOYERS = int(os.environ.get("EMPLOYERS", 2000))
 TABLES = ["tax", "employer_rate", "tax_on_file", "filing"]
@@ -33,7 +34,7 @@ def filed_year(year, employers):
     """
 
 
-def make_changes():
+def time_changes(_conditions):
     tax, rates = "/years/2025/taxes/new", "/employers/2/years/2025/taxes/new"
     for applies_to in ["assigned", "all"]:
         terms = {"name": "New", "rate": 0.01, "ceiling": None, "applies_to": applies_to}
@@ -43,16 +44,8 @@ def make_changes():
     assert len(call(specialist, "GET", "/employers/2/years/2025/taxes")["items"]) == 20
     call(specialist, "DELETE", tax)
 
-
-def time_changes():
-    for plans in ["custom", "generic"]:
-        force_plans(plans)
-        with server():
-            make_changes()
-
-        # Each takes well under a second. One that compared every employer with every other wouldn't.
-        assert max(slowest.values()) < 5
-        slowest.clear()
+    # Each takes well under a second. One that compared every employer with every other wouldn't.
+    assert max(slowest.values()) < 5
 
 
 with server():
@@ -60,9 +53,6 @@ with server():
 
 sql(f"insert into employer (name) select n from generate_series(1, {EMPLOYERS}) n")
 sql(filed_year(2024, 300))
-for table in TABLES:
-    sql(f"alter table {table} set (autovacuum_enabled = off); analyze {table}")
+freeze_statistics(TABLES)
 sql(filed_year(2025, EMPLOYERS))
-time_changes()
-sql(f"vacuum analyze {', '.join(TABLES)}")
-time_changes()
+before_and_after_analyzing(TABLES, time_changes)

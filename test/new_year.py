@@ -5,11 +5,11 @@ They're only refreshed once a tenth of a table has changed. So for a provider wi
 Postgres plans for months as if the year had one pay run.
 """
 from harness import ADMIN, add_account, call, server, slowest, sql, wait_until
+from planning import INSERT_CHECKS, INSERT_RUNS, ONE_TAX, freeze_statistics, pay
 
 EMPLOYEES = 5000
-RUNS = """insert into pay_run
-  (employer_id, reference, kind, paid_on, year, quarter, check_count, submitted_by)"""
-CHECKS = "insert into pay_check (employer_id, pay_run_id, employee_id, gross)"
+TABLES = ["tax", "pay_run", "pay_check", "filing", "filing_line", "statement", "statement_entry",
+          "summary"]
 
 # Acme and 299 small employers paid weekly in 2024.
 LAST_YEAR = f"""
@@ -17,36 +17,28 @@ LAST_YEAR = f"""
   insert into employee (employer_id, reference, name)
   select id, n, 'Ann' from employer, generate_series(1, case id when 1 then {EMPLOYEES} else 10 end) n
   order by id;
-  {RUNS} select id, n, 'regular', '2024-01-01', 2024, 1, 10, 1 from employer, generate_series(1, 52) n
-  order by n;
+  {INSERT_RUNS} select id, n, 'regular', '2024-01-01', 2024, 1, 10, 1
+  from employer, generate_series(1, 52) n order by n;
   analyze employee, pay_run;
-  {CHECKS} select employer_id, pay_run.id, employee.id, 1
+  {INSERT_CHECKS} select employer_id, pay_run.id, employee.id, 1
   from pay_run join employee using (employer_id) order by pay_run.id;
   analyze pay_check
 """
 
 SINGLE_BONUSES = f"""
   with added as (
-    {RUNS} select 1, 'b' || n, 'bonus', '2025-01-01', 2025, 1, 1, 1 from generate_series(1, 10000) n
-    returning id)
-  {CHECKS} select 1, id, id % {EMPLOYEES} + 1, 1 from added
+    {INSERT_RUNS} select 1, 'b' || n, 'bonus', '2025-01-01', 2025, 1, 1, 1
+    from generate_series(1, 10000) n returning id)
+  {INSERT_CHECKS} select 1, id, id % {EMPLOYEES} + 1, 1 from added
 """
-
-
-def freeze_statistics():
-    for table in ["tax", "pay_run", "pay_check", "filing", "filing_line", "statement",
-                  "statement_entry", "summary"]:
-        sql(f"alter table {table} set (autovacuum_enabled = off); analyze {table}")
 
 
 def work_through(tax_year, specialist, reviewer):
     acme, year = "/employers/1", f"/employers/1/years/{tax_year}"
-    call(specialist, "PUT", f"/years/{tax_year}/taxes/a", {"name": "A", "rate": 0.1, "ceiling": 250})
-    checks = [{"employee_id": n + 1, "gross": 100} for n in range(EMPLOYEES)]
+    call(specialist, "PUT", f"/years/{tax_year}/taxes/a", {**ONE_TAX, "ceiling": 250})
     for quarter in range(1, 5):
         day = f"{tax_year}-{3 * quarter:02}-15"
-        run = {"reference": day, "kind": "regular", "paid_on": day, "checks": checks}
-        run_id = call(specialist, "POST", f"{acme}/pay-runs", run)["id"]
+        run_id = pay(specialist, 1, range(1, EMPLOYEES + 1), day, "regular")
         assert call(reviewer, "GET", f"/differences?year={tax_year}")["items"]
         filed = call(specialist, "POST", f"{year}/filings", {"quarter": quarter})
         assert filed["line_count"] == EMPLOYEES
@@ -68,7 +60,7 @@ with server():
     staff = add_account("specialist"), add_account("reviewer")
     sql(LAST_YEAR)
     work_through(2024, *staff)
-    freeze_statistics()
+    freeze_statistics(TABLES)
     sql(SINGLE_BONUSES)
     work_through(2025, *staff)
 

@@ -47,6 +47,7 @@ pub fn counts_of(current: Book, latest: Map<Int, Released>) -> Counts {
   claim result.unreleased
     == if current.filed_quarters == 4 { without_statement(current, latest) } else { 0 }
 
+  // These are steps toward the first claim.
   prove if everyone_agrees(current, latest) { book.needs_no_amendment(current) }
   prove if everyone_agrees(current, latest) { with_wrong_statement(current, latest) == 0 }
   prove if everyone_agrees(current, latest) { without_statement(current, latest) == 0 }
